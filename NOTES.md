@@ -1,0 +1,15 @@
+# Notes
+
+## Open questions about the spec
+- **What does a depth cut, when an animal appears in several generations?** Here the sire and dam are generation 1, and an animal stands in the nearest generation in which it appears. If that's below the depth, its parents count on every line through it, even a longer one. A printed chart that cuts each line separately can give a smaller fraction.
+- **Which link ends a loop that can be entered at several animals?** The books don't say which record is wrong. Here the pedigree is cut at the depth, and then followed from the calf, sires before dams. A link that leads back to an animal on the line being followed is left out, on every line.
+- **Is a parent that its own registry has no record of an error?** Here it's an ancestor with unknown parents, and the result can be final. It's an error only for the planned sire or dam, where it's likely to be a typing mistake.
+
+## Rules that must always hold
+1. With all replies in, I get exactly the fraction that one combined pedigree gives at the same depth, however messages were delayed, repeated or lost on the way.
+2. A question that nobody answered is never shown as an unknown parent. It's listed, and my result is marked provisional.
+3. A registry answers only for its own animals, and says just what its book says.
+4. Questions that reach the same ancestor are combined, and that never costs me a generation that I asked for.
+5. An animal that appears as its own ancestor is reported as an error, that branch ends, and the rest still counts.
+6. I always get a report, whatever is lost or crashes.
+7. If the books have no loop, a provisional fraction is never above the final one.
