@@ -1,0 +1,27 @@
+import ./herds { id }
+
+test "each record goes in the book of the animal's own registry" {
+  books = parse("# animal sire dam\nCA:Maple US:Chief ?  # imported\n\nUS:Chief\t? ?\r\n")
+  expect books.keys() == ["CA", "US"]
+  expect books["CA"]
+    == Map.of_pairs([(id("CA:Maple"), Parents { sire: id("US:Chief"), dam: none })])
+  expect books["US"] == Map.of_pairs([(id("US:Chief"), Parents { sire: none, dam: none })])
+}
+
+test "a byte-order mark isn't part of the first registry's code" {
+  expect parse("\u{feff}CA:Maple ? ?").keys() == ["CA"]
+}
+
+fn refusal(text: Str) -> Text? {
+  _ = parse(text) catch invalid { return invalid.message() }
+  none
+}
+
+test refusal {
+  ""                      => none
+  "CA:a ?"                => "line 1: expected an animal, its sire and its dam, with ? for an unknown parent"
+  "CA:a ? ? ?"            => "line 1: expected an animal, its sire and its dam, with ? for an unknown parent"
+  "? ? ?"                 => "line 1: ? isn't an id such as CA:Maple"
+  "\nCA:a Chief ?"        => "line 2: Chief isn't an id such as CA:Maple"
+  "CA:a ? ?\nCA:a US:b ?" => "line 2: CA:a is recorded twice"
+}
