@@ -36,6 +36,9 @@ pub fn Parents.known(self) -> List<Animal> {
   known
 }
 
+// What a registry says about one of its animals. Silence is the lack of an Answer.
+pub type Answer = recorded(Parents) | no_record
+
 test "an id is a registry and a name" {
   expect Animal.read("CH:Blüemli") == Animal { registry: "CH", name: "Blüemli" }
   expect Animal.read(each("", "Maple", "CA:", ":Maple", "CA:Red Maple", "CA:\u{1b}")) is none
