@@ -1,4 +1,5 @@
 // Herds for the other modules' tests.
+import random
 import ./animals { Animal }
 import ./books { Books }
 import ./pedigree { Ancestor, Answers, Generations, Mating }
@@ -28,4 +29,35 @@ pub fn combined(all_books: Books, mating: Mating) -> Answers {
 pub fn pedigree_of(text: Str, depth: Generations = 99) -> List<Ancestor> {
   mating = bull_and_cow(depth)
   pedigree.assemble(mating, combined(books.parse(text), mating))
+}
+
+pub const registries: List<Text> = ["CA", "US", "NL"]
+
+// Writes the books of a closely bred herd, whose youngest animals are CA:bull and CA:cow. Its
+// generations overlap, some parents are unknown, and some have no record.
+pub fn random_herd(seed: Int, size: Int, has_loops: Bool = false) -> Text {
+  var rng = random.new(seed), ids: List<Text> = ["CA:bull", "CA:cow"]
+  rng.shuffle(edit ids)
+  for number in 2..size {
+    ids.push("{registries[rng.below(registries.size)]}:{number}")
+  }
+
+  var text = registries.map(code => "{code}:unrelated ? ?\n").join("")
+  for age, animal in ids {
+    if age >= 2 and rng.chance(0.05) { continue }
+    text.add(animal)
+    for _ in 0..2 {
+      parent = if has_loops and rng.chance(0.15) {
+        rng.below(size)
+      } else {
+        age + rng.between(1, 4)
+      }
+
+      text.add(if parent >= size or rng.chance(0.1) { " ?" } else { " {ids[parent]}" })
+    }
+
+    text.add("\n")
+  }
+
+  text
 }
