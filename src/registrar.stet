@@ -1,0 +1,58 @@
+// The rules of the node that asks. It gathers fragments, and asks again about whatever is missing.
+// Only it retries, so a registry has nothing to recover after a crash.
+import ./animals { Animal }
+import ./messages { Fragment, Question, Round }
+import ./pedigree { Ancestor, Answers, Mating }
+
+// A round is over when no fragment has come for this long.
+pub const patience = 1s
+
+pub type Tries = Int where it >= 1
+
+// Times count from the start of the inquiry.
+pub type Registrar {
+  inquiry: Int,
+  mating: Mating,
+  max_tries: Tries,
+  answers: Answers = Map(),
+  tries: Map<Animal, Int> = Map(),
+  pub readonly rounds: Int = 0,
+  pub readonly deadline: Duration = 0s,
+}
+
+pub fn Registrar.new(inquiry: Int, take mating: Mating, max_tries: Tries) -> Registrar {
+  Registrar { inquiry, mating, max_tries }
+}
+
+// A fragment is kept even if nothing links to it yet, since it may have overtaken the one that
+// does.
+pub fn Registrar.receive(edit self, fragment: Fragment, now: Duration) {
+  if fragment.inquiry != @inquiry { return }
+  for animal, answer in fragment.answers { @answers[animal] = answer }
+  @deadline = now + patience
+}
+
+// Call this at the deadline. Returns the questions to send, and the inquiry is over if there are
+// none. Each animal has its own count of tries, so one that turns up late gets as many as the rest.
+pub fn Registrar.next_round(edit self, now: Duration) -> List<Question> {
+  round = Round { inquiry: @inquiry, number: @rounds + 1 }
+  questions = @ancestors().filter(ancestor => @should_ask(ancestor)).map(ancestor => Question {
+    round,
+    animal: ancestor.animal,
+    generations: @mating.depth - ancestor.generation,
+  })
+
+  if questions.is_empty() { return questions }
+
+  for question in questions { @tries.increment(question.animal) }
+  @rounds = round.number
+  @deadline = now + patience
+  questions
+}
+
+fn Registrar.should_ask(self, ancestor: Ancestor) -> Bool {
+  ancestor.parentage is :unanswered and (@tries.get(ancestor.animal) else 0) < @max_tries
+}
+
+// The pedigree, as far as it's been answered.
+pub fn Registrar.ancestors(self) -> List<Ancestor> { pedigree.assemble(@mating, @answers) }
