@@ -1,0 +1,42 @@
+// A simulated network that delays, reorders, loses and repeats messages. A seed decides it all.
+import random
+import ./messages { Message }
+
+const min_delay_ms = 10
+const max_delay_ms = 100
+
+pub type Percent = Int where 0 <= it <= 100
+
+pub data Delivery { time: Duration, message: Message }
+
+pub type Network {
+  rng: random.Rng,
+  loss: Percent,
+  repeats: Percent,
+  in_flight: Heap<Delivery> = Heap(),
+}
+
+pub fn Network.new(seed: Int, loss: Percent, repeats: Percent) -> Network {
+  Network { rng: random.new(seed), loss, repeats }
+}
+
+// Returns false if the message is lost. That's for the log, and no node is told.
+pub fn Network.send(edit self, message: Message, now: Duration) -> Bool {
+  if @rng.below(100) < @loss { return false }
+
+  copies = if @rng.below(100) < @repeats { 2 } else { 1 }
+  for _ in 0..copies {
+    time = now + Duration.from_ms(@rng.between(min_delay_ms, max_delay_ms))
+    @in_flight.push(Delivery { time, message }, is_earlier)
+  }
+
+  true
+}
+
+// Returns the next message to arrive, unless none does by the deadline.
+pub fn Network.deliver_by(edit self, deadline: Duration) -> Delivery? {
+  if (try @in_flight.peek()).time > deadline { return none }
+  @in_flight.pop(is_earlier)
+}
+
+fn is_earlier(a: Delivery, b: Delivery) -> Bool { a.time < b.time }
