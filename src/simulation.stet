@@ -1,0 +1,80 @@
+// Runs one inquiry: a registrar and the registries, on the simulated network.
+import ./books { Books }
+import ./messages { Fragment, Message, Question }
+import ./network { Network, Percent }
+import ./pedigree { Ancestor, Mating }
+import ./registrar { Registrar, Tries }
+import ./registry { Registry, Response }
+
+pub data Conditions { seed: Int = 1, loss: Percent = 0, repeats: Percent = 0 }
+
+// A question is `unheard` if no registry is there to receive it.
+pub type Event =
+  | asked(Question)
+  | handled(Question, Response)
+  | gathered(Fragment)
+  | lost(Message)
+  | unheard(Question)
+
+pub data Outcome { ancestors: List<Ancestor>, rounds: Int, log: List<(Duration, Event)> }
+
+type World {
+  registrar: Registrar,
+  registries: Map<Text, Registry>,
+  network: Network,
+  now: Duration = 0s,
+  log: List<(Duration, Event)> = [],
+}
+
+pub fn run(books: Books, mating: Mating, tries: Tries, conditions: Conditions) -> Outcome {
+  var world = World {
+    registrar: Registrar(inquiry: 1, mating: mating, max_tries: tries),
+    registries: Map.of_pairs(books.map((code, book) => (Text(code), Registry(code, book)))),
+    network: Network(conditions.seed, conditions.loss, conditions.repeats),
+  }
+
+  while world.begin_round() {
+    while world.network.deliver_by(world.registrar.deadline) is some(delivery) {
+      world.now = delivery.time
+      world.deliver(delivery.message)
+    }
+  }
+
+  Outcome { ancestors: world.registrar.ancestors(), rounds: world.registrar.rounds, log: world.log }
+}
+
+// Returns false if the registrar has nothing more to ask.
+fn World.begin_round(edit self) -> Bool {
+  @now = @registrar.deadline
+  questions = @registrar.next_round(@now)
+  for question in questions {
+    @record(:asked(question))
+    @send(:question(question))
+  }
+
+  not questions.is_empty()
+}
+
+fn World.deliver(edit self, message: Message) {
+  match message {
+    :question(question) if not @is_listening(question.animal.registry) =>
+      @record(:unheard(question))
+    :question(question) => {
+      response = @registries[question.animal.registry].receive(question)
+      @record(:handled(question, response))
+      for outgoing in response.messages() { @send(outgoing) }
+    }
+    :fragment(fragment) => {
+      @registrar.receive(fragment, @now)
+      @record(:gathered(fragment))
+    }
+  }
+}
+
+fn World.is_listening(self, code: Str) -> Bool { @registries.has(code) }
+
+fn World.send(edit self, message: Message) {
+  if not @network.send(message, @now) { @record(:lost(message)) }
+}
+
+fn World.record(edit self, take event: Event) { @log.push((@now, event)) }
