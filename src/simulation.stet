@@ -2,11 +2,17 @@
 import ./books { Books }
 import ./messages { Fragment, Message, Question }
 import ./network { Network, Percent }
+import ./outage { Outage }
 import ./pedigree { Ancestor, Mating }
 import ./registrar { Registrar, Tries }
 import ./registry { Registry, Response }
 
-pub data Conditions { seed: Int = 1, loss: Percent = 0, repeats: Percent = 0 }
+pub data Conditions {
+  seed: Int = 1,
+  loss: Percent = 0,
+  repeats: Percent = 0,
+  outages: List<Outage> = [],
+}
 
 // A question is `unheard` if no registry is there to receive it.
 pub type Event =
@@ -15,6 +21,7 @@ pub type Event =
   | gathered(Fragment)
   | lost(Message)
   | unheard(Question)
+  | crashed(Outage)
 
 pub data Outcome { ancestors: List<Ancestor>, rounds: Int, log: List<(Duration, Event)> }
 
@@ -22,20 +29,25 @@ type World {
   registrar: Registrar,
   registries: Map<Text, Registry>,
   network: Network,
+  upcoming: List<Outage>,  // The soonest is last.
+  begun: List<Outage> = [],
   now: Duration = 0s,
   log: List<(Duration, Event)> = [],
 }
 
 pub fn run(books: Books, mating: Mating, tries: Tries, conditions: Conditions) -> Outcome {
+  require conditions.outages.all(outage => books.has(outage.registry))
+
   var world = World {
     registrar: Registrar(inquiry: 1, mating: mating, max_tries: tries),
     registries: Map.of_pairs(books.map((code, book) => (Text(code), Registry(code, book)))),
     network: Network(conditions.seed, conditions.loss, conditions.repeats),
+    upcoming: conditions.outages.sorted_by(outage => outage.start).reversed(),
   }
 
   while world.begin_round() {
     while world.network.deliver_by(world.registrar.deadline) is some(delivery) {
-      world.now = delivery.time
+      world.advance_to(delivery.time)
       world.deliver(delivery.message)
     }
   }
@@ -45,7 +57,7 @@ pub fn run(books: Books, mating: Mating, tries: Tries, conditions: Conditions) -
 
 // Returns false if the registrar has nothing more to ask.
 fn World.begin_round(edit self) -> Bool {
-  @now = @registrar.deadline
+  @advance_to(@registrar.deadline)
   questions = @registrar.next_round(@now)
   for question in questions {
     @record(:asked(question))
@@ -53,6 +65,18 @@ fn World.begin_round(edit self) -> Bool {
   }
 
   not questions.is_empty()
+}
+
+fn World.advance_to(edit self, time: Duration) {
+  while @upcoming.last() is some(soonest) and soonest.start <= time {
+    outage = @upcoming.remove(@upcoming.size - 1)
+    @now = outage.start
+    @registries[outage.registry].crash()
+    @record(:crashed(outage))
+    @begun.push(outage)
+  }
+
+  @now = time
 }
 
 fn World.deliver(edit self, message: Message) {
@@ -71,7 +95,10 @@ fn World.deliver(edit self, message: Message) {
   }
 }
 
-fn World.is_listening(self, code: Str) -> Bool { @registries.has(code) }
+fn World.is_listening(self, code: Str) -> Bool {
+  @registries.has(code)
+    and not @begun.any(outage => outage.registry == code and outage.covers(@now))
+}
 
 fn World.send(edit self, message: Message) {
   if not @network.send(message, @now) { @record(:lost(message)) }

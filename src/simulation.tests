@@ -1,4 +1,7 @@
-import ./herds { bull_and_cow, id, pedigree_of, random_herd }
+import random
+import ./family { Family }
+import ./herds { bull_and_cow, combined, id, pedigree_of, random_herd }
+import ./inbreeding
 
 type Depth = Int where 1 <= it <= 12
 
@@ -45,4 +48,63 @@ test "2^40 lines that cross borders take only a few questions for each animal" {
   expect outcome.ancestors.size == 82
   expect outcome.log.count(((_, event)) => event is :gathered(_)) == 82
   expect outcome.log.count(((_, event)) => event is :handled(_, _)) == 2 + 2 * 80
+}
+
+fn random_outages(seed: Int, are_mended: Bool) -> List<Outage> {
+  var rng = random.stream(seed, 2)
+  List.filled_by(rng.below(5), _ => Outage {
+    registry: herds.registries[rng.below(herds.registries.size)],
+    start: Duration.from_ms(rng.below(600)),
+    length: if are_mended or rng.chance(0.5) { Duration.from_ms(rng.below(3000)) } else { none },
+  })
+}
+
+test "retries make up for registries that crash and come back" (
+  seed: u32,
+  depth: Depth,
+  has_loops: Bool,
+) {
+  text = random_herd(seed, 30, has_loops)
+  conditions = Conditions { seed, loss: 10, outages: random_outages(seed, are_mended: true) }
+  expect run(books.parse(text), bull_and_cow(depth), 1000, conditions).ancestors
+    == pedigree_of(text, depth)
+}
+
+test "a silent registry leaves just its own animals unanswered" (seed: u32, depth: Depth) {
+  conditions = Conditions { seed, outages: [Outage { registry: "US" }] }
+  for found in run(
+    books.parse(random_herd(seed, 30)),
+    bull_and_cow(depth),
+    2,
+    conditions,
+  ).ancestors {
+    expect (found.parentage is :unanswered)
+      == (found.animal.registry == "US" and found.generation < depth)
+  }
+}
+
+test "whatever fails, each answer is true, and the fraction is never too high" (
+  seed: u32,
+  depth: Depth,
+) {
+  text = random_herd(seed, 30)
+  mating = bull_and_cow(depth)
+  conditions = Conditions {
+    seed,
+    loss: 20,
+    repeats: 20,
+    outages: random_outages(seed, are_mended: false),
+  }
+
+  gathered = run(books.parse(text), mating, 2, conditions).ancestors
+
+  truth = combined(books.parse(text), mating)
+  for found in gathered {
+    if found.parentage is :answered(answer) { expect answer == truth[found.animal] }
+  }
+
+  partial = inbreeding.calculate(Family(mating, gathered)).fraction
+  whole = inbreeding.calculate(Family(mating, pedigree_of(text, depth))).fraction
+  expect whole.minus(partial) is not none
+  expect partial == whole or gathered.any(found => found.parentage is :unanswered)
 }
