@@ -1,0 +1,44 @@
+// What a gathered pedigree shows, and how far it can be trusted.
+import ./animals { Animal }
+import ./family { Family, Loop }
+import ./inbreeding { Inbreeding }
+import ./pedigree { Ancestor, Mating }
+
+pub type RecordError = own_ancestor(Loop) | unrecorded_mate(Animal)
+
+pub data Findings {
+  mating: Mating,
+  ancestors: List<Ancestor>,
+  inbreeding: Inbreeding,
+  errors: List<RecordError>,
+}
+
+pub fn Findings.new(take mating: Mating, take ancestors: List<Ancestor>) -> Findings {
+  family = Family(mating, ancestors)
+  var errors = family.loops.map(found => RecordError.own_ancestor(found))
+
+  // A mistyped sire or dam would otherwise pass for an unrelated one.
+  for ancestor in ancestors {
+    if ancestor.generation == 1 and ancestor.parentage is :answered(:no_record) {
+      errors.push(:unrecorded_mate(ancestor.animal))
+    }
+  }
+
+  Findings { mating, ancestors, inbreeding: inbreeding.calculate(family), errors }
+}
+
+pub table Verdict        | words: Str                 | exit_code: u8 {
+  final                  | "final"                    | 0
+  faulty                 | "with errors"              | 1
+  provisional            | "provisional"              | 3
+  provisional_and_faulty | "provisional, with errors" | 1
+}
+
+pub fn Findings.verdict(self) -> Verdict {
+  is_complete = @ancestors.all(ancestor => ancestor.parentage is not :unanswered)
+  if @errors.is_empty() {
+    if is_complete { :final } else { :provisional }
+  } else {
+    if is_complete { :faulty } else { :provisional_and_faulty }
+  }
+}
