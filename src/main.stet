@@ -5,6 +5,7 @@ import system
 import ./animals { Animal }
 import ./books { Books }
 import ./findings { Findings }
+import ./journal
 import ./network { Percent }
 import ./outage { Outage }
 import ./pedigree { Generations, Mating }
@@ -24,6 +25,7 @@ data Options {
   silent: List<Text>,      // a registry that never answers
   crash: List<Outage>,     // a crash, for good as in US@150ms, or for a time as in US@150ms+2s
   seed: Int = 1,           // decides the delays, losses and repeats
+  log: Bool,               // print what happened on the network, before the report
 } where sire != dam, "the sire and the dam are the same animal"
 
 Options is cli.Cli {
@@ -61,7 +63,8 @@ fn inquire(options: Options) -> (Text, u8) {
 
   outcome = simulation.run(all_books, mating, options.tries, conditions)
   findings = Findings(mating, outcome.ancestors)
-  (report.write(findings), findings.verdict().exit_code)
+  log: Text = if options.log { "{journal.write(outcome.log)}\n" } else { "" }
+  (log + report.write(findings), findings.verdict().exit_code)
 }
 
 fn main() -> u8 {

@@ -45,6 +45,28 @@ test "an error in the records exits with 1" with scenarios {
   })
 }
 
+test "the log follows a question through a crash, losses and retries" with scenarios {
+  with_herd("CA:bull US:chief ?\nCA:cow US:chief ?\nUS:chief ? ?", () => {
+    printed = run_command("herd CA:bull CA:cow --log --loss 20 --crash US@5ms+1s").stdout
+    expect printed.cut_text("\n\nCalf of").0 == """
+         0ms  registrar  asks about CA:bull+4 in round 1
+         0ms  registrar  asks about CA:cow+4 in round 1
+         5ms  US         goes down for 1s
+        23ms  CA         gets CA:cow+4; answers CA:cow; refers US:chief+3
+        23ms  network    loses the question about US:chief+3
+        62ms  CA         gets CA:bull+4; answers CA:bull; refers US:chief+3
+        83ms  registrar  hears about CA:cow
+       153ms  registrar  hears about CA:bull
+       156ms  US         is silent, and misses US:chief+3
+      1153ms  registrar  asks about US:chief+3 in round 2
+      1153ms  network    loses the question about US:chief+3
+      2153ms  registrar  asks about US:chief+3 in round 3
+      2168ms  US         gets US:chief+3; answers US:chief
+      2233ms  registrar  hears about US:chief
+      """
+  })
+}
+
 fn is_refused(arguments: Str, reason: Str) -> Bool {
   ran = run_command(arguments)
   ran.exit_code == 2 and ran.stdout.is_empty() and ran.stderr.contains(reason)
