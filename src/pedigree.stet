@@ -1,5 +1,6 @@
 // Pieces the registries' answers together into a calf's pedigree, cut at a depth.
 import ./animals { Animal, Answer }
+import ./pedigree_rules as rules
 
 // The calf's sire and dam are generation 1.
 pub type Generations = Int where it >= 1
@@ -17,20 +18,33 @@ pub data Ancestor { animal: Animal, generation: Generations, parentage: Parentag
 
 // Returns the parents that the pedigree includes, with the sire first.
 pub fn Ancestor.parents(self) -> List<Animal> {
+  claim every animal: Animal { result.has(animal) == rules.is_parent(animal, self) }
+
   if @parentage is :answered(:recorded(parents)) { parents.known() } else { [] }
 }
 
 // Lists each of the calf's ancestors once, nearest first.
 pub fn assemble(mating: Mating, answers: Answers) -> List<Ancestor> {
+  claim rules.is_pedigree(result, mating, answers)
+
   var chart = Chart {}, next = 0
   chart.add(look_up(mating.sire, 1, mating.depth, answers))
   chart.add(look_up(mating.dam, 1, mating.depth, answers))
 
   // Going breadth first finds each animal in its nearest generation.
   while next < chart.ancestors.size {
+    invariant chart.is_traced_to(next, mating, answers)
+
     child = chart.ancestors[next]
-    for parent in child.parents() {
+    parents = child.parents()
+    for at, parent in parents {
+      invariant chart.is_traced_to(next, mating, answers) and chart.ancestors.get(next) == child
+      invariant every done in parents[..at] {
+        rules.appears_by(chart.ancestors, done, child.generation + 1)
+      }
+
       chart.add(look_up(parent, child.generation + 1, mating.depth, answers))
+      prove rules.appears_by(chart.ancestors, parent, child.generation + 1)
     }
 
     next += 1
@@ -54,8 +68,34 @@ fn look_up(
 }
 
 type Chart { ancestors: List<Ancestor> = [], listed: Set<Animal> = Set() }
+  claim every animal: Animal {
+    @listed.has(animal) == any ancestor in @ancestors { ancestor.animal == animal }
+  }
+  claim rules.has_no_repeats(@ancestors)
+
+// The chart is a pedigree, except that those from `next` on may still lack their parents.
+spec fn Chart.is_traced_to(self, next: Int, mating: Mating, answers: Answers) -> Bool {
+  0 <= next <= @ancestors.size
+    and rules.appears_by(@ancestors, mating.sire, 1)
+    and rules.appears_by(@ancestors, mating.dam, 1)
+    and (every ancestor in @ancestors { rules.is_faithful(ancestor, mating.depth, answers) })
+    and (every ancestor in @ancestors { rules.belongs_in(@ancestors, ancestor, mating) })
+    and (every i in 0..next { rules.has_parents_in(@ancestors, @ancestors[i]) })
+    and (every i in 0..@ancestors.size {
+      every j in 0..i { @ancestors[j].generation <= @ancestors[i].generation }
+    })
+    and (next == @ancestors.size
+      or every ancestor in @ancestors { ancestor.generation <= @ancestors[next].generation + 1 })
+}
 
 fn Chart.add(edit self, take ancestor: Ancestor) {
+  claim @ancestors
+    == if (old @listed).has((old ancestor).animal) {
+      old @ancestors
+    } else {
+      old @ancestors + [old ancestor]
+    }
+
   if @listed.has(ancestor.animal) { return }
   _ = @listed.add(ancestor.animal)
   @ancestors.push(ancestor)

@@ -1,0 +1,137 @@
+// Says what a pedigree is, without saying how it's assembled, and proves that one with all its
+// replies in is the combined pedigree.
+import ./animals { Animal }
+import ./pedigree { Ancestor, Answers, Mating }
+
+pub spec fn is_pedigree(ancestors: [Ancestor], mating: Mating, answers: Answers) -> Bool {
+  appears_by(ancestors, mating.sire, 1)
+    and appears_by(ancestors, mating.dam, 1)
+    and has_no_repeats(ancestors)
+    and every ancestor in ancestors {
+      is_faithful(ancestor, mating.depth, answers)
+        and has_parents_in(ancestors, ancestor)
+        and belongs_in(ancestors, ancestor, mating)
+    }
+}
+
+// The animal is listed, in this generation or a nearer one.
+pub spec fn appears_by(ancestors: [Ancestor], animal: Animal, generation: Int) -> Bool {
+  any ancestor in ancestors {
+    ancestor.animal == animal and ancestor.generation <= generation
+  }
+}
+
+pub spec fn has_no_repeats(ancestors: [Ancestor]) -> Bool {
+  every i in 0..ancestors.size {
+    every j in 0..i { ancestors[i].animal != ancestors[j].animal }
+  }
+}
+
+// Within the depth, an ancestor has the answer that came, and is unanswered only if none did.
+pub spec fn is_faithful(ancestor: Ancestor, depth: Int, answers: Answers) -> Bool {
+  match ancestor.parentage {
+    :beyond_depth => ancestor.generation == depth
+    :unanswered => ancestor.generation < depth and not answers.has(ancestor.animal)
+    :answered(answer) => ancestor.generation < depth and answers.get(ancestor.animal) == answer
+  }
+}
+
+pub spec fn is_parent(animal: Animal, child: Ancestor) -> Bool {
+  child.parentage is :answered(:recorded(parents))
+    and (parents.sire == animal or parents.dam == animal)
+}
+
+pub spec fn has_parents_in(ancestors: [Ancestor], child: Ancestor) -> Bool {
+  every animal: Animal {
+    if is_parent(animal, child) { appears_by(ancestors, animal, child.generation + 1) }
+  }
+}
+
+pub spec fn belongs_in(ancestors: [Ancestor], ancestor: Ancestor, mating: Mating) -> Bool {
+  if ancestor.generation == 1 {
+    return ancestor.animal == mating.sire or ancestor.animal == mating.dam
+  }
+
+  any child in ancestors {
+    is_parent(ancestor.animal, child) and child.generation + 1 == ancestor.generation
+  }
+}
+
+pub spec fn is_part_of(gathered: Answers, combined: Answers) -> Bool {
+  every animal, answer in gathered { combined.get(animal) == answer }
+}
+
+// If nothing is unanswered, the gathered answers give the same ancestors as the combined books do,
+// each in the same generation and with the same parents.
+pub proof fn all_replies_give_the_combined_pedigree(
+  mating: Mating,
+  gathered: Answers,
+  combined: Answers,
+  ours: [Ancestor],
+  theirs: [Ancestor],
+) {
+  require is_part_of(gathered, combined)
+  require is_pedigree(ours, mating, gathered), is_pedigree(theirs, mating, combined)
+  require every ancestor in ours { ancestor.parentage is not :unanswered }
+
+  claim every ancestor in ours { theirs.has(ancestor) }
+  claim every ancestor in theirs { ours.has(ancestor) }
+
+  prove is_pedigree(ours, mating, combined)
+
+  pedigrees_agree(ours, theirs, mating, combined, mating.depth)
+}
+
+spec fn is_included(ours: [Ancestor], theirs: [Ancestor], generation: Int) -> Bool {
+  every ancestor in ours {
+    if ancestor.generation <= generation { theirs.has(ancestor) }
+  }
+}
+
+proof fn pedigrees_agree(
+  ours: [Ancestor],
+  theirs: [Ancestor],
+  mating: Mating,
+  answers: Answers,
+  generation: Int,
+) {
+  require is_pedigree(ours, mating, answers), is_pedigree(theirs, mating, answers)
+
+  claim is_included(ours, theirs, generation) and is_included(theirs, ours, generation)
+
+  if generation >= 1 {
+    pedigrees_agree(ours, theirs, mating, answers, generation - 1)
+    prove every ancestor in ours {
+      if ancestor.generation == generation { theirs.has(ancestor) }
+    } by {
+      next_generation_agrees(ours, theirs, mating, answers, ancestor)
+    }
+
+    prove every ancestor in theirs {
+      if ancestor.generation == generation { ours.has(ancestor) }
+    } by {
+      next_generation_agrees(theirs, ours, mating, answers, ancestor)
+    }
+  }
+}
+
+proof fn next_generation_agrees(
+  ours: [Ancestor],
+  theirs: [Ancestor],
+  mating: Mating,
+  answers: Answers,
+  ancestor: Ancestor,
+) {
+  require is_pedigree(ours, mating, answers),
+    is_pedigree(theirs, mating, answers),
+    ours.has(ancestor)
+  require is_included(ours, theirs, ancestor.generation - 1),
+    is_included(theirs, ours, ancestor.generation - 1)
+
+  claim theirs.has(ancestor)
+
+  prove belongs_in(ours, ancestor, mating)
+  prove appears_by(theirs, ancestor.animal, ancestor.generation)
+  prove not appears_by(ours, ancestor.animal, ancestor.generation - 1)
+  prove not appears_by(theirs, ancestor.animal, ancestor.generation - 1)
+}
