@@ -10,13 +10,17 @@ pub data Member { animal: Animal, parents: List<Size> }
 // link that was left out.
 pub data Loop { line: List<Animal> }
 
-// Every member comes after its parents. `sire` and `dam` are the positions of the planned mates.
+// `sire` and `dam` are the positions of the planned mates.
 pub type Family {
   pub readonly members: List<Member>,
   pub readonly sire: Size,
   pub readonly dam: Size,
   pub readonly loops: List<Loop>,
 }
+  // Every member comes after its parents, so none is its own ancestor.
+  claim every position, member in @members {
+    every parent in member.parents { parent < position }
+  }
 
 pub fn Family.new(mating: Mating, ancestors: [Ancestor]) -> Family {
   var nodes = Map<Animal, Int>()
@@ -27,6 +31,7 @@ pub fn Family.new(mating: Mating, ancestors: [Ancestor]) -> Family {
 
   // A depth-first search finishes a parent before its child, unless the parent is already on the
   // line that's being followed.
+  // allow(slow-guard): it checks only the two starts.
   order = links.postorder([sire, dam])
   var positions = List<Size>.filled(ancestors.size, 0)
   for position, node in order { positions[node] = position }

@@ -35,6 +35,13 @@ pub table Verdict        | words: Str                 | exit_code: u8 {
 }
 
 pub fn Findings.verdict(self) -> Verdict {
+  claim (result is :provisional | :provisional_and_faulty)
+    == any ancestor in @ancestors { ancestor.parentage is :unanswered }
+
+  // A script that sees success never acts on a result with a silence or an error behind it.
+  claim (result.exit_code == 0)
+    == (@errors.size == 0 and not any ancestor in @ancestors { ancestor.parentage is :unanswered })
+
   is_complete = @ancestors.all(ancestor => ancestor.parentage is not :unanswered)
   if @errors.is_empty() {
     if is_complete { :final } else { :provisional }

@@ -27,6 +27,16 @@ pub fn Registrar.new(inquiry: Int, take mating: Mating, max_tries: Tries) -> Reg
 // A fragment is kept even if nothing links to it yet, since it may have overtaken the one that
 // does.
 pub fn Registrar.receive(edit self, fragment: Fragment, now: Duration) {
+  // No answer is dropped, and none is made up.
+  claim every animal: Animal {
+    @answers.get(animal)
+      == if fragment.inquiry == @inquiry and fragment.answers.has(animal) {
+        fragment.answers.get(animal)
+      } else {
+        (old @answers).get(animal)
+      }
+  }
+
   if fragment.inquiry != @inquiry { return }
   for animal, answer in fragment.answers { @answers[animal] = answer }
   @deadline = now + patience
@@ -35,6 +45,18 @@ pub fn Registrar.receive(edit self, fragment: Fragment, now: Duration) {
 // Call this at the deadline. Returns the questions to send, and the inquiry is over if there are
 // none. Each animal has its own count of tries, so one that turns up late gets as many as the rest.
 pub fn Registrar.next_round(edit self, now: Duration) -> List<Question> {
+  // A timeout never turns into an answer.
+  claim identical(@answers, old @answers)
+
+  // It gives up on an animal only when its tries have run out.
+  claim if result.is_empty() {
+    every ancestor in @ancestors() {
+      if ancestor.parentage is :unanswered {
+        @tries.get(ancestor.animal) is some(tries) and tries >= @max_tries
+      }
+    }
+  }
+
   round = Round { inquiry: @inquiry, number: @rounds + 1 }
   questions = @ancestors().filter(ancestor => @should_ask(ancestor)).map(ancestor => Question {
     round,

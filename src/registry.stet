@@ -5,8 +5,8 @@ import ./messages { Fragment, Message, Question, Round }
 import ./pedigree { Answers, Generations }
 
 pub type Registry {
-  code: Text,
-  book: Book,
+  pub readonly code: Text,
+  pub readonly book: Book,
 
   // The most generations that each round has asked for, above each animal.
   traced: Map<(Round, Animal), Generations> = Map(),
@@ -19,11 +19,47 @@ pub fn Registry.new(code: Str, take book: Book) -> Registry { Registry { code, b
 
 // Answers as far back as this registry's own animals go, and refers the rest onward.
 pub fn Registry.receive(edit self, question: Question) -> Response {
+  claim @code == old @code and identical(@book, old @book)
+  claim result.fragment.inquiry == question.round.inquiry
+  claim every animal, answer in result.fragment.answers { @can_vouch(animal, answer) }
+
+  // A question about its own animal is either combined, and sends nothing, or else answered.
+  claim if question.animal.registry == @code {
+    if (old self).remembers(question) {
+      result.fragment.answers.is_empty() and result.referrals.is_empty()
+    } else {
+      result.fragment.answers.has(question.animal) and @remembers(question)
+    }
+  }
+
+  claim every earlier: Question {
+    if (old self).remembers(earlier) { @remembers(earlier) }
+  }
+
+  // A misdirected question is passed on as it is. Any other referral asks for fewer generations,
+  // so none can go around a loop forever.
+  claim every referral in result.referrals {
+    referral.animal.registry != @code and is_within(referral, question)
+  }
+
   var answers: Answers = Map(), referrals = List<Question>(), combined = 0
 
   // Nearer generations come first, so that an animal's deepest question is the one that's traced.
   var questions: List<Question> = [question], next = 0
   while next < questions.size {
+    invariant questions.first() == question and 0 <= next <= questions.size
+    invariant every later in questions { is_within(later, question) }
+    invariant every referral in referrals { is_within(referral, question) }
+    invariant if next == 0
+        or (question.animal.registry == @code and (old self).remembers(question)) {
+      questions.size == 1
+        and answers.is_empty()
+        and referrals.is_empty()
+        and identical(self, old self)
+    } else if question.animal.registry == @code {
+      answers.has(question.animal) and @remembers(question)
+    }
+
     asked = questions[next]
     next += 1
     if asked.animal.registry != @code {
@@ -39,6 +75,23 @@ pub fn Registry.receive(edit self, question: Question) -> Response {
   }
 
   Response { fragment: Fragment { inquiry: question.round.inquiry, answers }, referrals, combined }
+}
+
+// The animal is this registry's own, and the answer is just what its book says.
+pub spec fn Registry.can_vouch(self, animal: Animal, answer: Answer) -> Bool {
+  animal.registry == @code and match answer {
+    :recorded(parents) => @book.get(animal) == parents
+    :no_record => not @book.has(animal)
+  }
+}
+
+pub spec fn Registry.remembers(self, question: Question) -> Bool {
+  key = (question.round, question.animal)
+  @traced.has(key) and question.generations <= @traced[key]
+}
+
+pub spec fn is_within(later: Question, first: Question) -> Bool {
+  later == first or (later.round == first.round and later.generations < first.generations)
 }
 
 // A question that goes deeper than the earlier ones can't be combined with them, since they
