@@ -1,0 +1,38 @@
+#!/bin/sh
+# Runs the built program, $PROGRAM, on pedigrees that are very wide or very deep.
+set -eu
+
+# Writes a closed herd in five registries, with $1 generations of $2 animals.
+closed_herd() {
+  awk -v depth="$1" -v width="$2" '
+    function id(level, number) { return level < depth ? "R" (number % 5) ":" level "-" number : "?" }
+    function parent(level, sex) { return id(level + 1 + (rand() < 0.3), 2 * int(rand() * width / 2) + sex) }
+    BEGIN {
+      srand(1)
+      print "CA:bull", id(0, 0), id(0, 1)
+      print "CA:cow", id(0, 2), id(0, 3)
+      for (level = 0; level < depth; level++)
+        for (number = 0; number < width; number++)
+          print id(level, number), parent(level, 0), parent(level, 1)
+    }'
+}
+
+# A bad network gives the same report as a sound one.
+closed_herd 25 500 > herd
+"$PROGRAM" herd CA:bull CA:cow --depth 30 > sound
+"$PROGRAM" herd CA:bull CA:cow --depth 30 --loss 30 --repeats 20 --crash R1@400ms+3s --tries 99 > bad
+grep -q '^Shared ancestors' sound
+cmp sound bad
+
+# Half sibs whose sire has a line of 5,000 sires, which crosses a border at every step and then
+# loops back to him.
+awk 'BEGIN {
+  print "CA:bull R0:0 ?"
+  print "CA:cow R0:0 ?"
+  for (n = 0; n < 5000; n++) print "R" (n % 2) ":" n, "R" ((n + 1) % 2) ":" ((n + 1) % 5000), "?"
+}' > line
+code=0
+"$PROGRAM" line CA:bull CA:cow --depth 9223372036854775807 > out || code=$?
+test "$code" = 1
+grep -qF 'Inbreeding: 1/8 (12.50%), with errors' out
+grep -qF 'R0:0 is its own ancestor' out
