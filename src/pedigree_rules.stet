@@ -77,6 +77,7 @@ pub proof fn all_replies_give_the_combined_pedigree(
   claim every ancestor in ours { theirs.has(ancestor) }
   claim every ancestor in theirs { ours.has(ancestor) }
 
+  // Ours is a pedigree of the combined books too, and those have only one.
   prove is_pedigree(ours, mating, combined)
 
   pedigrees_agree(ours, theirs, mating, combined, mating.depth)
@@ -110,6 +111,7 @@ proof fn pedigrees_agree(
     prove every ancestor in theirs {
       if ancestor.generation == generation { ours.has(ancestor) }
     } by {
+      // The same argument, with the two sides swapped.
       next_generation_agrees(theirs, ours, mating, answers, ancestor)
     }
   }
@@ -130,8 +132,5 @@ proof fn next_generation_agrees(
 
   claim theirs.has(ancestor)
 
-  prove belongs_in(ours, ancestor, mating)
   prove appears_by(theirs, ancestor.animal, ancestor.generation)
-  prove not appears_by(ours, ancestor.animal, ancestor.generation - 1)
-  prove not appears_by(theirs, ancestor.animal, ancestor.generation - 1)
 }
