@@ -3,6 +3,7 @@ import server/scenarios { CommandResult, run_command, write_file }
 import ./herds { random_herd }
 
 const holstein: [u8] = embed "../samples/holstein.txt"
+const half_sibs = "CA:bull US:chief ?\nCA:cow US:chief ?\nUS:chief ? ?"
 const planned = "herd CA:Northstar CA:Clover"
 
 fn with_herd(herd: [u8], scene: fn()) {
@@ -46,7 +47,7 @@ test "an error in the records exits with 1" with scenarios {
 }
 
 test "the log follows a question through a crash, losses and retries" with scenarios {
-  with_herd("CA:bull US:chief ?\nCA:cow US:chief ?\nUS:chief ? ?", () => {
+  with_herd(half_sibs, () => {
     printed = run_command("herd CA:bull CA:cow --log --loss 20 --crash US@5ms+1s").stdout
     expect printed.cut_text("\n\nCalf of").0 == """
          0ms  registrar  asks about CA:bull+4 in round 1
@@ -64,6 +65,21 @@ test "the log follows a question through a crash, losses and retries" with scena
       2168ms  US         gets US:chief+3; answers US:chief
       2233ms  registrar  hears about US:chief
       """
+  })
+}
+
+test "two questions about one ancestor are combined, unless a crash comes between them"
+    with scenarios {
+  with_herd(half_sibs, () => {
+    // With this seed, they reach US at 63ms and 89ms.
+    logged = "herd CA:bull CA:cow --log --seed 4"
+    expect run_command(logged).stdout
+      .contains("89ms  US         gets US:chief+3; combines 1 question")
+    expect run_command("{logged} --crash US@70ms+1ms").stdout.count("answers US:chief") == 2
+
+    // An answer that was sent before a crash still counts.
+    printed = run_command("{logged} --crash US@64ms").stdout
+    expect printed.contains("goes down for good") and printed.contains("1/8 (12.50%), final")
   })
 }
 

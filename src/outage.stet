@@ -37,6 +37,11 @@ test "an outage has a start, and may have a length" {
   expect Outage.read(each("US", "US@", "US@soon", "US@-1s", "US@1s+", "US@1s+-1s")) is none
 }
 
+test "an outage prints as it's read" {
+  text = each("US@150ms", "US@1s+2s")
+  expect Outage.read(text) is some(outage) and "{outage}" == text
+}
+
 test "a registry is down from the start, and back at the end" {
   outage = Outage { registry: "US", start: 1s, length: 2s }
   expect [999ms, 1s, 2999ms, 3s].map(now => outage.covers(now)) == [false, true, true, false]
