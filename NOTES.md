@@ -13,3 +13,13 @@
 5. An animal that appears as its own ancestor is reported as an error, that branch ends, and the rest still counts.
 6. I always get a report, whatever is lost or crashes.
 7. If the books have no loop, a provisional fraction is never above the final one.
+
+## Other rules that a user would notice
+- Ids are compared exactly, so `us:Chief` and `US:Chief` are different animals.
+- A registry that's named in an id, but has no line of its own in the file, is silent. Naming it in `--silent` or `--crash` is refused, as a likely typing mistake.
+- An animal that's recorded twice is refused, and so is mating an animal with itself. Sexes aren't checked.
+- Nobody is asked about the last generation. So a silent registry makes a result provisional only if one of its answers is needed, and a loop that closes beyond the depth isn't seen.
+- An ancestor that's unanswered or has no record still counts where the two sides meet in it, as an animal whose parents are unknown.
+- A fragment counts only once other answers link it to the calf.
+- A message takes 10 to 100 ms of simulated time. One that reaches a registry while it's down is lost, and one that it sent before it crashed still arrives.
+- The registrar itself never crashes.
