@@ -61,3 +61,9 @@ pub fn random_herd(seed: Int, size: Int, has_loops: Bool = false) -> Text {
 
   text
 }
+
+// Returns the lines under a heading of a report, with one space between their words.
+pub fn lines_under(heading: Str, report: Str) -> List<Text> {
+  rest = report.cut_text("\n{heading}\n").1 else return []
+  rest.cut_text("\n\n").0.lines().map(line => line.words().list().join(" "))
+}

@@ -1,6 +1,6 @@
 // These tests run the real main on a simulated machine.
 import server/scenarios { CommandResult, run_command, write_file }
-import ./herds { random_herd }
+import ./herds { lines_under, random_herd }
 
 const holstein: [u8] = embed "../samples/holstein.txt"
 const half_sibs = "CA:bull US:chief ?\nCA:cow US:chief ?\nUS:chief ? ?"
@@ -142,5 +142,57 @@ test "with all replies in, the printed fraction is the combined pedigree's" (
     faults = "--loss 30 --repeats 20 --crash US@90ms+1s --tries 1000 --seed {seed}"
     (exit_code, line) = headline("herd CA:bull CA:cow --depth {depth} {faults}")
     expect exit_code == 0 and line.starts_with("Inbreeding: {fraction} (")
+  })
+}
+
+// What a report should list when NL is silent, worked out from the file's words alone.
+data Gaps { unknown: List<Text> = [], unanswered: List<Text> = [] }
+
+fn gaps_without_nl(text: Str, depth: Int) -> Gaps {
+  rows = text.lines().map(line => line.words().map(word => Text(word)))
+  var gaps = Gaps {}, seen = Set<Text>(), animals: List<Text> = ["CA:bull", "CA:cow"]
+  for generation in 1..depth {
+    for animal in replace(edit animals, []) {
+      if animal == "?" or not seen.add(animal) { continue }
+      if animal.starts_with("NL:") {
+        gaps.unanswered.push("{animal} generation {generation}")
+      } else if rows.first_where(row => row[0] == animal) is some(row) {
+        animals.extend(row[1..])
+        var missing = List<Text>()
+        if row[1] == "?" { missing.push("sire") }
+        if row[2] == "?" { missing.push("dam") }
+        if not missing.is_empty() {
+          gaps.unknown.push("{animal} {missing.join(" and ")} unknown")
+        }
+      } else {
+        gaps.unknown.push("{animal} no record in its registry")
+      }
+    }
+  }
+
+  gaps
+}
+
+test "every unanswered branch is printed, apart from the unknown parents" (seed: u32)
+    with scenarios {
+  text = random_herd(seed, 60)
+  with_herd(text, () => {
+    for depth in [3, 6, 60] {
+      expected = gaps_without_nl(text, depth)
+      ran = run_command("herd CA:bull CA:cow --depth {depth} --silent NL")
+      unanswered = lines_under("Unanswered branches", ran.stdout)
+      expect unanswered.map(line => line.words().list()[..3].join(" ")) == expected.unanswered
+      expect lines_under("Unknown parents", ran.stdout) == expected.unknown
+      expect ran.stdout.contains(", provisional\n") == not unanswered.is_empty()
+      expect ran.exit_code == if unanswered.is_empty() { 0 } else { 3 }
+    }
+  })
+}
+
+test "a silent dam in each of 300 generations has a line of her own" with scenarios {
+  sires = List.filled_by(300, n => "CA:{n} CA:{n + 1} NL:{n}\n").join("")
+  with_herd("CA:cow ? ?\n{sires}", () => {
+    expect lines_under("Unanswered branches", run_command("herd CA:0 CA:cow --depth 999").stdout)
+      == List.filled_by(300, n => "NL:{n} generation {n + 2} dam of CA:{n}")
   })
 }

@@ -7,6 +7,9 @@ import ./pedigree { Ancestor }
 type Row = List<Text>
 
 pub fn write(findings: Findings) -> Text {
+  claim result.ends_with(section("Unanswered branches", unanswered_rows(findings)))
+  claim result.contains(section("Unknown parents", unknown_rows(findings)))
+
   mating = findings.mating
   fraction = findings.inbreeding.fraction
   shared = findings.inbreeding.shared
@@ -22,8 +25,10 @@ pub fn write(findings: Findings) -> Text {
     row.share.percent(),
   ]))
   text += section("Shared only through those", indirect.map(row => ["{row.animal}"]))
-  text += section("Unknown parents", findings.ancestors.filter_map(unknown_row))
+  spec unknown_at = text.size
+  text += section("Unknown parents", unknown_rows(findings))
   text += section("Unanswered branches", unanswered_rows(findings))
+  prove appears_at(text, section("Unknown parents", unknown_rows(findings)), unknown_at)
   text
 }
 
@@ -46,6 +51,33 @@ fn describe_error(error: RecordError) -> Text {
   }
 }
 
+fn unknown_rows(findings: Findings) -> List<Row> {
+  // An animal is here only on its registry's word, and so never for a silence.
+  claim every row in result {
+    any ancestor in findings.ancestors { has_unknown_parent(ancestor) and is_about(row, ancestor) }
+  }
+
+  claim every ancestor in findings.ancestors {
+    if has_unknown_parent(ancestor) {
+      any row in result { is_about(row, ancestor) }
+    }
+  }
+
+  findings.ancestors.filter_map(unknown_row)
+}
+
+spec fn has_unknown_parent(ancestor: Ancestor) -> Bool {
+  match ancestor.parentage {
+    :answered(:recorded(parents)) => parents.sire is none or parents.dam is none
+    :answered(:no_record) => true
+    :unanswered | :beyond_depth => false
+  }
+}
+
+spec fn is_about(row: Row, ancestor: Ancestor) -> Bool {
+  row.size > 0 and row[0] == "{ancestor.animal.registry}:{ancestor.animal.name}"
+}
+
 fn unknown_row(ancestor: Ancestor) -> Row? {
   :answered(answer) = ancestor.parentage else return none
   gap = match answer {
@@ -60,6 +92,10 @@ fn unknown_row(ancestor: Ancestor) -> Row? {
 }
 
 fn unanswered_rows(findings: Findings) -> List<Row> {
+  // Each unanswered ancestor has a row, in whatever generation, and nobody else has.
+  spec unanswered = findings.ancestors.filter(ancestor => ancestor.parentage is :unanswered)
+  claim result.size == unanswered.size and every at, row in result { is_about(row, unanswered[at]) }
+
   roles = parent_roles(findings)
   findings.ancestors.filter(ancestor => ancestor.parentage is :unanswered).map(ancestor => [
     "{ancestor.animal}",
