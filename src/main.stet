@@ -47,6 +47,28 @@ fn read_books(path: Path) -> Books {
 
 // Returns what to print, and the exit code.
 fn inquire(options: Options) -> (Text, u8) {
+  // Every option reaches the simulation, whichever others are given with it.
+  claim before simulation.run(given, mating, tries, conditions) {
+    last read_books returned found
+      and identical(given, found)
+      and mating == Mating { sire: options.sire, dam: options.dam, depth: options.depth }
+      and tries == options.tries
+      and conditions.seed == options.seed
+      and conditions.loss == options.loss
+      and conditions.repeats == options.repeats
+      and conditions.outages.size == options.silent.size + options.crash.size
+      and (every registry in options.silent { conditions.outages.has(Outage { registry }) })
+      and (every crash in options.crash { conditions.outages.has(crash) })
+  }
+
+  // The report and the exit code are about the whole pedigree that the simulation gathered.
+  claim if succeeds {
+    any simulation.run(_, mating, _, _) returned outcome {
+      findings = Findings(mating, outcome.ancestors)
+      result.0.ends_with(report.write(findings)) and result.1 == findings.verdict().exit_code
+    }
+  }
+
   all_books = read_books(options.books.path())
   outages = options.silent.map(registry => Outage { registry }) + options.crash
   if outages.first_where(outage => not all_books.has(outage.registry)) is some(stray) {

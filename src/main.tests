@@ -83,6 +83,45 @@ test "two questions about one ancestor are combined, unless a crash comes betwee
   })
 }
 
+test "--repeats delivers messages twice, and changes no report" with scenarios {
+  with_herd("CA:bull ? ?\nCA:cow ? ?", () => {
+    mating = "herd CA:bull CA:cow"
+    for (percent, copies) in [(0, 1), (100, 2)] {
+      printed = run_command("{mating} --log --repeats {percent}").stdout
+      expect printed.count("gets CA:bull+4") == copies
+      expect printed.count("answers CA:bull") == 1
+      expect printed.count("hears about CA:bull") == copies
+      expect printed.ends_with(run_command(mating).stdout)
+    }
+  })
+}
+
+test "--tries is how often a silent registry is asked" with scenarios {
+  with_herd(half_sibs, () => {
+    for (option, tries) in [("", 5), ("--tries 1", 1), ("--tries 12", 12)] {
+      printed = run_command("herd CA:bull CA:cow --log --silent US {option}").stdout
+      expect printed.count("asks about US:chief") == tries
+    }
+  })
+}
+
+fn unanswered_with(options: Str) -> Text {
+  printed = run_command("herd CA:bull CA:cow {options}").stdout
+  lines_under("Unanswered branches", printed).map(line => Text(line.cut(' ').0)).join(" ")
+}
+
+test "every --silent and --crash counts, in any mixture" with scenarios {
+  with_herd("CA:bull A:a B:b\nCA:cow C:c D:d\nA:a ? ?\nB:b ? ?\nC:c ? ?\nD:d ? ?", () => {
+    expect unanswered_with("--silent A --crash B@5ms") == "A:a B:b"
+    expect unanswered_with("--crash A@5ms --silent B --crash C@1ms --silent D") == "A:a B:b C:c D:d"
+    expect unanswered_with("--silent A --crash B@5ms+2s") == "A:a"
+
+    // The end of one outage doesn't end another.
+    expect unanswered_with("--silent A --crash A@5ms+1ms") == "A:a"
+    expect unanswered_with("--crash A@0s+1s --crash A@1s") == "A:a"
+  })
+}
+
 fn is_refused(arguments: Str, reason: Str) -> Bool {
   ran = run_command(arguments)
   ran.exit_code == 2 and ran.stdout.is_empty() and ran.stderr.contains(reason)

@@ -70,6 +70,18 @@ test "retries make up for registries that crash and come back" (
     == pedigree_of(text, depth)
 }
 
+test "a registry misses a question exactly when one of its outages covers it" (seed: u32) {
+  outages = random_outages(seed, are_mended: false)
+  conditions = Conditions { seed, repeats: 20, outages }
+  log = run(books.parse(random_herd(seed, 30)), bull_and_cow(12), 3, conditions).log
+  expect log.map(((time, _)) => time).is_sorted()
+  for (time, event) in log {
+    down = outages.filter(outage => outage.covers(time)).map(outage => outage.registry)
+    if event is :handled(question, _) { expect not down.has(question.animal.registry) }
+    if event is :unheard(question) { expect down.has(question.animal.registry) }
+  }
+}
+
 test "a silent registry leaves just its own animals unanswered" (seed: u32, depth: Depth) {
   conditions = Conditions { seed, outages: [Outage { registry: "US" }] }
   for found in run(
