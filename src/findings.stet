@@ -14,6 +14,20 @@ pub data Findings {
 }
 
 pub fn Findings.new(take mating: Mating, take ancestors: List<Ancestor>) -> Findings {
+  spec whole = Family(old mating, old ancestors)
+  claim result.mating == mating and result.ancestors == ancestors
+  claim result.inbreeding == inbreeding.calculate(whole)
+
+  // Each link that's left out of the fraction is an error, and no other link is.
+  claim every found: Loop {
+    result.errors.has(:own_ancestor(found)) == whole.loops.has(found)
+  }
+
+  claim every mate: Animal {
+    result.errors.has(:unrecorded_mate(mate))
+      == ancestors.has(Ancestor { animal: mate, generation: 1, parentage: :answered(:no_record) })
+  }
+
   family = Family(mating, ancestors)
   var errors = family.loops.map(found => RecordError.own_ancestor(found))
 

@@ -19,6 +19,7 @@ pub data Ancestor { animal: Animal, generation: Generations, parentage: Parentag
 // Returns the parents that the pedigree includes, with the sire first.
 pub fn Ancestor.parents(self) -> List<Animal> {
   claim every animal: Animal { result.has(animal) == rules.is_parent(animal, self) }
+  claim result == rules.parents_of(self)
 
   if @parentage is :answered(:recorded(parents)) { parents.known() } else { [] }
 }

@@ -41,6 +41,19 @@ pub spec fn is_parent(animal: Animal, child: Ancestor) -> Bool {
     and (parents.sire == animal or parents.dam == animal)
 }
 
+// An animal that a record names as both parents is here twice.
+pub spec fn parents_of(child: Ancestor) -> [Animal] {
+  claim result.size <= 2
+  claim every animal: Animal { result.has(animal) == is_parent(animal, child) }
+
+  :answered(:recorded(parents)) = child.parentage else return []
+  match (parents.sire, parents.dam) {
+    (some(sire), some(dam)) => [sire, dam]
+    (some(only), none) | (none, some(only)) => [only]
+    (none, none) => []
+  }
+}
+
 pub spec fn has_parents_in(ancestors: [Ancestor], child: Ancestor) -> Bool {
   every animal: Animal {
     if is_parent(animal, child) { appears_by(ancestors, animal, child.generation + 1) }
