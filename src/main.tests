@@ -166,6 +166,12 @@ fn kinship(rows: [List<Text>], a: Str, b: Str) -> Int {
   (kinship(rows, younger[1], other) + kinship(rows, younger[2], other)) / 2
 }
 
+fn calf_fraction(rows: [List<Text>]) -> Text {
+  units = kinship(rows, "CA:bull", "CA:cow")
+  common = units.gcd(one)
+  if units == 0 { "0" } else { "{units / common}/{one / common}" }
+}
+
 type Depth = Int where 1 <= it <= 9
 
 test "with all replies in, the printed fraction is the combined pedigree's" (
@@ -173,14 +179,55 @@ test "with all replies in, the printed fraction is the combined pedigree's" (
   depth: Depth,
 ) with scenarios {
   text = random_herd(seed, 14)
-  expected = kinship(rows_within(text, depth), "CA:bull", "CA:cow")
-  common = expected.gcd(one)
-  fraction = if expected == 0 { "0" } else { "{expected / common}/{one / common}" }
+  fraction = calf_fraction(rows_within(text, depth))
 
   with_herd(text, () => {
     faults = "--loss 30 --repeats 20 --crash US@90ms+1s --tries 1000 --seed {seed}"
     (exit_code, line) = headline("herd CA:bull CA:cow --depth {depth} {faults}")
     expect exit_code == 0 and line.starts_with("Inbreeding: {fraction} (")
+  })
+}
+
+// Follows the rows from the calf, sires before dams, and cuts each link back to the current line.
+data Walk { line: List<Text> = [], finished: List<List<Text>> = [], cut: List<(Text, Text)> = [] }
+
+fn Walk.follow(edit self, rows: [List<Text>], animal: Str) {
+  if @finished.any(done => done[0] == animal) { return }
+  var row = rows.first_where(found => found[0] == animal) else return
+  @line.push(animal)
+  for column in 1..=2 {
+    if @line.has(row[column]) {
+      @cut.push_unique((animal, replace(edit row[column], "?")))
+    } else {
+      @follow(rows, row[column])
+    }
+  }
+
+  _ = @line.pop()
+  @finished.push(row)
+}
+
+// Returns the child and the parent that an error says the branch ends at.
+fn ended_link(error: Str) -> (Text, Text) {
+  [.., child, "child", "of", parent, "where", "the", "branch", "ends"] =
+    error.words().list() else panic("a loop's error ends with its link")
+  (child.trim_suffix(","), parent.trim_suffix(","))
+}
+
+test "the printed errors name just the links that lead back, and all the rest count" (
+  seed: u32,
+  depth: Depth,
+) with scenarios {
+  text = random_herd(seed, 14, has_loops: true)
+  var walk = Walk {}
+  for mate in ["CA:bull", "CA:cow"] { walk.follow(rows_within(text, depth), mate) }
+
+  with_herd(text, () => {
+    ran = run_command("herd CA:bull CA:cow --depth {depth}")
+    expect lines_under("Errors", ran.stdout).map(error => ended_link(error)).sorted()
+      == walk.cut.sorted()
+    expect ran.stdout.contains("Inbreeding: {calf_fraction(walk.finished.reversed())} (")
+    expect ran.exit_code == if walk.cut.is_empty() { 0 } else { 1 }
   })
 }
 

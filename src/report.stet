@@ -9,6 +9,7 @@ type Row = List<Text>
 pub fn write(findings: Findings) -> Text {
   claim result.ends_with(section("Unanswered branches", unanswered_rows(findings)))
   claim result.contains(section("Unknown parents", unknown_rows(findings)))
+  claim result.contains(section("Errors", error_rows(findings)))
 
   mating = findings.mating
   fraction = findings.inbreeding.fraction
@@ -18,7 +19,8 @@ pub fn write(findings: Findings) -> Text {
 
   var text = "Calf of {mating.sire} and {mating.dam}, traced to generation {mating.depth}\n"
   text += "Inbreeding: {fraction} ({fraction.percent()}), {findings.verdict().words}\n"
-  text += section("Errors", findings.errors.map(error => [describe_error(error)]))
+  spec errors_at = text.size
+  text += section("Errors", error_rows(findings))
   text += section("Shared ancestors", contributing.map(row => [
     "{row.animal}",
     "{row.share}",
@@ -28,6 +30,7 @@ pub fn write(findings: Findings) -> Text {
   spec unknown_at = text.size
   text += section("Unknown parents", unknown_rows(findings))
   text += section("Unanswered branches", unanswered_rows(findings))
+  prove appears_at(text, section("Errors", error_rows(findings)), errors_at)
   prove appears_at(text, section("Unknown parents", unknown_rows(findings)), unknown_at)
   text
 }
@@ -38,6 +41,13 @@ fn section(title: Str, rows: [Row]) -> Text {
   var text = "\n{title}\n"
   for line in unicode.format_table(rows, []).lines() { text.add("  {line}\n") }
   text
+}
+
+fn error_rows(findings: Findings) -> List<Row> {
+  claim result.size == findings.errors.size
+    and every at, row in result { row == [describe_error(findings.errors[at])] }
+
+  findings.errors.map(error => [describe_error(error)])
 }
 
 fn describe_error(error: RecordError) -> Text {

@@ -1,5 +1,5 @@
 import ./books
-import ./herds { bull_and_cow, combined }
+import ./herds { bull_and_cow, combined, lines_under }
 
 // Reports on these books as if the Dutch registry hadn't answered.
 fn report_on(text: Str) -> Text {
@@ -63,6 +63,16 @@ test "a loop is an error, and the rest of the pedigree still counts" {
       US:b     dam unknown
 
     """
+}
+
+test "each of several loops is an error, even two that end at one animal" {
+  text = report_on("CA:bull US:a ?\nUS:a US:a CA:bull\nCA:cow US:a CA:cow")
+  expect text.contains("Inbreeding: 1/8 (12.50%), with errors\n")
+  expect lines_under("Errors", text) == [
+    "US:a is its own ancestor: US:a, child of US:a, where the branch ends",
+    "CA:bull is its own ancestor: CA:bull, child of US:a, child of CA:bull, where the branch ends",
+    "CA:cow is its own ancestor: CA:cow, child of CA:cow, where the branch ends",
+  ]
 }
 
 test "a sire or dam with no record is an error, which doesn't hide a silence" {
