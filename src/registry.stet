@@ -36,6 +36,14 @@ pub fn Registry.receive(edit self, question: Question) -> Response {
     if (old self).remembers(earlier) { @remembers(earlier) }
   }
 
+  // It starts to remember a question only once it has done all that the question asks. So what's
+  // combined with that one later loses nothing.
+  claim every later: Question {
+    if @remembers(later) and not (old self).remembers(later) {
+      result.fragment.answers.has(later.animal) and @has_followed_up(later, result.referrals)
+    }
+  }
+
   // A misdirected question is passed on as it is. Any other referral asks for fewer generations,
   // so none can go around a loop forever.
   claim every referral in result.referrals {
@@ -50,6 +58,12 @@ pub fn Registry.receive(edit self, question: Question) -> Response {
     invariant questions.first() == question and 0 <= next <= questions.size
     invariant every later in questions { is_within(later, question) }
     invariant every referral in referrals { is_within(referral, question) }
+    invariant every later: Question {
+      if @remembers(later) and not (old self).remembers(later) {
+        answers.has(later.animal) and @has_followed_up(later, referrals + questions[next..])
+      }
+    }
+
     invariant if next == 0
         or (question.animal.registry == @code and (old self).remembers(question)) {
       questions.size == 1
@@ -90,6 +104,30 @@ pub spec fn Registry.remembers(self, question: Question) -> Bool {
   @traced.has(key) and question.generations <= @traced[key]
 }
 
+// Each parent that the question reaches has been traced here, or else is among those `sent`, for
+// all the generations that are left.
+pub spec fn Registry.has_followed_up(self, question: Question, sent: [Question]) -> Bool {
+  every next: Question {
+    if follows(next, question, @book) {
+      (next.animal.registry == @code and @remembers(next))
+        or any referral in sent { covers(referral, next) }
+    }
+  }
+}
+
+pub spec fn follows(next: Question, question: Question, book: Book) -> Bool {
+  book.get(question.animal) is some(parents)
+    and (parents.sire == next.animal or parents.dam == next.animal)
+    and next.round == question.round
+    and next.generations < question.generations
+}
+
+pub spec fn covers(deeper: Question, question: Question) -> Bool {
+  deeper.round == question.round
+    and deeper.animal == question.animal
+    and deeper.generations >= question.generations
+}
+
 pub spec fn is_within(later: Question, first: Question) -> Bool {
   later == first or (later.round == first.round and later.generations < first.generations)
 }
@@ -115,6 +153,13 @@ fn follow_ups(question: Question, answer: Answer) -> List<Question> {
 pub fn Registry.crash(edit self) { @traced.clear() }
 
 pub fn Response.messages(self) -> List<Message> {
+  claim every question: Question { result.has(:question(question)) == @referrals.has(question) }
+  claim every message in result {
+    if message is :fragment(sent) { identical(sent, @fragment) }
+  }
+
+  claim @fragment.answers.is_empty() or any message in result { message is :fragment(_) }
+
   var outgoing = @referrals.map(referral => Message.question(referral))
   if not @fragment.answers.is_empty() { outgoing.push(:fragment(@fragment)) }
   outgoing
