@@ -27,6 +27,7 @@ pub fn Ancestor.parents(self) -> List<Animal> {
 // Lists each of the calf's ancestors once, nearest first.
 pub fn assemble(mating: Mating, answers: Answers) -> List<Ancestor> {
   claim rules.is_pedigree(result, mating, answers)
+  claim rules.is_in_order(result, mating)
 
   var chart = Chart {}, next = 0
   chart.add(look_up(mating.sire, 1, mating.depth, answers))
@@ -35,11 +36,16 @@ pub fn assemble(mating: Mating, answers: Answers) -> List<Ancestor> {
   // Going breadth first finds each animal in its nearest generation.
   while next < chart.ancestors.size {
     invariant chart.is_traced_to(next, mating, answers)
+    invariant chart.animals() == rules.mentioned_by(chart.ancestors[..next], mating)
+    invariant rules.is_in_order(chart.ancestors[..next], mating)
 
+    spec traced = chart.ancestors[..next]
     child = chart.ancestors[next]
     parents = child.parents()
     for at, parent in parents {
       invariant chart.is_traced_to(next, mating, answers) and chart.ancestors.get(next) == child
+      invariant chart.ancestors[..next] == traced
+      invariant chart.animals() == rules.with_new(rules.mentioned_by(traced, mating), parents[..at])
       invariant every done in parents[..at] {
         rules.appears_by(chart.ancestors, done, child.generation + 1)
       }
@@ -48,6 +54,7 @@ pub fn assemble(mating: Mating, answers: Answers) -> List<Ancestor> {
       prove rules.appears_by(chart.ancestors, parent, child.generation + 1)
     }
 
+    prove chart.ancestors[..next + 1] == traced + [child]
     next += 1
   }
 
@@ -73,6 +80,8 @@ type Chart { ancestors: List<Ancestor> = [], listed: Set<Animal> = Set() }
     @listed.has(animal) == any ancestor in @ancestors { ancestor.animal == animal }
   }
   claim rules.has_no_repeats(@ancestors)
+
+spec fn Chart.animals(self) -> [Animal] { @ancestors.map(ancestor => ancestor.animal) }
 
 // The chart is a pedigree, except that those from `next` on may still lack their parents.
 spec fn Chart.is_traced_to(self, next: Int, mating: Mating, answers: Answers) -> Bool {

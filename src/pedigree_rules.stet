@@ -70,12 +70,34 @@ pub spec fn belongs_in(ancestors: [Ancestor], ancestor: Ancestor, mating: Mating
   }
 }
 
+// Animals are listed in the order that they're first mentioned, which no delay can change.
+pub spec fn is_in_order(ancestors: [Ancestor], mating: Mating) -> Bool {
+  every at, ancestor in ancestors {
+    mentioned_by(ancestors[..at], mating).get(at) == ancestor.animal
+  }
+}
+
+pub spec fn mentioned_by(ancestors: [Ancestor], mating: Mating) -> [Animal] {
+  last = ancestors.last() else return with_new([mating.sire], [mating.dam])
+  with_new(mentioned_by(ancestors[..ancestors.size - 1], mating), parents_of(last))
+}
+
+pub spec fn with_new(listed: [Animal], animals: [Animal]) -> [Animal] {
+  last = animals.last() else return listed
+  earlier = with_new(listed, animals[..animals.size - 1])
+  if earlier.has(last) { earlier } else { earlier + [last] }
+}
+
+pub spec fn has_all_replies(ancestors: [Ancestor]) -> Bool {
+  every ancestor in ancestors { ancestor.parentage is not :unanswered }
+}
+
 pub spec fn is_part_of(gathered: Answers, combined: Answers) -> Bool {
   every animal, answer in gathered { combined.get(animal) == answer }
 }
 
 // If nothing is unanswered, the gathered answers give the same ancestors as the combined books do,
-// each in the same generation and with the same parents.
+// in the same order, and each in the same generation and with the same parents.
 pub proof fn all_replies_give_the_combined_pedigree(
   mating: Mating,
   gathered: Answers,
@@ -85,15 +107,31 @@ pub proof fn all_replies_give_the_combined_pedigree(
 ) {
   require is_part_of(gathered, combined)
   require is_pedigree(ours, mating, gathered), is_pedigree(theirs, mating, combined)
-  require every ancestor in ours { ancestor.parentage is not :unanswered }
+  require is_in_order(ours, mating), is_in_order(theirs, mating), has_all_replies(ours)
 
-  claim every ancestor in ours { theirs.has(ancestor) }
-  claim every ancestor in theirs { ours.has(ancestor) }
+  claim ours == theirs
 
   // Ours is a pedigree of the combined books too, and those have only one.
   prove is_pedigree(ours, mating, combined)
 
   pedigrees_agree(ours, theirs, mating, combined, mating.depth)
+  orders_agree(ours, theirs, mating, min(ours.size, theirs.size))
+  prove if ours.size < theirs.size { not ours.has(theirs[ours.size]) }
+  prove if theirs.size < ours.size { not theirs.has(ours[theirs.size]) }
+}
+
+proof fn orders_agree(ours: [Ancestor], theirs: [Ancestor], mating: Mating, count: Int) {
+  require is_in_order(ours, mating), is_in_order(theirs, mating), has_no_repeats(theirs)
+  require every ancestor in ours { theirs.has(ancestor) }
+  require 0 <= count <= min(ours.size, theirs.size)
+
+  claim ours[..count] == theirs[..count]
+
+  if count > 0 {
+    orders_agree(ours, theirs, mating, count - 1)
+    prove ours[count - 1].animal == theirs[count - 1].animal
+    prove ours[count - 1] == theirs[count - 1]
+  }
 }
 
 spec fn is_included(ours: [Ancestor], theirs: [Ancestor], generation: Int) -> Bool {
