@@ -20,8 +20,16 @@ pub fn Network.new(seed: Int, loss: Percent, repeats: Percent) -> Network {
   Network { rng: random.new(seed), loss, repeats }
 }
 
+pub spec fn Network.deliveries(self) -> [Delivery] { @in_flight.items() }
+
 // Returns false if the message is lost. That's for the log, and no node is told.
 pub fn Network.send(edit self, message: Message, now: Duration) -> Bool {
+  // It makes no message up, and changes none.
+  claim every delivery in @deliveries() {
+    identical(delivery.message, message)
+      or any earlier in (old self).deliveries() { identical(earlier, delivery) }
+  }
+
   if @rng.below(100) < @loss { return false }
 
   copies = if @rng.below(100) < @repeats { 2 } else { 1 }
@@ -35,6 +43,12 @@ pub fn Network.send(edit self, message: Message, now: Duration) -> Bool {
 
 // Returns the next message to arrive, unless none does by the deadline.
 pub fn Network.deliver_by(edit self, deadline: Duration) -> Delivery? {
+  claim if result is some(delivery) {
+    is_permutation(@deliveries() + [delivery], (old self).deliveries())
+  } else {
+    identical(self, old self)
+  }
+
   if (try @in_flight.peek()).time > deadline { return none }
   @in_flight.pop(is_earlier)
 }

@@ -1,5 +1,5 @@
-// Says what a pedigree is, without saying how it's assembled, and proves that one with all its
-// replies in is the combined pedigree.
+// Says what a pedigree is, without saying how it's assembled, and proves that any answers have
+// only one.
 import ./animals { Animal }
 import ./pedigree { Ancestor, Answers, Mating }
 
@@ -92,29 +92,18 @@ pub spec fn has_all_replies(ancestors: [Ancestor]) -> Bool {
   every ancestor in ancestors { ancestor.parentage is not :unanswered }
 }
 
-pub spec fn is_part_of(gathered: Answers, combined: Answers) -> Bool {
-  every animal, answer in gathered { combined.get(animal) == answer }
-}
-
-// If nothing is unanswered, the gathered answers give the same ancestors as the combined books do,
-// in the same order, and each in the same generation and with the same parents.
-pub proof fn all_replies_give_the_combined_pedigree(
-  mating: Mating,
-  gathered: Answers,
-  combined: Answers,
+pub proof fn answers_have_one_pedigree(
   ours: [Ancestor],
   theirs: [Ancestor],
+  mating: Mating,
+  answers: Answers,
 ) {
-  require is_part_of(gathered, combined)
-  require is_pedigree(ours, mating, gathered), is_pedigree(theirs, mating, combined)
-  require is_in_order(ours, mating), is_in_order(theirs, mating), has_all_replies(ours)
+  require is_pedigree(ours, mating, answers), is_pedigree(theirs, mating, answers)
+  require is_in_order(ours, mating), is_in_order(theirs, mating)
 
   claim ours == theirs
 
-  // Ours is a pedigree of the combined books too, and those have only one.
-  prove is_pedigree(ours, mating, combined)
-
-  pedigrees_agree(ours, theirs, mating, combined, mating.depth)
+  pedigrees_agree(ours, theirs, mating, answers, mating.depth)
   orders_agree(ours, theirs, mating, min(ours.size, theirs.size))
   prove if ours.size < theirs.size { not ours.has(theirs[ours.size]) }
   prove if theirs.size < ours.size { not theirs.has(ours[theirs.size]) }

@@ -12,13 +12,14 @@ pub type Tries = Int where it >= 1
 // Times count from the start of the inquiry.
 pub type Registrar {
   inquiry: Int,
-  mating: Mating,
+  pub readonly mating: Mating,
   max_tries: Tries,
-  answers: Answers = Map(),
+  pub readonly answers: Answers = Map(),
   tries: Map<Animal, Int> = Map(),
   pub readonly rounds: Int = 0,
   pub readonly deadline: Duration = 0s,
 }
+  claim every method { @mating == old @mating }
 
 pub fn Registrar.new(inquiry: Int, take mating: Mating, max_tries: Tries) -> Registrar {
   Registrar { inquiry, mating, max_tries }

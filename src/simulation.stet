@@ -1,9 +1,11 @@
 // Runs one inquiry: a registrar and the registries, on the simulated network.
 import ./books { Books }
+import ./inquiry_rules as rules
 import ./messages { Fragment, Message, Question }
 import ./network { Network, Percent }
 import ./outage { Outage }
-import ./pedigree { Ancestor, Mating }
+import ./pedigree { Ancestor, Answers, Mating }
+import ./pedigree_rules { has_all_replies }
 import ./registrar { Registrar, Tries }
 import ./registry { Registry, Response }
 
@@ -33,16 +35,37 @@ type World {
   begun: List<Outage> = [],
   now: Duration = 0s,
   log: List<(Duration, Event)> = [],
+  books: ProofOnly<Books>,
 }
+  // Each registry has its own book, and all that's been gathered or is on its way is true.
+  claim every code, registry in @registries {
+    registry.code == code and @books.get(code) is some(book) and identical(registry.book, book)
+  }
+  claim rules.are_true(@registrar.answers, @books)
+  claim every delivery in @network.deliveries() { rules.is_truthful(delivery.message, @books) }
+  claim every method {
+    identical(@books, old @books) and @registrar.mating == old @registrar.mating
+  }
 
 pub fn run(books: Books, mating: Mating, tries: Tries, conditions: Conditions) -> Outcome {
   require conditions.outages.all(outage => books.has(outage.registry))
+
+  // Whatever is lost, repeated, delayed or crashes, each answer is what the books say.
+  claim rules.is_gathered_from(result.ancestors, mating, books)
+
+  // With all replies in, the pedigree is exactly the combined one.
+  claim every combined: Answers {
+    if rules.is_combined(combined, mating, books) and has_all_replies(result.ancestors) {
+      if pedigree.assemble(mating, combined) returns whole { result.ancestors == whole }
+    }
+  }
 
   var world = World {
     registrar: Registrar(inquiry: 1, mating: mating, max_tries: tries),
     registries: Map.of_pairs(books.map((code, book) => (Text(code), Registry(code, book)))),
     network: Network(conditions.seed, conditions.loss, conditions.repeats),
     upcoming: conditions.outages.sorted_by(outage => outage.start).reversed(),
+    books: proof_only(books),
   }
 
   while world.begin_round() {
@@ -52,7 +75,25 @@ pub fn run(books: Books, mating: Mating, tries: Tries, conditions: Conditions) -
     }
   }
 
-  Outcome { ancestors: world.registrar.ancestors(), rounds: world.registrar.rounds, log: world.log }
+  ancestors = world.registrar.ancestors()
+  prove every combined: Answers {
+    if rules.is_combined(combined, mating, books)
+        and has_all_replies(ancestors)
+        and pedigree.assemble(mating, combined) returns whole {
+      ancestors == whole
+    }
+  } by {
+    rules.true_replies_give_the_combined_pedigree(
+      mating,
+      books,
+      world.registrar.answers,
+      combined,
+      ancestors,
+      pedigree.assemble(mating, combined),
+    )
+  }
+
+  Outcome { ancestors, rounds: world.registrar.rounds, log: world.log }
 }
 
 // Returns false if the registrar has nothing more to ask.
@@ -80,6 +121,8 @@ fn World.advance_to(edit self, time: Duration) {
 }
 
 fn World.deliver(edit self, message: Message) {
+  proved require rules.is_truthful(message, @books)
+
   match message {
     :question(question) if not @is_listening(question.animal.registry) =>
       @record(:unheard(question))
@@ -101,6 +144,8 @@ fn World.is_listening(self, code: Str) -> Bool {
 }
 
 fn World.send(edit self, message: Message) {
+  proved require rules.is_truthful(message, @books)
+
   if not @network.send(message, @now) { @record(:lost(message)) }
 }
 
