@@ -1,9 +1,9 @@
 // Says how what an inquiry gathers stands to the books, which no one node can see all of.
 import ./animals { Animal, Answer }
-import ./books { Books }
+import ./books { Book, Books }
 import ./messages { Message }
 import ./pedigree { Ancestor, Answers, Mating }
-import ./pedigree_rules { has_all_replies, is_in_order, is_pedigree }
+import ./pedigree_rules { has_all_replies, is_in_order, is_pedigree, parents_of }
 
 pub spec fn books_say(books: Books, animal: Animal) -> Answer {
   book = books.get(animal.registry) else return :no_record
@@ -81,4 +81,53 @@ pub proof fn true_replies_give_the_combined_pedigree(
   prove is_pedigree(ours, mating, combined)
 
   pedigree_rules.answers_have_one_pedigree(ours, theirs, mating, combined)
+}
+
+// Every animal that an inquiry could come to ask about.
+pub spec fn named_in(books: Books, mating: Mating) -> [Animal] {
+  opaque
+
+  claim result.has(mating.sire) and result.has(mating.dam)
+  claim every _, book in books {
+    every parent in parents_in(book) { result.has(parent) }
+  }
+
+  [mating.sire, mating.dam] + books.entry_list().flat_map(book => parents_in(book.value))
+}
+
+spec fn parents_in(book: Book) -> [Animal] {
+  claim every _, parents in book {
+    (if parents.sire is some(sire) { result.has(sire) })
+      and (if parents.dam is some(dam) { result.has(dam) })
+  }
+
+  book.entry_list().filter_map(record => record.value.sire)
+    + book.entry_list().filter_map(record => record.value.dam)
+}
+
+pub proof fn ancestors_are_named(
+  ancestors: [Ancestor],
+  mating: Mating,
+  books: Books,
+  answers: Answers,
+) {
+  require are_true(answers, books), is_pedigree(ancestors, mating, answers)
+
+  claim every ancestor in ancestors { named_in(books, mating).has(ancestor.animal) }
+
+  prove every child in ancestors {
+    every parent in parents_of(child) { named_in(books, mating).has(parent) }
+  } by {
+    parents_are_named(child, mating, books)
+  }
+}
+
+proof fn parents_are_named(child: Ancestor, mating: Mating, books: Books) {
+  require if child.parentage is :answered(answer) { answer == books_say(books, child.animal) }
+
+  claim every parent in parents_of(child) { named_in(books, mating).has(parent) }
+
+  if books.get(child.animal.registry) is some(book) {
+    prove every parent in parents_of(child) { parents_in(book).has(parent) }
+  }
 }

@@ -13,3 +13,13 @@ pub data Question { round: Round, animal: Animal, generations: Generations }
 pub data Fragment { inquiry: Int, answers: Answers }
 
 pub type Message = question(Question) | fragment(Fragment)
+
+// A bound on the deliveries that a message can lead to, which shows that a round's traffic dies
+// out. It's large enough for two referrals and a fragment to arrive twice each.
+pub spec fn Question.weight(self) -> Int { 8 * Int(8).power(@generations - 1) }
+
+pub spec fn Message.weight(self) -> Int {
+  claim result >= 1
+
+  if self is :question(question) { question.weight() } else { 1 }
+}

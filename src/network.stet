@@ -22,6 +22,12 @@ pub fn Network.new(seed: Int, loss: Percent, repeats: Percent) -> Network {
 
 pub spec fn Network.deliveries(self) -> [Delivery] { @in_flight.items() }
 
+pub spec fn Network.weight(self) -> Int {
+  claim result >= 0
+
+  @deliveries().sum(delivery => delivery.message.weight())
+}
+
 // Returns false if the message is lost. That's for the log, and no node is told.
 pub fn Network.send(edit self, message: Message, now: Duration) -> Bool {
   // It makes no message up, and changes none.
@@ -29,6 +35,8 @@ pub fn Network.send(edit self, message: Message, now: Duration) -> Bool {
     identical(delivery.message, message)
       or any earlier in (old self).deliveries() { identical(earlier, delivery) }
   }
+
+  claim @weight() <= (old self).weight() + 2 * message.weight()
 
   if @rng.below(100) < @loss { return false }
 
@@ -45,6 +53,7 @@ pub fn Network.send(edit self, message: Message, now: Duration) -> Bool {
 pub fn Network.deliver_by(edit self, deadline: Duration) -> Delivery? {
   claim if result is some(delivery) {
     is_permutation(@deliveries() + [delivery], (old self).deliveries())
+      and @weight() + delivery.message.weight() == (old self).weight()
   } else {
     identical(self, old self)
   }

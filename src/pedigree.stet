@@ -28,6 +28,7 @@ pub fn Ancestor.parents(self) -> List<Animal> {
 pub fn assemble(mating: Mating, answers: Answers) -> List<Ancestor> {
   claim rules.is_pedigree(result, mating, answers)
   claim rules.is_in_order(result, mating)
+  claim terminates
 
   var chart = Chart {}, next = 0
   chart.add(look_up(mating.sire, 1, mating.depth, answers))
@@ -38,14 +39,18 @@ pub fn assemble(mating: Mating, answers: Answers) -> List<Ancestor> {
     invariant chart.is_traced_to(next, mating, answers)
     invariant chart.animals() == rules.mentioned_by(chart.ancestors[..next], mating)
     invariant rules.is_in_order(chart.ancestors[..next], mating)
+    decreases chart.work_left(next, mating.depth)
 
     spec traced = chart.ancestors[..next]
     child = chart.ancestors[next]
+    spec waiting = chart.work_left(next, mating.depth)
     parents = child.parents()
     for at, parent in parents {
       invariant chart.is_traced_to(next, mating, answers) and chart.ancestors.get(next) == child
       invariant chart.ancestors[..next] == traced
       invariant chart.animals() == rules.with_new(rules.mentioned_by(traced, mating), parents[..at])
+      invariant chart.work_left(next, mating.depth)
+        <= waiting + at * Int(3).power(mating.depth - child.generation - 1)
       invariant every done in parents[..at] {
         rules.appears_by(chart.ancestors, done, child.generation + 1)
       }
@@ -55,6 +60,11 @@ pub fn assemble(mating: Mating, answers: Answers) -> List<Ancestor> {
     }
 
     prove chart.ancestors[..next + 1] == traced + [child]
+    prove parents.size * Int(3).power(mating.depth - child.generation - 1)
+      < Int(3).power(mating.depth - child.generation)
+    prove chart.work_left(next, mating.depth)
+      == chart.work_left(next + 1, mating.depth) + Int(3).power(mating.depth - child.generation)
+    prove chart.work_left(next + 1, mating.depth) < waiting
     next += 1
   }
 
@@ -82,6 +92,14 @@ type Chart { ancestors: List<Ancestor> = [], listed: Set<Animal> = Set() }
   claim rules.has_no_repeats(@ancestors)
 
 spec fn Chart.animals(self) -> [Animal] { @ancestors.map(ancestor => ancestor.animal) }
+
+// Tracing an ancestor adds at most two parents, each of which counts for a third as much.
+spec fn Chart.work_left(self, next: Int, depth: Int) -> Int {
+  require 0 <= next <= @ancestors.size
+  claim result >= 0
+
+  @ancestors[next..].sum(ancestor => Int(3).power(depth - ancestor.generation))
+}
 
 // The chart is a pedigree, except that those from `next` on may still lack their parents.
 spec fn Chart.is_traced_to(self, next: Int, mating: Mating, answers: Answers) -> Bool {

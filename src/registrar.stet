@@ -19,7 +19,7 @@ pub type Registrar {
   pub readonly rounds: Int = 0,
   pub readonly deadline: Duration = 0s,
 }
-  claim every method { @mating == old @mating }
+  claim every method { @mating == old @mating and @max_tries == old @max_tries }
 
 pub fn Registrar.new(inquiry: Int, take mating: Mating, max_tries: Tries) -> Registrar {
   Registrar { inquiry, mating, max_tries }
@@ -37,6 +37,8 @@ pub fn Registrar.receive(edit self, fragment: Fragment, now: Duration) {
         (old @answers).get(animal)
       }
   }
+
+  claim every animal: Animal { @tries_left(animal) == (old self).tries_left(animal) }
 
   if fragment.inquiry != @inquiry { return }
   for animal, answer in fragment.answers { @answers[animal] = answer }
@@ -58,6 +60,15 @@ pub fn Registrar.next_round(edit self, now: Duration) -> List<Question> {
     }
   }
 
+  // It asks only about unanswered ancestors, and each question uses up one of that animal's tries.
+  claim every animal: Animal { @tries_left(animal) <= (old self).tries_left(animal) }
+  claim every question in result {
+    @tries_left(question.animal) < (old self).tries_left(question.animal)
+      and any ancestor in @ancestors() {
+        ancestor.animal == question.animal and ancestor.parentage is :unanswered
+      }
+  }
+
   round = Round { inquiry: @inquiry, number: @rounds + 1 }
   questions = @ancestors().filter(ancestor => @should_ask(ancestor)).map(ancestor => Question {
     round,
@@ -71,6 +82,10 @@ pub fn Registrar.next_round(edit self, now: Duration) -> List<Question> {
   @rounds = round.number
   @deadline = now + patience
   questions
+}
+
+pub spec fn Registrar.tries_left(self, animal: Animal) -> Int {
+  max(@max_tries - (@tries.get(animal) else 0), 0)
 }
 
 fn Registrar.should_ask(self, ancestor: Ancestor) -> Bool {

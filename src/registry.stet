@@ -50,6 +50,12 @@ pub fn Registry.receive(edit self, question: Question) -> Response {
     referral.animal.registry != @code and is_within(referral, question)
   }
 
+  claim if question.animal.registry == @code {
+    4 * weight_of(result.referrals) <= question.weight()
+  }
+
+  claim terminates
+
   var answers: Answers = Map(), referrals = List<Question>(), combined = 0
 
   // Nearer generations come first, so that an animal's deepest question is the one that's traced.
@@ -73,6 +79,12 @@ pub fn Registry.receive(edit self, question: Question) -> Response {
     } else if question.animal.registry == @code {
       answers.has(question.animal) and @remembers(question)
     }
+
+    invariant if next > 0 and question.animal.registry == @code {
+      4 * (weight_of(referrals) + weight_of(questions[next..])) <= question.weight()
+    }
+
+    decreases weight_of(questions[next..])
 
     asked = questions[next]
     next += 1
@@ -132,6 +144,12 @@ pub spec fn is_within(later: Question, first: Question) -> Bool {
   later == first or (later.round == first.round and later.generations < first.generations)
 }
 
+pub spec fn weight_of(questions: [Question]) -> Int {
+  claim result >= 0
+
+  questions.sum(question => question.weight())
+}
+
 // A question that goes deeper than the earlier ones can't be combined with them, since they
 // stopped short of what it asks for.
 fn Registry.has_traced(self, question: Question) -> Bool {
@@ -144,6 +162,8 @@ fn look_up(book: Book, animal: Animal) -> Answer {
 }
 
 fn follow_ups(question: Question, answer: Answer) -> List<Question> {
+  claim 4 * weight_of(result) <= question.weight()
+
   :recorded(parents) = answer else return []
   generations = Generations.of(question.generations - 1) else return []
   parents.known().map(animal => Question { round: question.round, animal, generations })
@@ -159,6 +179,7 @@ pub fn Response.messages(self) -> List<Message> {
   }
 
   claim @fragment.answers.is_empty() or any message in result { message is :fragment(_) }
+  claim result.sum(message => message.weight()) <= weight_of(@referrals) + 1
 
   var outgoing = @referrals.map(referral => Message.question(referral))
   if not @fragment.answers.is_empty() { outgoing.push(:fragment(@fragment)) }

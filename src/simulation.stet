@@ -60,6 +60,8 @@ pub fn run(books: Books, mating: Mating, tries: Tries, conditions: Conditions) -
     }
   }
 
+  claim terminates
+
   var world = World {
     registrar: Registrar(inquiry: 1, mating: mating, max_tries: tries),
     registries: Map.of_pairs(books.map((code, book) => (Text(code), Registry(code, book)))),
@@ -69,10 +71,9 @@ pub fn run(books: Books, mating: Mating, tries: Tries, conditions: Conditions) -
   }
 
   while world.begin_round() {
-    while world.network.deliver_by(world.registrar.deadline) is some(delivery) {
-      world.advance_to(delivery.time)
-      world.deliver(delivery.message)
-    }
+    decreases world.tries_left()
+
+    world.finish_round()
   }
 
   ancestors = world.registrar.ancestors()
@@ -96,16 +97,48 @@ pub fn run(books: Books, mating: Mating, tries: Tries, conditions: Conditions) -
   Outcome { ancestors, rounds: world.registrar.rounds, log: world.log }
 }
 
+spec fn World.tries_left(self) -> Int {
+  claim result >= 0
+
+  rules.named_in(@books, @registrar.mating).sum(animal => @registrar.tries_left(animal))
+}
+
 // Returns false if the registrar has nothing more to ask.
 fn World.begin_round(edit self) -> Bool {
+  claim if result { @tries_left() < (old self).tries_left() }
+
   @advance_to(@registrar.deadline)
   questions = @registrar.next_round(@now)
+  proof rules.ancestors_are_named(
+    @registrar.ancestors(),
+    @registrar.mating,
+    @books,
+    @registrar.answers,
+  )
+  prove if not questions.is_empty() {
+    rules.named_in(@books, @registrar.mating).has(questions[0].animal)
+  }
+
+  prove if not questions.is_empty() { @tries_left() < (old self).tries_left() }
   for question in questions {
     @record(:asked(question))
     @send(:question(question))
   }
 
   not questions.is_empty()
+}
+
+// Delivers messages until the registrar's patience runs out.
+fn World.finish_round(edit self) {
+  claim @tries_left() == (old self).tries_left()
+  claim terminates
+
+  while @network.deliver_by(@registrar.deadline) is some(delivery) {
+    decreases @network.weight()
+
+    @advance_to(delivery.time)
+    @deliver(delivery.message)
+  }
 }
 
 fn World.advance_to(edit self, time: Duration) {
@@ -122,6 +155,8 @@ fn World.advance_to(edit self, time: Duration) {
 
 fn World.deliver(edit self, message: Message) {
   proved require rules.is_truthful(message, @books)
+  claim @tries_left() == (old self).tries_left()
+  claim @network.weight() < (old @network).weight() + message.weight()
 
   match message {
     :question(question) if not @is_listening(question.animal.registry) =>
@@ -129,7 +164,13 @@ fn World.deliver(edit self, message: Message) {
     :question(question) => {
       response = @registries[question.animal.registry].receive(question)
       @record(:handled(question, response))
-      for outgoing in response.messages() { @send(outgoing) }
+      outgoing = response.messages()
+      for at, next in outgoing {
+        invariant @network.weight()
+          <= (old @network).weight() + 2 * outgoing[..at].sum(sent => sent.weight())
+
+        @send(next)
+      }
     }
     :fragment(fragment) => {
       @registrar.receive(fragment, @now)
