@@ -4,6 +4,7 @@ import ./messages { Message }
 
 const min_delay_ms = 10
 const max_delay_ms = 100
+pub const max_delay = max_delay_ms * 1ms
 
 pub type Percent = Int where 0 <= it <= 100
 
@@ -11,16 +12,21 @@ pub data Delivery { time: Duration, message: Message }
 
 pub type Network {
   rng: random.Rng,
-  loss: Percent,
+  pub readonly loss: Percent,
   repeats: Percent,
   in_flight: Heap<Delivery> = Heap(),
 }
+  claim is_heap(@in_flight.items(), is_earlier)
 
 pub fn Network.new(seed: Int, loss: Percent, repeats: Percent) -> Network {
   Network { rng: random.new(seed), loss, repeats }
 }
 
 pub spec fn Network.deliveries(self) -> [Delivery] { @in_flight.items() }
+
+pub spec fn Network.holds(self, delivery: Delivery) -> Bool {
+  any held in @deliveries() { identical(held, delivery) }
+}
 
 pub spec fn Network.weight(self) -> Int {
   claim result >= 0
@@ -32,8 +38,14 @@ pub spec fn Network.weight(self) -> Int {
 pub fn Network.send(edit self, message: Message, now: Duration) -> Bool {
   // It makes no message up, and changes none.
   claim every delivery in @deliveries() {
-    identical(delivery.message, message)
-      or any earlier in (old self).deliveries() { identical(earlier, delivery) }
+    (old self).holds(delivery)
+      or (identical(delivery.message, message) and now <= delivery.time <= now + max_delay)
+  }
+
+  // It loses a message only as it's sent, and only if losses were asked for.
+  claim every delivery in (old self).deliveries() { @holds(delivery) }
+  claim @loss > 0 or any delivery in @deliveries() {
+    identical(delivery.message, message) and delivery.time <= now + max_delay
   }
 
   claim @weight() <= (old self).weight() + 2 * message.weight()
@@ -56,6 +68,10 @@ pub fn Network.deliver_by(edit self, deadline: Duration) -> Delivery? {
       and @weight() + delivery.message.weight() == (old self).weight()
   } else {
     identical(self, old self)
+  }
+
+  claim every later in @deliveries() {
+    if result is some(delivery) { delivery.time <= later.time } else { deadline < later.time }
   }
 
   if (try @in_flight.peek()).time > deadline { return none }

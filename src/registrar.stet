@@ -11,7 +11,7 @@ pub type Tries = Int where it >= 1
 
 // Times count from the start of the inquiry.
 pub type Registrar {
-  inquiry: Int,
+  pub readonly inquiry: Int,
   pub readonly mating: Mating,
   max_tries: Tries,
   pub readonly answers: Answers = Map(),
@@ -39,6 +39,7 @@ pub fn Registrar.receive(edit self, fragment: Fragment, now: Duration) {
   }
 
   claim every animal: Animal { @tries_left(animal) == (old self).tries_left(animal) }
+  claim @deadline == if fragment.inquiry == @inquiry { now + patience } else { old @deadline }
 
   if fragment.inquiry != @inquiry { return }
   for animal, answer in fragment.answers { @answers[animal] = answer }
@@ -69,6 +70,26 @@ pub fn Registrar.next_round(edit self, now: Duration) -> List<Question> {
       }
   }
 
+  // It asks about each one that has a try left, in a new round, and all the way to the depth.
+  claim every question in result {
+    question.round.inquiry == @inquiry and question.round.number == old @rounds + 1
+  }
+
+  claim every ancestor in @ancestors() {
+    if ancestor.parentage is :unanswered and (old self).tries_left(ancestor.animal) > 0 {
+      any question in result {
+        question.animal == ancestor.animal
+          and ancestor.generation + question.generations == @mating.depth
+      }
+    }
+  }
+
+  claim if result.is_empty() {
+    identical(self, old self)
+  } else {
+    @rounds == old @rounds + 1 and @deadline == now + patience
+  }
+
   round = Round { inquiry: @inquiry, number: @rounds + 1 }
   questions = @ancestors().filter(ancestor => @should_ask(ancestor)).map(ancestor => Question {
     round,
@@ -82,6 +103,10 @@ pub fn Registrar.next_round(edit self, now: Duration) -> List<Question> {
   @rounds = round.number
   @deadline = now + patience
   questions
+}
+
+pub spec fn Registrar.is_new(self) -> Bool {
+  @rounds == 0 and @answers.is_empty() and @tries.is_empty()
 }
 
 pub spec fn Registrar.tries_left(self, animal: Animal) -> Int {

@@ -1,13 +1,16 @@
 // Runs one inquiry: a registrar and the registries, on the simulated network.
+import ./animals { Animal }
 import ./books { Books }
 import ./inquiry_rules as rules
-import ./messages { Fragment, Message, Question }
-import ./network { Network, Percent }
+import ./messages { Fragment, Message, Question, Round }
+import ./network { Delivery, Network, Percent }
 import ./outage { Outage }
 import ./pedigree { Ancestor, Answers, Mating }
-import ./pedigree_rules { has_all_replies }
+import ./pedigree_rules { has_all_replies, is_parent, is_pedigree }
 import ./registrar { Registrar, Tries }
-import ./registry { Registry, Response }
+import ./registry { Registry, Response, covers, follows }
+
+part proofs/one_round
 
 pub data Conditions {
   seed: Int = 1,
@@ -60,6 +63,11 @@ pub fn run(books: Books, mating: Mating, tries: Tries, conditions: Conditions) -
     }
   }
 
+  // If nothing fails, referrals bring every reply in the first round, however they're combined.
+  spec is_faultless = conditions.loss == 0
+    and conditions.outages.is_empty()
+    and every animal in rules.named_in(books, mating) { books.has(animal.registry) }
+  claim if is_faultless { has_all_replies(result.ancestors) and result.rounds <= 1 }
   claim terminates
 
   var world = World {
@@ -71,12 +79,14 @@ pub fn run(books: Books, mating: Mating, tries: Tries, conditions: Conditions) -
   }
 
   while world.begin_round() {
+    invariant if is_faultless { world.is_ready() or world.is_done() }
     decreases world.tries_left()
 
     world.finish_round()
   }
 
   ancestors = world.registrar.ancestors()
+  proof all_have_replied(world, ancestors)
   prove every combined: Answers {
     if rules.is_combined(combined, mating, books)
         and has_all_replies(ancestors)
@@ -106,7 +116,13 @@ spec fn World.tries_left(self) -> Int {
 // Returns false if the registrar has nothing more to ask.
 fn World.begin_round(edit self) -> Bool {
   claim if result { @tries_left() < (old self).tries_left() }
+  claim if (old self).is_ready() {
+    if result { @is_on_track(@network.deliveries()) } else { @is_done() }
+  }
 
+  claim if (old self).is_done() { not result and @is_done() }
+
+  proof all_have_replied(self, @registrar.ancestors())
   @advance_to(@registrar.deadline)
   questions = @registrar.next_round(@now)
   proof rules.ancestors_are_named(
@@ -120,9 +136,39 @@ fn World.begin_round(edit self) -> Bool {
   }
 
   prove if not questions.is_empty() { @tries_left() < (old self).tries_left() }
-  for question in questions {
+  for at, question in questions {
+    invariant if (old self).is_ready() {
+      every delivery in @network.deliveries() {
+        @now <= delivery.time <= @now + network.max_delay
+          and inquiry_of(delivery.message) == @registrar.inquiry
+      }
+    }
+
+    invariant if at == 0 { identical(@network, old @network) }
+    invariant if @network.loss == 0 {
+      every sent in questions[..at] {
+        any delivery in @network.deliveries() { delivery.message == :question(sent) }
+      }
+    }
+
     @record(:asked(question))
     @send(:question(question))
+  }
+
+  proof if (old self).is_ready() {
+    prove @is_faultless()
+    prove if @registrar.mating.depth > 1 {
+      every mate in [@registrar.mating.sire, @registrar.mating.dam] {
+        any question in questions {
+          question.animal == mate and question.generations == @registrar.mating.depth - 1
+        }
+      }
+    }
+
+    prove has_begun(@registries, @network.deliveries(), @registrar.inquiry, @registrar.mating)
+    prove loses_nothing(@registries, @network.deliveries(), @registrar.answers)
+    prove if questions.is_empty() { @network.deliveries().is_empty() }
+    prove is_punctual(@network.deliveries(), @now, @registrar.deadline)
   }
 
   not questions.is_empty()
@@ -131,17 +177,32 @@ fn World.begin_round(edit self) -> Bool {
 // Delivers messages until the registrar's patience runs out.
 fn World.finish_round(edit self) {
   claim @tries_left() == (old self).tries_left()
+  claim if (old self).is_on_track((old @network).deliveries()) { @is_done() }
   claim terminates
 
   while @network.deliver_by(@registrar.deadline) is some(delivery) {
+    invariant if (old self).is_on_track((old @network).deliveries()) {
+      @is_on_track(@network.deliveries())
+    }
+
     decreases @network.weight()
 
+    prove if (old self).is_on_track((old @network).deliveries()) {
+      @is_on_track(@network.deliveries() + [delivery])
+    }
+
     @advance_to(delivery.time)
+    prove if (old self).is_on_track((old @network).deliveries()) {
+      @is_on_track(@network.deliveries() + [delivery])
+    }
+
     @deliver(delivery.message)
   }
 }
 
 fn World.advance_to(edit self, time: Duration) {
+  claim if (old @upcoming).is_empty() { identical(self, World { ..old self, now: time }) }
+
   while @upcoming.last() is some(soonest) and soonest.start <= time {
     outage = @upcoming.remove(@upcoming.size - 1)
     @now = outage.start
@@ -157,6 +218,11 @@ fn World.deliver(edit self, message: Message) {
   proved require rules.is_truthful(message, @books)
   claim @tries_left() == (old self).tries_left()
   claim @network.weight() < (old @network).weight() + message.weight()
+  claim if (old self).is_on_track(
+    (old @network).deliveries() + [Delivery { time: old @now, message }]
+  ) {
+    @is_on_track(@network.deliveries())
+  }
 
   match message {
     :question(question) if not @is_listening(question.animal.registry) =>
@@ -164,12 +230,33 @@ fn World.deliver(edit self, message: Message) {
     :question(question) => {
       response = @registries[question.animal.registry].receive(question)
       @record(:handled(question, response))
-      outgoing = response.messages()
-      for at, next in outgoing {
-        invariant @network.weight()
-          <= (old @network).weight() + 2 * outgoing[..at].sum(sent => sent.weight())
+      @send_all(response.messages())
+      spec before = (old @network).deliveries() + [Delivery { time: @now, message }]
+      spec after = @network.deliveries()
+      proof if (old self).is_on_track(before) {
+        prove every referral in response.referrals {
+          any delivery in after { delivery.message == :question(referral) }
+        }
 
-        @send(next)
+        prove every animal, _ in response.fragment.answers {
+          gets_answered(animal, @registrar.answers, after)
+        }
+
+        prove every animal: Animal {
+          if gets_answered(animal, @registrar.answers, before) {
+            gets_answered(animal, @registrar.answers, after)
+          }
+        }
+
+        prove every other: Question {
+          if gets_through(other, old @registries, before) {
+            gets_through(other, @registries, after)
+          }
+        }
+
+        prove has_begun(@registries, after, @registrar.inquiry, @registrar.mating)
+        prove loses_nothing(@registries, after, @registrar.answers)
+        prove is_punctual(after, @now, @registrar.deadline)
       }
     }
     :fragment(fragment) => {
@@ -182,6 +269,33 @@ fn World.deliver(edit self, message: Message) {
 fn World.is_listening(self, code: Str) -> Bool {
   @registries.has(code)
     and not @begun.any(outage => outage.registry == code and outage.covers(@now))
+}
+
+fn World.send_all(edit self, messages: [Message]) {
+  proved require every message in messages { rules.is_truthful(message, @books) }
+  claim has_sent(old @network, @network, messages, @now)
+
+  for at, message in messages {
+    invariant has_sent(old @network, @network, messages[..at], @now)
+
+    @send(message)
+  }
+}
+
+spec fn has_sent(before: Network, after: Network, messages: [Message], now: Duration) -> Bool {
+  after.loss == before.loss
+    and after.weight() <= before.weight() + 2 * messages.sum(message => message.weight())
+    and (every delivery in before.deliveries() { after.holds(delivery) })
+    and (every delivery in after.deliveries() {
+      before.holds(delivery)
+        or (now <= delivery.time <= now + network.max_delay
+          and any message in messages { identical(delivery.message, message) })
+    })
+    and (after.loss > 0 or every message in messages {
+      any delivery in after.deliveries() {
+        identical(delivery.message, message) and delivery.time <= now + network.max_delay
+      }
+    })
 }
 
 fn World.send(edit self, message: Message) {
