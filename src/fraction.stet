@@ -1,39 +1,123 @@
 // Exact chances. A gene's chance halves in each generation, so denominators are powers of two.
-import big { Nat }
+import big { Nat, power }
 
-// This is numerator / 2^halvings. It's kept in lowest terms, so `==` compares values.
+part proofs/ratios
+
+// This is numerator / 2^halvings.
 pub type Fraction { numerator: Nat, halvings: Size }
+  // It's in lowest terms, so `==` compares values.
+  claim @halvings == 0 or @numerator.value() % 2 == 1
+
+spec fn Fraction.top(self) -> Int { @numerator.value() }
+
+spec fn Fraction.bottom(self) -> Int { power(2, @halvings) }
+
+// The fraction is exactly `part` / `whole`.
+pub spec fn Fraction.is_ratio(self, part: Int, whole: Int) -> Bool {
+  opaque
+
+  whole > 0 and @top() * whole == part * @bottom()
+}
+
+pub spec fn Fraction.is_half_of(self, a: Fraction) -> Bool {
+  opaque
+
+  @is_ratio(a.top(), 2 * a.bottom())
+}
+
+pub spec fn Fraction.is_product_of(self, a: Fraction, b: Fraction) -> Bool {
+  opaque
+
+  @is_ratio(a.top() * b.top(), a.bottom() * b.bottom())
+}
+
+pub spec fn Fraction.is_sum_of(self, a: Fraction, b: Fraction) -> Bool {
+  opaque
+
+  @is_ratio(a.top() * b.bottom() + b.top() * a.bottom(), a.bottom() * b.bottom())
+}
+
+pub spec fn Fraction.is_at_most(self, other: Fraction) -> Bool {
+  opaque
+
+  @top() * other.bottom() <= other.top() * @bottom()
+}
 
 pub fn Fraction.new(numerator: u64, halvings: Size = 0) -> Fraction {
+  claim result.is_ratio(numerator, power(2, halvings))
+
   in_lowest_terms(Nat.from_u64(numerator), halvings)
 }
 
 fn in_lowest_terms(take numerator: Nat, halvings: Size) -> Fraction {
-  common = min(numerator.trailing_zeros() else halvings, halvings)
+  claim result.is_ratio(numerator.value(), power(2, halvings))
+
+  if numerator.is_zero() { return Fraction { numerator, halvings: 0 } }
+
+  // `trailing_zeros` has no claim that a proof could use.
+  var common: Size = 0
+  while common < halvings and not numerator.has_bit(common) {
+    invariant common <= halvings
+    invariant numerator.value() / power(2, common) * power(2, common) == numerator.value()
+
+    proof divides_once_more(numerator.value(), power(2, common))
+    common += 1
+  }
+
   if common == 0 { return Fraction { numerator, halvings } }
+  proof big.exponents_add(2, common, halvings - common)
   Fraction { numerator: numerator.shr(common), halvings: halvings - common }
 }
 
-pub fn Fraction.is_zero(self) -> Bool { @numerator.is_zero() }
+pub fn Fraction.is_zero(self) -> Bool {
+  claim result == @is_ratio(0, 1)
 
-pub fn Fraction.half(take self) -> Fraction { in_lowest_terms(@numerator, @halvings + 1) }
+  @numerator.is_zero()
+}
+
+pub fn Fraction.half(take self) -> Fraction {
+  claim result.is_half_of(self)
+
+  in_lowest_terms(@numerator, @halvings + 1)
+}
 
 pub fn Fraction.times(self, other: Fraction) -> Fraction {
+  claim result.is_product_of(self, other)
+
+  proof big.exponents_add(2, @halvings, other.halvings)
   in_lowest_terms(@numerator.mul(other.numerator), @halvings + other.halvings)
 }
 
 pub fn Fraction.plus(self, other: Fraction) -> Fraction {
+  claim result.is_sum_of(self, other)
+
   halvings = max(@halvings, other.halvings)
-  in_lowest_terms(@numerator_at(halvings).add(other.numerator_at(halvings)), halvings)
+  (left, right) = (@numerator_at(halvings), other.numerator_at(halvings))
+  sum = in_lowest_terms(left.add(right), halvings)
+  proof parts_add_up(sum, self, other, left.value(), right.value(), power(2, halvings))
+  sum
 }
 
 // Returns none if `other` is larger.
 pub fn Fraction.minus(self, other: Fraction) -> Fraction? {
+  claim if result is some(rest) { @is_sum_of(rest, other) }
+  claim (result is not none) == other.is_at_most(self)
+
   halvings = max(@halvings, other.halvings)
-  in_lowest_terms(try @numerator_at(halvings).checked_sub(other.numerator_at(halvings)), halvings)
+  (left, right) = (@numerator_at(halvings), other.numerator_at(halvings))
+  spec whole = power(2, halvings)
+  proof ratios_compare(other, self, right.value(), whole, left.value(), whole)
+  rest = in_lowest_terms(try left.checked_sub(right), halvings)
+  proof parts_add_up(self, rest, other, left.value() - right.value(), right.value(), whole)
+  rest
 }
 
-fn Fraction.numerator_at(self, halvings: Size) -> Nat { @numerator.shl(halvings - @halvings) }
+fn Fraction.numerator_at(self, halvings: Size) -> Nat {
+  claim @is_ratio(result.value(), power(2, halvings))
+
+  proof if halvings >= @halvings { big.exponents_add(2, @halvings, halvings - @halvings) }
+  @numerator.shl(halvings - @halvings)
+}
 
 fn Fraction.denominator(self) -> Nat { Nat.from_u64(1).shl(@halvings) }
 
@@ -43,10 +127,25 @@ pub Fraction is Shown {
   }
 }
 
-// Rounds half up to two places, but never shows a chance above zero as 0.00%.
-pub fn Fraction.percent(self) -> Text {
+// Returns the nearest number of ten-thousandths, and rounds a half up.
+fn Fraction.hundredths_of_a_percent(self) -> Nat {
+  spec error = result.value() * @bottom() - 10_000 * @top()
+  claim -@bottom() < 2 * error <= @bottom()
+
   scaled = @times(Fraction(10_000)).plus(Fraction(1).half())
-  hundredths = scaled.numerator.shr(scaled.halvings)
+  proof {
+    prove @is_ratio(@top(), @bottom())
+    same_ratio(@times(Fraction(10_000)), @top() * 10_000, @bottom(), 20_000 * @top(), 2 * @bottom())
+    same_ratio(Fraction(1).half(), 1, 2, @bottom(), 2 * @bottom())
+    whole_part(scaled, 20_000 * @top() + @bottom(), 2 * @bottom())
+  }
+
+  scaled.numerator.shr(scaled.halvings)
+}
+
+// Rounds to two places, but never shows a chance above zero as 0.00%.
+pub fn Fraction.percent(self) -> Text {
+  hundredths = @hundredths_of_a_percent()
   if hundredths.is_zero() and not @is_zero() { return "<0.01%" }
 
   digits = hundredths.decimal().pad_start(3, '0')
