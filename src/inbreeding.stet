@@ -8,6 +8,9 @@ import sorted { SortedMap }
 import ./animals { Animal }
 import ./family { Family }
 import ./fraction { Fraction }
+import ./genetics { descent, is_member, nobody, one, parent_of }
+
+part proofs/lineage
 
 // `share` is zero if the two lines always meet in a younger animal first.
 pub data SharedAncestor { animal: Animal, share: Fraction }
@@ -40,19 +43,118 @@ fn is_listed_before(a: SharedAncestor, b: SharedAncestor) -> Bool {
 // Returns the chance that a gene drawn from `member` came through each of its ancestors, and 1 for
 // the member itself. Children come before their parents.
 fn lineage(family: Family, member: Size) -> Chances {
-  var chances: Chances = Map(), pending = SortedMap<Size, Fraction>.new()
-  _ = pending.put(member, Fraction(1))
-  while pending.pop_last() is some(youngest) {
-    inherited = youngest.value.half()
-    for parent in family.members[youngest.key].parents {
-      edit chance = pending.get_or_insert(parent, Fraction(0))
-      chance = chance.plus(inherited)
+  require member < family.members.size
+  claim is_lineage(result, family, member)
+  claim terminates
+
+  var chances: Chances = Map(), pending = Pending {}
+  spec var last_done: Int = member + 1
+  proof fraction.same_ratio(Fraction(1), 1, 1, 2 * one(family), 2 * one(family))
+  pending.add(member, Fraction(1))
+  while pending.take_youngest() is some((child, chance)) {
+    invariant 0 <= last_done <= member + 1 and is_youngest_first(chances.keys())
+    invariant every done, found in chances {
+      done >= last_done and is_entry_for(found, descent(family, member, done), one(family))
     }
 
-    chances[youngest.key] = youngest.value
+    invariant every waiting: Size {
+      if pending.get(waiting) is not none { waiting < last_done }
+    }
+
+    invariant every waiting: Size {
+      chances.has(waiting)
+        or is_entry_for(
+          pending.get(waiting),
+          passed_up(family, member, chances.keys(), waiting),
+          2 * one(family),
+        )
+    }
+
+    decreases last_done
+
+    spec earlier = chances.keys()
+    spec part = descent(family, member, child)
+    proof {
+      none_is_skipped(family, member, earlier, child + 1)
+      all_is_passed_up(family, member, earlier, child)
+      fraction.same_ratio(chance, 2 * part, 2 * one(family), part, one(family))
+    }
+
+    inherited = chance.half()
+    prove inherited.is_ratio(part, 2 * one(family))
+    parents = family.members[child].parents
+    for at, parent in parents {
+      invariant every waiting: Size {
+        if pending.get(waiting) is not none { waiting < child }
+      }
+
+      invariant every waiting: Size {
+        waiting == child
+          or chances.has(waiting)
+          or is_entry_for(
+            pending.get(waiting),
+            passed_up(family, member, earlier, waiting)
+              + per_link(family, child, waiting, part, at),
+            2 * one(family),
+          )
+      }
+
+      prove parent == parent_of(family, child, at)
+      pending.add(parent, inherited)
+    }
+
+    chances[child] = chance
+    spec last_done = child
+    prove chances.keys() == earlier + [child]
+    prove every waiting: Size {
+      passed_up(family, member, chances.keys(), waiting)
+        == passed_up(family, member, earlier, waiting)
+          + per_link(family, child, waiting, part, parents.size)
+    }
   }
 
+  proof none_is_skipped(family, member, chances.keys(), 0)
   chances
+}
+
+// The chances that have reached some members, and haven't been passed on to their parents yet.
+type Pending { chances: SortedMap<Size, Fraction> = SortedMap.new() }
+  claim @chances.is_valid()
+
+spec fn Pending.get(self, position: Size) -> Fraction? {
+  opaque
+
+  @chances.get(position)
+}
+
+fn Pending.add(edit self, position: Size, chance: Fraction) {
+  claim every other: Size { other == position or @get(other) == (old self).get(other) }
+  claim @get(position) is some(sum)
+    and if (old self).get(position) is some(earlier) {
+      sum.is_sum_of(earlier, chance)
+    } else {
+      sum == chance
+    }
+
+  if edit @chances.get(position) is some(sum) {
+    sum = sum.plus(chance)
+  } else {
+    _ = @chances.put(position, chance)
+  }
+}
+
+fn Pending.take_youngest(edit self) -> (Size, Fraction)? {
+  claim if result is some((youngest, chance)) { (old self).get(youngest) == chance }
+  claim every other: Size {
+    if result is some((youngest, _)) and other <= youngest {
+      @get(other) == if other == youngest { none } else { (old self).get(other) }
+    } else {
+      @get(other) is none and (old self).get(other) is none
+    }
+  }
+
+  youngest = try @chances.pop_last()
+  (youngest.key, youngest.value)
 }
 
 // Returns, for each shared ancestor, the chance that the two genes' lines first meet in it.
