@@ -8,9 +8,9 @@ import sorted { SortedMap }
 import ./animals { Animal }
 import ./family { Family }
 import ./fraction { Fraction }
-import ./genetics { descent, is_member, nobody, one, parent_of }
+import ./genetics { descent, is_member, is_shared, meeting, nobody, one, parent_of }
 
-part proofs/lineage
+part proofs/lineage, proofs/meetings
 
 // `share` is zero if the two lines always meet in a younger animal first.
 pub data SharedAncestor { animal: Animal, share: Fraction }
@@ -159,25 +159,79 @@ fn Pending.take_youngest(edit self) -> (Size, Fraction)? {
 
 // Returns, for each shared ancestor, the chance that the two genes' lines first meet in it.
 fn first_meetings(family: Family) -> Chances {
-  dam_side = lineage(family, family.dam)
-  var meetings: Chances = Map()
-  for position, by_sire in lineage(family, family.sire) {
-    if dam_side.get(position) is some(by_dam) { meetings[position] = by_sire.times(by_dam) }
+  claim is_youngest_first(result.keys())
+  claim every ancestor: Size {
+    result.has(ancestor) == is_shared(family, family.sire, family.dam, ancestor)
   }
 
-  // So far that's the chance that both lines pass through. Youngest first, take away the chance
-  // that they've met already.
-  for younger in meetings.keys() {
+  claim every ancestor, chance in result { is_meeting(chance, family, ancestor) }
+  claim terminates
+
+  // Youngest first, take away the chance that the lines have met already.
+  var meetings = passed_by_both(family)
+  shared = meetings.keys()
+  for at, younger in shared {
+    invariant meetings.keys() == shared
+    invariant every ancestor, chance in meetings {
+      if shared[..at].has(ancestor) {
+        is_meeting(chance, family, ancestor)
+      } else {
+        is_unmet(chance, family, shared[..at], ancestor)
+      }
+    }
+
     met = meetings[younger]
+    proof unmet_at_last(met, family, shared, at)
+    proof unmet_stays(meetings, family, shared[..at], younger)
+    prove shared[..at + 1] == shared[..at] + [younger]
     if met.is_zero() { continue }
-    for older, chance in lineage(family, younger) {
+
+    spec before = meetings
+    ancestors = lineage(family, younger)
+    for older, chance in ancestors {
+      invariant meetings.keys() == shared
+      invariant every ancestor, unmet in meetings {
+        if ancestor != younger and ancestors.has(ancestor) and not _rest.has(ancestor) {
+          is_unmet(unmet, family, shared[..at] + [younger], ancestor)
+        } else {
+          before.get(ancestor) == unmet
+        }
+      }
+
       if older == younger { continue }
-      meetings[older] = meetings[older].minus(met.times(chance).times(chance))
+      again = met.times(chance).times(chance)
+      rest = meetings[older].minus(again)
         else panic("lines that meet again are among the lines that pass through")
+      proof unmet_after(rest, meetings[older], again, family, shared[..at], younger, older)
+      meetings[older] = rest
     }
   }
 
   meetings
+}
+
+// Returns, for each shared ancestor, the chance that both lines pass through it.
+fn passed_by_both(family: Family) -> Chances {
+  claim is_youngest_first(result.keys())
+  claim every ancestor: Size {
+    result.has(ancestor) == is_shared(family, family.sire, family.dam, ancestor)
+  }
+
+  claim every ancestor, chance in result { is_unmet(chance, family, [], ancestor) }
+
+  (sire_side, dam_side) = (lineage(family, family.sire), lineage(family, family.dam))
+  var chances: Chances = Map()
+  ancestors = sire_side.keys()
+  for at, ancestor in ancestors {
+    invariant chances.keys() == ancestors[..at].filter(done => dam_side.has(done))
+    invariant every done, chance in chances { is_unmet(chance, family, [], done) }
+
+    by_dam = dam_side.get(ancestor) else continue
+    chances[ancestor] = sire_side[ancestor].times(by_dam)
+    proof unmet_at_first(chances[ancestor], sire_side[ancestor], by_dam, family, ancestor)
+  }
+
+  chances
 }
 
 // Returns, for each of these members, the chance that two genes drawn from it are copies of one.
