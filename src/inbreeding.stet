@@ -8,9 +8,9 @@ import sorted { SortedMap }
 import ./animals { Animal }
 import ./family { Family }
 import ./fraction { Fraction }
-import ./genetics { descent, is_member, is_shared, meeting, nobody, one, parent_of }
+import ./genetics { descent, is_member, is_shared, kinship, meeting, nobody, one, parent_of }
 
-part proofs/lineage, proofs/meetings
+part proofs/lineage, proofs/meetings, proofs/variances
 
 // `share` is zero if the two lines always meet in a younger animal first.
 pub data SharedAncestor { animal: Animal, share: Fraction }
@@ -22,18 +22,57 @@ pub data Inbreeding { fraction: Fraction, shared: List<SharedAncestor> }
 type Chances = Map<Size, Fraction>
 
 pub fn calculate(family: Family) -> Inbreeding {
+  // The fraction is exactly the textbook's.
+  claim result.fraction.is_ratio(kinship(family, family.sire, family.dam), one(family))
+
+  // It lists the animals that are on both sides and no others, each with its exact share.
+  claim every ancestor: Size {
+    if is_shared(family, family.sire, family.dam, ancestor) {
+      any row in result.shared { is_row_for(row, family, ancestor) }
+    }
+  }
+
+  claim every row in result.shared {
+    any ancestor: Size { is_row_for(row, family, ancestor) }
+  }
+
+  claim terminates
+
   meetings = first_meetings(family)
-  kinships = self_kinships(family, meetings.keys().sorted())
+  positions = meetings.keys()
+  kinships = self_kinships(family, positions.reversed())
 
   var total = Fraction(0), shared = List<SharedAncestor>()
-  for position, meeting in meetings {
-    share = meeting.times(kinships[position])
+  spec whole = one(family) * one(family)
+  proof fraction.zero_is_no_parts(total, whole)
+  for at, position in positions {
+    invariant total.is_ratio(shares_of(family, family.sire, family.dam, positions[..at]), whole)
+    invariant shared.size == at
+      and every done, row in shared { is_row_for(row, family, positions[done]) }
+
+    share = meetings[position].times(kinships[position])
     total = total.plus(share)
     shared.push(SharedAncestor { animal: family.members[position].animal, share })
+    prove positions[..at + 1][..at] == positions[..at]
+  }
+
+  proof {
+    shares_add_up(family, family.sire, family.dam, positions)
+    part = kinship(family, family.sire, family.dam)
+    fraction.same_ratio(total, one(family) * part, whole, part, one(family))
   }
 
   shared.sort_with(is_listed_before)
   Inbreeding { fraction: total, shared }
+}
+
+pub spec fn is_row_for(row: SharedAncestor, family: Family, ancestor: Int) -> Bool {
+  is_shared(family, family.sire, family.dam, ancestor)
+    and row.animal == family.members[ancestor].animal
+    and row.share.is_ratio(
+      meeting(family, family.sire, family.dam, ancestor) * kinship(family, ancestor, ancestor),
+      one(family) * one(family),
+    )
 }
 
 fn is_listed_before(a: SharedAncestor, b: SharedAncestor) -> Bool {
@@ -240,24 +279,83 @@ fn passed_by_both(family: Family) -> Chances {
 //
 // This is Meuwissen and Luo's method, which needs no table of all pairs of animals.
 fn self_kinships(family: Family, positions: [Size]) -> Chances {
-  // An animal's variance is the part of its self-kinship that its parents don't account for.
+  claim are_self_kinships(result, family)
+
   var kinships: Chances = Map(), variances: Chances = Map()
   for position in positions {
-    var variance = Fraction(1).half()
-    for parent in family.members[position].parents {
-      variance = variance.minus(kinships[parent].half().half())
-        else panic("there are at most two parents, and a chance is at most 1")
-    }
+    invariant are_self_kinships(kinships, family) and are_variances(variances, family)
 
-    variances[position] = variance
-
-    var kinship = Fraction(0)
-    for ancestor, chance in lineage(family, position) {
-      kinship = kinship.plus(variances[ancestor].times(chance).times(chance))
-    }
-
-    kinships[position] = kinship
+    variances[position] = variance(family, position, kinships)
+    kinships[position] = self_kinship(family, position, variances)
   }
 
   kinships
+}
+
+// An animal's variance is the part of its self-kinship that its parents don't account for.
+fn variance(family: Family, member: Size, kinships: Chances) -> Fraction {
+  proved require are_self_kinships(kinships, family)
+  claim result.is_ratio(variance_of(family, member), 4 * one(family))
+
+  var rest = Fraction(1).half()
+  spec var part = 2 * one(family)
+  proof fraction.same_ratio(rest, 1, 2, part, 4 * one(family))
+  parents = family.members[member].parents
+  for at, parent in parents {
+    invariant part == 2 * one(family) - parents[..at].sum(done => kinship(family, done, done))
+    invariant rest.is_ratio(part, 4 * one(family))
+
+    quarter = kinships[parent].half().half()
+    less =
+      rest.minus(quarter) else panic("there are at most two parents, and a chance is at most 1")
+    proof fraction.ratio_of_rest(
+      rest,
+      less,
+      quarter,
+      part,
+      kinship(family, parent, parent),
+      4 * one(family),
+    )
+    spec part -= kinship(family, parent, parent)
+    rest = less
+  }
+
+  prove part == variance_of(family, member) by { cases parents.size }
+  rest
+}
+
+fn self_kinship(family: Family, member: Size, variances: Chances) -> Fraction {
+  proved require are_variances(variances, family)
+  claim result.is_ratio(kinship(family, member, member), one(family))
+
+  chances = lineage(family, member)
+  ancestors = chances.keys()
+  var sum = Fraction(0)
+  spec whole = 4 * one_cubed(family)
+  proof fraction.zero_is_no_parts(sum, whole)
+  for at, ancestor in ancestors {
+    invariant sum.is_ratio(over_variances(family, member, member, ancestors[..at]), whole)
+
+    chance = chances.value_at(at)
+    weighted = variances[ancestor].times(chance).times(chance)
+    prove weighted.is_ratio(
+      variance_of(family, ancestor) * both_descend(family, member, member, ancestor),
+      whole,
+    )
+    sum = sum.plus(weighted)
+    prove ancestors[..at + 1][..at] == ancestors[..at]
+  }
+
+  proof {
+    variances_add_up(family, member, member, ancestors)
+    fraction.same_ratio(
+      sum,
+      over_variances(family, member, member, ancestors),
+      whole,
+      kinship(family, member, member),
+      one(family),
+    )
+  }
+
+  sum
 }

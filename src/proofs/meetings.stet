@@ -88,6 +88,29 @@ proof fn lines_meet_on_the_way(family: Family, a: Int, b: Int, listed: [Size], a
   lines_meet_on_the_way(family, parent_of(family, younger, 1), older, listed, ancestor)
 }
 
+// The listed ancestors' shares, in parts of `one`².
+spec fn shares_of(family: Family, a: Int, b: Int, listed: [Size]) -> Int {
+  over_meetings(family, a, b, listed, first => kinship(family, first, first))
+}
+
+proof fn shares_add_up(family: Family, a: Int, b: Int, listed: [Size]) {
+  require nobody <= a < family.members.size, nobody <= b < family.members.size
+  require has_all_shared(listed, family, a, b)
+  decreases a + b + 2
+
+  claim shares_of(family, a, b, listed) == one(family) * kinship(family, a, b)
+
+  (younger, older) = (max(a, b), min(a, b))
+  over_meetings_recurs(family, younger, older, listed, first => kinship(family, first, first))
+  if older < 0 { return }
+  ancestors_are_inherited(family, younger)
+  if a == b { return }
+  genetics.kinship_is_mutual(family, a, b)
+  genetics.kinship_recurs(family, younger, older)
+  shares_add_up(family, parent_of(family, younger, 0), older, listed)
+  shares_add_up(family, parent_of(family, younger, 1), older, listed)
+}
+
 spec fn one_cubed(family: Family) -> Int { one(family) * one(family) * one(family) }
 
 // It's the chance that both of the calf's lines reach `ancestor`, and met in none of those `done`.

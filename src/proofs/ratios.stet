@@ -27,6 +27,12 @@ pub proof fn same_ratio(a: Fraction, part: Int, whole: Int, new_part: Int, new_w
   if a.is_ratio(new_part, new_whole) { cancel(part * new_whole, new_part * whole, a.bottom()) }
 }
 
+pub proof fn zero_is_no_parts(zero: Fraction, whole: Int) {
+  require zero.is_ratio(0, 1), whole > 0
+
+  claim zero.is_ratio(0, whole)
+}
+
 pub proof fn ratios_compare(a: Fraction, b: Fraction, m: Int, m_whole: Int, n: Int, n_whole: Int) {
   require a.is_ratio(m, m_whole), b.is_ratio(n, n_whole)
 
