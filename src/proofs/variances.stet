@@ -86,3 +86,25 @@ proof fn variances_add_up(family: Family, a: Int, b: Int, listed: [Size]) {
     variances_add_up(family, dam, older, listed)
   }
 }
+
+// The textbook's recursion can start from any animal that isn't an ancestor of the other, so it
+// doesn't matter which order of descent the family is in.
+pub proof fn kinship_ignores_order(family: Family, a: Int, b: Int) {
+  require is_member(family, a), is_member(family, b), descent(family, b, a) == 0
+
+  (sire, dam) = (parent_of(family, a, 0), parent_of(family, a, 1))
+  claim 2 * kinship(family, a, b) == kinship(family, sire, b) + kinship(family, dam, b)
+
+  everyone = countdown(family.members.size)
+  over_variances_recurs(family, a, b, everyone)
+  variances_add_up(family, a, b, everyone)
+  variances_add_up(family, sire, b, everyone)
+  variances_add_up(family, dam, b, everyone)
+}
+
+spec fn countdown(count: Size) -> [Size] {
+  claim result.size == count and every at, position in result { position == count - 1 - at }
+  claim every position: Size { result.has(position) == (position < count) }
+
+  if count == 0 { [] } else { [Size(count - 1)] + countdown(count - 1) }
+}

@@ -1,0 +1,225 @@
+// Proves that a missing answer can hide inbreeding, but never add any.
+import ./books { Books }
+import ./family { Family }
+import ./family_rules { has_each_once, is_family_of, stands_for }
+import ./fraction { Fraction }
+import ./genetics { descent, is_member, kinship, nobody, one, parent_of }
+import ./inquiry_rules { are_true, is_combined, is_gathered_from }
+import ./inbreeding
+import ./pedigree { Ancestor, Answers, Mating }
+import ./pedigree_rules { appears_by, is_pedigree, parents_of }
+import ./registrar { Tries }
+import ./simulation { Conditions }
+
+// Without a loop, no run gives more than the combined pedigree's fraction, whatever fails in it.
+// Nothing calls this. It's code and not a lemma so that its claim is about the calls that return.
+pub fn is_never_too_high(
+  books: Books,
+  combined: Answers,
+  mating: Mating,
+  tries: Tries,
+  conditions: Conditions,
+) -> Bool {
+  proved require is_combined(combined, mating, books)
+  claim result
+
+  ours = simulation.run(books, mating, tries, conditions).ancestors
+  theirs = pedigree.assemble(mating, combined)
+  (part, whole) = (Family(mating, ours), Family(mating, theirs))
+  if not whole.loops.is_empty() { return true }
+
+  (provisional, final) = (inbreeding.calculate(part), inbreeding.calculate(whole))
+  proof {
+    gathered_is_part(ours, theirs, mating, books, combined)
+    family_is_within(part, whole, mating, ours, theirs)
+    fraction_grows(part, whole, provisional.fraction, final.fraction)
+  }
+
+  final.fraction.minus(provisional.fraction) is not none
+}
+
+proof fn fraction_grows(part: Family, whole: Family, low: Fraction, high: Fraction) {
+  (ours, theirs) = (kinship(part, part.sire, part.dam), kinship(whole, whole.sire, whole.dam))
+
+  require low.is_ratio(ours, one(part)), high.is_ratio(theirs, one(whole))
+  require is_all_within(part, whole)
+
+  claim low.is_at_most(high)
+
+  kinship_grows(part, whole, part.sire, part.dam)
+  fraction.ratios_compare(low, high, ours, one(part), theirs, one(whole))
+}
+
+// Each of ours is among theirs, with the same parents if it has any.
+spec fn is_part_of(ours: [Ancestor], theirs: [Ancestor]) -> Bool {
+  every our in ours {
+    any their in theirs { knows_no_more(our, their) }
+  }
+}
+
+spec fn knows_no_more(our: Ancestor, their: Ancestor) -> Bool {
+  our.animal == their.animal
+    and their.generation <= our.generation
+    and (our.parentage is not :answered(_) or our.parentage == their.parentage)
+}
+
+proof fn gathered_is_part(
+  ours: [Ancestor],
+  theirs: [Ancestor],
+  mating: Mating,
+  books: Books,
+  combined: Answers,
+) {
+  require is_gathered_from(ours, mating, books)
+  require is_combined(combined, mating, books), is_pedigree(theirs, mating, combined)
+
+  claim is_part_of(ours, theirs)
+
+  prove every gathered: Answers {
+    if are_true(gathered, books) and is_pedigree(ours, mating, gathered) {
+      is_part_of(ours, theirs)
+    }
+  } by {
+    gathers_a_part(ours, theirs, mating, books, gathered, combined, mating.depth)
+  }
+}
+
+proof fn gathers_a_part(
+  ours: [Ancestor],
+  theirs: [Ancestor],
+  mating: Mating,
+  books: Books,
+  gathered: Answers,
+  combined: Answers,
+  generation: Int,
+) {
+  require are_true(gathered, books), is_combined(combined, mating, books)
+  require is_pedigree(ours, mating, gathered), is_pedigree(theirs, mating, combined)
+
+  claim every our in ours {
+    if our.generation <= generation {
+      any their in theirs { knows_no_more(our, their) }
+    }
+  }
+
+  if generation < 1 { return }
+  gathers_a_part(ours, theirs, mating, books, gathered, combined, generation - 1)
+  prove every our in ours { combined.has(our.animal) } by {
+    inquiry_rules.combined_has(our, ours, mating, books, gathered, combined)
+  }
+
+  prove every our in ours {
+    if our.generation == generation { appears_by(theirs, our.animal, generation) }
+  }
+}
+
+// Where a member of `part` stands in `whole`.
+spec fn place(part: Family, whole: Family, a: Int) -> Int {
+  opaque
+
+  claim if is_member(part, a)
+      and any member in whole.members { member.animal == part.members[a].animal } {
+    is_member(whole, result) and whole.members[result].animal == part.members[a].animal
+  } else {
+    result == nobody
+  }
+
+  ours = part.members.get(a) else return nobody
+  whole.members.find_where(member => member.animal == ours.animal) else nobody
+}
+
+// The member is in `whole` too, with at least the parents that it has in `part`.
+spec fn is_within(part: Family, whole: Family, a: Int) -> Bool {
+  there = place(part, whole, a)
+  (first, second) =
+    (place(part, whole, parent_of(part, a, 0)), place(part, whole, parent_of(part, a, 1)))
+  (sire, dam) = (parent_of(whole, there, 0), parent_of(whole, there, 1))
+  there != nobody
+    and if second == nobody {
+      first == nobody or first == sire or first == dam
+    } else {
+      first == sire and second == dam
+    }
+}
+
+proof fn family_is_within(
+  part: Family,
+  whole: Family,
+  mating: Mating,
+  ours: [Ancestor],
+  theirs: [Ancestor],
+) {
+  require is_family_of(part, mating, ours), is_family_of(whole, mating, theirs)
+  require is_part_of(ours, theirs), pedigree_rules.has_no_repeats(theirs), whole.loops.is_empty()
+
+  claim is_all_within(part, whole)
+
+  prove every a in 0..part.members.size { is_within(part, whole, a) } by {
+    prove place(part, whole, a) != nobody
+    member = whole.members[place(part, whole, a)]
+    if ours.first_where(our => stands_for(part.members[a], our, part.members, part.loops))
+          is some(our)
+        and theirs.first_where(their => stands_for(member, their, whole.members, whole.loops))
+          is some(their) {
+      member_is_within(part, whole, a, our, their)
+    }
+  }
+}
+
+proof fn member_is_within(part: Family, whole: Family, a: Int, our: Ancestor, their: Ancestor) {
+  require is_member(part, a), place(part, whole, a) != nobody, has_each_once(whole.members)
+  require stands_for(part.members[a], our, part.members, part.loops)
+  require stands_for(whole.members[place(part, whole, a)], their, whole.members, whole.loops)
+  require knows_no_more(our, their), whole.loops.is_empty()
+
+  claim is_within(part, whole, a) by { cases part.members[a].parents.size, parents_of(their).size }
+}
+
+spec fn is_all_within(part: Family, whole: Family) -> Bool {
+  place(part, whole, part.sire) == whole.sire
+    and place(part, whole, part.dam) == whole.dam
+    and has_each_once(part.members)
+    and every a in 0..part.members.size { is_within(part, whole, a) }
+}
+
+proof fn ancestors_stay_older(part: Family, whole: Family, a: Int, ancestor: Int) {
+  require is_all_within(part, whole), nobody <= a < part.members.size
+  require place(part, whole, a) < place(part, whole, ancestor)
+  decreases a + 1
+
+  claim descent(part, a, ancestor) == 0
+
+  if a == nobody { return }
+  prove is_within(part, whole, a)
+  genetics.descent_recurs(part, a, ancestor)
+  ancestors_stay_older(part, whole, parent_of(part, a, 0), ancestor)
+  ancestors_stay_older(part, whole, parent_of(part, a, 1), ancestor)
+}
+
+// The two families may be in different orders, so the induction follows that of `whole`.
+proof fn kinship_grows(part: Family, whole: Family, a: Int, b: Int) {
+  require is_all_within(part, whole),
+    nobody <= a < part.members.size,
+    nobody <= b < part.members.size
+  decreases place(part, whole, a) + place(part, whole, b) + 2
+
+  claim kinship(part, a, b) * one(whole)
+    <= kinship(whole, place(part, whole, a), place(part, whole, b)) * one(part)
+
+  if a == nobody or b == nobody { return }
+  (younger, older) = if place(part, whole, a) >= place(part, whole, b) { (a, b) } else { (b, a) }
+  (sire, dam) = (parent_of(part, younger, 0), parent_of(part, younger, 1))
+  prove is_within(part, whole, younger) and is_within(part, whole, older)
+  genetics.kinship_is_mutual(part, a, b)
+  genetics.kinship_is_mutual(whole, place(part, whole, a), place(part, whole, b))
+  genetics.kinship_recurs(whole, place(part, whole, younger), place(part, whole, older))
+  if a == b {
+    genetics.kinship_recurs(part, a, a)
+    kinship_grows(part, whole, sire, dam)
+  } else {
+    ancestors_stay_older(part, whole, older, younger)
+    inbreeding.kinship_ignores_order(part, younger, older)
+    kinship_grows(part, whole, sire, older)
+    kinship_grows(part, whole, dam, older)
+  }
+}
