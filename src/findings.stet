@@ -28,6 +28,8 @@ pub fn Findings.new(take mating: Mating, take ancestors: List<Ancestor>) -> Find
       == ancestors.has(Ancestor { animal: mate, generation: 1, parentage: :answered(:no_record) })
   }
 
+  claim terminates
+
   family = Family(mating, ancestors)
   var errors = family.loops.map(found => RecordError.own_ancestor(found))
 

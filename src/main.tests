@@ -188,6 +188,38 @@ test "with all replies in, the printed fraction is the combined pedigree's" (
   })
 }
 
+// Returns the animal and all its ancestors. The rows have to be youngest first.
+fn side_of(rows: [List<Text>], mate: Str) -> Set<Text> {
+  var side = Set<Text>.of([mate])
+  for row in rows {
+    if side.has(row[0]) { side.extend(row.filter(word => word != "?")) }
+  }
+
+  side
+}
+
+fn units_in(fraction: Str) -> Int? {
+  (numerator, some(denominator)) = fraction.cut('/') else return none
+  one / (try denominator.to_int()) * (try numerator.to_int())
+}
+
+test "every shared ancestor is printed, with shares that add up, largest first" (seed: u32)
+    with scenarios {
+  text = random_herd(seed, 18)
+  rows = rows_within(text, 99)
+  with_herd(text, () => {
+    printed = run_command("herd CA:bull CA:cow --depth 99").stdout
+    contributing = lines_under("Shared ancestors", printed)
+    listed = contributing + lines_under("Shared only through those", printed)
+    expect listed.map(line => Text(line.cut(' ').0)).sorted()
+      == side_of(rows, "CA:bull").intersection(side_of(rows, "CA:cow")).keys().sorted()
+
+    shares = contributing.map(line => units_in(line.words().list()[1]) else panic("not a fraction"))
+    expect shares.sum() == kinship(rows, "CA:bull", "CA:cow")
+    expect shares.reversed().is_sorted()
+  })
+}
+
 // Follows the rows from the calf, sires before dams, and cuts each link back to the current line.
 data Walk { line: List<Text> = [], finished: List<List<Text>> = [], cut: List<(Text, Text)> = [] }
 
@@ -280,5 +312,37 @@ test "a silent dam in each of 300 generations has a line of her own" with scenar
   with_herd("CA:cow ? ?\n{sires}", () => {
     expect lines_under("Unanswered branches", run_command("herd CA:0 CA:cow --depth 999").stdout)
       == List.filled_by(300, n => "NL:{n} generation {n + 2} dam of CA:{n}")
+  })
+}
+
+// With so few animals, generated books are full of loops, missing records and missing registries.
+table Few | id: Str {
+  bull    | "CA:bull"
+  cow     | "US:cow"
+  third   | "CA:third"
+  fourth  | "NL:fourth"
+}
+
+data Line { animal: Few, sire: Few?, dam: Few? }
+
+test "any books get a report, on any network" (
+  lines: List<Line>,
+  depth: Generations,
+  loss: Percent,
+  repeats: Percent,
+  seed: Int,
+  crash_ms: u16,
+) with scenarios {
+  records = Map.of(lines, line => (line.animal, line)).values()
+  text = records.map(line => "{line.animal.id} {line.sire?.id else "?"} {line.dam?.id else "?"}\n")
+  with_herd("CA:unrelated ? ?\n{text.join("")}", () => {
+    faults = "--loss {loss} --repeats {repeats} --seed={seed} --crash CA@{crash_ms}ms+1s"
+    ran = run_command("herd CA:bull US:cow --log --depth {depth} {faults}")
+    has_errors = not lines_under("Errors", ran.stdout).is_empty()
+    has_silence = not lines_under("Unanswered branches", ran.stdout).is_empty()
+    expect ran.stderr.is_empty() and ran.stdout.count("\nInbreeding: ") == 1
+    expect ran.stdout.contains("provisional") == has_silence
+    expect ran.stdout.contains("with errors") == has_errors
+    expect ran.exit_code == if has_errors { 1 } else if has_silence { 3 } else { 0 }
   })
 }

@@ -1,24 +1,26 @@
 // Words the findings for a registrar.
 import unicode
 import ./animals { Animal, Parents }
-import ./findings { Findings, RecordError }
-import ./pedigree { Ancestor }
+import ./findings { Findings, RecordError, Verdict }
+import ./fraction { Fraction }
+import ./pedigree { Ancestor, Mating }
 
 type Row = List<Text>
 
 pub fn write(findings: Findings) -> Text {
+  claim result.starts_with(
+    headline(findings.mating, findings.inbreeding.fraction, findings.verdict())
+  )
   claim result.ends_with(section("Unanswered branches", unanswered_rows(findings)))
   claim result.contains(section("Unknown parents", unknown_rows(findings)))
   claim result.contains(section("Errors", error_rows(findings)))
+  claim terminates
 
-  mating = findings.mating
-  fraction = findings.inbreeding.fraction
   shared = findings.inbreeding.shared
   contributing = shared.filter(ancestor => not ancestor.share.is_zero())
   indirect = shared.filter(ancestor => ancestor.share.is_zero())
 
-  var text = "Calf of {mating.sire} and {mating.dam}, traced to generation {mating.depth}\n"
-  text += "Inbreeding: {fraction} ({fraction.percent()}), {findings.verdict().words}\n"
+  var text = headline(findings.mating, findings.inbreeding.fraction, findings.verdict())
   spec errors_at = text.size
   text += section("Errors", error_rows(findings))
   text += section("Shared ancestors", contributing.map(row => [
@@ -33,6 +35,11 @@ pub fn write(findings: Findings) -> Text {
   prove appears_at(text, section("Errors", error_rows(findings)), errors_at)
   prove appears_at(text, section("Unknown parents", unknown_rows(findings)), unknown_at)
   text
+}
+
+fn headline(mating: Mating, fraction: Fraction, verdict: Verdict) -> Text {
+  "Calf of {mating.sire} and {mating.dam}, traced to generation {mating.depth}\n"
+    + "Inbreeding: {fraction} ({fraction.percent()}), {verdict.words}\n"
 }
 
 fn section(title: Str, rows: [Row]) -> Text {
