@@ -21,6 +21,8 @@ pub fn InvalidLine.message(self) -> Text {
 
 // Each line is ANIMAL SIRE DAM. A word that begins with # starts a comment.
 pub fn parse(text: Str) -> Books {
+  claim if succeeds { has_only_own_animals(result) }
+
   var books: Books = Map()
   for index, line in text.trim_prefix("\u{feff}").lines() {
     add_line(edit books, line) catch problem {
@@ -31,7 +33,15 @@ pub fn parse(text: Str) -> Books {
   books
 }
 
+pub spec fn has_only_own_animals(books: Books) -> Bool {
+  every code, book in books {
+    every animal, _ in book { animal.registry == code }
+  }
+}
+
 fn add_line(edit books: Books, line: Str) {
+  claim if has_only_own_animals(old books) { has_only_own_animals(books) }
+
   var words = line.words().list()
   if words.find_where(word => word.starts_with("#")) is some(comment) { words.truncate(comment) }
   if words.is_empty() { return }

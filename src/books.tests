@@ -1,4 +1,4 @@
-import ./herds { id }
+import ./herds { id, random_herd }
 
 test "each record goes in the book of the animal's own registry" {
   books = parse("# animal sire dam\nCA:Maple US:Chief ?  # imported\n\nUS:Chief\t? ?\r\n")
@@ -6,6 +6,22 @@ test "each record goes in the book of the animal's own registry" {
   expect books["CA"]
     == Map.of_pairs([(id("CA:Maple"), Parents { sire: id("US:Chief"), dam: none })])
   expect books["US"] == Map.of_pairs([(id("US:Chief"), Parents { sire: none, dam: none })])
+}
+
+fn written(parent: Animal?) -> Text {
+  if parent is some(animal) { "{animal}" } else { "?" }
+}
+
+test "the books hold just the file's records" (seed: u32) {
+  text = random_herd(seed, 300, has_loops: true)
+  var records = List<Text>()
+  for _, book in parse(text) {
+    for animal, parents in book {
+      records.push("{animal} {written(parents.sire)} {written(parents.dam)}")
+    }
+  }
+
+  expect records.sorted().join("\n") == text.lines().sorted().join("\n")
 }
 
 test "a byte-order mark isn't part of the first registry's code" {
