@@ -139,10 +139,6 @@ fn loop_between(
   }
 
   for at, node in path {
-    invariant every done in 0..at {
-      rules.has_link(ancestors, line[done], line.get(done + 1) else parent)
-    }
-
     next = line.get(at + 1) else parent
     if not ancestors[node].parents().has(next) { panic("a path follows recorded links") }
   }

@@ -66,9 +66,4 @@ pub proof fn still_stands_for(
   require every found in later_loops { found.line.last() == later.animal }
 
   claim stands_for(member, child, members + [later], loops + later_loops)
-
-  prove every parent in parents_of(child) {
-    is_left_out(loops + later_loops, child.animal, parent)
-      == is_left_out(loops, child.animal, parent)
-  }
 }

@@ -56,13 +56,7 @@ fn in_lowest_terms(take numerator: Nat, halvings: Size) -> Fraction {
 
   // `trailing_zeros` has no claim that a proof could use.
   var common: Size = 0
-  while common < halvings and not numerator.has_bit(common) {
-    invariant common <= halvings
-    invariant numerator.value() / power(2, common) * power(2, common) == numerator.value()
-
-    proof divides_once_more(numerator.value(), power(2, common))
-    common += 1
-  }
+  while common < halvings and not numerator.has_bit(common) { common += 1 }
 
   if common == 0 { return Fraction { numerator, halvings } }
   proof big.exponents_add(2, common, halvings - common)
@@ -92,10 +86,7 @@ pub fn Fraction.plus(self, other: Fraction) -> Fraction {
   claim result.is_sum_of(self, other)
 
   halvings = max(@halvings, other.halvings)
-  (left, right) = (@numerator_at(halvings), other.numerator_at(halvings))
-  sum = in_lowest_terms(left.add(right), halvings)
-  proof parts_add_up(sum, self, other, left.value(), right.value(), power(2, halvings))
-  sum
+  in_lowest_terms(@numerator_at(halvings).add(other.numerator_at(halvings)), halvings)
 }
 
 // Returns none if `other` is larger.
@@ -107,9 +98,7 @@ pub fn Fraction.minus(self, other: Fraction) -> Fraction? {
   (left, right) = (@numerator_at(halvings), other.numerator_at(halvings))
   spec whole = power(2, halvings)
   proof ratios_compare(other, self, right.value(), whole, left.value(), whole)
-  rest = in_lowest_terms(try left.checked_sub(right), halvings)
-  proof parts_add_up(self, rest, other, left.value() - right.value(), right.value(), whole)
-  rest
+  in_lowest_terms(try left.checked_sub(right), halvings)
 }
 
 fn Fraction.numerator_at(self, halvings: Size) -> Nat {
@@ -134,7 +123,6 @@ fn Fraction.hundredths_of_a_percent(self) -> Nat {
 
   scaled = @times(Fraction(10_000)).plus(Fraction(1).half())
   proof {
-    prove @is_ratio(@top(), @bottom())
     same_ratio(@times(Fraction(10_000)), @top() * 10_000, @bottom(), 20_000 * @top(), 2 * @bottom())
     same_ratio(Fraction(1).half(), 1, 2, @bottom(), 2 * @bottom())
     whole_part(scaled, 20_000 * @top() + @bottom(), 2 * @bottom())

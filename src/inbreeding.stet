@@ -44,7 +44,6 @@ pub fn calculate(family: Family) -> Inbreeding {
 
   var total = Fraction(0), shared = List<SharedAncestor>()
   spec whole = one(family) * one(family)
-  proof fraction.zero_is_no_parts(total, whole)
   for at, position in positions {
     invariant total.is_ratio(shares_of(family, family.sire, family.dam, positions[..at]), whole)
     invariant shared.size == at
@@ -56,12 +55,7 @@ pub fn calculate(family: Family) -> Inbreeding {
     prove positions[..at + 1][..at] == positions[..at]
   }
 
-  proof {
-    shares_add_up(family, family.sire, family.dam, positions)
-    part = kinship(family, family.sire, family.dam)
-    fraction.same_ratio(total, one(family) * part, whole, part, one(family))
-  }
-
+  proof shares_add_up(family, family.sire, family.dam, positions)
   shared.sort_with(is_listed_before)
   Inbreeding { fraction: total, shared }
 }
@@ -283,8 +277,6 @@ fn self_kinships(family: Family, positions: [Size]) -> Chances {
 
   var kinships: Chances = Map(), variances: Chances = Map()
   for position in positions {
-    invariant are_self_kinships(kinships, family) and are_variances(variances, family)
-
     variances[position] = variance(family, position, kinships)
     kinships[position] = self_kinship(family, position, variances)
   }
@@ -343,7 +335,6 @@ fn self_kinship(family: Family, member: Size, variances: Chances) -> Fraction {
       whole,
     )
     sum = sum.plus(weighted)
-    prove ancestors[..at + 1][..at] == ancestors[..at]
   }
 
   proof {

@@ -126,8 +126,4 @@ proof fn parents_are_named(child: Ancestor, mating: Mating, books: Books) {
   require if child.parentage is :answered(answer) { answer == books_say(books, child.animal) }
 
   claim every parent in parents_of(child) { named_in(books, mating).has(parent) }
-
-  if books.get(child.animal.registry) is some(book) {
-    prove every parent in parents_of(child) { parents_in(book).has(parent) }
-  }
 }

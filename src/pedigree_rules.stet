@@ -105,8 +105,10 @@ pub proof fn answers_have_one_pedigree(
 
   pedigrees_agree(ours, theirs, mating, answers, mating.depth)
   orders_agree(ours, theirs, mating, min(ours.size, theirs.size))
-  prove if ours.size < theirs.size { not ours.has(theirs[ours.size]) }
-  prove if theirs.size < ours.size { not theirs.has(ours[theirs.size]) }
+
+  // Neither is longer, or it would have an ancestor that the other lacks.
+  prove (if ours.size < theirs.size { not ours.has(theirs[ours.size]) })
+    and (if theirs.size < ours.size { not theirs.has(ours[theirs.size]) })
 }
 
 proof fn orders_agree(ours: [Ancestor], theirs: [Ancestor], mating: Mating, count: Int) {
@@ -116,11 +118,7 @@ proof fn orders_agree(ours: [Ancestor], theirs: [Ancestor], mating: Mating, coun
 
   claim ours[..count] == theirs[..count]
 
-  if count > 0 {
-    orders_agree(ours, theirs, mating, count - 1)
-    prove ours[count - 1].animal == theirs[count - 1].animal
-    prove ours[count - 1] == theirs[count - 1]
-  }
+  if count > 0 { orders_agree(ours, theirs, mating, count - 1) }
 }
 
 spec fn is_included(ours: [Ancestor], theirs: [Ancestor], generation: Int) -> Bool {

@@ -47,7 +47,6 @@ proof fn fraction_grows(part: Family, whole: Family, low: Fraction, high: Fracti
   claim low.is_at_most(high)
 
   kinship_grows(part, whole, part.sire, part.dam)
-  fraction.ratios_compare(low, high, ours, one(part), theirs, one(whole))
 }
 
 // Each of ours is among theirs, with the same parents if it has any.
@@ -104,9 +103,6 @@ proof fn gathers_a_part(
 
   if generation < 1 { return }
   gathers_a_part(ours, theirs, mating, books, gathered, combined, generation - 1)
-  prove every our in ours { combined.has(our.animal) } by {
-    inquiry_rules.combined_has(our, ours, mating, books, gathered, combined)
-  }
 
   prove every our in ours {
     if our.generation == generation { appears_by(theirs, our.animal, generation) }
@@ -155,7 +151,6 @@ proof fn family_is_within(
   claim is_all_within(part, whole)
 
   prove every a in 0..part.members.size { is_within(part, whole, a) } by {
-    prove place(part, whole, a) != nobody
     member = whole.members[place(part, whole, a)]
     if ours.first_where(our => stands_for(part.members[a], our, part.members, part.loops))
           is some(our)
@@ -190,7 +185,6 @@ proof fn ancestors_stay_older(part: Family, whole: Family, a: Int, ancestor: Int
   claim descent(part, a, ancestor) == 0
 
   if a == nobody { return }
-  prove is_within(part, whole, a)
   genetics.descent_recurs(part, a, ancestor)
   ancestors_stay_older(part, whole, parent_of(part, a, 0), ancestor)
   ancestors_stay_older(part, whole, parent_of(part, a, 1), ancestor)

@@ -192,10 +192,6 @@ fn World.finish_round(edit self) {
     }
 
     @advance_to(delivery.time)
-    prove if (old self).is_on_track((old @network).deliveries()) {
-      @is_on_track(@network.deliveries() + [delivery])
-    }
-
     @deliver(delivery.message)
   }
 }

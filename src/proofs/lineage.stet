@@ -91,8 +91,6 @@ proof fn ancestors_are_inherited(family: Family, a: Int) {
   } by {
     genetics.descent_recurs(family, a, ancestor)
   }
-
-  genetics.descent_recurs(family, a, a)
 }
 
 // If nothing is pending from `oldest` on, every ancestor there is done.

@@ -44,7 +44,6 @@ proof fn over_meetings_recurs(
 
   if listed.last() is some(last) {
     over_meetings_recurs(family, a, b, listed[..listed.size - 1], weight)
-    genetics.meeting_is_mutual(family, a, b, last)
     if b >= 0 { genetics.meeting_recurs(family, a, b, last) }
   }
 }
@@ -105,7 +104,6 @@ proof fn shares_add_up(family: Family, a: Int, b: Int, listed: [Size]) {
   if older < 0 { return }
   ancestors_are_inherited(family, younger)
   if a == b { return }
-  genetics.kinship_is_mutual(family, a, b)
   genetics.kinship_recurs(family, younger, older)
   shares_add_up(family, parent_of(family, younger, 0), older, listed)
   shares_add_up(family, parent_of(family, younger, 1), older, listed)
@@ -141,15 +139,6 @@ proof fn unmet_at_first(
   require chance.is_product_of(by_sire, by_dam)
 
   claim is_unmet(chance, family, [], ancestor)
-
-  both = both_descend(family, family.sire, family.dam, ancestor)
-  fraction.same_ratio(
-    chance,
-    both,
-    one(family) * one(family),
-    one(family) * both,
-    one_cubed(family),
-  )
 }
 
 proof fn unmet_at_last(chance: Fraction, family: Family, shared: [Size], at: Int) {
@@ -162,7 +151,6 @@ proof fn unmet_at_last(chance: Fraction, family: Family, shared: [Size], at: Int
 
   ancestor = shared[at]
   lines_meet_on_the_way(family, family.sire, family.dam, shared[..at + 1], ancestor)
-  prove shared[..at + 1][..at] == shared[..at]
   prove descent(family, ancestor, ancestor) == one(family)
   fraction.same_ratio(
     chance,
@@ -171,7 +159,6 @@ proof fn unmet_at_last(chance: Fraction, family: Family, shared: [Size], at: Int
     first,
     one(family),
   )
-  fraction.same_ratio(chance, first, one(family), 0, 1)
 }
 
 proof fn unmet_after(

@@ -145,6 +145,4 @@ proof fn was_traced(ancestor: Ancestor, ancestors: [Ancestor], world: World) {
       world.registries[child.animal.registry].book,
     )
   }
-
-  prove gets_through(question, world.registries, [])
 }

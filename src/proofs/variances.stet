@@ -79,7 +79,6 @@ proof fn variances_add_up(family: Family, a: Int, b: Int, listed: [Size]) {
     variances_add_up(family, sire, dam, listed)
     variances_add_up(family, dam, dam, listed)
   } else {
-    genetics.kinship_is_mutual(family, a, b)
     over_variances_is_mutual(family, a, b, listed)
     over_variances_recurs(family, younger, older, listed)
     variances_add_up(family, sire, older, listed)
