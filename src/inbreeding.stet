@@ -85,24 +85,8 @@ fn lineage(family: Family, member: Size) -> Chances {
   proof fraction.same_ratio(Fraction(1), 1, 1, 2 * one(family), 2 * one(family))
   pending.add(member, Fraction(1))
   while pending.take_youngest() is some((child, chance)) {
-    invariant 0 <= last_done <= member + 1 and is_youngest_first(chances.keys())
-    invariant every done, found in chances {
-      done >= last_done and is_entry_for(found, descent(family, member, done), one(family))
-    }
-
-    invariant every waiting: Size {
-      if pending.get(waiting) is not none { waiting < last_done }
-    }
-
-    invariant every waiting: Size {
-      chances.has(waiting)
-        or is_entry_for(
-          pending.get(waiting),
-          passed_up(family, member, chances.keys(), waiting),
-          2 * one(family),
-        )
-    }
-
+    invariant 0 <= last_done <= member + 1 and is_done_from(chances, family, member, last_done)
+    invariant pending.is_older_than(last_done) and pending.has_rest(family, member, chances.keys())
     decreases last_done
 
     spec earlier = chances.keys()
@@ -117,20 +101,8 @@ fn lineage(family: Family, member: Size) -> Chances {
     prove inherited.is_ratio(part, 2 * one(family))
     parents = family.members[child].parents
     for at, parent in parents {
-      invariant every waiting: Size {
-        if pending.get(waiting) is not none { waiting < child }
-      }
-
-      invariant every waiting: Size {
-        waiting == child
-          or chances.has(waiting)
-          or is_entry_for(
-            pending.get(waiting),
-            passed_up(family, member, earlier, waiting)
-              + per_link(family, child, waiting, part, at),
-            2 * one(family),
-          )
-      }
+      invariant pending.is_older_than(child)
+      invariant pending.has_rest_during(family, member, earlier, child, at)
 
       prove parent == parent_of(family, child, at)
       pending.add(parent, inherited)

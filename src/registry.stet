@@ -172,13 +172,19 @@ fn follow_ups(question: Question, answer: Answer) -> List<Question> {
 // The book survives a crash, but the memory of questions doesn't.
 pub fn Registry.crash(edit self) { @traced.clear() }
 
-pub fn Response.messages(self) -> List<Message> {
-  claim every question: Question { result.has(:question(question)) == @referrals.has(question) }
-  claim every message in result {
-    if message is :fragment(sent) { identical(sent, @fragment) }
-  }
+// The messages are just the referrals and, unless it's empty, the fragment.
+pub spec fn Response.is_carried_by(self, messages: [Message]) -> Bool {
+  (every question: Question {
+    messages.has(:question(question)) == @referrals.has(question)
+  })
+    and (every message in messages {
+      if message is :fragment(sent) { identical(sent, @fragment) }
+    })
+    and (@fragment.answers.is_empty() == not any message in messages { message is :fragment(_) })
+}
 
-  claim @fragment.answers.is_empty() or any message in result { message is :fragment(_) }
+pub fn Response.messages(self) -> List<Message> {
+  claim @is_carried_by(result)
   claim result.sum(message => message.weight()) <= weight_of(@referrals) + 1
 
   var outgoing = @referrals.map(referral => Message.question(referral))

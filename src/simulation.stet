@@ -10,7 +10,7 @@ import ./pedigree_rules { has_all_replies, is_parent, is_pedigree }
 import ./registrar { Registrar, Tries }
 import ./registry { Registry, Response, covers, follows }
 
-part proofs/one_round
+part proofs/one_round, proofs/traffic
 
 pub data Conditions {
   seed: Int = 1,
@@ -107,17 +107,11 @@ pub fn run(books: Books, mating: Mating, tries: Tries, conditions: Conditions) -
   Outcome { ancestors, rounds: world.registrar.rounds, log: world.log }
 }
 
-spec fn World.tries_left(self) -> Int {
-  claim result >= 0
-
-  rules.named_in(@books, @registrar.mating).sum(animal => @registrar.tries_left(animal))
-}
-
 // Returns false if the registrar has nothing more to ask.
 fn World.begin_round(edit self) -> Bool {
   claim if result { @tries_left() < (old self).tries_left() }
   claim if (old self).is_ready() {
-    if result { @is_on_track(@network.deliveries()) } else { @is_done() }
+    if result { @is_on_track(@pending()) } else { @is_done() }
   }
 
   claim if (old self).is_done() { not result and @is_done() }
@@ -125,72 +119,35 @@ fn World.begin_round(edit self) -> Bool {
   proof all_have_replied(self, @registrar.ancestors())
   @advance_to(@registrar.deadline)
   questions = @registrar.next_round(@now)
-  proof rules.ancestors_are_named(
-    @registrar.ancestors(),
-    @registrar.mating,
-    @books,
-    @registrar.answers,
-  )
-  prove if not questions.is_empty() {
-    rules.named_in(@books, @registrar.mating).has(questions[0].animal)
-  }
+  @ask(questions)
+  proof a_try_is_used(old self, self, questions, @registrar.ancestors())
+  proof first_round_is_on_track(old self, self, questions)
+  not questions.is_empty()
+}
 
-  prove if not questions.is_empty() { @tries_left() < (old self).tries_left() }
+fn World.ask(edit self, questions: [Question]) {
+  claim has_sent(old @network, @network, as_messages(questions), @now)
+
   for at, question in questions {
-    invariant if (old self).is_ready() {
-      every delivery in @network.deliveries() {
-        @now <= delivery.time <= @now + network.max_delay
-          and inquiry_of(delivery.message) == @registrar.inquiry
-      }
-    }
-
-    invariant if at == 0 { identical(@network, old @network) }
-    invariant if @network.loss == 0 {
-      every sent in questions[..at] {
-        any delivery in @network.deliveries() { delivery.message == :question(sent) }
-      }
-    }
+    invariant has_sent(old @network, @network, as_messages(questions)[..at], @now)
 
     @record(:asked(question))
     @send(:question(question))
   }
-
-  proof if (old self).is_ready() {
-    prove @is_faultless()
-    prove if @registrar.mating.depth > 1 {
-      every mate in [@registrar.mating.sire, @registrar.mating.dam] {
-        any question in questions {
-          question.animal == mate and question.generations == @registrar.mating.depth - 1
-        }
-      }
-    }
-
-    prove has_begun(@registries, @network.deliveries(), @registrar.inquiry, @registrar.mating)
-    prove loses_nothing(@registries, @network.deliveries(), @registrar.answers)
-    prove if questions.is_empty() { @network.deliveries().is_empty() }
-    prove is_punctual(@network.deliveries(), @now, @registrar.deadline)
-  }
-
-  not questions.is_empty()
 }
 
 // Delivers messages until the registrar's patience runs out.
 fn World.finish_round(edit self) {
+  spec was_on_track = (old self).is_on_track((old self).pending())
   claim @tries_left() == (old self).tries_left()
-  claim if (old self).is_on_track((old @network).deliveries()) { @is_done() }
+  claim if was_on_track { @is_done() }
   claim terminates
 
   while @network.deliver_by(@registrar.deadline) is some(delivery) {
-    invariant if (old self).is_on_track((old @network).deliveries()) {
-      @is_on_track(@network.deliveries())
-    }
-
+    invariant if was_on_track { @is_on_track(@pending()) }
     decreases @network.weight()
 
-    prove if (old self).is_on_track((old @network).deliveries()) {
-      @is_on_track(@network.deliveries() + [delivery])
-    }
-
+    prove if was_on_track { @is_on_track(@pending() + [delivery]) }
     @advance_to(delivery.time)
     @deliver(delivery.message)
   }
@@ -214,11 +171,7 @@ fn World.deliver(edit self, message: Message) {
   proved require rules.is_truthful(message, @books)
   claim @tries_left() == (old self).tries_left()
   claim @network.weight() < (old @network).weight() + message.weight()
-  claim if (old self).is_on_track(
-    (old @network).deliveries() + [Delivery { time: old @now, message }]
-  ) {
-    @is_on_track(@network.deliveries())
-  }
+  claim if (old self).is_on_track((old self).pending_with(message)) { @is_on_track(@pending()) }
 
   match message {
     :question(question) if not @is_listening(question.animal.registry) =>
@@ -226,34 +179,9 @@ fn World.deliver(edit self, message: Message) {
     :question(question) => {
       response = @registries[question.animal.registry].receive(question)
       @record(:handled(question, response))
-      @send_all(response.messages())
-      spec before = (old @network).deliveries() + [Delivery { time: @now, message }]
-      spec after = @network.deliveries()
-      proof if (old self).is_on_track(before) {
-        prove every referral in response.referrals {
-          any delivery in after { delivery.message == :question(referral) }
-        }
-
-        prove every animal, _ in response.fragment.answers {
-          gets_answered(animal, @registrar.answers, after)
-        }
-
-        prove every animal: Animal {
-          if gets_answered(animal, @registrar.answers, before) {
-            gets_answered(animal, @registrar.answers, after)
-          }
-        }
-
-        prove every other: Question {
-          if gets_through(other, old @registries, before) {
-            gets_through(other, @registries, after)
-          }
-        }
-
-        prove has_begun(@registries, after, @registrar.inquiry, @registrar.mating)
-        prove loses_nothing(@registries, after, @registrar.answers)
-        prove is_punctual(after, @now, @registrar.deadline)
-      }
+      outgoing = response.messages()
+      @send_all(outgoing)
+      proof answering_stays_on_track(old self, self, question, response, outgoing)
     }
     :fragment(fragment) => {
       @registrar.receive(fragment, @now)
@@ -276,22 +204,6 @@ fn World.send_all(edit self, messages: [Message]) {
 
     @send(message)
   }
-}
-
-spec fn has_sent(before: Network, after: Network, messages: [Message], now: Duration) -> Bool {
-  after.loss == before.loss
-    and after.weight() <= before.weight() + 2 * messages.sum(message => message.weight())
-    and (every delivery in before.deliveries() { after.holds(delivery) })
-    and (every delivery in after.deliveries() {
-      before.holds(delivery)
-        or (now <= delivery.time <= now + network.max_delay
-          and any message in messages { identical(delivery.message, message) })
-    })
-    and (after.loss > 0 or every message in messages {
-      any delivery in after.deliveries() {
-        identical(delivery.message, message) and delivery.time <= now + network.max_delay
-      }
-    })
 }
 
 fn World.send(edit self, message: Message) {

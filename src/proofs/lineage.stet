@@ -37,6 +37,40 @@ spec fn is_entry_for(entry: Fraction?, part: Int, whole: Int) -> Bool {
   if entry is some(chance) { part > 0 and chance.is_ratio(part, whole) } else { part == 0 }
 }
 
+spec fn is_done_from(chances: Chances, family: Family, member: Int, oldest: Int) -> Bool {
+  is_youngest_first(chances.keys()) and every done, chance in chances {
+    done >= oldest and is_entry_for(chance, descent(family, member, done), one(family))
+  }
+}
+
+spec fn Pending.is_older_than(self, position: Int) -> Bool {
+  every waiting: Size { @get(waiting) is none or waiting < position }
+}
+
+// Each member that isn't done has what's been passed up to it.
+spec fn Pending.has_rest(self, family: Family, member: Int, done: [Size]) -> Bool {
+  every waiting: Size {
+    done.has(waiting)
+      or is_entry_for(@get(waiting), passed_up(family, member, done, waiting), 2 * one(family))
+  }
+}
+
+// The same, when `child` has passed its chance up to `count` of its parents.
+spec fn Pending.has_rest_during(
+  self,
+  family: Family,
+  member: Int,
+  done: [Size],
+  child: Int,
+  count: Int,
+) -> Bool {
+  every waiting: Size {
+    part = passed_up(family, member, done, waiting)
+      + per_link(family, child, waiting, descent(family, member, child), count)
+    waiting == child or done.has(waiting) or is_entry_for(@get(waiting), part, 2 * one(family))
+  }
+}
+
 proof fn passed_up_recurs(family: Family, member: Int, done: [Size], parent: Size) {
   require member < family.members.size, is_youngest_first(done)
   decreases done.size

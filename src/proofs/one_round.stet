@@ -20,7 +20,13 @@ spec fn World.is_ready(self) -> Bool {
     }
 }
 
-// `pending` is what's in flight, along with any message that's being delivered.
+spec fn World.pending(self) -> [Delivery] { @network.deliveries() }
+
+// A message is still pending while it's being delivered.
+spec fn World.pending_with(self, message: Message) -> [Delivery] {
+  @pending() + [Delivery { time: @now, message }]
+}
+
 spec fn World.is_on_track(self, pending: [Delivery]) -> Bool {
   @is_faultless()
     and @registrar.rounds <= 1
@@ -92,6 +98,111 @@ spec fn gets_answered(animal: Animal, answers: Answers, pending: [Delivery]) -> 
   answers.has(animal) or any delivery in pending {
     delivery.message is :fragment(sent) and sent.answers.has(animal)
   }
+}
+
+proof fn first_round_is_on_track(before: World, after: World, questions: [Question]) {
+  (inquiry, mating) = (after.registrar.inquiry, after.registrar.mating)
+
+  require if before.is_ready() {
+    after.is_faultless()
+      and identical(after.registries, before.registries)
+      and has_sent(before.network, after.network, as_messages(questions), after.now)
+      and after.registrar.rounds <= 1
+      and (questions.is_empty() or after.registrar.deadline == after.now + registrar.patience)
+      and (every question in questions { question.round == Round { inquiry, number: 1 } })
+      and (mating.depth == 1 or every mate in [mating.sire, mating.dam] {
+        any question in questions {
+          question.animal == mate and question.generations == mating.depth - 1
+        }
+      })
+  }
+
+  claim if before.is_ready() { after.is_on_track(after.pending()) }
+  claim if before.is_ready() and questions.is_empty() { after.is_done() }
+
+  if not before.is_ready() { return }
+  prove every question in questions {
+    any delivery in after.pending() { delivery.message == :question(question) }
+  }
+
+  prove has_begun(after.registries, after.pending(), inquiry, mating)
+  prove if questions.is_empty() { after.pending().first() is none }
+}
+
+proof fn answering_stays_on_track(
+  before: World,
+  after: World,
+  question: Question,
+  response: Response,
+  outgoing: [Message],
+) {
+  code = question.animal.registry
+
+  require before.registries.has(code), after.registries.has(code)
+  require has_handled(before.registries[code], after.registries[code], question, response)
+  require every other: Text {
+    other == code or identical(after.registries.get(other), before.registries.get(other))
+  }
+
+  require response.is_carried_by(outgoing),
+    has_sent(before.network, after.network, outgoing, before.now)
+  require identical(after.registrar, before.registrar), after.now == before.now
+  require if before.is_faultless() { after.is_faultless() }
+
+  (earlier, later) = (before.pending_with(:question(question)), after.pending())
+  claim if before.is_on_track(earlier) { after.is_on_track(later) }
+
+  if not before.is_on_track(earlier) { return }
+  answers = after.registrar.answers
+  prove every referral in response.referrals {
+    any delivery in later { delivery.message == :question(referral) }
+  }
+
+  prove every animal, _ in response.fragment.answers { gets_answered(animal, answers, later) }
+  prove every animal: Animal {
+    if gets_answered(animal, answers, earlier) { gets_answered(animal, answers, later) }
+  }
+
+  prove every other: Question {
+    if gets_through(other, before.registries, earlier) {
+      gets_through(other, after.registries, later)
+    }
+  }
+
+  prove has_begun(after.registries, later, after.registrar.inquiry, after.registrar.mating)
+  prove loses_nothing(after.registries, later, answers)
+  prove every message in outgoing { inquiry_of(message) == question.round.inquiry } by {
+    if message is :question(sent) { prove outgoing.has(:question(sent)) }
+  }
+
+  // Whatever it sends, a fragment is among it, and that will put the deadline off.
+  if outgoing.first() is some(:question(sent)) { prove outgoing.has(:question(sent)) }
+  prove outgoing.is_empty() or any delivery in later {
+    delivery.message is :fragment(_) and delivery.time <= after.now + network.max_delay
+  }
+
+  prove is_punctual(later, after.now, after.registrar.deadline)
+}
+
+// What this proof needs of the claims on `Registry.receive`.
+spec fn has_handled(
+  before: Registry,
+  after: Registry,
+  question: Question,
+  response: Response,
+) -> Bool {
+  after.remembers(question)
+    and response.fragment.inquiry == question.round.inquiry
+    and (response.referrals.is_empty() or not response.fragment.answers.is_empty())
+    and (every referral in response.referrals { referral.round == question.round })
+    and every other: Question {
+      if before.remembers(other) {
+        after.remembers(other)
+      } else if after.remembers(other) {
+        response.fragment.answers.has(other.animal)
+          and after.has_followed_up(other, response.referrals)
+      }
+    }
 }
 
 proof fn all_have_replied(world: World, ancestors: [Ancestor]) {
