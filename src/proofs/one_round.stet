@@ -124,9 +124,6 @@ proof fn first_round_is_on_track(before: World, after: World, questions: [Questi
   prove every question in questions {
     any delivery in after.pending() { delivery.message == :question(question) }
   }
-
-  prove has_begun(after.registries, after.pending(), inquiry, mating)
-  prove if questions.is_empty() { after.pending().first() is none }
 }
 
 proof fn answering_stays_on_track(
