@@ -93,6 +93,9 @@ fn main() -> u8 {
   claim before io.write_stdout(printed) { last inquire returned answer and printed == answer.0 }
   claim io.write_stdout never returned _ or (last inquire returned answer and result == answer.1)
 
+  // It never ends without a report or a message.
+  claim io.write_stdout returned _ or io.report called or cli.report called
+
   options = cli.read<Options>("ancestry") catch e { return cli.report(e) }
   (output, exit_code) = inquire(options) catch bad {
     return io.report(2, "ancestry: {system.unquoted_line(bad.message)}")
