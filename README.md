@@ -54,19 +54,44 @@ src/simulation.stet runs them on src/network.stet. Then src/family.stet ends any
 That last step's time grows at least as the square of the number of shared ancestors in a closely bred herd. A pedigree of about 4,000 took a third of a second, one of 15,000 took ten seconds, and one of 33,000, over 40 generations, took two minutes.
 
 ## What's proved
-Each of these is about one step, and holds whenever that step returns.
-- The pedigree that's pieced together has just the ancestors that the answers lead to within the depth, each once, in its nearest generation. Below the depth, one is marked unanswered exactly when there's no answer about it.
-- If the gathered answers agree with the combined books, and no ancestor is unanswered, that pedigree has the same ancestors, generations and parents as the combined one.
-- The verdict is provisional exactly when an ancestor is unanswered. Its exit code is 0 exactly when none is, and no error was found.
-- A registry answers only for its own animals, and says just what its book says. It answers a question about one of them, unless it remembers one at least as deep, and then it has no answer or referral to send. Each question that it refers about their ancestors asks for fewer generations.
-- The registrar stores the answers in its own inquiry's fragments, and no others. A timeout changes no answer, and it stops asking only when each unanswered animal's tries have run out.
+These hold for any books, depth and seed, in every run that doesn't panic or run out of memory.
+
+**A whole inquiry** (`run` in src/simulation.stet), whatever is lost, repeated, delayed or crashes:
+- Each gathered answer is what the books say. The pedigree has just the ancestors that those answers lead to within the depth, each once, in its nearest generation. Below the depth, one is marked unanswered exactly when there's no answer about it.
+- If no ancestor is unanswered, the pedigree is exactly that of the combined books, so the fraction is too.
+- If nothing is lost, no registry goes down, and every registry that's named has a book, the first round brings every reply. So referrals reach each ancestor, and combining costs no generation.
+- The inquiry ends, and so does working out the report. That doesn't say how soon.
+- If the combined pedigree has no loop, a provisional fraction is never above the final one (src/provisional.stet).
+
+**Each node, at each step:**
+- A registry answers only for its own animals, and says just what its book says. It answers a question about one of them, unless it remembers one at least as deep, and then it sends nothing. It remembers a question only once it has answered it, and has traced or referred each parent for all the generations that are left.
+- The registrar stores the answers in its own inquiry's fragments, and no others. A timeout changes no answer. Each round asks about just the unanswered ancestors that have a try left.
+
+**The arithmetic** (`calculate` in src/inbreeding.stet), against the textbook's recursions in src/genetics.stet:
+- The fraction is exactly the kinship of the sire and the dam, once loops have been ended.
+- The shared ancestors are just the animals on both sides. Each one's share is the chance that the two lines first meet in it, times its kinship with itself.
+- Fractions are in lowest terms, and the number behind a percentage is rounded to the nearest hundredth.
+
+**Loops** (src/family.stet and src/findings.stet):
 - No animal is its own ancestor in the family that the fraction is worked out from.
+- A link is left out of that family exactly when there's an error for it, and none is made up.
+
+**The report and the command:**
+- The mates, `--depth`, `--tries`, `--loss`, `--repeats`, `--seed` and every `--silent` and `--crash` are passed to the simulation. The printed report and the exit code are those of the pedigree that it gathered.
+- The verdict is provisional exactly when an ancestor is unanswered. Its exit code is 0 exactly when none is, and no error was found.
+- There's a row for each error, for each unanswered ancestor, and for each animal whose registry said that it has an unknown parent or no record. A silence never makes a row of unknown parents. This proof stops where rows are laid out as lines.
+
+## What's checked on every run
+The graph library's searches aren't proved, so the program checks their answers, and would panic before it printed a wrong one.
+- The order of descent has each ancestor once.
+- Each reported loop follows recorded links all the way round, through the link that's left out.
+
+Overflow, indexes and lookups are checked too, where the compiler hasn't ruled them out.
 
 ## What's only tested
-- The arithmetic. The printed fraction is compared with the textbook's recursion on one combined pedigree, and each share with Wright's sum over paths, on generated herds.
-- That the steps add up across the network: parents are referred onward, tries are counted, an inquiry ends, and combining costs no generation. The tests have losses, repeats, reordering, crashes and three inquiries at once.
-- That every loop is broken at a link that's reported, and no other link is left out.
-- That without loops, a provisional fraction is never above the final one.
-- Reading the file and the options, and wording the report and the log.
-
-Overflow and indexes are checked at run time, where the compiler hasn't ruled them out.
+- That none of those checks fails, so that there's always a report. The tests use generated books and networks, and a very wide and a very deep herd.
+- Which link of a loop is the one that's left out. The printed errors are compared with a plain depth-first walk.
+- That retries make up for losses and for crashes that end, and that three inquiries at once don't disturb each other.
+- That the simulation loses, repeats, crashes and retries as its options ask.
+- Reading the options and the file, apart from a proof that no record goes in another registry's book.
+- Wording and laying out the report and the log, and the shared ancestors' rows and their order. The printed fraction and lists are compared with plain models, on generated herds.
