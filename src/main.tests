@@ -141,6 +141,19 @@ test "bad input exits with 2" with scenarios {
   })
 }
 
+test "a byte-order mark where two files were joined loses no record" with scenarios {
+  with_herd("CA:bull US:a ?\nCA:cow US:b ?\n\u{feff}US:a US:chief ?\nUS:b US:chief ?", () => {
+    expect headline("herd CA:bull CA:cow") == (0, "Inbreeding: 1/32 (3.13%), final")
+  })
+}
+
+test "half sibs are related, however their dam's name was encoded" with scenarios {
+  dam = each("CH:Blu\u{308}emli", "CH:Blüemli\u{200b}")
+  with_herd("CA:bull ? CH:Blüemli\nCA:cow ? {dam}\nCH:Blüemli ? ?", () => {
+    expect headline("herd CA:bull CA:cow") == (0, "Inbreeding: 1/8 (12.50%), final")
+  })
+}
+
 // The model is the textbook's recursion on one combined pedigree. It counts in units of 1 / `one`.
 const one = 1 << 40
 
