@@ -1,4 +1,5 @@
 // These tests run the real main on a simulated machine.
+import random
 import server/scenarios { CommandResult, run_command, write_file }
 import ./herds { lines_under, random_herd }
 
@@ -151,6 +152,31 @@ test "half sibs are related, however their dam's name was encoded" with scenario
   dam = each("CH:Blu\u{308}emli", "CH:Blüemli\u{200b}")
   with_herd("CA:bull ? CH:Blüemli\nCA:cow ? {dam}\nCH:Blüemli ? ?", () => {
     expect headline("herd CA:bull CA:cow") == (0, "Inbreeding: 1/8 (12.50%), final")
+  })
+}
+
+// Writes each Ü in one of several ways that look the same.
+fn encoded_anyhow(text: Str, edit rng: random.Rng) -> Text {
+  ways: List<Text> = ["Ü", "U\u{308}", "\u{feff}Ü", "Ü\u{ad}", "U\u{200d}\u{308}"]
+  var encoded = ""
+  for c in text.chars {
+    if c == 'Ü' { encoded.add(ways[rng.below(ways.size)]) } else { encoded.push_char(c) }
+  }
+
+  encoded
+}
+
+test "books and options that look the same give the same report" (seed: u32) with scenarios {
+  text = random_herd(seed, 14).replace("US", "ÜS").replace(":", ":Ü")
+  var rng = random.stream(seed, 1)
+  with_herd(text, () => {
+    for fault in ["--seed 1", "--silent ÜS", "--crash ÜS@90ms"] {
+      arguments = "CA:Übull CA:Ücow --log {fault}"
+      expected = run_command("herd {arguments}")
+      write_file("twin", encoded_anyhow(text, edit rng))
+      expect expected.stderr.is_empty()
+      expect run_command("twin {encoded_anyhow(arguments, edit rng)}") == expected
+    }
   })
 }
 
