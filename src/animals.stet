@@ -1,4 +1,5 @@
 // How animals are named, and what a herd book says about one.
+import unicode
 
 // An animal's id names the registry that keeps its record, as in CA:Maple.
 pub data Animal { registry: Text, name: Text }
@@ -13,14 +14,20 @@ pub Animal is FromText {
   misfit = "must be REGISTRY:NAME, as in CA:Maple"
 
   fn read(text: Str) -> Animal? {
-    (registry, some(name)) = text.cut(':') else return none
-    if not is_word(registry) or not is_word(name) { return none }
+    if text.chars.any(c => c.is_space() or c.is_unsafe_to_print()) { return none }
+
+    id = standard_spelling(text)
+    (registry, some(name)) = id.cut(':') else return none
+    if registry.is_empty() or name.is_empty() { return none }
     Animal { registry, name }
   }
 }
 
-fn is_word(text: Str) -> Bool {
-  not text.is_empty() and not text.chars.any(c => c.is_space() or c.is_unsafe_to_print())
+// Ids and registries' codes are kept in this form, so that one can't differ from another just by an
+// invisible character, or by how an accent was encoded.
+pub fn standard_spelling(text: Str) -> Text {
+  if text.bytes.is_ascii() { return text }
+  unicode.nfc(Text.from_chars(text.char_list().filter(c => not unicode.is_default_ignorable(c))))
 }
 
 // A parent is none if the herd book says that it's unknown.
@@ -41,5 +48,6 @@ pub type Answer = recorded(Parents) | no_record
 
 test "an id is a registry and a name" {
   expect Animal.read("CH:Blüemli") == Animal { registry: "CH", name: "Blüemli" }
+  expect Animal.read(each("CA:\u{200b}", "\u{feff}:Maple", "CA:Map\u{202e}le")) is none
   expect Animal.read(each("", "Maple", "CA:", ":Maple", "CA:Red Maple", "CA:\u{1b}")) is none
 }

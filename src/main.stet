@@ -2,7 +2,7 @@
 import cli
 import io
 import system
-import ./animals { Animal }
+import ./animals { Animal, standard_spelling }
 import ./books { Books }
 import ./findings { Findings }
 import ./journal
@@ -57,7 +57,9 @@ fn inquire(options: Options) -> (Text, u8) {
       and conditions.loss == options.loss
       and conditions.repeats == options.repeats
       and conditions.outages.size == options.silent.size + options.crash.size
-      and (every registry in options.silent { conditions.outages.has(Outage { registry }) })
+      and (every code in options.silent {
+        conditions.outages.has(Outage { registry: standard_spelling(code) })
+      })
       and (every crash in options.crash { conditions.outages.has(crash) })
   }
 
@@ -70,7 +72,7 @@ fn inquire(options: Options) -> (Text, u8) {
   }
 
   all_books = read_books(options.books.path())
-  outages = options.silent.map(registry => Outage { registry }) + options.crash
+  outages = options.silent.map(code => Outage { registry: standard_spelling(code) }) + options.crash
   if outages.first_where(outage => not all_books.has(outage.registry)) is some(stray) {
     fail BadInput { message: "the herd books have no registry \"{stray.registry}\"" }
   }

@@ -1,5 +1,6 @@
 // A time when a registry is down.
 import time
+import ./animals { standard_spelling }
 
 // Times count from the start of the inquiry. With no `length`, the registry never comes back.
 pub data Outage { registry: Text, start: Duration = 0s, length: Duration? = none }
@@ -18,9 +19,9 @@ pub Outage is FromText {
   misfit = "must be REGISTRY@TIME or REGISTRY@TIME+LENGTH, as in US@150ms+2s"
 
   fn read(text: Str) -> Outage? {
-    (registry, some(times)) = text.cut_last('@') else return none
+    (code, some(times)) = text.cut_last('@') else return none
     (start, length) = times.cut('+')
-    var outage = Outage { registry, start: try parse_time(start) }
+    var outage = Outage { registry: standard_spelling(code), start: try parse_time(start) }
     if length is some(given) { outage.length = try parse_time(given) }
     outage
   }
