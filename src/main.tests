@@ -142,6 +142,12 @@ test "bad input exits with 2" with scenarios {
   })
 }
 
+test "two unknown sires from one country aren't taken for a shared ancestor" with scenarios {
+  with_herd("CA:bull US:? ?\nCA:cow US:? ?\nUS:chief ? ?", () => {
+    expect is_refused("herd CA:bull CA:cow", "line 1: US:? isn't an id")
+  })
+}
+
 test "a byte-order mark where two files were joined loses no record" with scenarios {
   with_herd("CA:bull US:a ?\nCA:cow US:b ?\n\u{feff}US:a US:chief ?\nUS:b US:chief ?", () => {
     expect headline("herd CA:bull CA:cow") == (0, "Inbreeding: 1/32 (3.13%), final")
