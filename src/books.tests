@@ -41,3 +41,12 @@ test refusal {
   "\nCA:a Chief ?"        => "line 2: Chief isn't an id such as CA:Maple"
   "CA:a ? ?\nCA:a US:b ?" => "line 2: CA:a is recorded twice"
 }
+
+test "a mark that stands for a missing name or registry is never an animal" {
+  mark = each(`?-._*/!"$%&'()+,;<=>@[\]^{|}~–—…？`.char_list())
+  gap = "{mark}".repeat(each(1..=3))
+  word = each("US:{gap}", "{gap}:Chief", "{gap}:{gap}")
+  for line in ["{word} ? ?", "CA:a {word} ?", "CA:a ? {word}"] {
+    expect refusal(line) == "line 1: {word} isn't an id such as CA:Maple"
+  }
+}
