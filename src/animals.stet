@@ -18,9 +18,14 @@ pub Animal is FromText {
 
     id = standard_spelling(text)
     (registry, some(name)) = id.cut(':') else return none
-    if registry.is_empty() or name.is_empty() { return none }
+    if not is_name(registry) or not is_name(name) { return none }
     Animal { registry, name }
   }
+}
+
+// If US:? were an id, all the unknown parents written that way would be one shared ancestor.
+fn is_name(text: Str) -> Bool {
+  text.chars.any(c => unicode.is_letter(c) or unicode.is_digit(c))
 }
 
 // Ids and registries' codes are kept in this form, so that one can't differ from another just by an
