@@ -50,3 +50,7 @@ test "a mark that stands for a missing name or registry is never an animal" {
     expect refusal(line) == "line 1: {word} isn't an id such as CA:Maple"
   }
 }
+
+test "a comment in a file with CR line endings doesn't swallow the records after it" {
+  expect parse("# animal sire dam\rUS:Chief ? ?\r").keys() == ["US"]
+}
