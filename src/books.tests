@@ -1,3 +1,4 @@
+import random
 import ./herds { id, random_herd }
 
 test "each record goes in the book of the animal's own registry" {
@@ -53,4 +54,21 @@ test "a mark that stands for a missing name or registry is never an animal" {
 
 test "a comment in a file with CR line endings doesn't swallow the records after it" {
   expect parse("# animal sire dam\rUS:Chief ? ?\r").keys() == ["US"]
+}
+
+test "no mixture of line endings, comments and joined files changes the books" (seed: u32) {
+  text = random_herd(seed, 30)
+  var rng = random.stream(seed, 1), mixed = "", line_count = 0
+  for record in text.lines() {
+    for line in ["# a heading", record] {
+      if rng.chance(0.2) { mixed.add("\u{feff}") }
+      mixed.add(line)
+      if rng.chance(0.5) { mixed.add(" # a remark") }
+      mixed.add(["\n", "\r\n", "\r"][rng.below(3)])
+      line_count += 1
+    }
+  }
+
+  expect refusal(mixed) is none and parse(mixed) == parse(text)
+  expect refusal("{mixed}CA:bull ? ?") == "line {line_count + 1}: CA:bull is recorded twice"
 }
