@@ -24,7 +24,7 @@ pub fn parse(text: Str) -> Books {
   claim if succeeds { has_only_own_animals(result) }
 
   var books: Books = Map()
-  for index, line in text.trim_prefix("\u{feff}").lines() {
+  for index, line in text.replace("\r\n", "\n").replace("\r", "\n").lines() {
     add_line(edit books, line) catch problem {
       fail InvalidLine { line_number: index + 1, problem }
     }
@@ -42,7 +42,8 @@ pub spec fn has_only_own_animals(books: Books) -> Bool {
 fn add_line(edit books: Books, line: Str) {
   claim if has_only_own_animals(old books) { has_only_own_animals(books) }
 
-  var words = line.words().list()
+  // Files that were joined may each begin with a byte-order mark.
+  var words = line.trim_prefix("\u{feff}").words().list()
   if words.find_where(word => word.starts_with("#")) is some(comment) { words.truncate(comment) }
   if words.is_empty() { return }
 
