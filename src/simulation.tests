@@ -29,6 +29,11 @@ test "an inquiry ends when everything is lost" {
   expect outcome.ancestors.map(found => found.parentage) == [:unanswered, :unanswered]
 }
 
+test "retries pile up no log that wasn't asked for" {
+  conditions = Conditions { outages: [Outage { registry: "CA" }] }
+  expect run(books.parse("CA:bull ? ?"), bull_and_cow(5), 100, conditions).log.size == 0
+}
+
 test "a registry that has no book is silent" {
   outcome = run(books.parse("CA:bull XX:a ?\nCA:cow ? ?"), bull_and_cow(5), 2, Conditions {})
   expect outcome.ancestors[2]
