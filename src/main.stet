@@ -56,6 +56,7 @@ fn inquire(options: Options) -> (Text, u8) {
       and conditions.seed == options.seed
       and conditions.loss == options.loss
       and conditions.repeats == options.repeats
+      and conditions.keeps_log == options.log
       and conditions.outages.size == options.silent.size + options.crash.size
       and (every code in options.silent {
         conditions.outages.has(Outage { registry: standard_spelling(code) })
@@ -83,6 +84,7 @@ fn inquire(options: Options) -> (Text, u8) {
     loss: options.loss,
     repeats: options.repeats,
     outages,
+    keeps_log: options.log,
   }
 
   outcome = simulation.run(all_books, mating, options.tries, conditions)

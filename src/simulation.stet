@@ -17,6 +17,7 @@ pub data Conditions {
   loss: Percent = 0,
   repeats: Percent = 0,
   outages: List<Outage> = [],
+  keeps_log: Bool = false,
 }
 
 // A question is `unheard` if no registry is there to receive it.
@@ -68,6 +69,8 @@ pub fn run(books: Books, mating: Mating, tries: Tries, conditions: Conditions) -
     and conditions.outages.is_empty()
     and every animal in rules.named_in(books, mating) { books.has(animal.registry) }
   claim if is_faultless { has_all_replies(result.ancestors) and result.rounds <= 1 }
+
+  claim conditions.keeps_log or result.log.is_empty()
   claim terminates
 
   var world = World {
