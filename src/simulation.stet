@@ -38,6 +38,7 @@ type World {
   upcoming: List<Outage>,  // The soonest is last.
   begun: List<Outage> = [],
   now: Duration = 0s,
+  keeps_log: Bool,
   log: List<(Duration, Event)> = [],
   books: ProofOnly<Books>,
 }
@@ -47,6 +48,8 @@ type World {
   }
   claim rules.are_true(@registrar.answers, @books)
   claim every delivery in @network.deliveries() { rules.is_truthful(delivery.message, @books) }
+  claim @keeps_log or @log.is_empty()
+  claim every method { @keeps_log == old @keeps_log }
   claim every method {
     identical(@books, old @books) and @registrar.mating == old @registrar.mating
   }
@@ -78,6 +81,7 @@ pub fn run(books: Books, mating: Mating, tries: Tries, conditions: Conditions) -
     registries: Map.of_pairs(books.map((code, book) => (Text(code), Registry(code, book)))),
     network: Network(conditions.seed, conditions.loss, conditions.repeats),
     upcoming: conditions.outages.sorted_by(outage => outage.start).reversed(),
+    keeps_log: conditions.keeps_log,
     books: proof_only(books),
   }
 
@@ -215,4 +219,6 @@ fn World.send(edit self, message: Message) {
   if not @network.send(message, @now) { @record(:lost(message)) }
 }
 
-fn World.record(edit self, take event: Event) { @log.push((@now, event)) }
+fn World.record(edit self, take event: Event) {
+  if @keeps_log { @log.push((@now, event)) }
+}

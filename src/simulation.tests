@@ -49,7 +49,7 @@ test "2^40 lines that cross borders take only a few questions for each animal" {
     }
   }
 
-  outcome = run(books.parse(text), bull_and_cow(99), 1, Conditions {})
+  outcome = run(books.parse(text), bull_and_cow(99), 1, Conditions { keeps_log: true })
   expect outcome.ancestors.size == 82
   expect outcome.log.count(((_, event)) => event is :gathered(_)) == 82
   expect outcome.log.count(((_, event)) => event is :handled(_, _)) == 2 + 2 * 80
@@ -77,9 +77,9 @@ test "retries make up for registries that crash and come back" (
 
 test "a registry misses a question exactly when one of its outages covers it" (seed: u32) {
   outages = random_outages(seed, are_mended: false)
-  conditions = Conditions { seed, repeats: 20, outages }
+  conditions = Conditions { seed, repeats: 20, outages, keeps_log: true }
   log = run(books.parse(random_herd(seed, 30)), bull_and_cow(12), 3, conditions).log
-  expect log.map(((time, _)) => time).is_sorted()
+  expect not log.is_empty() and log.map(((time, _)) => time).is_sorted()
   for (time, event) in log {
     down = outages.filter(outage => outage.covers(time)).map(outage => outage.registry)
     if event is :handled(question, _) { expect not down.has(question.animal.registry) }
