@@ -36,3 +36,16 @@ code=0
 test "$code" = 1
 grep -qF 'Inbreeding: 1/8 (12.50%), with errors' out
 grep -qF 'R0:0 is its own ancestor' out
+
+# Seventeen full generations, whose founders are all recorded as the bull's calves. That's 65,536
+# loops, which take a second or two, unless each one costs a search of the whole pedigree.
+awk 'function id(n) { return n < 131072 ? "R" (n % 5) ":" n : "CA:bull" }
+BEGIN {
+  print "CA:bull", id(1), "?"
+  print "CA:cow ? ?"
+  for (n = 1; n < 131072; n++) print id(n), id(2 * n), id(2 * n + 1)
+}' > loops
+code=0
+(ulimit -t 30; exec "$PROGRAM" loops CA:bull CA:cow --depth 20) > out || code=$?
+test "$code" = 1
+test "$(grep -c 'CA:bull is its own ancestor' out)" = 65536
