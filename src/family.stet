@@ -39,6 +39,7 @@ pub fn Family.new(mating: Mating, ancestors: [Ancestor]) -> Family {
   // allow(slow-guard): it checks only the two starts.
   order = links.postorder([nodes[mating.sire], nodes[mating.dam]])
 
+  children = links.reversed()
   var roll = Roll {}, loops = List<Loop>()
   for at, node in order {
     invariant roll.members.size == at
@@ -54,7 +55,7 @@ pub fn Family.new(mating: Mating, ancestors: [Ancestor]) -> Family {
     child = ancestors[node]
     var looping = child.parents().filter(parent => not roll.has(parent))
     looping.dedup()  // A record may name one animal as both parents.
-    closed = looping.map(parent => loop_between(ancestors, links, nodes, child.animal, parent))
+    closed = looping.map(parent => loop_between(ancestors, children, nodes, child.animal, parent))
 
     spec earlier = roll
     spec earlier_loops = loops
@@ -124,7 +125,7 @@ fn Roll.add(edit self, child: Ancestor) {
 // Returns the shortest loop that the link from `child` to `parent` closes.
 fn loop_between(
   ancestors: [Ancestor],
-  links: graph.Graph,
+  children: graph.Graph,
   nodes: Map<Animal, Int>,
   child: Animal,
   parent: Animal,
@@ -132,7 +133,7 @@ fn loop_between(
   claim rules.is_loop_in(ancestors, result)
   claim result.line.first() == parent and result.line.last() == child
 
-  path = line_between(links, nodes[parent], nodes[child])
+  path = line_between(children, nodes[parent], nodes[child])
   line = path.map(node => ancestors[node].animal)
   if line.first() != parent or line.last() != child {
     panic("a path has the ends that were asked for")
@@ -146,7 +147,10 @@ fn loop_between(
   Loop { line }
 }
 
-fn line_between(links: graph.Graph, first: Size, last: Size) -> List<Int> {
+// It searches down from the ancestor, since a pedigree widens with each generation back.
+fn line_between(children: graph.Graph, first: Size, last: Size) -> List<Int> {
   if first == last { return [first] }  // `shortest_path` would go once around the loop.
-  links.shortest_path(first, node => node == last) else panic("the search came along such a line")
+  path = children.shortest_path(last, node => node == first)
+    else panic("the search came along such a line")
+  path.reversed()
 }
