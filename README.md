@@ -58,6 +58,7 @@ These hold for any books, depth and seed, in every run that doesn't panic or run
 
 **A whole inquiry** (`run` in src/simulation.stet), whatever is lost, repeated, delayed or crashes:
 - Each gathered answer is what the books say. The pedigree has just the ancestors that those answers lead to within the depth, each once, in its nearest generation. Below the depth, one is marked unanswered exactly when there's no answer about it.
+- Nothing is answered for a registry that's silent or has no book. So each of its animals below the depth is unanswered, and makes the result provisional.
 - If no ancestor is unanswered, the pedigree is exactly that of the combined books, so the fraction is too.
 - If nothing is lost, no registry goes down, and every registry that's named has a book, the first round brings every reply. So referrals reach each ancestor, and combining costs no generation.
 - The inquiry ends, and so does working out the report. That doesn't say how soon.

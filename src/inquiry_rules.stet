@@ -2,6 +2,7 @@
 import ./animals { Animal, Answer }
 import ./books { Book, Books }
 import ./messages { Message }
+import ./outage { Outage }
 import ./pedigree { Ancestor, Answers, Mating }
 import ./pedigree_rules { has_all_replies, is_in_order, is_pedigree, parents_of }
 
@@ -14,8 +15,21 @@ pub spec fn are_true(answers: Answers, books: Books) -> Bool {
   every animal, answer in answers { answer == books_say(books, animal) }
 }
 
-pub spec fn is_truthful(message: Message, books: Books) -> Bool {
-  if message is :fragment(fragment) { are_true(fragment.answers, books) }
+// It has no book, or else it's down for good from the start.
+pub spec fn is_silent(code: Str, books: Books, outages: [Outage]) -> Bool {
+  not books.has(code) or any outage in outages {
+    outage.registry == code and outage.start == 0s and outage.length is none
+  }
+}
+
+pub spec fn has_none_from_silent(answers: Answers, books: Books, outages: [Outage]) -> Bool {
+  every animal, _ in answers { not is_silent(animal.registry, books, outages) }
+}
+
+pub spec fn is_genuine(message: Message, books: Books, outages: [Outage]) -> Bool {
+  if message is :fragment(fragment) {
+    are_true(fragment.answers, books) and has_none_from_silent(fragment.answers, books, outages)
+  }
 }
 
 // It's the pedigree that some of the books' answers make.

@@ -35,8 +35,8 @@ type World {
   registrar: Registrar,
   registries: Map<Text, Registry>,
   network: Network,
+  outages: List<Outage>,
   upcoming: List<Outage>,  // The soonest is last.
-  begun: List<Outage> = [],
   now: Duration = 0s,
   keeps_log: Bool,
   log: List<(Duration, Event)> = [],
@@ -47,11 +47,21 @@ type World {
     registry.code == code and @books.get(code) is some(book) and identical(registry.book, book)
   }
   claim rules.are_true(@registrar.answers, @books)
-  claim every delivery in @network.deliveries() { rules.is_truthful(delivery.message, @books) }
+  claim rules.has_none_from_silent(@registrar.answers, @books, @outages)
+  claim every delivery in @network.deliveries() {
+    rules.is_genuine(delivery.message, @books, @outages)
+  }
+
+  // Nothing arrives before the start, when a silent registry goes down.
+  claim @registrar.deadline >= 0s
+  claim every delivery in @network.deliveries() { delivery.time >= 0s }
+
   claim @keeps_log or @log.is_empty()
-  claim every method { @keeps_log == old @keeps_log }
   claim every method {
-    identical(@books, old @books) and @registrar.mating == old @registrar.mating
+    identical(@books, old @books)
+      and @registrar.mating == old @registrar.mating
+      and @outages == old @outages
+      and @keeps_log == old @keeps_log
   }
 
 pub fn run(books: Books, mating: Mating, tries: Tries, conditions: Conditions) -> Outcome {
@@ -59,6 +69,13 @@ pub fn run(books: Books, mating: Mating, tries: Tries, conditions: Conditions) -
 
   // Whatever is lost, repeated, delayed or crashes, each answer is what the books say.
   claim rules.is_gathered_from(result.ancestors, mating, books)
+
+  // Nothing is ever answered for a silent registry, not even that it has no record.
+  claim every ancestor in result.ancestors {
+    if rules.is_silent(ancestor.animal.registry, books, conditions.outages) {
+      ancestor.parentage is not :answered(_)
+    }
+  }
 
   // With all replies in, the pedigree is exactly the combined one.
   claim every combined: Answers {
@@ -80,6 +97,7 @@ pub fn run(books: Books, mating: Mating, tries: Tries, conditions: Conditions) -
     registrar: Registrar(inquiry: 1, mating: mating, max_tries: tries),
     registries: Map.of_pairs(books.map((code, book) => (Text(code), Registry(code, book)))),
     network: Network(conditions.seed, conditions.loss, conditions.repeats),
+    outages: conditions.outages,
     upcoming: conditions.outages.sorted_by(outage => outage.start).reversed(),
     keeps_log: conditions.keeps_log,
     books: proof_only(books),
@@ -133,6 +151,7 @@ fn World.begin_round(edit self) -> Bool {
 }
 
 fn World.ask(edit self, questions: [Question]) {
+  proved require @now >= 0s
   claim has_sent(old @network, @network, as_messages(questions), @now)
 
   for at, question in questions {
@@ -161,6 +180,7 @@ fn World.finish_round(edit self) {
 }
 
 fn World.advance_to(edit self, time: Duration) {
+  claim @now == time
   claim if (old @upcoming).is_empty() { identical(self, World { ..old self, now: time }) }
 
   while @upcoming.last() is some(soonest) and soonest.start <= time {
@@ -168,14 +188,13 @@ fn World.advance_to(edit self, time: Duration) {
     @now = outage.start
     @registries[outage.registry].crash()
     @record(:crashed(outage))
-    @begun.push(outage)
   }
 
   @now = time
 }
 
 fn World.deliver(edit self, message: Message) {
-  proved require rules.is_truthful(message, @books)
+  proved require rules.is_genuine(message, @books, @outages), @now >= 0s
   claim @tries_left() == (old self).tries_left()
   claim @network.weight() < (old @network).weight() + message.weight()
   claim if (old self).is_on_track((old self).pending_with(message)) { @is_on_track(@pending()) }
@@ -199,11 +218,12 @@ fn World.deliver(edit self, message: Message) {
 
 fn World.is_listening(self, code: Str) -> Bool {
   @registries.has(code)
-    and not @begun.any(outage => outage.registry == code and outage.covers(@now))
+    and not @outages.any(outage => outage.registry == code and outage.covers(@now))
 }
 
 fn World.send_all(edit self, messages: [Message]) {
-  proved require every message in messages { rules.is_truthful(message, @books) }
+  proved require every message in messages { rules.is_genuine(message, @books, @outages) },
+    @now >= 0s
   claim has_sent(old @network, @network, messages, @now)
 
   for at, message in messages {
@@ -214,7 +234,7 @@ fn World.send_all(edit self, messages: [Message]) {
 }
 
 fn World.send(edit self, message: Message) {
-  proved require rules.is_truthful(message, @books)
+  proved require rules.is_genuine(message, @books, @outages), @now >= 0s
 
   if not @network.send(message, @now) { @record(:lost(message)) }
 }

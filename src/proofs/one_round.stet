@@ -5,7 +5,7 @@ part of simulation
 spec fn World.is_faultless(self) -> Bool {
   @network.loss == 0
     and @upcoming.is_empty()
-    and @begun.is_empty()
+    and @outages.is_empty()
     and every animal in rules.named_in(@books, @registrar.mating) {
       @registries.has(animal.registry)
     }
