@@ -79,7 +79,7 @@ These hold for any books, depth and seed, in every run that doesn't panic or run
 
 **The report and the command:**
 - The mates, `--depth`, `--tries`, `--loss`, `--repeats`, `--seed` and every `--silent` and `--crash` are passed to the simulation. The printed report and the exit code are those of the pedigree that it gathered.
-- The verdict is provisional exactly when an ancestor is unanswered. Its exit code is 0 exactly when none is, and no error was found.
+- The verdict is provisional exactly when an ancestor is unanswered. It has errors, and its exit code is 1, exactly when an error was found. The code is 0 exactly when there's neither.
 - There's a row for each error, for each unanswered ancestor, and for each animal whose registry said that it has an unknown parent or no record. A silence never makes a row of unknown parents. This proof stops where rows are laid out as lines.
 
 ## What's checked on every run

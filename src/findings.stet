@@ -53,6 +53,8 @@ pub table Verdict        | words: Str                 | exit_code: u8 {
 pub fn Findings.verdict(self) -> Verdict {
   claim (result is :provisional | :provisional_and_faulty)
     == any ancestor in @ancestors { ancestor.parentage is :unanswered }
+  claim (result is :faulty | :provisional_and_faulty) == (@errors.size > 0)
+  claim (result.exit_code == 1) == (@errors.size > 0)
 
   // A script that sees success never acts on a result with a silence or an error behind it.
   claim (result.exit_code == 0)
