@@ -61,6 +61,7 @@ These hold for any books, depth and seed, in every run that doesn't panic or run
 - Nothing is answered for a registry that's silent or has no book. So each of its animals below the depth is unanswered, and makes the result provisional.
 - If no ancestor is unanswered, the pedigree is exactly that of the combined books, so the fraction is too.
 - If nothing is lost, no registry goes down, and every registry that's named has a book, the first round brings every reply. So referrals reach each ancestor, and combining costs no generation.
+- It leaves an ancestor unanswered only after at least as many rounds as `--tries`.
 - The inquiry ends, and so does working out the report. That doesn't say how soon.
 - If the combined pedigree has no loop, a provisional fraction is never above the final one (src/provisional.stet).
 

@@ -13,12 +13,13 @@ pub type Tries = Int where it >= 1
 pub type Registrar {
   pub readonly inquiry: Int,
   pub readonly mating: Mating,
-  max_tries: Tries,
+  pub readonly max_tries: Tries,
   pub readonly answers: Answers = Map(),
   tries: Map<Animal, Int> = Map(),
   pub readonly rounds: Int = 0,
   pub readonly deadline: Duration = 0s,
 }
+  claim @rounds >= 0 and every _, count in @tries { count <= @rounds }
   claim every method { @mating == old @mating and @max_tries == old @max_tries }
 
 pub fn Registrar.new(inquiry: Int, take mating: Mating, max_tries: Tries) -> Registrar {
@@ -99,7 +100,23 @@ pub fn Registrar.next_round(edit self, now: Duration) -> List<Question> {
 
   if questions.is_empty() { return questions }
 
-  for question in questions { @tries.increment(question.animal) }
+  prove every i in 0..questions.size {
+    every j in 0..i { questions[i].animal != questions[j].animal }
+  }
+
+  for at, question in questions {
+    invariant every animal: Animal {
+      @tries.get(animal)
+        == if any asked in questions[..at] { asked.animal == animal } {
+          some(((old @tries).get(animal) else 0) + 1)
+        } else {
+          (old @tries).get(animal)
+        }
+    }
+
+    @tries.increment(question.animal)
+  }
+
   @rounds = round.number
   @deadline = now + patience
   questions

@@ -60,6 +60,7 @@ type World {
   claim every method {
     identical(@books, old @books)
       and @registrar.mating == old @registrar.mating
+      and @registrar.max_tries == old @registrar.max_tries
       and @outages == old @outages
       and @keeps_log == old @keeps_log
   }
@@ -89,6 +90,9 @@ pub fn run(books: Books, mating: Mating, tries: Tries, conditions: Conditions) -
     and conditions.outages.is_empty()
     and every animal in rules.named_in(books, mating) { books.has(animal.registry) }
   claim if is_faultless { has_all_replies(result.ancestors) and result.rounds <= 1 }
+
+  // It doesn't give up in fewer rounds than it was given tries.
+  claim has_all_replies(result.ancestors) or result.rounds >= tries
 
   claim conditions.keeps_log or result.log.is_empty()
   claim terminates
