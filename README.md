@@ -51,7 +51,7 @@ It exits with 0 for a final result, 1 for an error in the records, 2 for bad inp
 
 src/simulation.stet runs them on src/network.stet. Then src/family.stet ends any loops, and src/inbreeding.stet works out Wright's coefficient.
 
-That last step's time grows at least as the square of the number of shared ancestors in a closely bred herd. A pedigree of about 4,000 took a third of a second, one of 15,000 took ten seconds, and one of 33,000, over 40 generations, took two minutes.
+That last step's time grows at least as the square of the number of shared ancestors in a closely bred herd. A pedigree of about 4,000 took a third of a second, one of 15,000 took ten seconds, and one of 33,000, over 40 generations, took two minutes. Retries cost more in a large pedigree too: each round pieces all of it together again, and a registry remembers every round's questions. With `--loss 99`, one book of 64,000 animals took about 1 GB.
 
 ## What's proved
 These hold for any books, depth and seed, in every run that doesn't panic or run out of memory.
@@ -63,6 +63,7 @@ These hold for any books, depth and seed, in every run that doesn't panic or run
 - If nothing is lost, no registry goes down, and every registry that's named has a book, the first round brings every reply. So referrals reach each ancestor, and combining costs no generation.
 - It leaves an ancestor unanswered only after at least as many rounds as `--tries`.
 - The inquiry ends, and so does working out the report. That doesn't say how soon.
+- It keeps no log without `--log`.
 - If the combined pedigree has no loop, a provisional fraction is never above the final one (src/provisional.stet).
 
 **Each node, at each step:**
@@ -79,7 +80,7 @@ These hold for any books, depth and seed, in every run that doesn't panic or run
 - A link is left out of that family exactly when there's an error for it, and none is made up.
 
 **The report and the command:**
-- The mates, `--depth`, `--tries`, `--loss`, `--repeats`, `--seed` and every `--silent` and `--crash` are passed to the simulation. The printed report and the exit code are those of the pedigree that it gathered.
+- The mates, `--depth`, `--tries`, `--loss`, `--repeats`, `--seed`, `--log` and every `--silent` and `--crash` are passed to the simulation. The printed report and the exit code are those of the pedigree that it gathered.
 - The verdict is provisional exactly when an ancestor is unanswered. It has errors, and its exit code is 1, exactly when an error was found. The code is 0 exactly when there's neither.
 - There's a row for each error, for each unanswered ancestor, and for each animal whose registry said that it has an unknown parent or no record. A silence never makes a row of unknown parents. This proof stops where rows are laid out as lines.
 
@@ -91,9 +92,9 @@ The graph library's searches aren't proved, so the program checks their answers,
 Overflow, indexes and lookups are checked too, where the compiler hasn't ruled them out.
 
 ## What's only tested
-- That none of those checks fails, so that there's always a report. The tests use generated books and networks, and a very wide and a very deep herd.
+- That none of those checks fails, so that there's always a report. The tests use generated books and networks, a very wide and a very deep herd, and one with 65,536 loops.
 - Which link of a loop is the one that's left out. The printed errors are compared with a plain depth-first walk.
 - That retries make up for losses and for crashes that end, and that three inquiries at once don't disturb each other.
 - That the simulation loses, repeats, crashes and retries as its options ask.
-- Reading the options and the file, apart from a proof that no record goes in another registry's book.
+- Reading the options and the file, apart from a proof that no record goes in another registry's book. That includes which spellings of an id or a registry's code are the same.
 - Wording and laying out the report and the log, and the shared ancestors' rows and their order. The printed fraction and lists are compared with plain models, on generated herds.
