@@ -47,6 +47,27 @@ test "an error in the records exits with 1" with scenarios {
   })
 }
 
+test "a mistyped parent is an error, and not a founder" with scenarios {
+  with_herd("CA:Bull US:Chief ?\nCA:Cow US:Cheif ?\nUS:Chief ? ?\n", () => {
+    ran = run_command("herd CA:Bull CA:Cow")
+    expect ran.exit_code == 1
+    expect ran.stdout == """
+      Calf of CA:Bull and CA:Cow, traced to generation 5
+      Inbreeding: 0 (0.00%), with errors
+
+      Errors
+        US:Cheif has no record in its registry: sire of CA:Cow
+
+      Unknown parents
+        CA:Bull   dam unknown
+        CA:Cow    dam unknown
+        US:Chief  sire and dam unknown
+        US:Cheif  no record in its registry
+
+      """
+  })
+}
+
 test "the log follows a question through a crash, losses and retries" with scenarios {
   with_herd(half_sibs, () => {
     printed = run_command("herd CA:bull CA:cow --log --loss 20 --crash US@5ms+1s").stdout
