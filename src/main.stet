@@ -5,6 +5,7 @@ import system
 import ./animals { Animal, standard_spelling }
 import ./books { Books }
 import ./findings { Findings }
+import ./inquiry_rules { books_say }
 import ./journal
 import ./network { Percent }
 import ./outage { Outage }
@@ -69,6 +70,15 @@ fn inquire(options: Options) -> (Text, u8) {
     any simulation.run(_, mating, _, _) returned outcome {
       findings = Findings(mating, outcome.ancestors)
       result.0.ends_with(report.write(findings)) and result.1 == findings.verdict().exit_code
+    }
+  }
+
+  // A final result never rests on an animal that the books lack, short of the last generation.
+  claim if succeeds and result.1 == 0 {
+    any simulation.run(given, mating, _, _) returned outcome {
+      every ancestor in outcome.ancestors {
+        ancestor.generation == mating.depth or books_say(given, ancestor.animal) is :recorded(_)
+      }
     }
   }
 
