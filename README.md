@@ -33,6 +33,8 @@ Without `--silent DE`, another shared ancestor turns up, and the result is `5/64
 
 The file has a line of `ANIMAL SIRE DAM` for each record. An id is `REGISTRY:NAME`, `?` is an unknown parent, and a word that begins with `#` starts a comment. Each registry is given only its own animals' lines.
 
+**A founder needs a line of its own,** such as `US:Pioneer ? ?`. A parent with no record can't be told from a mistyped one, so it's an error.
+
 | Option | Meaning |
 |-|-|
 | `--depth N` | The last generation to trace, where the sire and dam are the first. The default is 5. |

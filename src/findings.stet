@@ -3,8 +3,9 @@ import ./animals { Animal }
 import ./family { Family, Loop }
 import ./inbreeding { Inbreeding }
 import ./pedigree { Ancestor, Mating }
+import ./pedigree_rules { has_no_record }
 
-pub type RecordError = own_ancestor(Loop) | unrecorded_mate(Animal)
+pub type RecordError = own_ancestor(Loop) | no_record(Animal)
 
 pub data Findings {
   mating: Mating,
@@ -23,9 +24,8 @@ pub fn Findings.new(take mating: Mating, take ancestors: List<Ancestor>) -> Find
     result.errors.has(:own_ancestor(found)) == whole.loops.has(found)
   }
 
-  claim every mate: Animal {
-    result.errors.has(:unrecorded_mate(mate))
-      == ancestors.has(Ancestor { animal: mate, generation: 1, parentage: :answered(:no_record) })
+  claim every animal: Animal {
+    result.errors.has(:no_record(animal)) == has_no_record(animal, ancestors)
   }
 
   claim terminates
@@ -33,11 +33,9 @@ pub fn Findings.new(take mating: Mating, take ancestors: List<Ancestor>) -> Find
   family = Family(mating, ancestors)
   var errors = family.loops.map(found => RecordError.own_ancestor(found))
 
-  // A mistyped sire or dam would otherwise pass for an unrelated one.
+  // A mistyped id would otherwise pass for an unrelated founder.
   for ancestor in ancestors {
-    if ancestor.generation == 1 and ancestor.parentage is :answered(:no_record) {
-      errors.push(:unrecorded_mate(ancestor.animal))
-    }
+    if ancestor.parentage is :answered(:no_record) { errors.push(:no_record(ancestor.animal)) }
   }
 
   Findings { mating, ancestors, inbreeding: inbreeding.calculate(family), errors }

@@ -99,6 +99,12 @@ fn inquire(options: Options) -> (Text, u8) {
 
   outcome = simulation.run(all_books, mating, options.tries, conditions)
   findings = Findings(mating, outcome.ancestors)
+  prove every ancestor in findings.ancestors {
+    if ancestor.parentage is :answered(:no_record) {
+      findings.errors.has(:no_record(ancestor.animal))
+    }
+  }
+
   log: Text = if options.log { "{journal.write(outcome.log)}\n" } else { "" }
   (log + report.write(findings), findings.verdict().exit_code)
 }

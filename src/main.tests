@@ -170,7 +170,8 @@ test "two unknown sires from one country aren't taken for a shared ancestor" wit
 }
 
 test "a byte-order mark where two files were joined loses no record" with scenarios {
-  with_herd("CA:bull US:a ?\nCA:cow US:b ?\n\u{feff}US:a US:chief ?\nUS:b US:chief ?", () => {
+  second_file = "\u{feff}US:a US:chief ?\nUS:b US:chief ?\nUS:chief ? ?"
+  with_herd("CA:bull US:a ?\nCA:cow US:b ?\n{second_file}", () => {
     expect headline("herd CA:bull CA:cow") == (0, "Inbreeding: 1/32 (3.13%), final")
   })
 }
@@ -250,7 +251,8 @@ test "with all replies in, the printed fraction is the combined pedigree's" (
   with_herd(text, () => {
     faults = "--loss 30 --repeats 20 --crash US@90ms+1s --tries 1000 --seed {seed}"
     (exit_code, line) = headline("herd CA:bull CA:cow --depth {depth} {faults}")
-    expect exit_code == 0 and line.starts_with("Inbreeding: {fraction} (")
+    expect line.starts_with("Inbreeding: {fraction} (") and not line.contains("provisional")
+    expect exit_code == if gaps_in(text, depth).errors.is_empty() { 0 } else { 1 }
   })
 }
 
@@ -312,7 +314,7 @@ fn ended_link(error: Str) -> (Text, Text) {
   (child.trim_suffix(","), parent.trim_suffix(","))
 }
 
-test "the printed errors name just the links that lead back, and all the rest count" (
+test "the printed loops name just the links that lead back, and all the rest count" (
   seed: u32,
   depth: Depth,
 ) with scenarios {
@@ -322,39 +324,62 @@ test "the printed errors name just the links that lead back, and all the rest co
 
   with_herd(text, () => {
     ran = run_command("herd CA:bull CA:cow --depth {depth}")
-    expect lines_under("Errors", ran.stdout).map(error => ended_link(error)).sorted()
+    errors = lines_under("Errors", ran.stdout)
+    expect errors.first_items(walk.cut.size).map(error => ended_link(error)).sorted()
       == walk.cut.sorted()
+    expect errors[walk.cut.size..] == gaps_in(text, depth).errors
     expect ran.stdout.contains("Inbreeding: {calf_fraction(walk.finished.reversed())} (")
-    expect ran.exit_code == if walk.cut.is_empty() { 0 } else { 1 }
+    expect ran.exit_code == if errors.is_empty() { 0 } else { 1 }
   })
 }
 
-// What a report should list when NL is silent, worked out from the file's words alone.
-data Gaps { unknown: List<Text> = [], unanswered: List<Text> = [] }
+// What a report should list, worked out from the file's words alone. `errors` leaves out loops.
+data Gaps { unknown: List<Text> = [], unanswered: List<Text> = [], errors: List<Text> = [] }
 
-fn gaps_without_nl(text: Str, depth: Int) -> Gaps {
+fn gaps_in(text: Str, depth: Int, silent: Str? = none) -> Gaps {
   rows = text.lines().map(line => line.words().map(word => Text(word)))
   var gaps = Gaps {}, seen = Set<Text>(), animals: List<Text> = ["CA:bull", "CA:cow"]
+  var unrecorded = List<Text>(), places = Map<Text, List<Text>>()
+  places["CA:bull"] = ["sire of the calf"]
+  places["CA:cow"] = ["dam of the calf"]
   for generation in 1..depth {
     for animal in replace(edit animals, []) {
       if animal == "?" or not seen.add(animal) { continue }
-      if animal.starts_with("NL:") {
+      if animal.cut(':').0 == silent {
         gaps.unanswered.push("{animal} generation {generation}")
       } else if rows.first_where(row => row[0] == animal) is some(row) {
         animals.extend(row[1..])
         var missing = List<Text>()
-        if row[1] == "?" { missing.push("sire") }
-        if row[2] == "?" { missing.push("dam") }
+        for (parent, role) in [(row[1], "sire"), (row[2], "dam")] {
+          if parent == "?" {
+            missing.push(role)
+          } else {
+            places.get_or_insert(parent, []).push("{role} of {animal}")
+          }
+        }
+
         if not missing.is_empty() {
           gaps.unknown.push("{animal} {missing.join(" and ")} unknown")
         }
       } else {
         gaps.unknown.push("{animal} no record in its registry")
+        unrecorded.push(animal)
       }
     }
   }
 
+  for animal in unrecorded {
+    gaps.errors.push("{animal} has no record in its registry: {places[animal].join(", ")}")
+  }
+
   gaps
+}
+
+table verdict_for(has_silence: Bool, has_errors: Bool) -> (Str, Int) {
+  false | false => ("final", 0)
+  false | true  => ("with errors", 1)
+  true  | false => ("provisional", 3)
+  true  | true  => ("provisional, with errors", 1)
 }
 
 test "every unanswered branch is printed, apart from the unknown parents" (seed: u32)
@@ -362,13 +387,15 @@ test "every unanswered branch is printed, apart from the unknown parents" (seed:
   text = random_herd(seed, 60)
   with_herd(text, () => {
     for depth in [3, 6, 60] {
-      expected = gaps_without_nl(text, depth)
+      expected = gaps_in(text, depth, silent: "NL")
       ran = run_command("herd CA:bull CA:cow --depth {depth} --silent NL")
       unanswered = lines_under("Unanswered branches", ran.stdout)
       expect unanswered.map(line => line.words().list()[..3].join(" ")) == expected.unanswered
       expect lines_under("Unknown parents", ran.stdout) == expected.unknown
-      expect ran.stdout.contains(", provisional\n") == not unanswered.is_empty()
-      expect ran.exit_code == if unanswered.is_empty() { 0 } else { 3 }
+      expect lines_under("Errors", ran.stdout) == expected.errors
+
+      (words, exit_code) = verdict_for(not unanswered.is_empty(), not expected.errors.is_empty())
+      expect ran.stdout.contains("%), {words}\n") and ran.exit_code == exit_code
     }
   })
 }

@@ -92,6 +92,13 @@ pub spec fn has_all_replies(ancestors: [Ancestor]) -> Bool {
   every ancestor in ancestors { ancestor.parentage is not :unanswered }
 }
 
+// Its registry said so, which a silence never does.
+pub spec fn has_no_record(animal: Animal, ancestors: [Ancestor]) -> Bool {
+  any ancestor in ancestors {
+    ancestor.animal == animal and ancestor.parentage is :answered(:no_record)
+  }
+}
+
 pub proof fn answers_have_one_pedigree(
   ours: [Ancestor],
   theirs: [Ancestor],

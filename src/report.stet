@@ -51,15 +51,17 @@ fn section(title: Str, rows: [Row]) -> Text {
 }
 
 fn error_rows(findings: Findings) -> List<Row> {
-  claim result.size == findings.errors.size
-    and every at, row in result { row == [describe_error(findings.errors[at])] }
+  claim result.size == findings.errors.size and every at, row in result {
+    row == [describe_error(findings.errors[at], parent_roles(findings))]
+  }
 
-  findings.errors.map(error => [describe_error(error)])
+  roles = parent_roles(findings)
+  findings.errors.map(error => [describe_error(error, roles)])
 }
 
-fn describe_error(error: RecordError) -> Text {
+fn describe_error(error: RecordError, roles: Map<Animal, List<Text>>) -> Text {
   match error {
-    :unrecorded_mate(animal) => "{animal} has no record in its registry"
+    :no_record(animal) => "{animal} has no record in its registry: {roles[animal].join(", ")}"
     :own_ancestor(found) => {
       animal = found.line[0]
       line = found.line.map(child => "{child}, child of ").join("")

@@ -17,7 +17,10 @@ test "unknown parents are listed apart from unanswered branches" {
     """
   expect report_on(text) == """
     Calf of CA:bull and CA:cow, traced to generation 5
-    Inbreeding: 5/32 (15.63%), provisional
+    Inbreeding: 5/32 (15.63%), provisional, with errors
+
+    Errors
+      US:stray has no record in its registry: dam of US:chief
 
     Shared ancestors
       US:chief  1/8   12.50%
@@ -78,5 +81,5 @@ test "each of several loops is an error, even two that end at one animal" {
 test "a sire or dam with no record is an error, which doesn't hide a silence" {
   text = report_on("CA:bull NL:mute ?")
   expect text.contains("Inbreeding: 0 (0.00%), provisional, with errors\n")
-  expect text.contains("Errors\n  CA:cow has no record in its registry\n")
+  expect text.contains("Errors\n  CA:cow has no record in its registry: dam of the calf\n")
 }
