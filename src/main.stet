@@ -10,6 +10,7 @@ import ./journal
 import ./network { Percent }
 import ./outage { Outage }
 import ./pedigree { Generations, Mating }
+import ./pedigree_rules { is_sire_and_dam }
 import ./registrar { Tries }
 import ./report
 import ./simulation { Conditions }
@@ -79,6 +80,13 @@ fn inquire(options: Options) -> (Text, u8) {
       every ancestor in outcome.ancestors {
         ancestor.generation == mating.depth or books_say(given, ancestor.animal) is :recorded(_)
       }
+    }
+  }
+
+  // Nor does one animal stand in its pedigree as both a bull and a cow.
+  claim if succeeds and result.1 == 0 {
+    any simulation.run(_, mating, _, _) returned outcome {
+      every animal: Animal { not is_sire_and_dam(animal, outcome.ancestors, mating) }
     }
   }
 

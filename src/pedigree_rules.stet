@@ -99,6 +99,18 @@ pub spec fn has_no_record(animal: Animal, ancestors: [Ancestor]) -> Bool {
   }
 }
 
+pub spec fn is_sire_and_dam(animal: Animal, ancestors: [Ancestor], mating: Mating) -> Bool {
+  is_sire = animal == mating.sire or any child in ancestors {
+    child.parentage is :answered(:recorded(parents)) and parents.sire == animal
+  }
+
+  is_dam = animal == mating.dam or any child in ancestors {
+    child.parentage is :answered(:recorded(parents)) and parents.dam == animal
+  }
+
+  is_sire and is_dam
+}
+
 pub proof fn answers_have_one_pedigree(
   ours: [Ancestor],
   theirs: [Ancestor],
