@@ -3,7 +3,6 @@
 ## Open questions about the spec
 - **What does a depth cut, when an animal appears in several generations?** Here the sire and dam are generation 1, and an animal stands in the nearest generation in which it appears. If that's below the depth, its parents count on every line through it, even a longer one. A printed chart that cuts each line separately can give a smaller fraction. At depth 3, the records `CA:bull CA:a CA:x`, `CA:cow CA:b ?`, `CA:b CA:a ?` and `CA:a ? CA:x` give 3/32 here, and 1/16 on such a chart.
 - **Which link ends a loop that can be entered at several animals?** The books don't say which record is wrong. Here the pedigree is cut at the depth, and then followed from the calf, sires before dams. A link that leads back to an animal on the line being followed is left out, on every line. So the records `CA:bull US:a NL:x`, `CA:cow US:b ?`, `US:a US:b NL:x` and `US:b US:a ?` give 1/16, and NL:x isn't listed as shared, though the cow's line to her repeats no animal. With the mates swapped they give 3/32. Ending each line separately, where it first repeats an animal, would treat both sides alike, but can take exponential time.
-- **Is an animal that's recorded as both a sire and a dam an error?** Here sexes aren't checked, so `CA:bull US:s US:s` counts US:s twice, and the result can be final. It could be reported as a loop is.
 - **Should the planned mates always be looked up?** Here `--depth 1` asks nobody, so it gives 0 and final even for a mistyped mate. The least depth could be 2 instead.
 
 ## Rules that must always hold
@@ -14,7 +13,8 @@
 5. An animal that appears as its own ancestor is reported as an error, that branch ends, and the rest still counts.
 6. I always get a report, whatever is lost or crashes.
 7. If the books have no loop, a provisional fraction is never above the final one.
-8. A result is never final if a registry has no record of an animal that it answered for in my pedigree. Each such animal is named under Errors.
+8. A result is never final if a registry has no record of an animal that it answered for in my pedigree, or if one animal stands there as both a sire and a dam. Each such animal is named under Errors.
+9. A silence never makes an error: each error rests only on the mates that I named and on answers that arrived.
 
 ## Other rules that a user would notice
 - Case and accents count in an id, so `us:Chief` and `US:Chief` are different animals. Invisible characters don't count, and nor does the way that an accent is encoded. An id with a space, a control character or a mark of text direction is refused.
@@ -24,6 +24,9 @@
 - An animal that's recorded twice is refused, and so is mating an animal with itself.
 - Nobody is asked about the last generation. So a silent registry makes a result provisional only if one of its answers is needed, and a loop is seen only if all its animals stand below the depth.
 - Each animal in the pedigree whose registry answers that it has no record is one error, so a founder needs a line of its own. It keeps its row under Unknown parents. One that's unanswered, or in the last generation, never gets this error.
+- Each animal that joins the pedigree as both a sire and a dam is one error, even if it's unanswered, unrecorded or in the last generation. Being the calf's parent counts, and so does a link that's left out to end a loop. Records that are unanswered, or outside this pedigree and its depth, don't.
+- Those two errors count for the verdict and the exit code as a loop does, but end no branch and change no fraction or share. Each gives all of the animal's places, as under Unanswered branches.
+- Errors lists loops, then animals with no record, then animals of both sexes. The last two kinds are each in the order of Unknown parents. One animal can have errors of several kinds.
 - An ancestor that's unanswered or has no record still counts where the two sides meet in it, as an animal whose parents are unknown.
 - A fragment counts only once other answers link it to the calf.
 - A message takes 10 to 100 ms of simulated time. One that reaches a registry while it's down is lost, and one that it sent before it crashed still arrives.

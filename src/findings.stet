@@ -3,13 +3,15 @@ import ./animals { Animal }
 import ./family { Family, Loop }
 import ./inbreeding { Inbreeding }
 import ./pedigree { Ancestor, Mating }
-import ./pedigree_rules { has_no_record }
+import ./pedigree_rules { has_no_record, is_sire_and_dam }
+import ./places { Places, are_places_in }
 
-pub type RecordError = own_ancestor(Loop) | no_record(Animal)
+pub type RecordError = own_ancestor(Loop) | no_record(Animal) | both_sexes(Animal)
 
 pub data Findings {
   mating: Mating,
   ancestors: List<Ancestor>,
+  places: Places,
   inbreeding: Inbreeding,
   errors: List<RecordError>,
 }
@@ -17,6 +19,7 @@ pub data Findings {
 pub fn Findings.new(take mating: Mating, take ancestors: List<Ancestor>) -> Findings {
   spec whole = Family(old mating, old ancestors)
   claim result.mating == mating and result.ancestors == ancestors
+  claim are_places_in(result.places, mating, ancestors)
   claim result.inbreeding == inbreeding.calculate(whole)
 
   // Each link that's left out of the fraction is an error, and no other link is.
@@ -26,6 +29,10 @@ pub fn Findings.new(take mating: Mating, take ancestors: List<Ancestor>) -> Find
 
   claim every animal: Animal {
     result.errors.has(:no_record(animal)) == has_no_record(animal, ancestors)
+  }
+
+  claim every animal: Animal {
+    result.errors.has(:both_sexes(animal)) == is_sire_and_dam(animal, ancestors, mating)
   }
 
   claim terminates
@@ -38,7 +45,17 @@ pub fn Findings.new(take mating: Mating, take ancestors: List<Ancestor>) -> Find
     if ancestor.parentage is :answered(:no_record) { errors.push(:no_record(ancestor.animal)) }
   }
 
-  Findings { mating, ancestors, inbreeding: inbreeding.calculate(family), errors }
+  all_places = places.find(mating, ancestors)
+  errors += places.of_both_sexes(all_places).map(animal => RecordError.both_sexes(animal))
+  proof places.shows_both_sexes(all_places, mating, ancestors)
+
+  Findings {
+    mating,
+    ancestors,
+    places: all_places,
+    inbreeding: inbreeding.calculate(family),
+    errors,
+  }
 }
 
 pub table Verdict        | words: Str                 | exit_code: u8 {

@@ -507,6 +507,12 @@ fn gaps_in(text: Str, depth: Int, silent: Str? = none) -> Gaps {
     gaps.errors.push("{animal} has no record in its registry: {places[animal].join(", ")}")
   }
 
+  for animal, listed in places {
+    if 0 < listed.count(place => place.starts_with("sire")) < listed.size {
+      gaps.errors.push("{animal} is both a sire and a dam: {listed.join(", ")}")
+    }
+  }
+
   gaps
 }
 

@@ -4,6 +4,7 @@ import ./animals { Animal, Parents }
 import ./findings { Findings, RecordError, Verdict }
 import ./fraction { Fraction }
 import ./pedigree { Ancestor, Mating }
+import ./places { Place, Places }
 
 type Row = List<Text>
 
@@ -52,16 +53,18 @@ fn section(title: Str, rows: [Row]) -> Text {
 
 fn error_rows(findings: Findings) -> List<Row> {
   claim result.size == findings.errors.size and every at, row in result {
-    row == [describe_error(findings.errors[at], parent_roles(findings))]
+    row == [describe_error(findings.errors[at], findings.places)]
   }
 
-  roles = parent_roles(findings)
-  findings.errors.map(error => [describe_error(error, roles)])
+  findings.errors.map(error => [describe_error(error, findings.places)])
 }
 
-fn describe_error(error: RecordError, roles: Map<Animal, List<Text>>) -> Text {
+fn describe_error(error: RecordError, all_places: Places) -> Text {
   match error {
-    :no_record(animal) => "{animal} has no record in its registry: {roles[animal].join(", ")}"
+    :no_record(animal) =>
+      "{animal} has no record in its registry: {describe_places(all_places[animal])}"
+    :both_sexes(animal) =>
+      "{animal} is both a sire and a dam: {describe_places(all_places[animal])}"
     :own_ancestor(found) => {
       animal = found.line[0]
       line = found.line.map(child => "{child}, child of ").join("")
@@ -115,24 +118,17 @@ fn unanswered_rows(findings: Findings) -> List<Row> {
   spec unanswered = findings.ancestors.filter(ancestor => ancestor.parentage is :unanswered)
   claim result.size == unanswered.size and every at, row in result { is_about(row, unanswered[at]) }
 
-  roles = parent_roles(findings)
   findings.ancestors.filter(ancestor => ancestor.parentage is :unanswered).map(ancestor => [
     "{ancestor.animal}",
     "generation {ancestor.generation}",
-    roles[ancestor.animal].join(", "),
+    describe_places(findings.places[ancestor.animal]),
   ])
 }
 
-// Says where each animal joins the pedigree, as in "sire of CA:Maple".
-fn parent_roles(findings: Findings) -> Map<Animal, List<Text>> {
-  var roles = Map<Animal, List<Text>>()
-  roles.get_or_insert(findings.mating.sire, []).push("sire of the calf")
-  roles.get_or_insert(findings.mating.dam, []).push("dam of the calf")
-  for child in findings.ancestors {
-    :answered(:recorded(parents)) = child.parentage else continue
-    if parents.sire is some(sire) { roles.get_or_insert(sire, []).push("sire of {child.animal}") }
-    if parents.dam is some(dam) { roles.get_or_insert(dam, []).push("dam of {child.animal}") }
-  }
+// Says where an animal joins the pedigree, as in "dam of the calf, sire of CA:Maple".
+fn describe_places(its_places: [Place]) -> Text { its_places.map(describe_place).join(", ") }
 
-  roles
+fn describe_place(place: Place) -> Text {
+  child = place.child else return "{place.role.name} of the calf"
+  "{place.role.name} of {child}"
 }

@@ -75,6 +75,7 @@ test "each of several loops is an error, even two that end at one animal" {
     "US:a is its own ancestor: US:a, child of US:a, where the branch ends",
     "CA:bull is its own ancestor: CA:bull, child of US:a, child of CA:bull, where the branch ends",
     "CA:cow is its own ancestor: CA:cow, child of CA:cow, where the branch ends",
+    "CA:bull is both a sire and a dam: sire of the calf, dam of US:a",
   ]
 }
 
