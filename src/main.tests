@@ -298,6 +298,17 @@ test "bad input exits with 2" with scenarios {
   })
 }
 
+test "a depth that would ask nobody is refused" with scenarios {
+  with_herd("CA:Bull ? ?\nCA:Cow CA:Bull ?\n", () => {
+    mating = "herd CA:Bull CA:Cow"
+    expect is_refused("{mating} --depth {each(1, 0, -1)}", "--depth must be at least 2")
+    expect headline("{mating} --depth 2") == (0, "Inbreeding: 1/4 (25.00%), final")
+
+    help = run_command("--help").stdout
+    expect help.lines().any(line => line.contains("--depth") and line.contains("(at least 2)"))
+  })
+}
+
 test "two unknown sires from one country aren't taken for a shared ancestor" with scenarios {
   with_herd("CA:bull US:? ?\nCA:cow US:? ?\nUS:chief ? ?", () => {
     expect is_refused("herd CA:bull CA:cow", "line 1: US:? isn't an id")
