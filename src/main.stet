@@ -10,7 +10,7 @@ import ./journal
 import ./network { Percent }
 import ./outage { Outage }
 import ./pedigree { Generations, Mating }
-import ./pedigree_rules { is_sire_and_dam }
+import ./pedigree_rules { is_recorded, is_sire_and_dam }
 import ./registrar { Tries }
 import ./report
 import ./simulation { Conditions }
@@ -87,6 +87,13 @@ fn inquire(options: Options) -> (Text, u8) {
   claim if succeeds and result.1 == 0 {
     any simulation.run(_, mating, _, _) returned outcome {
       every animal: Animal { not is_sire_and_dam(animal, outcome.ancestors, mating) }
+    }
+  }
+
+  // And both mates' registries have given their records, whatever the options.
+  claim if succeeds and result.1 == 0 {
+    any simulation.run returned outcome {
+      is_recorded(options.sire, outcome.ancestors) and is_recorded(options.dam, outcome.ancestors)
     }
   }
 

@@ -92,6 +92,12 @@ pub spec fn has_all_replies(ancestors: [Ancestor]) -> Bool {
   every ancestor in ancestors { ancestor.parentage is not :unanswered }
 }
 
+pub spec fn is_recorded(animal: Animal, ancestors: [Ancestor]) -> Bool {
+  any ancestor in ancestors {
+    ancestor.animal == animal and ancestor.parentage is :answered(:recorded(_))
+  }
+}
+
 // Its registry said so, which a silence never does.
 pub spec fn has_no_record(animal: Animal, ancestors: [Ancestor]) -> Bool {
   any ancestor in ancestors {
