@@ -37,7 +37,7 @@ The file has a line of `ANIMAL SIRE DAM` for each record. An id is `REGISTRY:NAM
 
 | Option | Meaning |
 |-|-|
-| `--depth N` | The last generation to trace, where the sire and dam are the first. The default is 5. |
+| `--depth N` | The last generation to trace, where the sire and dam are the first. The least is 2, and the default is 5. |
 | `--tries N` | How often the registrar asks about an animal before giving up. The default is 5. |
 | `--loss PERCENT`, `--repeats PERCENT` | How many messages are lost, and how many arrive twice. |
 | `--silent US` | A registry that never answers. It can be repeated. |

@@ -9,25 +9,28 @@ import ./inquiry_rules { books_say }
 import ./journal
 import ./network { Percent }
 import ./outage { Outage }
-import ./pedigree { Generations, Mating }
+import ./pedigree { Mating }
 import ./pedigree_rules { is_recorded, is_sire_and_dam }
 import ./registrar { Tries }
 import ./report
 import ./simulation { Conditions }
 
+// Nobody is asked about the last generation, so a depth of 1 wouldn't even look up the mates.
+type Depth = Int where it >= 2
+
 // Asks simulated breed registries how inbred the calf of a planned mating would be.
 data Options {
-  books: cli.File,         // the herd books, in lines of ANIMAL SIRE DAM
-  sire: Animal,            // the bull, as REGISTRY:NAME
-  dam: Animal,             // the cow, as REGISTRY:NAME
-  depth: Generations = 5,  // generations to trace, where the sire and dam are the first
-  tries: Tries = 5,        // times to ask about an animal before giving up
-  loss: Percent = 0,       // how many messages are lost
-  repeats: Percent = 0,    // how many messages arrive twice
-  silent: List<Text>,      // a registry that never answers
-  crash: List<Outage>,     // a crash, for good as in US@150ms, or for a time as in US@150ms+2s
-  seed: Int = 1,           // decides the delays, losses and repeats
-  log: Bool,               // print what happened on the network, before the report
+  books: cli.File,       // the herd books, in lines of ANIMAL SIRE DAM
+  sire: Animal,          // the bull, as REGISTRY:NAME
+  dam: Animal,           // the cow, as REGISTRY:NAME
+  depth: Depth = 5,      // generations to trace, where the sire and dam are the first
+  tries: Tries = 5,      // times to ask about an animal before giving up
+  loss: Percent = 0,     // how many messages are lost
+  repeats: Percent = 0,  // how many messages arrive twice
+  silent: List<Text>,    // a registry that never answers
+  crash: List<Outage>,   // a crash, for good as in US@150ms, or for a time as in US@150ms+2s
+  seed: Int = 1,         // decides the delays, losses and repeats
+  log: Bool,             // print what happened on the network, before the report
 } where sire != dam, "the sire and the dam are the same animal"
 
 Options is cli.Cli {

@@ -385,11 +385,11 @@ fn calf_fraction(rows: [List<Text>]) -> Text {
   if units == 0 { "0" } else { "{units / common}/{one / common}" }
 }
 
-type Depth = Int where 1 <= it <= 9
+type SmallDepth = Int where 2 <= it <= 9
 
 test "with all replies in, the printed fraction is the combined pedigree's" (
   seed: u32,
-  depth: Depth,
+  depth: SmallDepth,
 ) with scenarios {
   text = random_herd(seed, 14)
   fraction = calf_fraction(rows_within(text, depth))
@@ -462,7 +462,7 @@ fn ended_link(error: Str) -> (Text, Text) {
 
 test "the printed loops name just the links that lead back, and all the rest count" (
   seed: u32,
-  depth: Depth,
+  depth: SmallDepth,
 ) with scenarios {
   text = random_herd(seed, 14, has_loops: true)
   var walk = Walk {}
@@ -572,7 +572,7 @@ data Line { animal: Few, sire: Few?, dam: Few? }
 
 test "any books get a report, on any network" (
   lines: List<Line>,
-  depth: Generations,
+  depth: Depth,
   loss: Percent,
   repeats: Percent,
   seed: Int,
