@@ -49,3 +49,17 @@ code=0
 (ulimit -t 30; exec "$PROGRAM" loops CA:bull CA:cow --depth 20) > out || code=$?
 test "$code" = 1
 test "$(grep -c 'CA:bull is its own ancestor' out)" = 65536
+
+# The same generations, where each of the oldest has one unrecorded animal as both sire and dam.
+# That's 131,072 errors, and none of them may cost a search for its places.
+awk 'function id(n) { return "R" (n % 5) ":" n }
+BEGIN {
+  print "CA:bull", id(1), "?"
+  print "CA:cow ? ?"
+  for (n = 1; n < 131072; n++) print id(n), id(2 * n), id(2 * n + (n < 65536))
+}' > gaps
+code=0
+(ulimit -t 30; exec "$PROGRAM" gaps CA:bull CA:cow --depth 20) > out || code=$?
+test "$code" = 1
+test "$(grep -c 'has no record in its registry: sire of' out)" = 65536
+test "$(grep -c 'is both a sire and a dam: sire of' out)" = 65536
