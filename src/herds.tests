@@ -62,6 +62,26 @@ pub fn random_herd(seed: Int, size: Int, has_loops: Bool = false) -> Text {
   text
 }
 
+// Mends a random herd's errors, other than loops. A dam who's also a sire becomes unknown, as does
+// the cow as a sire, and each parent with no record gets a founder's line.
+pub fn corrected(text: Str) -> Text {
+  var rows = text.lines().map(line => line.words().map(word => Text(word)))
+  for edit row in rows {
+    if row[1] == "CA:cow" { row[1] = "?" }
+  }
+
+  sires = Set.of(rows.map(row => row[1]))
+  var recorded = Set.of(rows.map(row => row[0])), founders = ""
+  for edit row in rows {
+    if row[2] == "CA:bull" or sires.has(row[2]) { row[2] = "?" }
+    for parent in row[1..] {
+      if parent != "?" and recorded.add(parent) { founders.add("{parent} ? ?\n") }
+    }
+  }
+
+  rows.map(row => "{row.join(" ")}\n").join("") + founders
+}
+
 // Returns the lines under a heading of a report, with one space between their words.
 pub fn lines_under(heading: Str, report: Str) -> List<Text> {
   rest = report.cut_text("\n{heading}\n").1 else return []

@@ -1,7 +1,7 @@
 // These tests run the real main on a simulated machine.
 import random
 import server/scenarios { CommandResult, run_command, write_file }
-import ./herds { lines_under, random_herd }
+import ./herds { corrected, lines_under, random_herd }
 
 const holstein: [u8] = embed "../samples/holstein.txt"
 const half_sibs = "CA:bull US:chief ?\nCA:cow US:chief ?\nUS:chief ? ?"
@@ -548,6 +548,23 @@ test "every unanswered branch is printed, apart from the unknown parents" (seed:
 
       (words, exit_code) = verdict_for(not unanswered.is_empty(), not expected.errors.is_empty())
       expect ran.stdout.contains("%), {words}\n") and ran.exit_code == exit_code
+    }
+  })
+}
+
+test "corrected books have no errors, whatever goes unanswered" (seed: u32, depth: SmallDepth)
+    with scenarios {
+  text = corrected(random_herd(seed, 14))
+  with_herd(text, () => {
+    mating = "herd CA:bull CA:cow --depth {depth} --seed {seed}"
+    (exit_code, line) = headline("{mating} --loss 30 --repeats 20 --tries 1000")
+    expect line.starts_with("Inbreeding: {calf_fraction(rows_within(text, depth))} (")
+    expect exit_code == 0 and line.ends_with("%), final")
+
+    for fault in ["--silent NL", "--crash US@90ms", "--loss 30 --tries 1"] {
+      ran = run_command("{mating} {fault}")
+      (words, code) = verdict_for(ran.stdout.contains("\nUnanswered branches\n"), has_errors: false)
+      expect ran.stdout.contains("%), {words}\n") and ran.exit_code == code
     }
   })
 }
