@@ -67,6 +67,7 @@ These hold for any books, depth and seed, in every run that doesn't panic or run
 - The inquiry ends, and so does working out the report. That doesn't say how soon.
 - It keeps no log without `--log`.
 - If the combined pedigree has no loop, a provisional fraction is never above the final one (src/provisional.stet).
+- A silence never makes an error. An animal that's reported for having no record, or for being a sire and a dam, has that error in the combined pedigree too. A reported loop is a loop there, though it may be ended at another link.
 
 **Each node, at each step:**
 - A registry answers only for its own animals, and says just what its book says. It answers a question about one of them, unless it remembers one at least as deep, and then it sends nothing. It remembers a question only once it has answered it, and has traced or referred each parent for all the generations that are left.

@@ -1,6 +1,7 @@
 // What a gathered pedigree shows, and how far it can be trusted.
 import ./animals { Animal }
 import ./family { Family, Loop }
+import ./family_rules { is_loop_in }
 import ./inbreeding { Inbreeding }
 import ./pedigree { Ancestor, Mating }
 import ./pedigree_rules { has_no_record, is_sire_and_dam }
@@ -25,6 +26,10 @@ pub fn Findings.new(take mating: Mating, take ancestors: List<Ancestor>) -> Find
   // Each link that's left out of the fraction is an error, and no other link is.
   claim every found: Loop {
     result.errors.has(:own_ancestor(found)) == whole.loops.has(found)
+  }
+
+  claim every found: Loop {
+    if result.errors.has(:own_ancestor(found)) { is_loop_in(ancestors, found) }
   }
 
   claim every animal: Animal {

@@ -1,13 +1,15 @@
-// Proves that a missing answer can hide inbreeding, but never add any.
+// Proves that a missing answer can hide inbreeding or an error, but never add any.
+import ./animals { Animal }
 import ./books { Books }
-import ./family { Family }
-import ./family_rules { has_each_once, is_family_of, stands_for }
+import ./family { Family, Loop }
+import ./family_rules { has_each_once, is_family_of, is_loop_in, stands_for }
+import ./findings { Findings, RecordError }
 import ./fraction { Fraction }
 import ./genetics { descent, is_member, kinship, nobody, one, parent_of }
 import ./inquiry_rules { are_true, is_combined, is_gathered_from }
 import ./inbreeding
 import ./pedigree { Ancestor, Answers, Mating }
-import ./pedigree_rules { appears_by, is_pedigree, parents_of }
+import ./pedigree_rules { appears_by, has_no_record, is_pedigree, is_sire_and_dam, parents_of }
 import ./registrar { Tries }
 import ./simulation { Conditions }
 
@@ -36,6 +38,53 @@ pub fn is_never_too_high(
   }
 
   final.fraction.minus(provisional.fraction) is not none
+}
+
+// Each error of any run is an error of the combined pedigree too. Nothing calls this either.
+pub fn silence_makes_no_error(
+  books: Books,
+  combined: Answers,
+  mating: Mating,
+  tries: Tries,
+  conditions: Conditions,
+) -> ProofOnly<Bool> {
+  proved require is_combined(combined, mating, books)
+  claim result
+
+  part = Findings(mating, simulation.run(books, mating, tries, conditions).ancestors)
+  whole = Findings(mating, pedigree.assemble(mating, combined))
+  proof {
+    gathered_is_part(part.ancestors, whole.ancestors, mating, books, combined)
+    errors_remain(part.ancestors, whole.ancestors, mating)
+  }
+
+  prove every error in part.errors { is_error_in(whole, error) } by { cases error }
+  proof_only(every error in part.errors { is_error_in(whole, error) })
+}
+
+// A loop counts even if these findings end it at another of its links.
+spec fn is_error_in(whole: Findings, error: RecordError) -> Bool {
+  match error {
+    :own_ancestor(found) => is_loop_in(whole.ancestors, found)
+    :no_record(animal) => whole.errors.has(:no_record(animal))
+    :both_sexes(animal) => whole.errors.has(:both_sexes(animal))
+  }
+}
+
+proof fn errors_remain(ours: [Ancestor], theirs: [Ancestor], mating: Mating) {
+  require is_part_of(ours, theirs)
+
+  claim every found: Loop {
+    if is_loop_in(ours, found) { is_loop_in(theirs, found) }
+  }
+
+  claim every animal: Animal {
+    if has_no_record(animal, ours) { has_no_record(animal, theirs) }
+  }
+
+  claim every animal: Animal {
+    if is_sire_and_dam(animal, ours, mating) { is_sire_and_dam(animal, theirs, mating) }
+  }
 }
 
 proof fn fraction_grows(part: Family, whole: Family, low: Fraction, high: Fraction) {
