@@ -82,10 +82,16 @@ These hold for any books, depth and seed, in every run that doesn't panic or run
 - No animal is its own ancestor in the family that the fraction is worked out from.
 - A link is left out of that family exactly when there's an error for it, and none is made up.
 
+**Missing records and sexes** (src/findings.stet and src/places.stet):
+- An animal in the pedigree has an error for a missing record exactly when it stands below the depth and its registry answered that it has none.
+- An animal has an error for its sex exactly when the planned mates and the pedigree's answered records make it both a sire and a dam.
+- The places that are found for an animal are just those that the mates and those records give it.
+
 **The report and the command:**
 - The mates, `--depth`, `--tries`, `--loss`, `--repeats`, `--seed`, `--log` and every `--silent` and `--crash` are passed to the simulation. The printed report and the exit code are those of the pedigree that it gathered.
 - The verdict is provisional exactly when an ancestor is unanswered. It has errors, and its exit code is 1, exactly when an error was found. The code is 0 exactly when there's neither.
-- There's a row for each error, for each unanswered ancestor, and for each animal whose registry said that it has an unknown parent or no record. A silence never makes a row of unknown parents. This proof stops where rows are laid out as lines.
+- When the code is 0, both mates' records have arrived, the books have a record of every ancestor below the depth, and no animal in the pedigree is both a sire and a dam.
+- There's a row for each error, for each unanswered ancestor, and for each animal whose registry said that it has an unknown parent or no record. The row for a missing record or for both sexes begins with that animal's id. A silence never makes a row of unknown parents. This proof stops where rows are laid out as lines.
 
 ## What's checked on every run
 The graph library's searches aren't proved, so the program checks their answers, and would panic before it printed a wrong one.
@@ -95,8 +101,9 @@ The graph library's searches aren't proved, so the program checks their answers,
 Overflow, indexes and lookups are checked too, where the compiler hasn't ruled them out.
 
 ## What's only tested
-- That none of those checks fails, so that there's always a report. The tests use generated books and networks, a very wide and a very deep herd, and one with 65,536 loops.
+- That none of those checks fails, so that there's always a report. The tests use generated books and networks, a very wide and a very deep herd, one with 65,536 loops, and one with 131,072 other errors. The last two have a time limit.
 - Which link of a loop is the one that's left out. The printed errors are compared with a plain depth-first walk.
+- That no error is listed twice, and the order of the errors and of each animal's places. They're compared with a plain model.
 - That retries make up for losses and for crashes that end, and that three inquiries at once don't disturb each other.
 - That the simulation loses, repeats, crashes and retries as its options ask.
 - Reading the options and the file, apart from a proof that no record goes in another registry's book. That includes which spellings of an id or a registry's code are the same.

@@ -60,6 +60,10 @@ fn error_rows(findings: Findings) -> List<Row> {
 }
 
 fn describe_error(error: RecordError, all_places: Places) -> Text {
+  claim if error is :no_record(animal) | :both_sexes(animal) {
+    result.starts_with("{animal.registry}:{animal.name} ")
+  }
+
   match error {
     :no_record(animal) =>
       "{animal} has no record in its registry: {describe_places(all_places[animal])}"
