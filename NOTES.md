@@ -1,8 +1,7 @@
 # Notes
 
 ## Open questions about the spec
-- **What does a depth cut, when an animal appears in several generations?** Here the sire and dam are generation 1, and an animal stands in the nearest generation in which it appears. If that's below the depth, its parents count on every line through it, even a longer one. A printed chart that cuts each line separately can give a smaller fraction. At depth 3, the records `CA:bull CA:a CA:x`, `CA:cow CA:b ?`, `CA:b CA:a ?` and `CA:a ? CA:x` give 3/32 here, and 1/16 on such a chart.
-- **Which link ends a loop that can be entered at several animals?** The books don't say which record is wrong. Here the pedigree is cut at the depth, and then followed from the calf, sires before dams. A link that leads back to an animal on the line being followed is left out, on every line. So the records `CA:bull US:a NL:x`, `CA:cow US:b ?`, `US:a US:b NL:x` and `US:b US:a ?` give 1/16, and NL:x isn't listed as shared, though the cow's line to her repeats no animal. With the mates swapped they give 3/32. Ending each line separately, where it first repeats an animal, would treat both sides alike, but can take exponential time.
+None.
 
 ## Rules that must always hold
 1. With all replies in, I get exactly the fraction that one combined pedigree gives at the same depth, however messages were delayed, repeated or lost on the way.
@@ -21,6 +20,8 @@
 - A line ends with LF, CR LF or CR, and may begin with a byte-order mark, so books from different systems can be joined.
 - A registry that's named in an id, but has no line of its own in the file, is silent. Naming it in `--silent` or `--crash` is refused, as a likely typing mistake.
 - An animal that's recorded twice is refused, and so is mating an animal with itself.
+- The depth cuts by each animal's nearest generation, where the sire and dam are generation 1. If that's below the depth, its parents count on every line through it, even a longer one. So a chart that cuts each line separately can give a smaller fraction.
+- To end a loop, the pedigree is cut at the depth, and then followed from the calf, sires before dams. A link that leads back to an animal on the line being followed is left out, on every line.
 - A depth below 2 is refused as bad input, so the planned mates are always looked up.
 - Nobody is asked about the last generation. So a silent registry makes a result provisional only if one of its answers is needed, and a loop is seen only if all its animals stand below the depth.
 - Each animal in the pedigree whose registry answers that it has no record is one error, so a founder needs a line of its own. It keeps its row under Unknown parents. One that's unanswered, or in the last generation, never gets this error.
