@@ -108,8 +108,4 @@ pub proof fn shows_both_sexes(places: Places, mating: Mating, ancestors: [Ancest
       is_listed(places, dam, Place { role: :dam, child: child.animal })
     }
   }
-
-  prove every animal, listed in places {
-    every place in listed { joins_at(animal, place, mating, ancestors) }
-  }
 }

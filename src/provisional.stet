@@ -58,7 +58,7 @@ pub fn silence_makes_no_error(
     errors_remain(part.ancestors, whole.ancestors, mating)
   }
 
-  prove every error in part.errors { is_error_in(whole, error) } by { cases error }
+  prove every error in part.errors { is_error_in(whole, error) }
   proof_only(every error in part.errors { is_error_in(whole, error) })
 }
 
