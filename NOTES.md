@@ -13,6 +13,9 @@ None.
 7. If the books have no loop, a provisional fraction is never above the final one.
 8. A result is never final if a registry has no record of an animal that it answered for in my pedigree, or if one animal stands there as both a sire and a dam. Each such animal is named under Errors.
 9. A silence never makes an error: each error rests only on the mates that I named and on answers that arrived.
+10. Each mating of a plan gets just what it would get alone from the same answers. Another animal in the plan never deepens its pedigree, cuts it short, or lends it an error or a silence.
+11. A `settled` choice is the one that I'd get with all replies in, whatever is lost or crashes. A late reply never changes whether a mating is `within`, unless it was `undecided`.
+12. I'm never given a bull whose mating with that cow is over the limit, provisional, faulty or thin.
 
 ## Other rules that a user would notice
 - Case and accents count in an id, so `us:Chief` and `US:Chief` are different animals. Invisible characters don't count, and nor does the way that an accent is encoded. An id with a space, a control character or a mark of text direction is refused.
@@ -32,3 +35,11 @@ None.
 - A fragment counts only once other answers link it to the calf.
 - A message takes 10 to 100 ms of simulated time. One that reaches a registry while it's down is lost, and one that it sent before it crashed still arrives.
 - The registrar itself never crashes.
+- A plan's `bull` and `cow` are in lower case. An animal is listed twice even if it's once a bull and once a cow, or if its two ids differ only in ways that don't count.
+- A limit has a digit on each side of its point, if it has one. So `.5` and `5.` are refused, as are a sign and a `%`. Leading and trailing zeros are allowed, and the report repeats them.
+- A plan's first round asks about the bulls and then the cows, each in the plan's order. So a plan of one bull and one cow has the log of that single mating.
+- A later round asks once about each animal that any mating lacks, for as many generations as any of them needs. That uses one of the animal's tries.
+- At `--depth 2` nobody is asked about a bull's parents, so their own unknown parents don't make him `thin`. The exception is a cow who is also his parent.
+- A cow's unknown parents are listed, but make no mating `thin` unless she's the bull's parent.
+- A gathered row is worded as in the first mating that has it, so it gives only that mating's generation and places, and "the calf" is that mating's.
+- The registries after `waiting on` are sorted by their characters' codes, so capitals come first.
