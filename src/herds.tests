@@ -28,7 +28,7 @@ pub fn combined(all_books: Books, mating: Mating) -> Answers {
 
 pub fn pedigree_of(text: Str, depth: Generations = 99) -> List<Ancestor> {
   mating = bull_and_cow(depth)
-  pedigree.assemble(mating, combined(books.parse(text), mating))
+  pedigree.assemble(mating.scope(), combined(books.parse(text), mating))
 }
 
 pub const registries: List<Text> = ["CA", "US", "NL"]

@@ -3,7 +3,7 @@ import ./animals { Animal, Answer }
 import ./books { Book, Books }
 import ./messages { Message }
 import ./outage { Outage }
-import ./pedigree { Ancestor, Answers, Mating }
+import ./pedigree { Ancestor, Answers, Scope }
 import ./pedigree_rules { has_all_replies, is_in_order, is_pedigree, parents_of }
 
 pub spec fn books_say(books: Books, animal: Animal) -> Answer {
@@ -33,17 +33,16 @@ pub spec fn is_genuine(message: Message, books: Books, outages: [Outage]) -> Boo
 }
 
 // It's the pedigree that some of the books' answers make.
-pub spec fn is_gathered_from(ancestors: [Ancestor], mating: Mating, books: Books) -> Bool {
+pub spec fn is_gathered_from(ancestors: [Ancestor], scope: Scope, books: Books) -> Bool {
   any answers: Answers {
-    are_true(answers, books) and is_pedigree(ancestors, mating, answers)
+    are_true(answers, books) and is_pedigree(ancestors, scope, answers)
   }
 }
 
 // All the books put together, with an answer about the mates and about each parent of a record.
-pub spec fn is_combined(combined: Answers, mating: Mating, books: Books) -> Bool {
+pub spec fn is_combined(combined: Answers, scope: Scope, books: Books) -> Bool {
   are_true(combined, books)
-    and combined.has(mating.sire)
-    and combined.has(mating.dam)
+    and (every mate in scope.mates { combined.has(mate) })
     and every _, answer in combined {
       if answer is :recorded(parents) {
         (if parents.sire is some(sire) { combined.has(sire) })
@@ -55,13 +54,13 @@ pub spec fn is_combined(combined: Answers, mating: Mating, books: Books) -> Bool
 pub proof fn combined_has(
   ancestor: Ancestor,
   ancestors: [Ancestor],
-  mating: Mating,
+  scope: Scope,
   books: Books,
   gathered: Answers,
   combined: Answers,
 ) {
-  require are_true(gathered, books), is_combined(combined, mating, books)
-  require is_pedigree(ancestors, mating, gathered), ancestors.has(ancestor)
+  require are_true(gathered, books), is_combined(combined, scope, books)
+  require is_pedigree(ancestors, scope, gathered), ancestors.has(ancestor)
   decreases ancestor.generation
 
   claim combined.has(ancestor.animal)
@@ -69,44 +68,44 @@ pub proof fn combined_has(
   prove every child in ancestors {
     if child.generation < ancestor.generation { combined.has(child.animal) }
   } by {
-    combined_has(child, ancestors, mating, books, gathered, combined)
+    combined_has(child, ancestors, scope, books, gathered, combined)
   }
 }
 
 pub proof fn true_replies_give_the_combined_pedigree(
-  mating: Mating,
+  scope: Scope,
   books: Books,
   gathered: Answers,
   combined: Answers,
   ours: [Ancestor],
   theirs: [Ancestor],
 ) {
-  require are_true(gathered, books), is_combined(combined, mating, books)
-  require is_pedigree(ours, mating, gathered), is_pedigree(theirs, mating, combined)
-  require is_in_order(ours, mating), is_in_order(theirs, mating), has_all_replies(ours)
+  require are_true(gathered, books), is_combined(combined, scope, books)
+  require is_pedigree(ours, scope, gathered), is_pedigree(theirs, scope, combined)
+  require is_in_order(ours, scope), is_in_order(theirs, scope), has_all_replies(ours)
 
   claim ours == theirs
 
   prove every ancestor in ours { combined.has(ancestor.animal) } by {
-    combined_has(ancestor, ours, mating, books, gathered, combined)
+    combined_has(ancestor, ours, scope, books, gathered, combined)
   }
 
   // So ours is a pedigree of the combined books too.
-  prove is_pedigree(ours, mating, combined)
+  prove is_pedigree(ours, scope, combined)
 
-  pedigree_rules.answers_have_one_pedigree(ours, theirs, mating, combined)
+  pedigree_rules.answers_have_one_pedigree(ours, theirs, scope, combined)
 }
 
 // Every animal that an inquiry could come to ask about.
-pub spec fn named_in(books: Books, mating: Mating) -> [Animal] {
+pub spec fn named_in(books: Books, scope: Scope) -> [Animal] {
   opaque
 
-  claim result.has(mating.sire) and result.has(mating.dam)
+  claim every mate in scope.mates { result.has(mate) }
   claim every _, book in books {
     every parent in parents_in(book) { result.has(parent) }
   }
 
-  [mating.sire, mating.dam] + books.entry_list().flat_map(book => parents_in(book.value))
+  scope.mates + books.entry_list().flat_map(book => parents_in(book.value))
 }
 
 spec fn parents_in(book: Book) -> [Animal] {
@@ -121,23 +120,23 @@ spec fn parents_in(book: Book) -> [Animal] {
 
 pub proof fn ancestors_are_named(
   ancestors: [Ancestor],
-  mating: Mating,
+  scope: Scope,
   books: Books,
   answers: Answers,
 ) {
-  require are_true(answers, books), is_pedigree(ancestors, mating, answers)
+  require are_true(answers, books), is_pedigree(ancestors, scope, answers)
 
-  claim every ancestor in ancestors { named_in(books, mating).has(ancestor.animal) }
+  claim every ancestor in ancestors { named_in(books, scope).has(ancestor.animal) }
 
   prove every child in ancestors {
-    every parent in parents_of(child) { named_in(books, mating).has(parent) }
+    every parent in parents_of(child) { named_in(books, scope).has(parent) }
   } by {
-    parents_are_named(child, mating, books)
+    parents_are_named(child, scope, books)
   }
 }
 
-proof fn parents_are_named(child: Ancestor, mating: Mating, books: Books) {
+proof fn parents_are_named(child: Ancestor, scope: Scope, books: Books) {
   require if child.parentage is :answered(answer) { answer == books_say(books, child.animal) }
 
-  claim every parent in parents_of(child) { named_in(books, mating).has(parent) }
+  claim every parent in parents_of(child) { named_in(books, scope).has(parent) }
 }

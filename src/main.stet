@@ -52,11 +52,13 @@ fn read_books(path: Path) -> Books {
 
 // Returns what to print, and the exit code.
 fn inquire(options: Options) -> (Text, u8) {
+  spec planned = Mating { sire: options.sire, dam: options.dam, depth: options.depth }
+
   // Every option reaches the simulation, whichever others are given with it.
-  claim before simulation.run(given, mating, tries, conditions) {
+  claim before simulation.run(given, scope, tries, conditions) {
     last read_books returned found
       and identical(given, found)
-      and mating == Mating { sire: options.sire, dam: options.dam, depth: options.depth }
+      and scope == planned.scope()
       and tries == options.tries
       and conditions.seed == options.seed
       and conditions.loss == options.loss
@@ -71,25 +73,25 @@ fn inquire(options: Options) -> (Text, u8) {
 
   // The report and the exit code are about the whole pedigree that the simulation gathered.
   claim if succeeds {
-    any simulation.run(_, mating, _, _) returned outcome {
-      findings = Findings(mating, outcome.ancestors)
+    any simulation.run returned outcome {
+      findings = Findings(planned, outcome.ancestors)
       result.0.ends_with(report.write(findings)) and result.1 == findings.verdict().exit_code
     }
   }
 
   // A final result never rests on an animal that the books lack, short of the last generation.
   claim if succeeds and result.1 == 0 {
-    any simulation.run(given, mating, _, _) returned outcome {
+    any simulation.run(given, _, _, _) returned outcome {
       every ancestor in outcome.ancestors {
-        ancestor.generation == mating.depth or books_say(given, ancestor.animal) is :recorded(_)
+        ancestor.generation == planned.depth or books_say(given, ancestor.animal) is :recorded(_)
       }
     }
   }
 
   // Nor does one animal stand in its pedigree as both a bull and a cow.
   claim if succeeds and result.1 == 0 {
-    any simulation.run(_, mating, _, _) returned outcome {
-      every animal: Animal { not is_sire_and_dam(animal, outcome.ancestors, mating) }
+    any simulation.run returned outcome {
+      every animal: Animal { not is_sire_and_dam(animal, outcome.ancestors, planned) }
     }
   }
 
@@ -115,7 +117,7 @@ fn inquire(options: Options) -> (Text, u8) {
     keeps_log: options.log,
   }
 
-  outcome = simulation.run(all_books, mating, options.tries, conditions)
+  outcome = simulation.run(all_books, mating.scope(), options.tries, conditions)
   findings = Findings(mating, outcome.ancestors)
   prove every ancestor in findings.ancestors {
     if ancestor.parentage is :answered(:no_record) {

@@ -8,6 +8,11 @@ pub type Generations = Int where it >= 1
 // `depth` is the last generation that the pedigree names.
 pub data Mating { sire: Animal, dam: Animal, depth: Generations }
 
+// What's to be traced. All the `mates` are generation 1, whether there are two or a herd of them.
+pub data Scope { mates: List<Animal>, depth: Generations }
+
+pub fn Mating.scope(self) -> Scope { Scope { mates: [@sire, @dam], depth: @depth } }
+
 pub type Answers = Map<Animal, Answer>
 
 // What's known about an ancestor's own parents.
@@ -24,47 +29,46 @@ pub fn Ancestor.parents(self) -> List<Animal> {
   if @parentage is :answered(:recorded(parents)) { parents.known() } else { [] }
 }
 
-// Lists each of the calf's ancestors once, nearest first.
-pub fn assemble(mating: Mating, answers: Answers) -> List<Ancestor> {
-  claim rules.is_pedigree(result, mating, answers)
-  claim rules.is_in_order(result, mating)
+// Lists the mates and each of their ancestors once, nearest first.
+pub fn assemble(scope: Scope, answers: Answers) -> List<Ancestor> {
+  claim rules.is_pedigree(result, scope, answers)
+  claim rules.is_in_order(result, scope)
   claim terminates
 
   var chart = Chart {}, next = 0
-  chart.add(look_up(mating.sire, 1, mating.depth, answers))
-  chart.add(look_up(mating.dam, 1, mating.depth, answers))
+  for mate in scope.mates { chart.add(look_up(mate, 1, scope.depth, answers)) }
 
   // Going breadth first finds each animal in its nearest generation.
   while next < chart.ancestors.size {
-    invariant chart.is_traced_to(next, mating, answers)
-    invariant chart.animals() == rules.mentioned_by(chart.ancestors[..next], mating)
-    invariant rules.is_in_order(chart.ancestors[..next], mating)
-    decreases chart.work_left(next, mating.depth)
+    invariant chart.is_traced_to(next, scope, answers)
+    invariant chart.animals() == rules.mentioned_by(chart.ancestors[..next], scope)
+    invariant rules.is_in_order(chart.ancestors[..next], scope)
+    decreases chart.work_left(next, scope.depth)
 
     spec traced = chart.ancestors[..next]
     child = chart.ancestors[next]
-    spec waiting = chart.work_left(next, mating.depth)
+    spec waiting = chart.work_left(next, scope.depth)
     parents = child.parents()
     for at, parent in parents {
-      invariant chart.is_traced_to(next, mating, answers) and chart.ancestors.get(next) == child
+      invariant chart.is_traced_to(next, scope, answers) and chart.ancestors.get(next) == child
       invariant chart.ancestors[..next] == traced
-      invariant chart.animals() == rules.with_new(rules.mentioned_by(traced, mating), parents[..at])
-      invariant chart.work_left(next, mating.depth)
-        <= waiting + at * Int(3).power(mating.depth - child.generation - 1)
+      invariant chart.animals() == rules.with_new(rules.mentioned_by(traced, scope), parents[..at])
+      invariant chart.work_left(next, scope.depth)
+        <= waiting + at * Int(3).power(scope.depth - child.generation - 1)
       invariant every done in parents[..at] {
         rules.appears_by(chart.ancestors, done, child.generation + 1)
       }
 
-      chart.add(look_up(parent, child.generation + 1, mating.depth, answers))
+      chart.add(look_up(parent, child.generation + 1, scope.depth, answers))
       prove rules.appears_by(chart.ancestors, parent, child.generation + 1)
     }
 
     prove chart.ancestors[..next + 1] == traced + [child]
-    prove parents.size * Int(3).power(mating.depth - child.generation - 1)
-      < Int(3).power(mating.depth - child.generation)
-    prove chart.work_left(next, mating.depth)
-      == chart.work_left(next + 1, mating.depth) + Int(3).power(mating.depth - child.generation)
-    prove chart.work_left(next + 1, mating.depth) < waiting
+    prove parents.size * Int(3).power(scope.depth - child.generation - 1)
+      < Int(3).power(scope.depth - child.generation)
+    prove chart.work_left(next, scope.depth)
+      == chart.work_left(next + 1, scope.depth) + Int(3).power(scope.depth - child.generation)
+    prove chart.work_left(next + 1, scope.depth) < waiting
     next += 1
   }
 
@@ -102,12 +106,11 @@ spec fn Chart.work_left(self, next: Int, depth: Int) -> Int {
 }
 
 // The chart is a pedigree, except that those from `next` on may still lack their parents.
-spec fn Chart.is_traced_to(self, next: Int, mating: Mating, answers: Answers) -> Bool {
+spec fn Chart.is_traced_to(self, next: Int, scope: Scope, answers: Answers) -> Bool {
   0 <= next <= @ancestors.size
-    and rules.appears_by(@ancestors, mating.sire, 1)
-    and rules.appears_by(@ancestors, mating.dam, 1)
-    and (every ancestor in @ancestors { rules.is_faithful(ancestor, mating.depth, answers) })
-    and (every ancestor in @ancestors { rules.belongs_in(@ancestors, ancestor, mating) })
+    and (every mate in scope.mates { rules.appears_by(@ancestors, mate, 1) })
+    and (every ancestor in @ancestors { rules.is_faithful(ancestor, scope.depth, answers) })
+    and (every ancestor in @ancestors { rules.belongs_in(@ancestors, ancestor, scope) })
     and (every i in 0..next { rules.has_parents_in(@ancestors, @ancestors[i]) })
     and (every i in 0..@ancestors.size {
       every j in 0..i { @ancestors[j].generation <= @ancestors[i].generation }

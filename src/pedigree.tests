@@ -25,10 +25,10 @@ test "a loop lists each animal once, at any depth" {
 
 test "unknown parents are an answer, and silence isn't" {
   unknown = Answer.recorded(Parents { sire: none, dam: none })
-  ancestors = assemble(bull_and_cow(2), Map.of_pairs([(id("CA:bull"), unknown)]))
+  ancestors = assemble(bull_and_cow(2).scope(), Map.of_pairs([(id("CA:bull"), unknown)]))
   expect ancestors.map(found => found.parentage) == [:answered(unknown), :unanswered]
 }
 
 test "no answer is needed about the last generation" {
-  expect assemble(bull_and_cow(1), Map()).all(found => found.parentage is :beyond_depth)
+  expect assemble(bull_and_cow(1).scope(), Map()).all(found => found.parentage is :beyond_depth)
 }

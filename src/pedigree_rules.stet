@@ -1,16 +1,15 @@
 // Says what a pedigree is, without saying how it's assembled, and proves that any answers have
 // only one.
 import ./animals { Animal }
-import ./pedigree { Ancestor, Answers, Mating }
+import ./pedigree { Ancestor, Answers, Mating, Scope }
 
-pub spec fn is_pedigree(ancestors: [Ancestor], mating: Mating, answers: Answers) -> Bool {
-  appears_by(ancestors, mating.sire, 1)
-    and appears_by(ancestors, mating.dam, 1)
+pub spec fn is_pedigree(ancestors: [Ancestor], scope: Scope, answers: Answers) -> Bool {
+  (every mate in scope.mates { appears_by(ancestors, mate, 1) })
     and has_no_repeats(ancestors)
     and every ancestor in ancestors {
-      is_faithful(ancestor, mating.depth, answers)
+      is_faithful(ancestor, scope.depth, answers)
         and has_parents_in(ancestors, ancestor)
-        and belongs_in(ancestors, ancestor, mating)
+        and belongs_in(ancestors, ancestor, scope)
     }
 }
 
@@ -60,10 +59,8 @@ pub spec fn has_parents_in(ancestors: [Ancestor], child: Ancestor) -> Bool {
   }
 }
 
-pub spec fn belongs_in(ancestors: [Ancestor], ancestor: Ancestor, mating: Mating) -> Bool {
-  if ancestor.generation == 1 {
-    return ancestor.animal == mating.sire or ancestor.animal == mating.dam
-  }
+pub spec fn belongs_in(ancestors: [Ancestor], ancestor: Ancestor, scope: Scope) -> Bool {
+  if ancestor.generation == 1 { return scope.mates.has(ancestor.animal) }
 
   any child in ancestors {
     is_parent(ancestor.animal, child) and child.generation + 1 == ancestor.generation
@@ -71,15 +68,15 @@ pub spec fn belongs_in(ancestors: [Ancestor], ancestor: Ancestor, mating: Mating
 }
 
 // Animals are listed in the order that they're first mentioned, which no delay can change.
-pub spec fn is_in_order(ancestors: [Ancestor], mating: Mating) -> Bool {
+pub spec fn is_in_order(ancestors: [Ancestor], scope: Scope) -> Bool {
   every at, ancestor in ancestors {
-    mentioned_by(ancestors[..at], mating).get(at) == ancestor.animal
+    mentioned_by(ancestors[..at], scope).get(at) == ancestor.animal
   }
 }
 
-pub spec fn mentioned_by(ancestors: [Ancestor], mating: Mating) -> [Animal] {
-  last = ancestors.last() else return with_new([mating.sire], [mating.dam])
-  with_new(mentioned_by(ancestors[..ancestors.size - 1], mating), parents_of(last))
+pub spec fn mentioned_by(ancestors: [Ancestor], scope: Scope) -> [Animal] {
+  last = ancestors.last() else return with_new([], scope.mates)
+  with_new(mentioned_by(ancestors[..ancestors.size - 1], scope), parents_of(last))
 }
 
 pub spec fn with_new(listed: [Animal], animals: [Animal]) -> [Animal] {
@@ -120,30 +117,30 @@ pub spec fn is_sire_and_dam(animal: Animal, ancestors: [Ancestor], mating: Matin
 pub proof fn answers_have_one_pedigree(
   ours: [Ancestor],
   theirs: [Ancestor],
-  mating: Mating,
+  scope: Scope,
   answers: Answers,
 ) {
-  require is_pedigree(ours, mating, answers), is_pedigree(theirs, mating, answers)
-  require is_in_order(ours, mating), is_in_order(theirs, mating)
+  require is_pedigree(ours, scope, answers), is_pedigree(theirs, scope, answers)
+  require is_in_order(ours, scope), is_in_order(theirs, scope)
 
   claim ours == theirs
 
-  pedigrees_agree(ours, theirs, mating, answers, mating.depth)
-  orders_agree(ours, theirs, mating, min(ours.size, theirs.size))
+  pedigrees_agree(ours, theirs, scope, answers, scope.depth)
+  orders_agree(ours, theirs, scope, min(ours.size, theirs.size))
 
   // Neither is longer, or it would have an ancestor that the other lacks.
   prove (if ours.size < theirs.size { not ours.has(theirs[ours.size]) })
     and (if theirs.size < ours.size { not theirs.has(ours[theirs.size]) })
 }
 
-proof fn orders_agree(ours: [Ancestor], theirs: [Ancestor], mating: Mating, count: Int) {
-  require is_in_order(ours, mating), is_in_order(theirs, mating), has_no_repeats(theirs)
+proof fn orders_agree(ours: [Ancestor], theirs: [Ancestor], scope: Scope, count: Int) {
+  require is_in_order(ours, scope), is_in_order(theirs, scope), has_no_repeats(theirs)
   require every ancestor in ours { theirs.has(ancestor) }
   require 0 <= count <= min(ours.size, theirs.size)
 
   claim ours[..count] == theirs[..count]
 
-  if count > 0 { orders_agree(ours, theirs, mating, count - 1) }
+  if count > 0 { orders_agree(ours, theirs, scope, count - 1) }
 }
 
 spec fn is_included(ours: [Ancestor], theirs: [Ancestor], generation: Int) -> Bool {
@@ -155,27 +152,27 @@ spec fn is_included(ours: [Ancestor], theirs: [Ancestor], generation: Int) -> Bo
 proof fn pedigrees_agree(
   ours: [Ancestor],
   theirs: [Ancestor],
-  mating: Mating,
+  scope: Scope,
   answers: Answers,
   generation: Int,
 ) {
-  require is_pedigree(ours, mating, answers), is_pedigree(theirs, mating, answers)
+  require is_pedigree(ours, scope, answers), is_pedigree(theirs, scope, answers)
 
   claim is_included(ours, theirs, generation) and is_included(theirs, ours, generation)
 
   if generation >= 1 {
-    pedigrees_agree(ours, theirs, mating, answers, generation - 1)
+    pedigrees_agree(ours, theirs, scope, answers, generation - 1)
     prove every ancestor in ours {
       if ancestor.generation == generation { theirs.has(ancestor) }
     } by {
-      next_generation_agrees(ours, theirs, mating, answers, ancestor)
+      next_generation_agrees(ours, theirs, scope, answers, ancestor)
     }
 
     prove every ancestor in theirs {
       if ancestor.generation == generation { ours.has(ancestor) }
     } by {
       // The same argument, with the two sides swapped.
-      next_generation_agrees(theirs, ours, mating, answers, ancestor)
+      next_generation_agrees(theirs, ours, scope, answers, ancestor)
     }
   }
 }
@@ -183,13 +180,11 @@ proof fn pedigrees_agree(
 proof fn next_generation_agrees(
   ours: [Ancestor],
   theirs: [Ancestor],
-  mating: Mating,
+  scope: Scope,
   answers: Answers,
   ancestor: Ancestor,
 ) {
-  require is_pedigree(ours, mating, answers),
-    is_pedigree(theirs, mating, answers),
-    ours.has(ancestor)
+  require is_pedigree(ours, scope, answers), is_pedigree(theirs, scope, answers), ours.has(ancestor)
   require is_included(ours, theirs, ancestor.generation - 1),
     is_included(theirs, ours, ancestor.generation - 1)
 

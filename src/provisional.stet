@@ -8,7 +8,7 @@ import ./fraction { Fraction }
 import ./genetics { descent, is_member, kinship, nobody, one, parent_of }
 import ./inquiry_rules { are_true, is_combined, is_gathered_from }
 import ./inbreeding
-import ./pedigree { Ancestor, Answers, Mating }
+import ./pedigree { Ancestor, Answers, Mating, Scope }
 import ./pedigree_rules { appears_by, has_no_record, is_pedigree, is_sire_and_dam, parents_of }
 import ./registrar { Tries }
 import ./simulation { Conditions }
@@ -22,17 +22,17 @@ pub fn is_never_too_high(
   tries: Tries,
   conditions: Conditions,
 ) -> Bool {
-  proved require is_combined(combined, mating, books)
+  proved require is_combined(combined, mating.scope(), books)
   claim result
 
-  ours = simulation.run(books, mating, tries, conditions).ancestors
-  theirs = pedigree.assemble(mating, combined)
+  ours = simulation.run(books, mating.scope(), tries, conditions).ancestors
+  theirs = pedigree.assemble(mating.scope(), combined)
   (part, whole) = (Family(mating, ours), Family(mating, theirs))
   if not whole.loops.is_empty() { return true }
 
   (provisional, final) = (inbreeding.calculate(part), inbreeding.calculate(whole))
   proof {
-    gathered_is_part(ours, theirs, mating, books, combined)
+    gathered_is_part(ours, theirs, mating.scope(), books, combined)
     family_is_within(part, whole, mating, ours, theirs)
     fraction_grows(part, whole, provisional.fraction, final.fraction)
   }
@@ -48,13 +48,13 @@ pub fn silence_makes_no_error(
   tries: Tries,
   conditions: Conditions,
 ) -> ProofOnly<Bool> {
-  proved require is_combined(combined, mating, books)
+  proved require is_combined(combined, mating.scope(), books)
   claim result
 
-  part = Findings(mating, simulation.run(books, mating, tries, conditions).ancestors)
-  whole = Findings(mating, pedigree.assemble(mating, combined))
+  part = Findings(mating, simulation.run(books, mating.scope(), tries, conditions).ancestors)
+  whole = Findings(mating, pedigree.assemble(mating.scope(), combined))
   proof {
-    gathered_is_part(part.ancestors, whole.ancestors, mating, books, combined)
+    gathered_is_part(part.ancestors, whole.ancestors, mating.scope(), books, combined)
     errors_remain(part.ancestors, whole.ancestors, mating)
   }
 
@@ -114,35 +114,33 @@ spec fn knows_no_more(our: Ancestor, their: Ancestor) -> Bool {
 proof fn gathered_is_part(
   ours: [Ancestor],
   theirs: [Ancestor],
-  mating: Mating,
+  scope: Scope,
   books: Books,
   combined: Answers,
 ) {
-  require is_gathered_from(ours, mating, books)
-  require is_combined(combined, mating, books), is_pedigree(theirs, mating, combined)
+  require is_gathered_from(ours, scope, books)
+  require is_combined(combined, scope, books), is_pedigree(theirs, scope, combined)
 
   claim is_part_of(ours, theirs)
 
   prove every gathered: Answers {
-    if are_true(gathered, books) and is_pedigree(ours, mating, gathered) {
-      is_part_of(ours, theirs)
-    }
+    if are_true(gathered, books) and is_pedigree(ours, scope, gathered) { is_part_of(ours, theirs) }
   } by {
-    gathers_a_part(ours, theirs, mating, books, gathered, combined, mating.depth)
+    gathers_a_part(ours, theirs, scope, books, gathered, combined, scope.depth)
   }
 }
 
 proof fn gathers_a_part(
   ours: [Ancestor],
   theirs: [Ancestor],
-  mating: Mating,
+  scope: Scope,
   books: Books,
   gathered: Answers,
   combined: Answers,
   generation: Int,
 ) {
-  require are_true(gathered, books), is_combined(combined, mating, books)
-  require is_pedigree(ours, mating, gathered), is_pedigree(theirs, mating, combined)
+  require are_true(gathered, books), is_combined(combined, scope, books)
+  require is_pedigree(ours, scope, gathered), is_pedigree(theirs, scope, combined)
 
   claim every our in ours {
     if our.generation <= generation {
@@ -151,7 +149,7 @@ proof fn gathers_a_part(
   }
 
   if generation < 1 { return }
-  gathers_a_part(ours, theirs, mating, books, gathered, combined, generation - 1)
+  gathers_a_part(ours, theirs, scope, books, gathered, combined, generation - 1)
 
   prove every our in ours {
     if our.generation == generation { appears_by(theirs, our.animal, generation) }

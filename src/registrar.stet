@@ -2,7 +2,7 @@
 // Only it retries, so a registry has nothing to recover after a crash.
 import ./animals { Animal }
 import ./messages { Fragment, Question, Round }
-import ./pedigree { Ancestor, Answers, Mating }
+import ./pedigree { Ancestor, Answers, Scope }
 
 // A round is over when no fragment has come for this long.
 pub const patience = 1s
@@ -12,7 +12,7 @@ pub type Tries = Int where it >= 1
 // Times count from the start of the inquiry.
 pub type Registrar {
   pub readonly inquiry: Int,
-  pub readonly mating: Mating,
+  pub readonly scope: Scope,
   pub readonly max_tries: Tries,
   pub readonly answers: Answers = Map(),
   tries: Map<Animal, Int> = Map(),
@@ -20,10 +20,10 @@ pub type Registrar {
   pub readonly deadline: Duration = 0s,
 }
   claim @rounds >= 0 and every _, count in @tries { count <= @rounds }
-  claim every method { @mating == old @mating and @max_tries == old @max_tries }
+  claim every method { @scope == old @scope and @max_tries == old @max_tries }
 
-pub fn Registrar.new(inquiry: Int, take mating: Mating, max_tries: Tries) -> Registrar {
-  Registrar { inquiry, mating, max_tries }
+pub fn Registrar.new(inquiry: Int, take scope: Scope, max_tries: Tries) -> Registrar {
+  Registrar { inquiry, scope, max_tries }
 }
 
 // A fragment is kept even if nothing links to it yet, since it may have overtaken the one that
@@ -80,7 +80,7 @@ pub fn Registrar.next_round(edit self, now: Duration) -> List<Question> {
     if ancestor.parentage is :unanswered and (old self).tries_left(ancestor.animal) > 0 {
       any question in result {
         question.animal == ancestor.animal
-          and ancestor.generation + question.generations == @mating.depth
+          and ancestor.generation + question.generations == @scope.depth
       }
     }
   }
@@ -95,7 +95,7 @@ pub fn Registrar.next_round(edit self, now: Duration) -> List<Question> {
   questions = @ancestors().filter(ancestor => @should_ask(ancestor)).map(ancestor => Question {
     round,
     animal: ancestor.animal,
-    generations: @mating.depth - ancestor.generation,
+    generations: @scope.depth - ancestor.generation,
   })
 
   if questions.is_empty() { return questions }
@@ -135,4 +135,4 @@ fn Registrar.should_ask(self, ancestor: Ancestor) -> Bool {
 }
 
 // The pedigree, as far as it's been answered.
-pub fn Registrar.ancestors(self) -> List<Ancestor> { pedigree.assemble(@mating, @answers) }
+pub fn Registrar.ancestors(self) -> List<Ancestor> { pedigree.assemble(@scope, @answers) }

@@ -15,7 +15,7 @@ fn Registrar.asks(edit self) -> Text {
 }
 
 test "each missing animal is asked about until its own tries run out" {
-  var registrar = Registrar(1, bull_and_cow(4), 2)
+  var registrar = Registrar(1, bull_and_cow(4).scope(), 2)
   expect registrar.asks() == "bull+3 cow+3"
   registrar.receive(sired_by("CA:bull", "US:a"), 50ms)
   expect registrar.deadline == 1050ms
@@ -25,14 +25,14 @@ test "each missing animal is asked about until its own tries run out" {
 }
 
 test "a fragment that overtakes its link isn't asked for again" {
-  var registrar = Registrar(1, bull_and_cow(4), 2)
+  var registrar = Registrar(1, bull_and_cow(4).scope(), 2)
   registrar.receive(sired_by("US:a", "NL:b"), 0s)
   registrar.receive(sired_by("CA:bull", "US:a"), 0s)
   expect registrar.asks() == "cow+3 b+1"
 }
 
 test "another inquiry's fragment is ignored" {
-  var registrar = Registrar(1, bull_and_cow(4), 2)
+  var registrar = Registrar(1, bull_and_cow(4).scope(), 2)
   registrar.receive(sired_by("CA:bull", "US:a", inquiry: 2), 0s)
   expect registrar.asks() == "bull+3 cow+3"
 }
@@ -47,7 +47,7 @@ test "three inquiries at once each get the combined pedigree, in any order of ev
   var registries =
     Map.of_pairs(books.parse(text).map((code, book) => (Text(code), Registry(code, book))))
   var registrars =
-    List.filled_by(3, inquiry => Registrar(inquiry, bull_and_cow(3 + 2 * inquiry), 1000))
+    List.filled_by(3, inquiry => Registrar(inquiry, bull_and_cow(3 + 2 * inquiry).scope(), 1000))
 
   loop {
     if in_flight.is_empty() or rng.chance(0.03) {
@@ -70,6 +70,18 @@ test "three inquiries at once each get the combined pedigree, in any order of ev
   }
 
   for registrar in registrars {
-    expect registrar.ancestors() == pedigree_of(text, registrar.mating.depth)
+    expect registrar.ancestors() == pedigree_of(text, registrar.scope.depth)
   }
+}
+
+test "an animal that several mates lead to is asked about once, as deep as any of them needs" {
+  var registrar = Registrar(1, Scope { mates: [id("CA:x"), id("CA:y"), id("CA:z")], depth: 5 }, 2)
+  expect registrar.asks() == "x+4 y+4 z+4"
+  for (child, sire) in [("CA:x", "US:a"), ("US:a", "NL:b"), ("CA:y", "NL:b"), ("CA:z", "NL:b")] {
+    registrar.receive(sired_by(child, sire), 0s)
+  }
+
+  expect registrar.asks() == "b+3"
+  expect registrar.asks() == "b+3"
+  expect registrar.asks() == ""
 }

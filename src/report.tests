@@ -5,7 +5,7 @@ import ./herds { bull_and_cow, combined, lines_under }
 fn report_on(text: Str) -> Text {
   mating = bull_and_cow(5)
   answers = combined(books.parse(text), mating).filter((animal, _) => animal.registry != "NL")
-  write(Findings(mating, pedigree.assemble(mating, answers)))
+  write(Findings(mating, pedigree.assemble(mating.scope(), answers)))
 }
 
 test "unknown parents are listed apart from unanswered branches" {

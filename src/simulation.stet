@@ -5,7 +5,7 @@ import ./inquiry_rules as rules
 import ./messages { Fragment, Message, Question, Round }
 import ./network { Delivery, Network, Percent }
 import ./outage { Outage }
-import ./pedigree { Ancestor, Answers, Mating }
+import ./pedigree { Ancestor, Answers, Scope }
 import ./pedigree_rules { has_all_replies, is_parent, is_pedigree }
 import ./registrar { Registrar, Tries }
 import ./registry { Registry, Response, covers, follows }
@@ -29,7 +29,13 @@ pub type Event =
   | unheard(Question)
   | crashed(Outage)
 
-pub data Outcome { ancestors: List<Ancestor>, rounds: Int, log: List<(Duration, Event)> }
+// `ancestors` is the pedigree that `answers` make for all the mates together.
+pub data Outcome {
+  answers: Answers,
+  ancestors: List<Ancestor>,
+  rounds: Int,
+  log: List<(Duration, Event)>,
+}
 
 type World {
   registrar: Registrar,
@@ -59,17 +65,19 @@ type World {
   claim @keeps_log or @log.is_empty()
   claim every method {
     identical(@books, old @books)
-      and @registrar.mating == old @registrar.mating
+      and @registrar.scope == old @registrar.scope
       and @registrar.max_tries == old @registrar.max_tries
       and @outages == old @outages
       and @keeps_log == old @keeps_log
   }
 
-pub fn run(books: Books, mating: Mating, tries: Tries, conditions: Conditions) -> Outcome {
+pub fn run(books: Books, scope: Scope, tries: Tries, conditions: Conditions) -> Outcome {
   require conditions.outages.all(outage => books.has(outage.registry))
 
   // Whatever is lost, repeated, delayed or crashes, each answer is what the books say.
-  claim rules.is_gathered_from(result.ancestors, mating, books)
+  claim rules.are_true(result.answers, books)
+    and is_pedigree(result.ancestors, scope, result.answers)
+  claim rules.is_gathered_from(result.ancestors, scope, books)
 
   // Nothing is ever answered for a silent registry, not even that it has no record.
   claim every ancestor in result.ancestors {
@@ -80,15 +88,15 @@ pub fn run(books: Books, mating: Mating, tries: Tries, conditions: Conditions) -
 
   // With all replies in, the pedigree is exactly the combined one.
   claim every combined: Answers {
-    if rules.is_combined(combined, mating, books) and has_all_replies(result.ancestors) {
-      if pedigree.assemble(mating, combined) returns whole { result.ancestors == whole }
+    if rules.is_combined(combined, scope, books) and has_all_replies(result.ancestors) {
+      if pedigree.assemble(scope, combined) returns whole { result.ancestors == whole }
     }
   }
 
   // If nothing fails, referrals bring every reply in the first round, however they're combined.
   spec is_faultless = conditions.loss == 0
     and conditions.outages.is_empty()
-    and every animal in rules.named_in(books, mating) { books.has(animal.registry) }
+    and every animal in rules.named_in(books, scope) { books.has(animal.registry) }
   claim if is_faultless { has_all_replies(result.ancestors) and result.rounds <= 1 }
 
   // It doesn't give up in fewer rounds than it was given tries.
@@ -98,7 +106,7 @@ pub fn run(books: Books, mating: Mating, tries: Tries, conditions: Conditions) -
   claim terminates
 
   var world = World {
-    registrar: Registrar(inquiry: 1, mating: mating, max_tries: tries),
+    registrar: Registrar(inquiry: 1, scope: scope, max_tries: tries),
     registries: Map.of_pairs(books.map((code, book) => (Text(code), Registry(code, book)))),
     network: Network(conditions.seed, conditions.loss, conditions.repeats),
     outages: conditions.outages,
@@ -117,23 +125,28 @@ pub fn run(books: Books, mating: Mating, tries: Tries, conditions: Conditions) -
   ancestors = world.registrar.ancestors()
   proof all_have_replied(world, ancestors)
   prove every combined: Answers {
-    if rules.is_combined(combined, mating, books)
+    if rules.is_combined(combined, scope, books)
         and has_all_replies(ancestors)
-        and pedigree.assemble(mating, combined) returns whole {
+        and pedigree.assemble(scope, combined) returns whole {
       ancestors == whole
     }
   } by {
     rules.true_replies_give_the_combined_pedigree(
-      mating,
+      scope,
       books,
       world.registrar.answers,
       combined,
       ancestors,
-      pedigree.assemble(mating, combined),
+      pedigree.assemble(scope, combined),
     )
   }
 
-  Outcome { ancestors, rounds: world.registrar.rounds, log: world.log }
+  Outcome {
+    answers: world.registrar.answers,
+    ancestors,
+    rounds: world.registrar.rounds,
+    log: world.log,
+  }
 }
 
 // Returns false if the registrar has nothing more to ask.

@@ -6,7 +6,7 @@ spec fn World.is_faultless(self) -> Bool {
   @network.loss == 0
     and @upcoming.is_empty()
     and @outages.is_empty()
-    and every animal in rules.named_in(@books, @registrar.mating) {
+    and every animal in rules.named_in(@books, @registrar.scope) {
       @registries.has(animal.registry)
     }
 }
@@ -32,7 +32,7 @@ spec fn World.is_on_track(self, pending: [Delivery]) -> Bool {
     and @registrar.rounds <= 1
     and (every delivery in pending { inquiry_of(delivery.message) == @registrar.inquiry })
     and is_punctual(pending, @now, @registrar.deadline)
-    and has_begun(@registries, pending, @registrar.inquiry, @registrar.mating)
+    and has_begun(@registries, pending, @registrar.inquiry, @registrar.scope)
     and loses_nothing(@registries, pending, @registrar.answers)
 }
 
@@ -57,12 +57,12 @@ spec fn has_begun(
   registries: Map<Text, Registry>,
   pending: [Delivery],
   inquiry: Int,
-  mating: Mating,
+  scope: Scope,
 ) -> Bool {
   every question: Question {
     if question.round == (Round { inquiry, number: 1 })
-        and (question.animal == mating.sire or question.animal == mating.dam)
-        and question.generations < mating.depth {
+        and scope.mates.has(question.animal)
+        and question.generations < scope.depth {
       gets_through(question, registries, pending)
     }
   }
@@ -101,7 +101,7 @@ spec fn gets_answered(animal: Animal, answers: Answers, pending: [Delivery]) -> 
 }
 
 proof fn first_round_is_on_track(before: World, after: World, questions: [Question]) {
-  (inquiry, mating) = (after.registrar.inquiry, after.registrar.mating)
+  (inquiry, scope) = (after.registrar.inquiry, after.registrar.scope)
 
   require if before.is_ready() {
     after.is_faultless()
@@ -110,9 +110,9 @@ proof fn first_round_is_on_track(before: World, after: World, questions: [Questi
       and after.registrar.rounds <= 1
       and (questions.is_empty() or after.registrar.deadline == after.now + registrar.patience)
       and (every question in questions { question.round == Round { inquiry, number: 1 } })
-      and (mating.depth == 1 or every mate in [mating.sire, mating.dam] {
+      and (scope.depth == 1 or every mate in scope.mates {
         any question in questions {
-          question.animal == mate and question.generations == mating.depth - 1
+          question.animal == mate and question.generations == scope.depth - 1
         }
       })
   }
@@ -166,7 +166,7 @@ proof fn answering_stays_on_track(
     }
   }
 
-  prove has_begun(after.registries, later, after.registrar.inquiry, after.registrar.mating)
+  prove has_begun(after.registries, later, after.registrar.inquiry, after.registrar.scope)
   prove loses_nothing(after.registries, later, answers)
   prove every message in outgoing { inquiry_of(message) == question.round.inquiry } by {
     if message is :question(sent) { prove outgoing.has(:question(sent)) }
@@ -203,13 +203,13 @@ spec fn has_handled(
 }
 
 proof fn all_have_replied(world: World, ancestors: [Ancestor]) {
-  require is_pedigree(ancestors, world.registrar.mating, world.registrar.answers)
+  require is_pedigree(ancestors, world.registrar.scope, world.registrar.answers)
 
   claim if world.is_done() { has_all_replies(ancestors) }
 
   if world.is_done() {
     prove every ancestor in ancestors {
-      if ancestor.generation < world.registrar.mating.depth {
+      if ancestor.generation < world.registrar.scope.depth {
         world.registrar.answers.has(ancestor.animal)
       }
     } by {
@@ -219,12 +219,12 @@ proof fn all_have_replied(world: World, ancestors: [Ancestor]) {
 }
 
 spec fn World.first_question(self, ancestor: Ancestor) -> Question {
-  require ancestor.generation < @registrar.mating.depth
+  require ancestor.generation < @registrar.scope.depth
 
   Question {
     round: Round { inquiry: @registrar.inquiry, number: 1 },
     animal: ancestor.animal,
-    generations: @registrar.mating.depth - ancestor.generation,
+    generations: @registrar.scope.depth - ancestor.generation,
   }
 }
 
@@ -233,14 +233,14 @@ spec fn World.has_traced(self, question: Question) -> Bool {
 }
 
 proof fn was_traced(ancestor: Ancestor, ancestors: [Ancestor], world: World) {
-  require world.is_done(), is_pedigree(ancestors, world.registrar.mating, world.registrar.answers)
-  require ancestors.has(ancestor), ancestor.generation < world.registrar.mating.depth
+  require world.is_done(), is_pedigree(ancestors, world.registrar.scope, world.registrar.answers)
+  require ancestors.has(ancestor), ancestor.generation < world.registrar.scope.depth
   decreases ancestor.generation
 
   claim world.has_traced(world.first_question(ancestor))
 
   question = world.first_question(ancestor)
-  rules.ancestors_are_named(ancestors, world.registrar.mating, world.books, world.registrar.answers)
+  rules.ancestors_are_named(ancestors, world.registrar.scope, world.books, world.registrar.answers)
   prove every child in ancestors {
     if is_parent(ancestor.animal, child) and child.generation + 1 == ancestor.generation {
       gets_through(question, world.registries, [])

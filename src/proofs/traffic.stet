@@ -25,14 +25,14 @@ spec fn as_messages(questions: [Question]) -> [Message] {
 spec fn World.tries_left(self) -> Int {
   claim result >= 0
 
-  rules.named_in(@books, @registrar.mating).sum(animal => @registrar.tries_left(animal))
+  rules.named_in(@books, @registrar.scope).sum(animal => @registrar.tries_left(animal))
 }
 
 proof fn a_try_is_used(before: World, after: World, questions: [Question], ancestors: [Ancestor]) {
   (earlier, later) = (before.registrar, after.registrar)
 
-  require identical(after.books, before.books), later.mating == earlier.mating
-  require is_pedigree(ancestors, later.mating, later.answers)
+  require identical(after.books, before.books), later.scope == earlier.scope
+  require is_pedigree(ancestors, later.scope, later.answers)
   require every animal: Animal { later.tries_left(animal) <= earlier.tries_left(animal) }
   require every question in questions {
     later.tries_left(question.animal) < earlier.tries_left(question.animal)
@@ -41,6 +41,6 @@ proof fn a_try_is_used(before: World, after: World, questions: [Question], ances
 
   claim questions.is_empty() or after.tries_left() < before.tries_left()
 
-  rules.ancestors_are_named(ancestors, later.mating, after.books, later.answers)
-  prove questions.is_empty() or rules.named_in(after.books, later.mating).has(questions[0].animal)
+  rules.ancestors_are_named(ancestors, later.scope, after.books, later.answers)
+  prove questions.is_empty() or rules.named_in(after.books, later.scope).has(questions[0].animal)
 }
