@@ -19,12 +19,12 @@ pub fn InvalidLine.message(self) -> Text {
   "line {@line_number}: {reason}"
 }
 
-// Each line is ANIMAL SIRE DAM. A word that begins with # starts a comment.
+// Each line is ANIMAL SIRE DAM.
 pub fn parse(text: Str) -> Books {
   claim if succeeds { has_only_own_animals(result) }
 
   var books: Books = Map()
-  for index, line in text.replace("\r\n", "\n").replace("\r", "\n").lines() {
+  for index, line in with_plain_line_ends(text).lines() {
     add_line(edit books, line) catch problem {
       fail InvalidLine { line_number: index + 1, problem }
     }
@@ -42,9 +42,7 @@ pub spec fn has_only_own_animals(books: Books) -> Bool {
 fn add_line(edit books: Books, line: Str) {
   claim if has_only_own_animals(old books) { has_only_own_animals(books) }
 
-  // Files that were joined may each begin with a byte-order mark.
-  var words = line.trim_prefix("\u{feff}").words().list()
-  if words.find_where(word => word.starts_with("#")) is some(comment) { words.truncate(comment) }
+  words = words_of(line)
   if words.is_empty() { return }
 
   [id, sire, dam] = words else fail Problem.wrong_columns
@@ -54,6 +52,16 @@ fn add_line(edit books: Books, line: Str) {
   edit book = books.get_or_insert(animal.registry, Map())
   if book.has(animal) { fail Problem.recorded_twice(animal) }
   book[animal] = parents
+}
+
+pub fn with_plain_line_ends(text: Str) -> Text { text.replace("\r\n", "\n").replace("\r", "\n") }
+
+// A word that begins with # starts a comment.
+pub fn words_of(line: Str) -> List<Str> {
+  // Files that were joined may each begin with a byte-order mark.
+  var words = line.trim_prefix("\u{feff}").words().list()
+  if words.find_where(word => word.starts_with("#")) is some(comment) { words.truncate(comment) }
+  words
 }
 
 fn parse_parent(word: Str) -> Animal? {
