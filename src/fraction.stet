@@ -43,6 +43,12 @@ pub spec fn Fraction.is_at_most(self, other: Fraction) -> Bool {
   @top() * other.bottom() <= other.top() * @bottom()
 }
 
+pub spec fn Fraction.is_at_most_ratio(self, part: Int, whole: Int) -> Bool {
+  opaque
+
+  @top() * whole <= part * @bottom()
+}
+
 pub fn Fraction.new(numerator: u64, halvings: Size = 0) -> Fraction {
   claim result.is_ratio(numerator, power(2, halvings))
 
@@ -99,6 +105,12 @@ pub fn Fraction.minus(self, other: Fraction) -> Fraction? {
   spec whole = power(2, halvings)
   proof ratios_compare(other, self, right.value(), whole, left.value(), whole)
   in_lowest_terms(try left.checked_sub(right), halvings)
+}
+
+pub fn Fraction.is_above_ratio(self, part: u64, whole: u64) -> Bool {
+  claim result == not @is_at_most_ratio(part, whole)
+
+  @numerator.mul(Nat.from_u64(whole)).compare(Nat.from_u64(part).shl(@halvings)) > 0
 }
 
 fn Fraction.numerator_at(self, halvings: Size) -> Nat {
