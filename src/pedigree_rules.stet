@@ -102,6 +102,15 @@ pub spec fn has_no_record(animal: Animal, ancestors: [Ancestor]) -> Bool {
   }
 }
 
+// These are the ancestors that a report lists under Unknown parents.
+pub spec fn has_unknown_parent(ancestor: Ancestor) -> Bool {
+  match ancestor.parentage {
+    :answered(:recorded(parents)) => parents.sire is none or parents.dam is none
+    :answered(:no_record) => true
+    :unanswered | :beyond_depth => false
+  }
+}
+
 pub spec fn is_sire_and_dam(animal: Animal, ancestors: [Ancestor], mating: Mating) -> Bool {
   is_sire = animal == mating.sire or any child in ancestors {
     child.parentage is :answered(:recorded(parents)) and parents.sire == animal

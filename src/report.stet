@@ -4,6 +4,7 @@ import ./animals { Animal, Parents }
 import ./findings { Findings, RecordError, Verdict }
 import ./fraction { Fraction }
 import ./pedigree { Ancestor, Mating }
+import ./pedigree_rules { has_unknown_parent }
 import ./places { Place, Places }
 
 type Row = List<Text>
@@ -90,14 +91,6 @@ fn unknown_rows(findings: Findings) -> List<Row> {
   }
 
   findings.ancestors.filter_map(unknown_row)
-}
-
-spec fn has_unknown_parent(ancestor: Ancestor) -> Bool {
-  match ancestor.parentage {
-    :answered(:recorded(parents)) => parents.sire is none or parents.dam is none
-    :answered(:no_record) => true
-    :unanswered | :beyond_depth => false
-  }
 }
 
 spec fn is_about(row: Row, ancestor: Ancestor) -> Bool {
