@@ -107,6 +107,12 @@ pub fn Fraction.minus(self, other: Fraction) -> Fraction? {
   in_lowest_terms(try left.checked_sub(right), halvings)
 }
 
+pub fn Fraction.is_below(self, other: Fraction) -> Bool {
+  claim result == not other.is_at_most(self)
+
+  @minus(other) is none
+}
+
 pub fn Fraction.is_above_ratio(self, part: u64, whole: u64) -> Bool {
   claim result == not @is_at_most_ratio(part, whole)
 
