@@ -1,5 +1,6 @@
 // Chooses a bull for a cow.
 import ./animals { Animal }
+import ./findings { Verdict }
 import ./limit { Limit }
 import ./pedigree { Answers, Generations, Mating }
 import ./trial { Trial }
@@ -38,4 +39,11 @@ fn awaited_by(trials: [Trial]) -> List<Text> {
   }
 
   registries.keys().sorted()
+}
+
+// An error in any mating outranks a silence in any other.
+pub fn overall_verdict(choices: [Choice]) -> Verdict {
+  has_errors = choices.any(choice => choice.trials.any(trial => trial.standing is :faulty))
+  is_complete = choices.all(choice => choice.trials.all(trial => trial.unanswered.is_empty()))
+  findings.verdict_for(has_errors, is_complete)
 }

@@ -81,9 +81,12 @@ pub fn Findings.verdict(self) -> Verdict {
     == (@errors.size == 0 and not any ancestor in @ancestors { ancestor.parentage is :unanswered })
 
   is_complete = @ancestors.all(ancestor => ancestor.parentage is not :unanswered)
-  if @errors.is_empty() {
-    if is_complete { :final } else { :provisional }
-  } else {
-    if is_complete { :faulty } else { :provisional_and_faulty }
-  }
+  verdict_for(not @errors.is_empty(), is_complete)
+}
+
+pub table verdict_for(has_errors: Bool, is_complete: Bool) -> Verdict {
+  false | true  => :final
+  false | false => :provisional
+  true  | true  => :faulty
+  true  | false => :provisional_and_faulty
 }

@@ -4,25 +4,32 @@ import io
 import system
 import ./animals { Animal, standard_spelling }
 import ./books { Books }
+import ./choice
 import ./findings { Findings }
 import ./inquiry_rules { books_say }
 import ./journal
+import ./limit { Limit, usual_limit }
 import ./network { Percent }
 import ./outage { Outage }
-import ./pedigree { Mating }
+import ./pedigree { Mating, Scope }
 import ./pedigree_rules { is_recorded, is_sire_and_dam }
+import ./plan { Plan }
+import ./plan_report
 import ./registrar { Tries }
 import ./report
-import ./simulation { Conditions }
+import ./simulation { Conditions, Outcome }
 
 // Nobody is asked about the last generation, so a depth of 1 wouldn't even look up the mates.
 type Depth = Int where it >= 2
 
-// Asks simulated breed registries how inbred the calf of a planned mating would be.
+// Asks simulated breed registries how inbred the calf of a planned mating would be, or chooses a
+// bull for each cow in a plan.
 data Options {
   books: cli.File,       // the herd books, in lines of ANIMAL SIRE DAM
-  sire: Animal,          // the bull, as REGISTRY:NAME
-  dam: Animal,           // the cow, as REGISTRY:NAME
+  sire: Animal?,         // the bull, as REGISTRY:NAME
+  dam: Animal?,          // the cow, as REGISTRY:NAME
+  plan: cli.File?,       // lines of bull ID or cow ID, in place of SIRE and DAM
+  limit: Limit?,         // the most inbreeding that a plan allows (0 to 100) (6.25 by default)
   depth: Depth = 5,      // generations to trace, where the sire and dam are the first
   tries: Tries = 5,      // times to ask about an animal before giving up
   loss: Percent = 0,     // how many messages are lost
@@ -31,12 +38,19 @@ data Options {
   crash: List<Outage>,   // a crash, for good as in US@150ms, or for a time as in US@150ms+2s
   seed: Int = 1,         // decides the delays, losses and repeats
   log: Bool,             // print what happened on the network, before the report
-} where sire != dam, "the sire and the dam are the same animal"
+}
+  where plan is none or (sire is none and dam is none), "--plan takes the place of SIRE and DAM",
+    plan is not none or limit is none, "--limit needs --plan",
+    plan is not none or (sire is not none and dam is not none),
+    "too few arguments for BOOKS SIRE DAM: expected 3",
+    plan is not none or sire != dam, "the sire and the dam are the same animal"
 
 Options is cli.Cli {
   books as "BOOKS",
   sire as "SIRE",
   dam as "DAM",
+  plan as "--plan FILE",
+  limit as "--limit PERCENT",
   loss as "--loss PERCENT",
   repeats as "--repeats PERCENT",
   silent as "--silent REGISTRY",
@@ -50,15 +64,76 @@ fn read_books(path: Path) -> Books {
   books.parse(text) catch invalid { fail BadInput { message: invalid.message() } }
 }
 
+fn read_plan(path: Path) -> Plan {
+  text = io.read_text(path) catch e { fail BadInput { message: "{e}" } }
+  plan.parse(text) catch invalid { fail BadInput { message: invalid.message } }
+}
+
 // Returns what to print, and the exit code.
 fn inquire(options: Options) -> (Text, u8) {
-  spec planned = Mating { sire: options.sire, dam: options.dam, depth: options.depth }
+  if options.plan is some(file) { return choose_bulls(read_plan(file.path()), options) }
 
+  (some(sire), some(dam)) = (options.sire, options.dam) else panic("a run has a plan or two mates")
+  trace_mating(Mating { sire, dam, depth: options.depth }, options)
+}
+
+fn trace_mating(mating: Mating, options: Options) -> (Text, u8) {
+  // The report and the exit code are about the whole pedigree that the simulation gathered.
+  claim if succeeds {
+    any simulation.run returned outcome {
+      findings = Findings(mating, outcome.ancestors)
+      result.0.ends_with(report.write(findings)) and result.1 == findings.verdict().exit_code
+    }
+  }
+
+  // A final result never rests on an animal that the books lack, short of the last generation.
+  claim if succeeds and result.1 == 0 {
+    any simulation.run(given, _, _, _) returned outcome {
+      every ancestor in outcome.ancestors {
+        ancestor.generation == mating.depth or books_say(given, ancestor.animal) is :recorded(_)
+      }
+    }
+  }
+
+  // Nor does one animal stand in its pedigree as both a bull and a cow.
+  claim if succeeds and result.1 == 0 {
+    any simulation.run returned outcome {
+      every animal: Animal { not is_sire_and_dam(animal, outcome.ancestors, mating) }
+    }
+  }
+
+  // And both mates' registries have given their records, whatever the options.
+  claim if succeeds and result.1 == 0 {
+    any simulation.run returned outcome {
+      is_recorded(mating.sire, outcome.ancestors) and is_recorded(mating.dam, outcome.ancestors)
+    }
+  }
+
+  outcome = gather(mating.scope(), options)
+  findings = Findings(mating, outcome.ancestors)
+  prove every ancestor in findings.ancestors {
+    if ancestor.parentage is :answered(:no_record) {
+      findings.errors.has(:no_record(ancestor.animal))
+    }
+  }
+
+  (log_of(outcome, options) + report.write(findings), findings.verdict().exit_code)
+}
+
+fn choose_bulls(herd: Plan, options: Options) -> (Text, u8) {
+  (depth, limit) = (options.depth, options.limit else usual_limit)
+  outcome = gather(herd.scope(depth), options)
+  choices = herd.cows.map(cow => choice.choose(cow, herd.bulls, depth, limit, outcome.answers))
+  printed = log_of(outcome, options) + plan_report.write(depth, limit, choices)
+  (printed, choice.overall_verdict(choices).exit_code)
+}
+
+fn gather(scope: Scope, options: Options) -> Outcome {
   // Every option reaches the simulation, whichever others are given with it.
-  claim before simulation.run(given, scope, tries, conditions) {
+  claim before simulation.run(given, traced, tries, conditions) {
     last read_books returned found
       and identical(given, found)
-      and scope == planned.scope()
+      and traced == scope
       and tries == options.tries
       and conditions.seed == options.seed
       and conditions.loss == options.loss
@@ -71,44 +146,12 @@ fn inquire(options: Options) -> (Text, u8) {
       and (every crash in options.crash { conditions.outages.has(crash) })
   }
 
-  // The report and the exit code are about the whole pedigree that the simulation gathered.
-  claim if succeeds {
-    any simulation.run returned outcome {
-      findings = Findings(planned, outcome.ancestors)
-      result.0.ends_with(report.write(findings)) and result.1 == findings.verdict().exit_code
-    }
-  }
-
-  // A final result never rests on an animal that the books lack, short of the last generation.
-  claim if succeeds and result.1 == 0 {
-    any simulation.run(given, _, _, _) returned outcome {
-      every ancestor in outcome.ancestors {
-        ancestor.generation == planned.depth or books_say(given, ancestor.animal) is :recorded(_)
-      }
-    }
-  }
-
-  // Nor does one animal stand in its pedigree as both a bull and a cow.
-  claim if succeeds and result.1 == 0 {
-    any simulation.run returned outcome {
-      every animal: Animal { not is_sire_and_dam(animal, outcome.ancestors, planned) }
-    }
-  }
-
-  // And both mates' registries have given their records, whatever the options.
-  claim if succeeds and result.1 == 0 {
-    any simulation.run returned outcome {
-      is_recorded(options.sire, outcome.ancestors) and is_recorded(options.dam, outcome.ancestors)
-    }
-  }
-
   all_books = read_books(options.books.path())
   outages = options.silent.map(code => Outage { registry: standard_spelling(code) }) + options.crash
   if outages.first_where(outage => not all_books.has(outage.registry)) is some(stray) {
     fail BadInput { message: "the herd books have no registry \"{stray.registry}\"" }
   }
 
-  mating = Mating { sire: options.sire, dam: options.dam, depth: options.depth }
   conditions = Conditions {
     seed: options.seed,
     loss: options.loss,
@@ -117,16 +160,11 @@ fn inquire(options: Options) -> (Text, u8) {
     keeps_log: options.log,
   }
 
-  outcome = simulation.run(all_books, mating.scope(), options.tries, conditions)
-  findings = Findings(mating, outcome.ancestors)
-  prove every ancestor in findings.ancestors {
-    if ancestor.parentage is :answered(:no_record) {
-      findings.errors.has(:no_record(ancestor.animal))
-    }
-  }
+  simulation.run(all_books, scope, options.tries, conditions)
+}
 
-  log: Text = if options.log { "{journal.write(outcome.log)}\n" } else { "" }
-  (log + report.write(findings), findings.verdict().exit_code)
+fn log_of(outcome: Outcome, options: Options) -> Text {
+  if options.log { "{journal.write(outcome.log)}\n" } else { "" }
 }
 
 fn main() -> u8 {

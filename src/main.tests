@@ -608,3 +608,124 @@ test "any books get a report, on any network" (
     expect ran.exit_code == if has_errors { 1 } else if has_silence { 3 } else { 0 }
   })
 }
+
+const spring_herd = """
+  US:Ace US:Chief US:Ada
+  US:Bolt US:Rex US:Bea
+  NL:Cor NL:Adema NL:Cato
+  US:Chief US:Pioneer US:Liberty
+  US:Ada US:Ivan US:Iris
+  US:Rex US:Pioneer US:Rita
+  US:Bea US:Jet US:June
+  NL:Adema NL:Kees NL:Klara
+  NL:Cato NL:Lars NL:Lotte
+  CA:Clover US:Chief CA:Maple
+  CA:Daisy CA:Duke CA:Willow
+  CA:Maple CA:Max CA:May
+  CA:Duke US:Rex CA:Dot
+  CA:Willow CA:Will CA:Wren
+  """
+
+fn with_plan(herd: [u8], listed: Str, scene: fn()) {
+  with_herd(herd, () => {
+    write_file("plan", listed)
+    scene()
+  })
+}
+
+test "each cow gets her least related bull, despite losses and repeats" with scenarios {
+  with_plan(
+    spring_herd,
+    "# This spring\nbull US:Bolt\nbull NL:Cor\nbull US:Ace  # in stock\n\ncow CA:Clover\ncow CA:Daisy\n",
+    () => {
+      ran = run_command("herd --plan plan --depth 3 --loss 30 --repeats 50 --tries 200")
+      expect ran.exit_code == 0
+      expect ran.stdout == """
+        Mating plan to generation 3, with a limit of 6.25%
+
+        Choices
+          CA:Clover  NL:Cor  settled
+          CA:Daisy   NL:Cor  settled
+
+        Matings
+          CA:Clover  NL:Cor   0     0.00%   within  final
+          CA:Clover  US:Bolt  1/32  3.13%   within  final
+          CA:Clover  US:Ace   1/8   12.50%  over    final
+          CA:Daisy   NL:Cor   0     0.00%   within  final
+          CA:Daisy   US:Ace   0     0.00%   within  final
+          CA:Daisy   US:Bolt  1/16  6.25%   within  final
+
+        """
+    },
+  )
+}
+
+test "a limit allows a fraction that equals it, and a bull may be a cow's sire" with scenarios {
+  with_plan(
+    "{spring_herd}\nCA:Rose US:Ace CA:Daisy",
+    "cow CA:Rose\ncow CA:Clover\nbull US:Ace\nbull US:Bolt\n",
+    () => {
+      ran = run_command("herd --plan plan --depth 3 --limit 3.125")
+      expect ran.exit_code == 0
+      expect ran.stdout == """
+        Mating plan to generation 3, with a limit of 3.125%
+
+        Choices
+          CA:Rose    US:Bolt  settled
+          CA:Clover  US:Bolt  settled
+
+        Matings
+          CA:Rose    US:Bolt  0     0.00%   within  final
+          CA:Rose    US:Ace   1/4   25.00%  over    final
+          CA:Clover  US:Bolt  1/32  3.13%   within  final
+          CA:Clover  US:Ace   1/8   12.50%  over    final
+
+        """
+    },
+  )
+}
+
+test "a listed ancestor doesn't deepen another bull's pedigree" with scenarios {
+  text = """
+    US:Ace US:Chief US:Ada
+    US:Chief US:Pioneer US:Liberty
+    US:Ada US:Ivan US:Iris
+    US:Pioneer US:Root US:Ruth
+    US:Liberty US:Lost US:Lena
+    US:Ivan US:Root US:Rhea
+    CA:Clover CA:Duke CA:Maple
+    CA:Duke US:Root CA:Dot
+    CA:Maple CA:Max CA:May
+    """
+  with_plan(text, "bull US:Chief\nbull US:Ace\ncow CA:Clover\n", () => {
+    ran = run_command("herd --plan plan --depth 3")
+    expect ran.exit_code == 0
+    expect ran.stdout == """
+      Mating plan to generation 3, with a limit of 6.25%
+
+      Choices
+        CA:Clover  US:Ace  settled
+
+      Matings
+        CA:Clover  US:Ace    0     0.00%  within  final
+        CA:Clover  US:Chief  1/32  3.13%  within  final
+
+      """
+  })
+}
+
+test "a bad plan or limit exits with 2" with scenarios {
+  with_plan(spring_herd, "bull US:Ace\ncow CA:Clover\n", () => {
+    write_file("twice", "bull US:Ace\ncow CA:Clover\ncow US:Ace\n")
+    expect is_refused("herd --plan twice", "line 3 of the plan: US:Ace is listed twice")
+    expect is_refused("herd --plan herd", "line 1 of the plan: expected bull ID or cow ID")
+    expect is_refused("herd --plan missing", "no such file")
+    expect is_refused("herd --plan plan --limit 100.5", "--limit must be from 0 to 100")
+    expect is_refused("herd --plan plan --depth 1", "--depth must be at least 2")
+    expect is_refused("herd --plan plan --silent FR", `no registry "FR"`)
+    expect is_refused("herd US:Ace --plan plan", "--plan takes the place of SIRE and DAM")
+    expect is_refused("herd US:Ace CA:Clover --plan plan", "--plan takes the place of SIRE and DAM")
+    expect is_refused("herd US:Ace CA:Clover --limit 6.25", "--limit needs --plan")
+    expect is_refused(each("herd", "herd US:Ace"), "too few arguments for BOOKS SIRE DAM")
+  })
+}

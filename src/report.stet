@@ -7,7 +7,7 @@ import ./pedigree { Ancestor, Mating }
 import ./pedigree_rules { has_unknown_parent }
 import ./places { Place, Places }
 
-type Row = List<Text>
+pub type Row = List<Text>
 
 pub fn write(findings: Findings) -> Text {
   claim result.starts_with(
@@ -44,7 +44,7 @@ fn headline(mating: Mating, fraction: Fraction, verdict: Verdict) -> Text {
     + "Inbreeding: {fraction} ({fraction.percent()}), {verdict.words}\n"
 }
 
-fn section(title: Str, rows: [Row]) -> Text {
+pub fn section(title: Str, rows: [Row]) -> Text {
   if rows.is_empty() { return "" }
 
   var text = "\n{title}\n"
