@@ -1,13 +1,36 @@
 // Words a plan's choices for a registrar.
 import ./choice { Choice }
+import ./findings { RecordError }
 import ./limit { Limit }
 import ./pedigree { Generations }
-import ./report { Row, section }
+import ./report { Remarks, Row, section }
 
 pub fn write(depth: Generations, limit: Limit, choices: [Choice]) -> Text {
+  var gathered = Gathered {}
+  for choice in choices {
+    for trial in choice.trials { gathered.add(trial.remarks) }
+  }
+
   "Mating plan to generation {depth}, with a limit of {limit}%\n"
     + section("Choices", choices.map(choice_row))
     + section("Matings", choices.flat_map(mating_rows))
+    + section("Errors", gathered.errors.values())
+    + section("Unknown parents", gathered.unknown.values())
+    + section("Unanswered branches", gathered.unanswered.values())
+}
+
+// The first row about each error or animal. Two errors are equal if they're of one kind and about
+// one animal, but two loops only if their whole lines are the same.
+type Gathered {
+  errors: Map<RecordError, Row> = Map(),
+  unknown: Map<Text, Row> = Map(),
+  unanswered: Map<Text, Row> = Map(),
+}
+
+fn Gathered.add(edit self, remarks: Remarks) {
+  for (error, row) in remarks.errors { _ = @errors.get_or_insert(error, row) }
+  for row in remarks.unknown { _ = @unknown.get_or_insert(row[0], row) }
+  for row in remarks.unanswered { _ = @unanswered.get_or_insert(row[0], row) }
 }
 
 fn choice_row(choice: Choice) -> Row {

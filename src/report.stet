@@ -39,6 +39,19 @@ pub fn write(findings: Findings) -> Text {
   text
 }
 
+// The rows of a mating's own report that a plan's report gathers.
+pub data Remarks { errors: List<(RecordError, Row)>, unknown: List<Row>, unanswered: List<Row> }
+
+pub fn remarks(findings: Findings) -> Remarks {
+  Remarks {
+    errors: findings.errors.map(error => (error, [describe_error(error, findings.places)])),
+    unknown: findings.ancestors
+      .filter(ancestor => ancestor.generation <= 2)
+      .filter_map(unknown_row),
+    unanswered: unanswered_rows(findings),
+  }
+}
+
 fn headline(mating: Mating, fraction: Fraction, verdict: Verdict) -> Text {
   "Calf of {mating.sire} and {mating.dam}, traced to generation {mating.depth}\n"
     + "Inbreeding: {fraction} ({fraction.percent()}), {verdict.words}\n"

@@ -4,6 +4,7 @@ import ./findings { Findings, Verdict }
 import ./fraction { Fraction }
 import ./limit { Limit }
 import ./pedigree { Answers, Mating }
+import ./report { Remarks }
 import ./standing { Standing }
 
 // A plan has thousands of matings, so this keeps only what its report needs of each pedigree.
@@ -15,6 +16,7 @@ pub data Trial {
   verdict: Verdict,
   standing: Standing,
   unanswered: List<Animal>,
+  remarks: Remarks,
 }
 
 // The answers may be about a whole herd. The mating's own pedigree takes just those that it needs.
@@ -28,6 +30,7 @@ pub fn Trial.new(mating: Mating, position: Size, limit: Limit, answers: Answers)
     verdict: findings.verdict(),
     standing: standing.judge(findings, limit),
     unanswered: unanswered.map(ancestor => ancestor.animal),
+    remarks: report.remarks(findings),
   }
 }
 
