@@ -82,6 +82,43 @@ pub fn corrected(text: Str) -> Text {
   rows.map(row => "{row.join(" ")}\n").join("") + founders
 }
 
+// Some animals of a random herd, of any age. Unless `any_sex` is set, none is listed against its
+// sex.
+pub data Listed { bulls: List<Text> = [], cows: List<Text> = [] }
+
+pub fn random_plan(seed: u32, text: Str, any_sex: Bool) -> Listed {
+  var rows = text.lines().map(line => line.words().map(word => Text(word)))
+  var rng = random.stream(seed, 3), listed = Listed { bulls: ["CA:bull"], cows: ["CA:cow"] }
+  rng.shuffle(edit rows)
+  for row in rows.filter(found => found[0] is not "CA:bull" | "CA:cow").first_items(5) {
+    is_bull = if any_sex { rng.chance(0.6) } else { rows.all(child => child[2] != row[0]) }
+    if is_bull { listed.bulls.push(row[0]) } else { listed.cows.push(row[0]) }
+  }
+
+  rng.shuffle(edit listed.bulls)
+  listed
+}
+
+pub fn Listed.file(self) -> Text {
+  (@cows.map(cow => "cow {cow}\n") + @bulls.map(bull => "bull {bull}\n")).join("")
+}
+
+// Without errors, most animals have both parents, since a plan has little to choose from among thin
+// bulls.
+pub fn plan_herd(seed: u32, has_errors: Bool) -> Text {
+  if has_errors { return random_herd(seed, 20, has_loops: true) }
+
+  var rng = random.new(seed), ids: List<Text> = ["CA:bull", "CA:cow"], text = ""
+  for number in 2..24 { ids.push("{registries[rng.below(3)]}:{number}") }
+  for age, animal in ids {
+    // Bulls are at the even places.
+    parents = [0, 1].map(sex => ids.get(2 * (age / 2 + rng.between(1, 4)) + sex) else "?")
+    text.add("{animal} {parents.join(" ")}\n")
+  }
+
+  text + registries.map(code => "{code}:unrelated ? ?\n").join("")
+}
+
 // Returns the lines under a heading of a report, with one space between their words.
 pub fn lines_under(heading: Str, report: Str) -> List<Text> {
   rest = report.cut_text("\n{heading}\n").1 else return []

@@ -1,7 +1,7 @@
 // These tests run the real main on a simulated machine.
 import random
 import server/scenarios { CommandResult, run_command, write_file }
-import ./herds { corrected, lines_under, random_herd }
+import ./herds { corrected, lines_under, plan_herd, random_herd, random_plan }
 
 const holstein: [u8] = embed "../samples/holstein.txt"
 const half_sibs = "CA:bull US:chief ?\nCA:cow US:chief ?\nUS:chief ? ?"
@@ -879,5 +879,178 @@ test "a plan keeps each differently worded loop, and each kind of error about on
       "US:x is both a sire and a dam: dam of US:one, sire of CA:cow",
       "US:b is its own ancestor: US:b, child of US:a, child of US:b, where the branch ends",
     ]
+  })
+}
+
+test "a plan is one inquiry, which combines the questions of different matings" with scenarios {
+  text = "US:a NL:x ?\nUS:b NL:x ?\nCA:c NL:x DE:y\nCA:d ? DE:y\nNL:x ? ?"
+  with_plan(text, "cow CA:c\nbull US:a\nbull US:b\ncow CA:d", () => {
+    printed = run_command("herd --plan plan --log --tries 3").stdout
+    asked = printed.lines().filter(line => line.contains("in round 1"))
+    expect asked.map(line => Text(line.words().list()[4]))
+      == ["US:a+4", "US:b+4", "CA:c+4", "CA:d+4"]
+    expect printed.count("answers NL:x") == 1 and printed.count("asks about DE:y") == 3
+    expect printed.ends_with("\n\n{run_command("herd --plan plan").stdout}")
+  })
+}
+
+test "a plan of one mating has that mating's log" (seed: u32) with scenarios {
+  with_plan(random_herd(seed, 14, has_loops: true), "cow CA:cow\nbull CA:bull", () => {
+    faults = "--log --loss 30 --repeats 20 --crash US@90ms+1s --tries 2 --seed {seed}"
+    (alone, listed) =
+      (run_command("herd CA:bull CA:cow {faults}"), run_command("herd --plan plan {faults}"))
+    expect listed.stdout.cut_text("Mating plan").0 == alone.stdout.cut_text("Calf of").0
+    expect listed.exit_code == alone.exit_code
+  })
+}
+
+table SomeLimit | typed: Str | millionths: Int {
+  zero          | "0"        | 0
+  usual         | "6.25"     | 62_500
+  under_eighth  | "12.4999"  | 124_999
+  quarter       | "25.00"    | 250_000
+}
+
+// What a mating's own report says, and the standing that follows from it.
+data Alone { bull: Text, units: Int, row: Text, standing: Text, printed: Text, near: List<Text> }
+
+fn alone(text: Str, bull: Str, cow: Str, options: Str, limit: SomeLimit) -> Alone {
+  printed = run_command("herd {bull} {cow} {options}").stdout
+  [_, fraction, percent, ..] = printed.lines()[1].words().list() else panic("no figure")
+  verdict = printed.lines()[1].cut_text("), ").1 else panic("no verdict")
+  units = if fraction == "0" { 0 } else { units_in(fraction) else panic("not a fraction") }
+
+  unanswered = lines_under("Unanswered branches", printed).map(animal_in)
+  [bull_side, cow_side] = [bull, cow].map(mate => {
+    record = text.lines().first_where(line => line.starts_with("{mate} ")) else mate
+    (if unanswered.has(Text(mate)) { mate } else { record }).words().map(word => Text(word))
+  }) else panic("there are two mates")
+
+  standing: Text = if verdict.contains("errors") {
+    "faulty"
+  } else if units * 1_000_000 > limit.millionths * one {
+    "over"
+  } else if lines_under("Unknown parents", printed).any(line => bull_side.has(animal_in(line))) {
+    "thin"
+  } else if verdict == "provisional" {
+    "undecided"
+  } else {
+    "within"
+  }
+
+  row = "{cow} {bull} {fraction} {percent.trim_chars(brackets)} {standing} {verdict}"
+  Alone { bull, units, row, standing, printed, near: bull_side + cow_side }
+}
+
+const brackets = ascii_set("(),")
+
+fn animal_in(line: Str) -> Text { line.cut(' ').0 }
+
+// The matings have to be in the order of Matings.
+fn choice_among(cow: Str, matings: [Alone]) -> Text {
+  var awaited = List<Text>(), bull = "none"
+  for mating in matings {
+    if mating.standing == "within" {
+      bull = mating.bull
+      break
+    }
+
+    if mating.standing != "undecided" { continue }
+    for line in lines_under("Unanswered branches", mating.printed) {
+      awaited.push_unique(line.cut(':').0)
+    }
+  }
+
+  if awaited.is_empty() {
+    "{cow} {bull} settled"
+  } else {
+    "{cow} {bull} waiting on {awaited.sorted().join(", ")}"
+  }
+}
+
+// Keeps the first line about each animal. An error's line is about its kind too, or its whole loop.
+fn first_of_each(lines: [Text], are_errors: Bool = false) -> List<Text> {
+  var seen = Set<Text>(), kept = List<Text>()
+  for line in lines {
+    subject: Text = if not are_errors {
+      animal_in(line)
+    } else if line.contains("its own ancestor") {
+      line
+    } else {
+      line.cut_text(": ").0
+    }
+
+    if seen.add(subject) { kept.push(line) }
+  }
+
+  kept
+}
+
+test "a plan's report is what its matings' own reports come to" (
+  seed: u32,
+  depth: SmallDepth,
+  limit: SomeLimit,
+  has_errors: Bool,
+  has_silence: Bool,
+) with scenarios {
+  text = plan_herd(seed, has_errors)
+  listed = random_plan(seed, text, any_sex: has_errors)
+  options = if has_silence { "--depth {depth} --silent NL --silent US" } else { "--depth {depth}" }
+  with_plan(text, listed.file(), () => {
+    var choices = List<Text>(), matings = List<Alone>()
+    for cow in listed.cows {
+      hers = listed.bulls
+        .map(bull => alone(text, bull, cow, options, limit))
+        .sorted_by(found => found.units)
+      choices.push(choice_among(cow, hers))
+      matings += hers
+    }
+
+    errors = matings.flat_map(found => lines_under("Errors", found.printed))
+    unanswered = matings.flat_map(found => lines_under("Unanswered branches", found.printed))
+    unknown = matings.flat_map(
+      found => lines_under("Unknown parents", found.printed)
+        .filter(line => found.near.has(animal_in(line)))
+    )
+
+    ran = run_command("herd --plan plan {options} --limit {limit.typed}")
+    expect ran.stdout.starts_with(
+      "Mating plan to generation {depth}, with a limit of {limit.typed}%\n"
+    )
+    expect lines_under("Choices", ran.stdout) == choices
+    expect lines_under("Matings", ran.stdout) == matings.map(found => found.row)
+    expect lines_under("Errors", ran.stdout) == first_of_each(errors, are_errors: true)
+    expect lines_under("Unknown parents", ran.stdout) == first_of_each(unknown)
+    expect lines_under("Unanswered branches", ran.stdout) == first_of_each(unanswered)
+    expect ran.exit_code == verdict_for(not unanswered.is_empty(), not errors.is_empty()).1
+  })
+}
+
+test "no loss or crash changes a settled choice, or a standing's being within" (
+  seed: u32,
+  depth: SmallDepth,
+  limit: SomeLimit,
+  has_errors: Bool,
+) with scenarios {
+  text = plan_herd(seed, has_errors)
+  with_plan(text, random_plan(seed, text, any_sex: has_errors).file(), () => {
+    command = "herd --plan plan --depth {depth} --limit {limit.typed} --seed {seed}"
+    whole = run_command(command).stdout
+    expect run_command("{command} --loss 30 --repeats 20 --crash US@90ms+1s --tries 1000").stdout
+      == whole
+
+    within = lines_under("Matings", whole).filter(line => line.contains(" within "))
+    for fault in ["--silent NL", "--crash US@90ms", "--loss 15 --tries 1"] {
+      printed = run_command("{command} {fault}").stdout
+      for line in lines_under("Choices", printed) {
+        if line.ends_with(" settled") { expect lines_under("Choices", whole).has(line) }
+      }
+
+      for line in lines_under("Matings", printed) {
+        [cow, bull, _, _, standing, ..] = line.words().list() else panic("a row is too short")
+        is_within = within.any(row => row.starts_with("{cow} {bull} "))
+        expect standing == "undecided" or (standing == "within") == is_within
+      }
+    }
   })
 }

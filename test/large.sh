@@ -63,3 +63,15 @@ code=0
 test "$code" = 1
 test "$(grep -c 'has no record in its registry: sire of' out)" = 65536
 test "$(grep -c 'is both a sire and a dam: sire of' out)" = 65536
+
+# 200 cows and 20 bulls at depth 8, on a million records, take a few seconds.
+closed_herd 20 50000 > million
+awk 'BEGIN { for (n = 0; n < 400; n++) if (n % 2 || n < 40) print n % 2 ? "cow" : "bull", "R" (n % 5) ":0-" n }' > plan
+(ulimit -t 60; exec "$PROGRAM" million --plan plan --depth 8) > out
+test "$(grep -c ' settled$' out)" = 200
+test "$(grep -c ' final$' out)" = 4000
+
+# So do they in a closely bred herd, where most of a pedigree is shared.
+closed_herd 20 400 > close
+(ulimit -t 60; exec "$PROGRAM" close --plan plan --depth 8) > out
+test "$(grep -c ' final$' out)" = 4000
