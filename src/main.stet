@@ -71,17 +71,35 @@ fn read_plan(path: Path) -> Plan {
 
 // Returns what to print, and the exit code.
 fn inquire(options: Options) -> (Text, u8) {
+  // It's the answer for the plan or the mates that were named, with all the same options.
+  claim if succeeds and options.plan is none {
+    any trace_mating(sire, dam, given) returned answer {
+      options.sire == sire and options.dam == dam and identical(given, options) and result == answer
+    }
+  }
+
+  claim if succeeds and options.plan is not none {
+    any choose_bulls(herd, given) returned answer {
+      (last read_plan returned listed and herd == listed)
+        and identical(given, options)
+        and result == answer
+    }
+  }
+
   if options.plan is some(file) { return choose_bulls(read_plan(file.path()), options) }
 
   (some(sire), some(dam)) = (options.sire, options.dam) else panic("a run has a plan or two mates")
-  trace_mating(Mating { sire, dam, depth: options.depth }, options)
+  trace_mating(sire, dam, options)
 }
 
-fn trace_mating(mating: Mating, options: Options) -> (Text, u8) {
+fn trace_mating(sire: Animal, dam: Animal, options: Options) -> (Text, u8) {
+  spec planned = Mating { sire, dam, depth: options.depth }
+  claim before gather(scope, given) { scope == planned.scope() and identical(given, options) }
+
   // The report and the exit code are about the whole pedigree that the simulation gathered.
   claim if succeeds {
     any simulation.run returned outcome {
-      findings = Findings(mating, outcome.ancestors)
+      findings = Findings(planned, outcome.ancestors)
       result.0.ends_with(report.write(findings)) and result.1 == findings.verdict().exit_code
     }
   }
@@ -90,7 +108,7 @@ fn trace_mating(mating: Mating, options: Options) -> (Text, u8) {
   claim if succeeds and result.1 == 0 {
     any simulation.run(given, _, _, _) returned outcome {
       every ancestor in outcome.ancestors {
-        ancestor.generation == mating.depth or books_say(given, ancestor.animal) is :recorded(_)
+        ancestor.generation == planned.depth or books_say(given, ancestor.animal) is :recorded(_)
       }
     }
   }
@@ -98,17 +116,18 @@ fn trace_mating(mating: Mating, options: Options) -> (Text, u8) {
   // Nor does one animal stand in its pedigree as both a bull and a cow.
   claim if succeeds and result.1 == 0 {
     any simulation.run returned outcome {
-      every animal: Animal { not is_sire_and_dam(animal, outcome.ancestors, mating) }
+      every animal: Animal { not is_sire_and_dam(animal, outcome.ancestors, planned) }
     }
   }
 
   // And both mates' registries have given their records, whatever the options.
   claim if succeeds and result.1 == 0 {
     any simulation.run returned outcome {
-      is_recorded(mating.sire, outcome.ancestors) and is_recorded(mating.dam, outcome.ancestors)
+      is_recorded(sire, outcome.ancestors) and is_recorded(dam, outcome.ancestors)
     }
   }
 
+  mating = Mating { sire, dam, depth: options.depth }
   outcome = gather(mating.scope(), options)
   findings = Findings(mating, outcome.ancestors)
   prove every ancestor in findings.ancestors {
@@ -121,6 +140,14 @@ fn trace_mating(mating: Mating, options: Options) -> (Text, u8) {
 }
 
 fn choose_bulls(herd: Plan, options: Options) -> (Text, u8) {
+  // The whole plan is one inquiry.
+  claim simulation.run.calls.size <= 1
+  claim before gather(scope, given) {
+    scope.mates == herd.bulls + herd.cows
+      and scope.depth == options.depth
+      and identical(given, options)
+  }
+
   (depth, limit) = (options.depth, options.limit else usual_limit)
   outcome = gather(herd.scope(depth), options)
   choices = herd.cows.map(cow => choice.choose(cow, herd.bulls, depth, limit, outcome.answers))

@@ -36,7 +36,17 @@ pub fn assemble(scope: Scope, answers: Answers) -> List<Ancestor> {
   claim terminates
 
   var chart = Chart {}, next = 0
-  for mate in scope.mates { chart.add(look_up(mate, 1, scope.depth, answers)) }
+  for at, mate in scope.mates {
+    invariant chart.animals() == rules.with_new([], scope.mates[..at])
+    invariant every done in scope.mates[..at] { rules.appears_by(chart.ancestors, done, 1) }
+    invariant every ancestor in chart.ancestors {
+      ancestor.generation == 1
+        and scope.mates.has(ancestor.animal)
+        and rules.is_faithful(ancestor, scope.depth, answers)
+    }
+
+    chart.add(look_up(mate, 1, scope.depth, answers))
+  }
 
   // Going breadth first finds each animal in its nearest generation.
   while next < chart.ancestors.size {
