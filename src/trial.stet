@@ -4,8 +4,9 @@ import ./findings { Findings, Verdict }
 import ./fraction { Fraction }
 import ./limit { Limit }
 import ./pedigree { Answers, Mating }
+import ./pedigree_rules { has_all_replies }
 import ./report { Remarks }
-import ./standing { Standing }
+import ./standing { Standing, standing_of }
 
 // A plan has thousands of matings, so this keeps only what its report needs of each pedigree.
 // `position` is the bull's among the plan's bulls.
@@ -20,8 +21,15 @@ pub data Trial {
 }
 
 // The answers may be about a whole herd. The mating's own pedigree takes just those that it needs.
+pub fn findings_for(mating: Mating, answers: Answers) -> Findings {
+  Findings(mating, pedigree.assemble(mating.scope(), answers))
+}
+
 pub fn Trial.new(mating: Mating, position: Size, limit: Limit, answers: Answers) -> Trial {
-  findings = Findings(mating, pedigree.assemble(mating.scope(), answers))
+  claim result.is_of(mating, limit, answers) and result.position == position
+  claim terminates
+
+  findings = findings_for(mating, answers)
   unanswered = findings.ancestors.filter(ancestor => ancestor.parentage is :unanswered)
   Trial {
     bull: mating.sire,
@@ -34,7 +42,44 @@ pub fn Trial.new(mating: Mating, position: Size, limit: Limit, answers: Answers)
   }
 }
 
+// It has just what the mating would get alone from the same answers.
+pub spec fn Trial.is_of(self, mating: Mating, limit: Limit, answers: Answers) -> Bool {
+  findings_for(mating, answers) returns _ and @sums_up(findings_for(mating, answers), limit)
+}
+
+pub spec fn Trial.sums_up(self, alone: Findings, limit: Limit) -> Bool {
+  @bull == alone.mating.sire
+    and @fraction == alone.inbreeding.fraction
+    and @verdict == alone.verdict()
+    and @standing == standing_of(alone, limit)
+    and (report.remarks(alone) returns _ and @remarks == report.remarks(alone))
+    and @unanswered.is_empty() == has_all_replies(alone.ancestors)
+    and every animal: Animal {
+      @unanswered.has(animal) == any ancestor in alone.ancestors {
+        ancestor.animal == animal and ancestor.parentage is :unanswered
+      }
+    }
+}
+
+// The lower fraction comes first, and of two that tie, the bull that the plan lists first.
+pub spec fn Trial.is_ahead_of(self, other: Trial) -> Bool {
+  opaque
+
+  not other.fraction.is_at_most(@fraction)
+    or (@fraction.is_at_most(other.fraction) and @position < other.position)
+}
+
 pub fn Trial.comes_before(self, other: Trial) -> Bool {
+  claim result == @is_ahead_of(other)
+
   @fraction.is_below(other.fraction)
     or (not other.fraction.is_below(@fraction) and @position < other.position)
+}
+
+pub proof fn ranks_carry(a: Trial, b: Trial, c: Trial) {
+  require a.is_ahead_of(b), b.is_ahead_of(c)
+
+  about a.is_ahead_of(b), b.is_ahead_of(c)
+
+  claim a.is_ahead_of(c)
 }

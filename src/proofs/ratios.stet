@@ -25,6 +25,26 @@ pub proof fn ratios_compare(a: Fraction, b: Fraction, m: Int, m_whole: Int, n: I
   claim a.is_at_most(b) == (m * n_whole <= n * m_whole)
 }
 
+pub proof fn one_is_at_most(a: Fraction, b: Fraction) {
+  about a.is_at_most(b)
+
+  claim a.is_at_most(b) or b.is_at_most(a)
+}
+
+pub proof fn order_carries(a: Fraction, b: Fraction, c: Fraction) {
+  require a.is_at_most(b), b.is_at_most(c)
+
+  about a.is_at_most(b), b.is_at_most(c)
+
+  claim a.is_at_most(c)
+}
+
+pub proof fn bound_carries(a: Fraction, b: Fraction, part: Int, whole: Int) {
+  require a.is_at_most(b), b.is_at_most_ratio(part, whole), whole > 0
+
+  claim a.is_at_most_ratio(part, whole)
+}
+
 proof fn parts_add_up(sum: Fraction, a: Fraction, b: Fraction, m: Int, n: Int, whole: Int) {
   require a.is_ratio(m, whole), b.is_ratio(n, whole)
 
