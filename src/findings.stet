@@ -1,7 +1,8 @@
 // What a gathered pedigree shows, and how far it can be trusted.
 import ./animals { Animal }
 import ./family { Family, Loop }
-import ./family_rules { is_loop_in }
+import ./family_rules { is_family_of, is_loop_in }
+import ./genetics { kinship, one }
 import ./inbreeding { Inbreeding }
 import ./pedigree { Ancestor, Mating }
 import ./pedigree_rules { has_no_record, is_sire_and_dam }
@@ -40,6 +41,7 @@ pub fn Findings.new(take mating: Mating, take ancestors: List<Ancestor>) -> Find
     result.errors.has(:both_sexes(animal)) == is_sire_and_dam(animal, ancestors, mating)
   }
 
+  claim result.has_family()
   claim terminates
 
   family = Family(mating, ancestors)
@@ -54,13 +56,37 @@ pub fn Findings.new(take mating: Mating, take ancestors: List<Ancestor>) -> Find
   errors += places.of_both_sexes(all_places).map(animal => RecordError.both_sexes(animal))
   proof places.shows_both_sexes(all_places, mating, ancestors)
 
-  Findings {
+  findings = Findings {
     mating,
     ancestors,
     places: all_places,
     inbreeding: inbreeding.calculate(family),
     errors,
   }
+
+  prove findings.rests_on(family)
+  findings
+}
+
+// This sums up those claims for lemmas, which can't suppose that `Family.new` returns.
+pub spec fn Findings.has_family(self) -> Bool {
+  opaque
+
+  any family: Family { @rests_on(family) }
+}
+
+pub spec fn Findings.rests_on(self, family: Family) -> Bool {
+  opaque
+
+  is_family_of(family, @mating, @ancestors)
+    and @inbreeding.fraction.is_ratio(kinship(family, family.sire, family.dam), one(family))
+    and (every found: Loop { @errors.has(:own_ancestor(found)) == family.loops.has(found) })
+    and (every animal: Animal {
+      @errors.has(:no_record(animal)) == has_no_record(animal, @ancestors)
+    })
+    and every animal: Animal {
+      @errors.has(:both_sexes(animal)) == is_sire_and_dam(animal, @ancestors, @mating)
+    }
 }
 
 pub table Verdict        | words: Str                 | exit_code: u8 {

@@ -71,7 +71,7 @@ spec fn is_error_in(whole: Findings, error: RecordError) -> Bool {
   }
 }
 
-proof fn errors_remain(ours: [Ancestor], theirs: [Ancestor], mating: Mating) {
+pub proof fn errors_remain(ours: [Ancestor], theirs: [Ancestor], mating: Mating) {
   require is_part_of(ours, theirs)
 
   claim every found: Loop {
@@ -87,7 +87,7 @@ proof fn errors_remain(ours: [Ancestor], theirs: [Ancestor], mating: Mating) {
   }
 }
 
-proof fn fraction_grows(part: Family, whole: Family, low: Fraction, high: Fraction) {
+pub proof fn fraction_grows(part: Family, whole: Family, low: Fraction, high: Fraction) {
   (ours, theirs) = (kinship(part, part.sire, part.dam), kinship(whole, whole.sire, whole.dam))
 
   require low.is_ratio(ours, one(part)), high.is_ratio(theirs, one(whole))
@@ -99,7 +99,7 @@ proof fn fraction_grows(part: Family, whole: Family, low: Fraction, high: Fracti
 }
 
 // Each of ours is among theirs, with the same parents if it has any.
-spec fn is_part_of(ours: [Ancestor], theirs: [Ancestor]) -> Bool {
+pub spec fn is_part_of(ours: [Ancestor], theirs: [Ancestor]) -> Bool {
   every our in ours {
     any their in theirs { knows_no_more(our, their) }
   }
@@ -126,21 +126,38 @@ proof fn gathered_is_part(
   prove every gathered: Answers {
     if are_true(gathered, books) and is_pedigree(ours, scope, gathered) { is_part_of(ours, theirs) }
   } by {
-    gathers_a_part(ours, theirs, scope, books, gathered, combined, scope.depth)
+    gathers_a_part(ours, theirs, scope, scope, gathered, combined, scope.depth)
   }
 }
 
-proof fn gathers_a_part(
+// Wherever `more` leads from the mates, it has any answer that was gathered. That's so of the
+// gathered answers with some late replies added, and of the combined books.
+pub spec fn keeps_up(more: Answers, gathered: Answers, scope: Scope) -> Bool {
+  (every mate in scope.mates { has_kept(more, gathered, mate) }) and every _, answer in more {
+    if answer is :recorded(parents) {
+      (if parents.sire is some(sire) { has_kept(more, gathered, sire) })
+        and (if parents.dam is some(dam) { has_kept(more, gathered, dam) })
+    }
+  }
+}
+
+spec fn has_kept(more: Answers, gathered: Answers, animal: Animal) -> Bool {
+  if gathered.has(animal) { more.get(animal) == gathered.get(animal) }
+}
+
+// More answers, or more mates, only add to a pedigree.
+pub proof fn gathers_a_part(
   ours: [Ancestor],
   theirs: [Ancestor],
   scope: Scope,
-  books: Books,
+  wider: Scope,
   gathered: Answers,
-  combined: Answers,
+  more: Answers,
   generation: Int,
 ) {
-  require are_true(gathered, books), is_combined(combined, scope, books)
-  require is_pedigree(ours, scope, gathered), is_pedigree(theirs, scope, combined)
+  require keeps_up(more, gathered, scope)
+  require wider.depth == scope.depth, every mate in scope.mates { wider.mates.has(mate) }
+  require is_pedigree(ours, scope, gathered), is_pedigree(theirs, wider, more)
 
   claim every our in ours {
     if our.generation <= generation {
@@ -149,10 +166,14 @@ proof fn gathers_a_part(
   }
 
   if generation < 1 { return }
-  gathers_a_part(ours, theirs, scope, books, gathered, combined, generation - 1)
+  gathers_a_part(ours, theirs, scope, wider, gathered, more, generation - 1)
 
   prove every our in ours {
     if our.generation == generation { appears_by(theirs, our.animal, generation) }
+  }
+
+  prove every our in ours {
+    if our.generation == generation { has_kept(more, gathered, our.animal) }
   }
 }
 
@@ -185,7 +206,7 @@ spec fn is_within(part: Family, whole: Family, a: Int) -> Bool {
     }
 }
 
-proof fn family_is_within(
+pub proof fn family_is_within(
   part: Family,
   whole: Family,
   mating: Mating,
