@@ -118,7 +118,16 @@ fn awaited_by(trials: [Trial]) -> List<Text> {
 
 // An error in any mating outranks a silence in any other.
 pub fn overall_verdict(choices: [Choice]) -> Verdict {
-  has_errors = choices.any(choice => choice.trials.any(trial => trial.standing is :faulty))
-  is_complete = choices.all(choice => choice.trials.all(trial => trial.unanswered.is_empty()))
-  findings.verdict_for(has_errors, is_complete)
+  claim result.exit_code
+    == if has_code(choices, 1) { 1 } else if has_code(choices, 3) { 3 } else { 0 }
+
+  verdicts = choices.flat_map(choice => choice.trials.map(trial => trial.verdict))
+  has_errors = verdicts.any(verdict => verdict is :faulty | :provisional_and_faulty)
+  findings.verdict_for(has_errors, verdicts.all(verdict => verdict is :final | :faulty))
+}
+
+spec fn has_code(choices: [Choice], exit_code: Int) -> Bool {
+  any choice in choices {
+    any trial in choice.trials { trial.verdict.exit_code == exit_code }
+  }
 }

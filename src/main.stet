@@ -12,7 +12,7 @@ import ./limit { Limit, usual_limit }
 import ./network { Percent }
 import ./outage { Outage }
 import ./pedigree { Mating, Scope }
-import ./pedigree_rules { is_recorded, is_sire_and_dam }
+import ./pedigree_rules { is_pedigree, is_recorded, is_sire_and_dam }
 import ./plan { Plan }
 import ./plan_report
 import ./registrar { Tries }
@@ -71,6 +71,28 @@ fn read_plan(path: Path) -> Plan {
 
 // Returns what to print, and the exit code.
 fn inquire(options: Options) -> (Text, u8) {
+  // Every option reaches the simulation, whichever others are given with it.
+  claim before simulation.run(given, scope, tries, conditions) {
+    last read_books returned found
+      and identical(given, found)
+      and scope.depth == options.depth
+      and (if options.plan is none {
+        scope.mates.size == 2 and options.sire == scope.mates[0] and options.dam == scope.mates[1]
+      } else {
+        last read_plan returned herd and scope.mates == herd.bulls + herd.cows
+      })
+      and tries == options.tries
+      and conditions.seed == options.seed
+      and conditions.loss == options.loss
+      and conditions.repeats == options.repeats
+      and conditions.keeps_log == options.log
+      and conditions.outages.size == options.silent.size + options.crash.size
+      and (every code in options.silent {
+        conditions.outages.has(Outage { registry: standard_spelling(code) })
+      })
+      and (every crash in options.crash { conditions.outages.has(crash) })
+  }
+
   // It's the answer for the plan or the mates that were named, with all the same options.
   claim if succeeds and options.plan is none {
     any trace_mating(sire, dam, given) returned answer {
@@ -94,7 +116,6 @@ fn inquire(options: Options) -> (Text, u8) {
 
 fn trace_mating(sire: Animal, dam: Animal, options: Options) -> (Text, u8) {
   spec planned = Mating { sire, dam, depth: options.depth }
-  claim before gather(scope, given) { scope == planned.scope() and identical(given, options) }
 
   // The report and the exit code are about the whole pedigree that the simulation gathered.
   claim if succeeds {
@@ -136,16 +157,43 @@ fn trace_mating(sire: Animal, dam: Animal, options: Options) -> (Text, u8) {
     }
   }
 
-  (log_of(outcome, options) + report.write(findings), findings.verdict().exit_code)
+  exit_code = findings.verdict().exit_code
+  prove if exit_code == 0 {
+    every ancestor in outcome.ancestors {
+      ancestor.generation == planned.depth or ancestor.parentage is :answered(:recorded(_))
+    }
+  }
+
+  prove if exit_code == 0 {
+    every animal: Animal { not is_sire_and_dam(animal, outcome.ancestors, planned) }
+  }
+
+  prove if exit_code == 0 {
+    is_recorded(sire, outcome.ancestors) and is_recorded(dam, outcome.ancestors)
+  }
+
+  (log_of(outcome, options) + report.write(findings), exit_code)
 }
 
 fn choose_bulls(herd: Plan, options: Options) -> (Text, u8) {
   // The whole plan is one inquiry.
   claim simulation.run.calls.size <= 1
-  claim before gather(scope, given) {
-    scope.mates == herd.bulls + herd.cows
-      and scope.depth == options.depth
-      and identical(given, options)
+
+  // Each cow's choice is made from what it gathered. The report and the exit code cover them all.
+  claim before plan_report.write(reached, allowed, made) {
+    last simulation.run returned gathered
+      and reached == options.depth
+      and allowed == (options.limit else usual_limit)
+      and made.size == herd.cows.size
+      and every at, cow in herd.cows {
+        made[at] == choice.choose(cow, herd.bulls, reached, allowed, gathered.answers)
+      }
+  }
+
+  claim if succeeds {
+    any plan_report.write(_, _, made) returned written {
+      result.0.ends_with(written) and result.1 == choice.overall_verdict(made).exit_code
+    }
   }
 
   (depth, limit) = (options.depth, options.limit else usual_limit)
@@ -156,21 +204,13 @@ fn choose_bulls(herd: Plan, options: Options) -> (Text, u8) {
 }
 
 fn gather(scope: Scope, options: Options) -> Outcome {
-  // Every option reaches the simulation, whichever others are given with it.
-  claim before simulation.run(given, traced, tries, conditions) {
-    last read_books returned found
-      and identical(given, found)
-      and traced == scope
-      and tries == options.tries
-      and conditions.seed == options.seed
-      and conditions.loss == options.loss
-      and conditions.repeats == options.repeats
-      and conditions.keeps_log == options.log
-      and conditions.outages.size == options.silent.size + options.crash.size
-      and (every code in options.silent {
-        conditions.outages.has(Outage { registry: standard_spelling(code) })
-      })
-      and (every crash in options.crash { conditions.outages.has(crash) })
+  claim if succeeds { is_pedigree(result.ancestors, scope, result.answers) }
+  claim if succeeds {
+    last simulation.run(given, _, _, _) returned outcome
+      and identical(result, outcome)
+      and every ancestor in result.ancestors {
+        if ancestor.parentage is :answered(answer) { answer == books_say(given, ancestor.animal) }
+      }
   }
 
   all_books = read_books(options.books.path())

@@ -6,17 +6,24 @@ import ./pedigree { Generations }
 import ./report { Remarks, Row, section }
 
 pub fn write(depth: Generations, limit: Limit, choices: [Choice]) -> Text {
+  claim result.starts_with(headline(depth, limit) + section("Choices", choices.map(choice_row)))
+  claim terminates
+
   var gathered = Gathered {}
   for choice in choices {
     for trial in choice.trials { gathered.add(trial.remarks) }
   }
 
-  "Mating plan to generation {depth}, with a limit of {limit}%\n"
+  headline(depth, limit)
     + section("Choices", choices.map(choice_row))
     + section("Matings", choices.flat_map(mating_rows))
     + section("Errors", gathered.errors.values())
     + section("Unknown parents", gathered.unknown.values())
     + section("Unanswered branches", gathered.unanswered.values())
+}
+
+fn headline(depth: Generations, limit: Limit) -> Text {
+  "Mating plan to generation {depth}, with a limit of {limit}%\n"
 }
 
 // The first row about each error or animal. Two errors are equal if they're of one kind and about
@@ -34,6 +41,10 @@ fn Gathered.add(edit self, remarks: Remarks) {
 }
 
 fn choice_row(choice: Choice) -> Row {
+  claim result.size == 3 and result[0] == "{choice.cow.registry}:{choice.cow.name}"
+  claim result[1] == if choice.bull is some(bull) { "{bull.registry}:{bull.name}" } else { "none" }
+  claim (result[2] == "settled") == choice.waiting_on.is_empty()
+
   [
     "{choice.cow}",
     if choice.bull is some(bull) { "{bull}" } else { "none" },
