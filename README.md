@@ -1,6 +1,6 @@
 # Ancestry across herd books
 
-How inbred would the calf of a planned mating be, when its ancestors are recorded in several countries? `ancestry` simulates the registries and the network between them. It prints the exact chance that the calf inherits the same ancestral gene twice, the shared ancestors, the unknown parents and, apart from those, the branches that nobody answered for.
+How inbred would the calf of a planned mating be, when its ancestors are recorded in several countries? `ancestry` simulates the registries and the network between them. It prints the exact chance that the calf inherits the same ancestral gene twice, the shared ancestors, the unknown parents and, apart from those, the branches that nobody answered for. It can also choose a bull for every cow in a herd.
 
 ## Running it
 Build it with `stet build -o tmp/ancestry`. In this run, a fifth of the messages are lost, the Dutch registry is down for a second, and the German one never answers:
@@ -49,13 +49,50 @@ It exits with 0 for a final result, 1 for an error in the records, 2 for bad inp
 
 **Correct a loop before you rely on the figure.** If an animal is its own ancestor, one link of that loop is left out on every line. Until it's corrected, the fraction can depend on which mate is named first, a shared ancestor can be hidden, and a provisional fraction can be above the complete one.
 
+## Choosing a bull for every cow
+`--plan FILE` takes the place of the sire and the dam. The file has a line of `bull ID` or `cow ID` for each animal, with comments as in the books, and every bull is tried with every cow. `--limit PERCENT` is the most inbreeding to allow, from 0 to 100 with up to four decimals. The default is 6.25. The other options work as above.
+
+    $ tmp/ancestry samples/holstein.txt --plan samples/plan.txt --depth 2 --silent NL
+    Mating plan to generation 2, with a limit of 6.25%
+
+    Choices
+      CA:Clover  CA:Northstar  settled
+      CA:Daisy   CA:Northstar  waiting on NL
+
+    Matings
+      CA:Clover  CA:Northstar  0    0.00%   within     final
+      CA:Clover  US:Ranger     0    0.00%   within     final
+      CA:Clover  NL:Tjerk      1/4  25.00%  over       provisional
+      CA:Daisy   NL:Tjerk      0    0.00%   undecided  provisional
+      CA:Daisy   CA:Northstar  0    0.00%   within     final
+      CA:Daisy   US:Ranger     1/8  12.50%  over       final
+
+    Unanswered branches
+      NL:Tjerk  generation 1  sire of the calf, sire of CA:Clover
+
+Each mating has its own pedigree, fraction, errors and verdict. Its standing is the first of these that fits.
+
+| Standing | Meaning |
+|-|-|
+| `faulty` | It has errors. |
+| `over` | Its exact fraction is above the limit. |
+| `thin` | Its own report would list the bull, his sire or his dam under Unknown parents. |
+| `undecided` | It's provisional. |
+| `within` | The bull can be used. |
+
+A cow's bulls go from the lowest fraction up, with ties in the plan's order. She gets the first that's `within`, or `none`. That choice is `settled` unless an `undecided` mating comes before it, or anywhere for `none`. Then it names the registries that those matings are waiting on.
+
+Errors, Unknown parents and Unanswered branches gather the matings' own rows. Each animal gets only its first row of each kind, though every differently worded loop is kept. Unknown parents takes only generations 1 and 2. To see all of one mating's rows, run it alone.
+
+It exits with 1 if any mating has errors, else 3 if any is provisional, else 0, even if a cow has no bull. On a million records, 200 cows and 20 bulls at depth 8 took about four seconds and 550 MB.
+
 ## The rules that the nodes follow
 - **A registry** (src/registry.stet) traces a question back through its own book, sends the registrar that fragment, and refers imported parents to their registries. It combines a question with an earlier one about the same ancestor in the same round, unless the new one goes deeper. A crash loses its memory of questions, but not its book.
-- **The registrar** (src/registrar.stet) gathers fragments. After a quiet second it pieces them together, and starts a new round for the animals that are still unanswered.
+- **The registrar** (src/registrar.stet) gathers fragments. After a quiet second it pieces them together, and starts a new round for the animals that are still unanswered. A whole plan is one inquiry, with all its animals as generation 1.
 
-src/simulation.stet runs them on src/network.stet. Then src/family.stet ends any loops, and src/inbreeding.stet works out Wright's coefficient.
+src/simulation.stet runs them on src/network.stet. Then src/family.stet ends any loops, and src/inbreeding.stet works out Wright's coefficient. For a plan, src/trial.stet does that for each mating, and src/choice.stet picks the bulls.
 
-That last step's time grows at least as the square of the number of shared ancestors in a closely bred herd. A pedigree of about 4,000 took a third of a second, one of 15,000 took ten seconds, and one of 33,000, over 40 generations, took two minutes. Retries cost more in a large pedigree too: each round pieces all of it together again, and a registry remembers every round's questions. With `--loss 99`, one book of 64,000 animals took about 1 GB.
+The coefficient's time grows at least as the square of the number of shared ancestors in a closely bred herd. A pedigree of about 4,000 took a third of a second, one of 15,000 took ten seconds, and one of 33,000, over 40 generations, took two minutes. Retries cost more in a large pedigree too: each round pieces all of it together again, and a registry remembers every round's questions. With `--loss 99`, one book of 64,000 animals took about 1 GB.
 
 ## What's proved
 These hold for any books, depth and seed, in every run that doesn't panic or run out of memory.
@@ -90,15 +127,25 @@ These hold for any books, depth and seed, in every run that doesn't panic or run
 - The places that are found for an animal are just those that the mates and those records give it.
 
 **The report and the command:**
-- The mates, `--depth`, `--tries`, `--loss`, `--repeats`, `--seed`, `--log` and every `--silent` and `--crash` are passed to the simulation. The printed report and the exit code are those of the pedigree that it gathered.
+- The mates or the plan's animals, `--depth`, `--tries`, `--loss`, `--repeats`, `--seed`, `--log` and every `--silent` and `--crash` are passed to the simulation. For a single mating, which the rest of this list is about, the printed report and the exit code are those of the pedigree that it gathered.
 - The verdict is provisional exactly when an ancestor is unanswered. It has errors, and its exit code is 1, exactly when an error was found. The code is 0 exactly when there's neither.
 - When the code is 0, both mates' records have arrived, the books have a record of every ancestor below the depth, and no animal in the pedigree is both a sire and a dam.
 - There's a row for each error, for each unanswered ancestor, and for each animal whose registry said that it has an unknown parent or no record. The row for a missing record or for both sexes begins with that animal's id. A silence never makes a row of unknown parents. This proof stops where rows are laid out as lines.
 
+**A plan** (src/trial.stet, src/choice.stet and src/late_replies.stet):
+- It's one inquiry, and every bull is tried with every cow. Each mating's fraction, errors and verdict are those that it would get alone from the same answers, and its standing is the first that fits.
+- A mating lacks an answer only if the whole inquiry lacks it.
+- A cow is never given a bull whose mating with her is over the limit, provisional, faulty or thin.
+- She gets the bull of her first `within` row, and waits on just the registries of the `undecided` rows before it. The rows' order is checked on every run.
+- Whatever is lost or crashes, a `settled` choice is the one that the combined books give. No late reply changes whether a mating is `within`, unless it was `undecided`. Both hold even if the books have loops.
+- Each cow has a row under Choices with her bull, and it says `settled` exactly when she waits on nobody. This proof stops where rows are laid out as lines.
+- The exit code is 1 if any mating's is, else 3 if any mating's is, else 0.
+
 ## What's checked on every run
-The graph library's searches aren't proved, so the program checks their answers, and would panic before it printed a wrong one.
+The graph library's searches and the sorting of fractions aren't proved, so the program checks their answers, and would panic before it printed a wrong one.
 - The order of descent has each ancestor once.
 - Each reported loop follows recorded links all the way round, through the link that's left out.
+- A cow's bulls go from the lowest exact fraction up, with ties in the plan's order.
 
 Overflow, indexes and lookups are checked too, where the compiler hasn't ruled them out.
 
@@ -108,5 +155,6 @@ Overflow, indexes and lookups are checked too, where the compiler hasn't ruled t
 - That no error is listed twice, and the order of the errors and of each animal's places. They're compared with a plain model.
 - That retries make up for losses and for crashes that end, and that three inquiries at once don't disturb each other.
 - That the simulation loses, repeats, crashes and retries as its options ask.
-- Reading the options and the file, apart from a proof that no record goes in another registry's book. That includes which spellings of an id or a registry's code are the same.
+- Reading the options and the files, apart from proofs that no record goes in another registry's book and that a plan has a bull and a cow. That includes which spellings of an id or a registry's code are the same.
 - Wording and laying out the report and the log, and the shared ancestors' rows and their order. The printed fraction and lists are compared with plain models, on generated herds.
+- The rest of a plan's report: the rows of Matings, the wording after `waiting on`, and which rows are gathered. They're compared with what each mating's own report comes to. A plan of 4,000 matings on a million records has a time limit.
