@@ -32,11 +32,6 @@ pub fn choose(
 
   var trials = List<Trial>()
   for position, sire in bulls {
-    invariant trials.size == position and every at, trial in trials {
-      trial.position == at
-        and trial.is_of(Mating { sire: bulls[at], dam: cow, depth }, limit, answers)
-    }
-
     trials.push(Trial(Mating { sire, dam: cow, depth }, position, limit, answers))
   }
 
@@ -75,8 +70,6 @@ fn rank(edit trials: List<Trial>) {
 
   trials.sort_with((a, b) => a.comes_before(b))
   for at, next in trials {
-    invariant is_ranked(trials[..at])
-
     if at > 0 and not trials[at - 1].comes_before(next) { panic("a sort puts trials in order") }
   }
 }

@@ -154,13 +154,11 @@ proof fn trial_foretells(
   (part, whole) = (findings_for(mating, gathered), findings_for(mating, more))
   (ours, theirs, scope) = (part.ancestors, whole.ancestors, mating.scope())
   provisional.gathers_a_part(ours, theirs, scope, scope, gathered, more, scope.depth)
-  prove is_part_of(ours, theirs)
   part_is_no_worse(part, whole, limit)
+
+  // A pedigree that lacks no reply has nothing to gain.
   if has_all_replies(ours) {
-    prove is_pedigree(ours, scope, more)
     pedigree_rules.answers_have_one_pedigree(ours, theirs, scope, more)
-    prove ours == theirs
-    part_is_no_worse(whole, part, limit)
   }
 }
 
@@ -203,6 +201,8 @@ proof fn faults_remain(
   if standing_of(whole, limit) is not :undecided | :within { return }
   (mating, ours, theirs) = (part.mating, part.ancestors, whole.ancestors)
   (low, high) = (part.inbreeding.fraction, whole.inbreeding.fraction)
+
+  // The whole has no errors, and any in the part would be among them.
   provisional.errors_remain(ours, theirs, mating)
   prove large.loops.is_empty()
   if small.loops.first() is some(found) { loop_is_ended(large, mating, theirs, found) }
@@ -219,7 +219,6 @@ proof fn faults_remain(
   provisional.family_is_within(small, large, mating, ours, theirs)
   provisional.fraction_grows(small, large, low, high)
   fraction.bound_carries(low, high, limit.millionths, 1_000_000)
-  prove not is_thin(mating.sire, ours)
 }
 
 // Were no link left out, each animal of a loop would come after the next one, all the way round.

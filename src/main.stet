@@ -157,6 +157,7 @@ fn trace_mating(sire: Animal, dam: Animal, options: Options) -> (Text, u8) {
     }
   }
 
+  // With a code of 0 there's no error and no silence, which gives the last three claims.
   exit_code = findings.verdict().exit_code
   prove if exit_code == 0 {
     every ancestor in outcome.ancestors {

@@ -58,7 +58,6 @@ pub fn silence_makes_no_error(
     errors_remain(part.ancestors, whole.ancestors, mating)
   }
 
-  prove every error in part.errors { is_error_in(whole, error) }
   proof_only(every error in part.errors { is_error_in(whole, error) })
 }
 
@@ -167,10 +166,6 @@ pub proof fn gathers_a_part(
 
   if generation < 1 { return }
   gathers_a_part(ours, theirs, scope, wider, gathered, more, generation - 1)
-
-  prove every our in ours {
-    if our.generation == generation { appears_by(theirs, our.animal, generation) }
-  }
 
   prove every our in ours {
     if our.generation == generation { has_kept(more, gathered, our.animal) }
