@@ -64,6 +64,19 @@ pub fn Findings.new(take mating: Mating, take ancestors: List<Ancestor>) -> Find
     errors,
   }
 
+  prove every found: Loop {
+    findings.errors.has(:own_ancestor(found)) == family.loops.has(found)
+  }
+
+  prove every animal: Animal {
+    findings.errors.has(:no_record(animal)) == has_no_record(animal, findings.ancestors)
+  }
+
+  prove every animal: Animal {
+    findings.errors.has(:both_sexes(animal))
+      == is_sire_and_dam(animal, findings.ancestors, findings.mating)
+  }
+
   prove findings.rests_on(family)
   findings
 }

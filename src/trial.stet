@@ -4,7 +4,7 @@ import ./findings { Findings, Verdict }
 import ./fraction { Fraction }
 import ./limit { Limit }
 import ./pedigree { Answers, Mating }
-import ./pedigree_rules { has_all_replies }
+import ./pedigree_rules { has_all_replies, is_pedigree }
 import ./report { Remarks }
 import ./standing { Standing, standing_of }
 
@@ -22,6 +22,8 @@ pub data Trial {
 
 // The answers may be about a whole herd. The mating's own pedigree takes just those that it needs.
 pub fn findings_for(mating: Mating, answers: Answers) -> Findings {
+  claim result.mating == mating and is_pedigree(result.ancestors, mating.scope(), answers)
+
   Findings(mating, pedigree.assemble(mating.scope(), answers))
 }
 
