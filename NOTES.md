@@ -1,7 +1,7 @@
 # Notes
 
 ## Open questions about the spec
-None.
+- **Should a cow wait because a cow above her does?** By the words of the ticket on bulls' numbers, only her own `undecided` rows make her wait. But a late reply can make a cow above her take a bull's last place, or give it back, so `settled` would break rule 11. Rule 11 is kept: she gets the bull that the ticket says, but is shown as waiting.
 
 ## Rules that must always hold
 1. With all replies in, I get exactly the fraction that one combined pedigree gives at the same depth, however messages were delayed, repeated or lost on the way.
@@ -16,6 +16,8 @@ None.
 10. Each mating of a plan gets just what it would get alone from the same answers. Another animal in the plan never deepens its pedigree, cuts it short, or lends it an error or a silence.
 11. A `settled` choice is the one that I'd get with all replies in, whatever is lost or crashes. A late reply never changes whether a mating is `within`, unless it was `undecided`.
 12. I'm never given a bull whose mating with that cow is over the limit, provisional, faulty or thin.
+13. No bull is given more cows than his number.
+14. A plan with no numbers gets just the report that it got before bulls had numbers.
 
 ## Other rules that a user would notice
 - Case and accents count in an id, so `us:Chief` and `US:Chief` are different animals. Invisible characters don't count, and nor does the way that an accent is encoded. An id with a space, a control character or a mark of text direction is refused.
@@ -43,3 +45,7 @@ None.
 - A cow's unknown parents are listed, but make no mating `thin` unless she's the bull's parent.
 - A gathered row is worded as in the first mating that has it, so it gives only that mating's generation and places, and "the calf" is that mating's.
 - The registries after `waiting on` are sorted by their characters' codes, so capitals come first.
+- A bull's number may have any number of leading zeros. A cow who's waiting counts toward the number of the bull that she has for now.
+- A cow with no `undecided` row to wait for still waits if the cows above her could change her bull, by filling a bull or leaving him room. Each `undecided` mating is taken to be able to go either way, whatever the others do.
+- She then waits on the registries behind that doubt, and on those of any `undecided` row of hers that it could reopen. A cow who waits for her own rows names only their registries.
+- If the cows above her could have shared out the numbered bulls in more than 1,000 ways, only each bull's least and most cows are kept. From there on, a cow may be shown as waiting though her bull can't change.
