@@ -28,7 +28,7 @@ data Options {
   books: cli.File,       // the herd books, in lines of ANIMAL SIRE DAM
   sire: Animal?,         // the bull, as REGISTRY:NAME
   dam: Animal?,          // the cow, as REGISTRY:NAME
-  plan: cli.File?,       // lines of bull ID or cow ID, in place of SIRE and DAM
+  plan: cli.File?,       // lines of bull ID [MOST COWS] or cow ID, in place of SIRE and DAM
   limit: Limit?,         // the most inbreeding that a plan allows (0 to 100) (6.25 by default)
   depth: Depth = 5,      // generations to trace, where the sire and dam are the first
   tries: Tries = 5,      // times to ask about an animal before giving up

@@ -1054,3 +1054,11 @@ test "no loss or crash changes a settled choice, or a standing's being within" (
     }
   })
 }
+
+test "a bad number, or one on a cow's line, exits with 2" with scenarios {
+  with_plan(spring_herd, "bull US:Ace 2\nbull US:Bolt 2.5\ncow CA:Clover\n", () => {
+    write_file("cow", "bull US:Ace 2\nbull US:Bolt\ncow CA:Clover 1\n")
+    expect is_refused("herd --plan plan", "line 2 of the plan: expected a number of cows")
+    expect is_refused("herd --plan cow", "line 3 of the plan: expected bull ID or cow ID")
+  })
+}
