@@ -3,21 +3,24 @@ import ./animals { Animal }
 import ./findings { Verdict }
 import ./limit { Limit }
 import ./pedigree { Answers, Generations, Mating }
+import ./plan { Quotas }
 import ./standing { is_thin }
 import ./trial { Trial, findings_for }
 
 // `trials` go from the lowest fraction up. The choice is settled if it's `waiting_on` no registry.
 pub data Choice { cow: Animal, trials: List<Trial>, bull: Animal?, waiting_on: List<Text> }
 
+// `room` is what the cows above her have left of each quota.
 pub fn choose(
   cow: Animal,
   bulls: [Animal],
+  room: Quotas,
   depth: Generations,
   limit: Limit,
   answers: Answers,
 ) -> Choice {
   claim result.cow == cow and are_trials_of(result.trials, cow, bulls, depth, limit, answers)
-  claim is_ranked(result.trials) and result.follows_from_trials()
+  claim is_ranked(result.trials) and result.follows_with(room)
 
   // She's never given a bull whose mating is faulty, provisional, over the limit or thin.
   claim if result.bull is some(sire) {
@@ -36,7 +39,7 @@ pub fn choose(
   }
 
   rank(edit trials)
-  pick(cow, trials)
+  pick(cow, trials, room)
 }
 
 // Each bull is tried with her once.
@@ -74,40 +77,61 @@ fn rank(edit trials: List<Trial>) {
   }
 }
 
-// Her bull is that of the first row that's within, and she waits for the undecided rows before it.
-pub spec fn Choice.follows_from_trials(self) -> Bool {
-  chosen = @trials.find_where(trial => trial.standing is :within) else @trials.size
-  @bull == @trials.get(chosen)?.bull and are_awaited_by(@waiting_on, @trials[..chosen])
+pub spec fn cows_given(bull: Animal, choices: [Choice]) -> Int {
+  choices.count(made => made.bull == bull)
 }
 
-spec fn are_awaited_by(registries: [Text], trials: [Trial]) -> Bool {
-  every code: Text {
-    registries.has(code) == any trial in trials {
-      trial.standing is :undecided and any animal in trial.unanswered { animal.registry == code }
+pub spec fn is_full(bull: Animal, quotas: Quotas, above: [Choice]) -> Bool {
+  quotas.get(bull) is some(quota) and cows_given(bull, above) >= quota
+}
+
+pub spec fn is_room_after(room: Quotas, quotas: Quotas, above: [Choice]) -> Bool {
+  every bull: Animal {
+    room.has(bull) == quotas.has(bull)
+      and if room.has(bull) { room[bull] + cows_given(bull, above) == quotas[bull] }
+  }
+}
+
+// Her first row that's within, passing over full bulls. If there's none, it's past her last row.
+pub spec fn chosen_row(trials: [Trial], quotas: Quotas, above: [Choice]) -> Int {
+  trials.find_where(trial => trial.standing is :within and not is_full(trial.bull, quotas, above))
+    else trials.size
+}
+
+// She has that row's bull, and waits for the undecided rows that are left before it.
+pub spec fn Choice.follows_from_trials(self, quotas: Quotas, above: [Choice]) -> Bool {
+  chosen = chosen_row(@trials, quotas, above)
+  @bull == @trials.get(chosen)?.bull and every code: Text {
+    @waiting_on.has(code) == any trial in @trials[..chosen] {
+      not is_full(trial.bull, quotas, above) and trial.awaits(code)
     }
   }
 }
 
-fn pick(cow: Animal, take trials: List<Trial>) -> Choice {
-  claim result.cow == cow and result.trials == trials and result.follows_from_trials()
-
-  chosen = trials.find_where(trial => trial.standing is :within) else trials.size
-  Choice {
-    cow,
-    bull: trials.get(chosen)?.bull,
-    // A late reply can only raise a fraction or bring an error, so no later bull can overtake.
-    waiting_on: awaited_by(trials[..chosen]),
-    trials,
+spec fn Choice.follows_with(self, room: Quotas) -> Bool {
+  every quotas: Quotas {
+    every above: List<Choice> {
+      if is_room_after(room, quotas, above) { @follows_from_trials(quotas, above) }
+    }
   }
 }
 
-fn awaited_by(trials: [Trial]) -> List<Text> {
-  claim are_awaited_by(result, trials)
+fn pick(cow: Animal, take trials: List<Trial>, room: Quotas) -> Choice {
+  claim result.cow == cow and result.trials == trials and result.follows_with(room)
 
-  unanswered =
-    trials.filter(trial => trial.standing is :undecided).flat_map(trial => trial.unanswered)
-  Set.of(unanswered.map(animal => animal.registry)).keys().sorted()
+  chosen = trials.find_where(trial => trial.standing is :within and has_room(trial.bull, room))
+    else trials.size
+
+  // A late reply can only raise a fraction or bring an error, so no later bull can overtake.
+  var awaited = Set<Text>()
+  for trial in trials[..chosen] {
+    if has_room(trial.bull, room) { awaited.extend(trial.awaited()) }
+  }
+
+  Choice { cow, bull: trials.get(chosen)?.bull, waiting_on: awaited.keys().sorted(), trials }
 }
+
+fn has_room(bull: Animal, room: Quotas) -> Bool { room.get(bull) != 0 }
 
 // An error in any mating outranks a silence in any other.
 pub fn overall_verdict(choices: [Choice]) -> Verdict {

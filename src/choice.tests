@@ -1,6 +1,7 @@
 import ./books
 import ./herds { bull_and_cow, combined, id }
 import ./limit { usual_limit }
+import ./plan
 
 // With CA:cow, US:half has 1/8, US:cousin and US:mute have 1/16, and the rest have 0.
 const herd = """
@@ -20,11 +21,14 @@ const herd = """
   US:typo US:x FR:n
   """
 
-// Only Canada and the US have answered.
+// Only Canada and the US have answered. `cousin=2` is a bull with room for two more cows.
 fn chosen_from(names: Str) -> Text {
   answers = combined(books.parse(herd), bull_and_cow(3))
     .filter((animal, _) => animal.registry is "CA" | "US")
-  choice = choose(id("CA:cow"), names.words().map(name => id("US:{name}")), 3, usual_limit, answers)
+  listed = plan.parse(
+    names.words().map(name => "bull US:{name.replace("=", " ")}\n").join("") + "cow CA:cow"
+  )
+  choice = choose(id("CA:cow"), listed.bulls, listed.quotas, 3, usual_limit, answers)
   order = choice.trials.map(trial => trial.bull.name).join(" ")
   "{order}: {choice.bull?.name else "none"} [{choice.waiting_on.join(" ")}]"
 }
@@ -39,4 +43,9 @@ test chosen_from {
   "mute cousin"            => "mute cousin: cousin [NL]"
   "mute stranger import"   => "stranger import mute: stranger []"
   "mute stray import"      => "stray import mute: none [DE NL]"
+  "stranger=1 cousin"      => "stranger cousin: stranger []"
+  "stranger=0 cousin"      => "stranger cousin: cousin []"
+  "stranger=0 half"        => "stranger half: none []"
+  "mute=0 cousin"          => "mute cousin: cousin []"
+  "cousin=0 mute=1"        => "cousin mute: none [NL]"
 }

@@ -11,7 +11,7 @@ import ./pedigree { Ancestor, Answers, Generations, Mating }
 import ./pedigree_rules {
   has_all_replies, has_no_record, has_no_repeats, is_pedigree, is_sire_and_dam,
 }
-import ./plan { Plan }
+import ./plan { Plan, Quotas }
 import ./provisional { is_part_of, keeps_up }
 import ./registrar { Tries }
 import ./simulation { Conditions }
@@ -34,8 +34,8 @@ pub fn settled_choice_is_final(
   claim result
 
   gathered = simulation.run(books, herd.scope(depth), tries, conditions).answers
-  early = choice.choose(cow, herd.bulls, depth, limit, gathered)
-  late = choice.choose(cow, herd.bulls, depth, limit, combined)
+  early = choice.choose(cow, herd.bulls, herd.quotas, depth, limit, gathered)
+  late = choice.choose(cow, herd.bulls, herd.quotas, depth, limit, combined)
   prove every ours in early.trials {
     every theirs in late.trials {
       if ours.position == theirs.position { foretells(ours, theirs) }
@@ -45,7 +45,7 @@ pub fn settled_choice_is_final(
     trial_foretells(ours, theirs, mating, limit, gathered, combined)
   }
 
-  proof choice_stays(early, late)
+  proof choice_stays(early, late, herd.quotas)
   not early.waiting_on.is_empty() or early.bull == late.bull
 }
 
@@ -92,9 +92,9 @@ spec fn foretells(early: Trial, late: Trial) -> Bool {
     and (if early.standing is :within { late.fraction.is_at_most(early.fraction) })
 }
 
-proof fn choice_stays(early: Choice, late: Choice) {
-  require is_ranked(early.trials), early.follows_from_trials()
-  require is_ranked(late.trials), late.follows_from_trials()
+proof fn choice_stays(early: Choice, late: Choice, quotas: Quotas) {
+  require is_ranked(early.trials), early.follows_from_trials(quotas, [])
+  require is_ranked(late.trials), late.follows_from_trials(quotas, [])
   require every ours in early.trials {
     any theirs in late.trials { ours.position == theirs.position and foretells(ours, theirs) }
   }

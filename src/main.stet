@@ -2,6 +2,7 @@
 import cli
 import io
 import system
+import ./allotment
 import ./animals { Animal, standard_spelling }
 import ./books { Books }
 import ./choice
@@ -185,10 +186,7 @@ fn choose_bulls(herd: Plan, options: Options) -> (Text, u8) {
     last simulation.run returned gathered
       and reached == options.depth
       and allowed == (options.limit else usual_limit)
-      and made.size == herd.cows.size
-      and every at, cow in herd.cows {
-        made[at] == choice.choose(cow, herd.bulls, reached, allowed, gathered.answers)
-      }
+      and made == allotment.allot(herd, reached, allowed, gathered.answers)
   }
 
   claim if succeeds {
@@ -199,7 +197,7 @@ fn choose_bulls(herd: Plan, options: Options) -> (Text, u8) {
 
   (depth, limit) = (options.depth, options.limit else usual_limit)
   outcome = gather(herd.scope(depth), options)
-  choices = herd.cows.map(cow => choice.choose(cow, herd.bulls, depth, limit, outcome.answers))
+  choices = allotment.allot(herd, depth, limit, outcome.answers)
   printed = log_of(outcome, options) + plan_report.write(depth, limit, choices)
   (printed, choice.overall_verdict(choices).exit_code)
 }

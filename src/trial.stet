@@ -63,6 +63,17 @@ pub spec fn Trial.sums_up(self, alone: Findings, limit: Limit) -> Bool {
     }
 }
 
+pub spec fn Trial.awaits(self, registry: Text) -> Bool {
+  @standing is :undecided and any animal in @unanswered { animal.registry == registry }
+}
+
+// The registries whose replies would decide it. One may be listed more than once.
+pub fn Trial.awaited(self) -> List<Text> {
+  claim every code: Text { result.has(code) == @awaits(code) }
+
+  if @standing is :undecided { @unanswered.map(animal => animal.registry) } else { [] }
+}
+
 // The lower fraction comes first, and of two that tie, the bull that the plan lists first.
 pub spec fn Trial.is_ahead_of(self, other: Trial) -> Bool {
   opaque

@@ -1,0 +1,44 @@
+import ./books
+import ./herds { bull_and_cow, combined }
+import ./limit { usual_limit }
+import ./plan
+
+// Only CA:sister is related to a bull, US:a. Those named for a country have a dam there.
+const herd = """
+  US:a US:sire CA:mother
+  US:b US:other US:dam
+  US:c US:other US:dam
+  US:dutch US:other NL:dam
+  CA:1 CA:sire CA:dam
+  CA:2 CA:sire CA:dam
+  CA:3 CA:sire CA:dam
+  CA:sister CA:sire CA:mother
+  CA:german CA:sire DE:dam
+  CA:french CA:sire FR:dam
+  US:sire US:s1 US:d1
+  US:other US:s2 US:d2
+  US:dam US:s3 US:d3
+  CA:sire CA:s1 CA:d1
+  CA:dam CA:s2 CA:d2
+  CA:mother CA:s3 CA:d3
+  """
+
+// Only Canada and the US have answered. `a=2` is a bull who may have two cows.
+fn allotted(bulls: Str, cows: Str) -> Text {
+  answers = combined(books.parse(herd), bull_and_cow(3))
+    .filter((animal, _) => animal.registry is "CA" | "US")
+  lines = bulls.words().map(bull => "bull US:{bull.replace("=", " ")}")
+    + cows.words().map(cow => "cow CA:{cow}")
+  allot(plan.parse(lines.join("\n")), 3, usual_limit, answers)
+    .map(made => ([made.bull?.name else "none"] + made.waiting_on).join(" "))
+    .join(", ")
+}
+
+test allotted {
+  "a b", "1 2 3"         => "a, a, a"
+  "a=2 b", "1 2 3"       => "a, a, b"
+  "a=0 b=1 c=1", "1 2 3" => "b, c, none"
+  "a=1 b=1", "sister 1"  => "b, a"
+  "b=1 a=1", "1 sister"  => "b, none"
+  "a=1 dutch b", "1 2"   => "a, b NL"
+}
