@@ -182,15 +182,16 @@ fn choose_bulls(herd: Plan, options: Options) -> (Text, u8) {
   claim simulation.run.calls.size <= 1
 
   // Each cow's choice is made from what it gathered. The report and the exit code cover them all.
-  claim before plan_report.write(reached, allowed, made) {
+  claim before plan_report.write(reached, allowed, quotas, made) {
     last simulation.run returned gathered
       and reached == options.depth
       and allowed == (options.limit else usual_limit)
+      and identical(quotas, herd.quotas)
       and made == allotment.allot(herd, reached, allowed, gathered.answers)
   }
 
   claim if succeeds {
-    any plan_report.write(_, _, made) returned written {
+    any plan_report.write(_, _, _, made) returned written {
       result.0.ends_with(written) and result.1 == choice.overall_verdict(made).exit_code
     }
   }
@@ -198,7 +199,7 @@ fn choose_bulls(herd: Plan, options: Options) -> (Text, u8) {
   (depth, limit) = (options.depth, options.limit else usual_limit)
   outcome = gather(herd.scope(depth), options)
   choices = allotment.allot(herd, depth, limit, outcome.answers)
-  printed = log_of(outcome, options) + plan_report.write(depth, limit, choices)
+  printed = log_of(outcome, options) + plan_report.write(depth, limit, herd.quotas, choices)
   (printed, choice.overall_verdict(choices).exit_code)
 }
 

@@ -1062,3 +1062,198 @@ test "a bad number, or one on a cow's line, exits with 2" with scenarios {
     expect is_refused("herd --plan cow", "line 3 of the plan: expected bull ID or cow ID")
   })
 }
+
+const larger_herd: Text = """
+  {spring_herd}
+  CA:Rose CA:Duke CA:Maple
+  CA:Fern CA:Duke DE:Heidi
+  DE:Heidi DE:Kaiser DE:Hanna
+  """
+
+test "a cow passes over a full bull, despite losses and repeats" with scenarios {
+  listed = "bull US:Bolt\nbull NL:Cor 2  # two straws left\nbull US:Ace 012\ncow CA:Daisy\ncow CA:Rose\ncow CA:Clover\ncow CA:Fern\n"
+  with_plan(larger_herd, listed, () => {
+    ran = run_command("herd --plan plan --depth 3 --loss 30 --repeats 50 --tries 200")
+    expect ran.exit_code == 0
+    expect ran.stdout == """
+      Mating plan to generation 3, with a limit of 6.25%
+
+      Choices
+        CA:Daisy   NL:Cor   settled
+        CA:Rose    NL:Cor   settled
+        CA:Clover  US:Bolt  settled
+        CA:Fern    US:Ace   settled
+
+      Bulls
+        NL:Cor  2 of 2
+        US:Ace  1 of 12
+
+      Matings
+        CA:Daisy   NL:Cor   0     0.00%   within  final
+        CA:Daisy   US:Ace   0     0.00%   within  final
+        CA:Daisy   US:Bolt  1/16  6.25%   within  final
+        CA:Rose    NL:Cor   0     0.00%   within  final
+        CA:Rose    US:Ace   0     0.00%   within  final
+        CA:Rose    US:Bolt  1/16  6.25%   within  final
+        CA:Clover  NL:Cor   0     0.00%   within  final
+        CA:Clover  US:Bolt  1/32  3.13%   within  final
+        CA:Clover  US:Ace   1/8   12.50%  over    final
+        CA:Fern    NL:Cor   0     0.00%   within  final
+        CA:Fern    US:Ace   0     0.00%   within  final
+        CA:Fern    US:Bolt  1/16  6.25%   within  final
+
+      """
+  })
+}
+
+test "a bull may have no cows, or a million" with scenarios {
+  listed = "bull NL:Cor 0\nbull US:Bolt 1\nbull US:Ace 1000000\ncow CA:Clover\ncow CA:Daisy\n"
+  with_plan(larger_herd, listed, () => {
+    ran = run_command("herd --plan plan --depth 3 --limit 3")
+    expect ran.exit_code == 0
+    expect ran.stdout == """
+      Mating plan to generation 3, with a limit of 3%
+
+      Choices
+        CA:Clover  none    settled
+        CA:Daisy   US:Ace  settled
+
+      Bulls
+        NL:Cor   0 of 0
+        US:Bolt  0 of 1
+        US:Ace   1 of 1000000
+
+      Matings
+        CA:Clover  NL:Cor   0     0.00%   within  final
+        CA:Clover  US:Bolt  1/32  3.13%   over    final
+        CA:Clover  US:Ace   1/8   12.50%  over    final
+        CA:Daisy   NL:Cor   0     0.00%   within  final
+        CA:Daisy   US:Ace   0     0.00%   within  final
+        CA:Daisy   US:Bolt  1/16  6.25%   over    final
+
+      """
+  })
+}
+
+test "cows choose in the plan's order, and the last may get no bull" with scenarios {
+  listed = "cow CA:Rose\ncow CA:Daisy\ncow CA:Clover\nbull US:Ace 1\nbull US:Bolt 1\n"
+  with_plan(larger_herd, listed, () => {
+    ran = run_command("herd --plan plan --depth 3")
+    expect ran.exit_code == 0
+    expect ran.stdout == """
+      Mating plan to generation 3, with a limit of 6.25%
+
+      Choices
+        CA:Rose    US:Ace   settled
+        CA:Daisy   US:Bolt  settled
+        CA:Clover  none     settled
+
+      Bulls
+        US:Ace   1 of 1
+        US:Bolt  1 of 1
+
+      Matings
+        CA:Rose    US:Ace   0     0.00%   within  final
+        CA:Rose    US:Bolt  1/16  6.25%   within  final
+        CA:Daisy   US:Ace   0     0.00%   within  final
+        CA:Daisy   US:Bolt  1/16  6.25%   within  final
+        CA:Clover  US:Bolt  1/32  3.13%   within  final
+        CA:Clover  US:Ace   1/8   12.50%  over    final
+
+      """
+  })
+}
+
+test "a full bull can leave a cow waiting for her next row" with scenarios {
+  listed = "bull US:Ace 1\nbull NL:Cor 5\nbull US:Bolt 3\ncow CA:Daisy\ncow CA:Rose\n"
+  with_plan(larger_herd, listed, () => {
+    ran = run_command("herd --plan plan --depth 3 --silent NL")
+    expect ran.exit_code == 3
+    expect ran.stdout == """
+      Mating plan to generation 3, with a limit of 6.25%
+
+      Choices
+        CA:Daisy  US:Ace   settled
+        CA:Rose   US:Bolt  waiting on NL
+
+      Bulls
+        US:Ace   1 of 1
+        NL:Cor   0 of 5
+        US:Bolt  1 of 3
+
+      Matings
+        CA:Daisy  US:Ace   0     0.00%  within     final
+        CA:Daisy  NL:Cor   0     0.00%  undecided  provisional
+        CA:Daisy  US:Bolt  1/16  6.25%  within     final
+        CA:Rose   US:Ace   0     0.00%  within     final
+        CA:Rose   NL:Cor   0     0.00%  undecided  provisional
+        CA:Rose   US:Bolt  1/16  6.25%  within     final
+
+      Unanswered branches
+        NL:Cor  generation 1  sire of the calf
+
+      """
+  })
+}
+
+test "nobody waits for a full bull's undecided row" with scenarios {
+  listed = "bull NL:Cor 0\nbull US:Ace 1\ncow CA:Daisy\ncow CA:Fern\n"
+  with_plan(larger_herd, listed, () => {
+    ran = run_command("herd --plan plan --depth 3 --silent NL --silent DE")
+    expect ran.exit_code == 3
+    expect ran.stdout == """
+      Mating plan to generation 3, with a limit of 6.25%
+
+      Choices
+        CA:Daisy  US:Ace  settled
+        CA:Fern   none    settled
+
+      Bulls
+        NL:Cor  0 of 0
+        US:Ace  1 of 1
+
+      Matings
+        CA:Daisy  NL:Cor  0  0.00%  undecided  provisional
+        CA:Daisy  US:Ace  0  0.00%  within     final
+        CA:Fern   NL:Cor  0  0.00%  undecided  provisional
+        CA:Fern   US:Ace  0  0.00%  undecided  provisional
+
+      Unanswered branches
+        NL:Cor    generation 1  sire of the calf
+        DE:Heidi  generation 2  dam of CA:Fern
+
+      """
+  })
+}
+
+test "a waiting cow holds up nobody while the bulls have room" with scenarios {
+  listed = "bull US:Ace 20\nbull NL:Cor 20\nbull US:Bolt 20\ncow CA:Clover\ncow CA:Daisy\n"
+  with_plan(larger_herd, listed, () => {
+    ran = run_command("herd --plan plan --depth 3 --silent NL")
+    expect ran.exit_code == 3
+    expect ran.stdout == """
+      Mating plan to generation 3, with a limit of 6.25%
+
+      Choices
+        CA:Clover  US:Bolt  waiting on NL
+        CA:Daisy   US:Ace   settled
+
+      Bulls
+        US:Ace   1 of 20
+        NL:Cor   0 of 20
+        US:Bolt  1 of 20
+
+      Matings
+        CA:Clover  NL:Cor   0     0.00%   undecided  provisional
+        CA:Clover  US:Bolt  1/32  3.13%   within     final
+        CA:Clover  US:Ace   1/8   12.50%  over       final
+        CA:Daisy   US:Ace   0     0.00%   within     final
+        CA:Daisy   NL:Cor   0     0.00%   undecided  provisional
+        CA:Daisy   US:Bolt  1/16  6.25%   within     final
+
+      Unanswered branches
+        NL:Cor  generation 1  sire of the calf
+
+      """
+  })
+}

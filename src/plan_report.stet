@@ -3,10 +3,15 @@ import ./choice { Choice }
 import ./findings { RecordError }
 import ./limit { Limit }
 import ./pedigree { Generations }
+import ./plan { Quotas }
 import ./report { Remarks, Row, section }
 
-pub fn write(depth: Generations, limit: Limit, choices: [Choice]) -> Text {
-  claim result.starts_with(headline(depth, limit) + section("Choices", choices.map(choice_row)))
+pub fn write(depth: Generations, limit: Limit, quotas: Quotas, choices: [Choice]) -> Text {
+  claim result.starts_with(
+    headline(depth, limit)
+      + section("Choices", choices.map(choice_row))
+      + section("Bulls", bull_rows(quotas, choices))
+  )
   claim terminates
 
   var gathered = Gathered {}
@@ -16,6 +21,7 @@ pub fn write(depth: Generations, limit: Limit, choices: [Choice]) -> Text {
 
   headline(depth, limit)
     + section("Choices", choices.map(choice_row))
+    + section("Bulls", bull_rows(quotas, choices))
     + section("Matings", choices.flat_map(mating_rows))
     + section("Errors", gathered.errors.values())
     + section("Unknown parents", gathered.unknown.values())
@@ -54,6 +60,10 @@ fn choice_row(choice: Choice) -> Row {
       "waiting on {choice.waiting_on.join(", ")}"
     },
   ]
+}
+
+fn bull_rows(quotas: Quotas, choices: [Choice]) -> List<Row> {
+  quotas.map((bull, quota) => ["{bull}", "{choices.count(made => made.bull == bull)} of {quota}"])
 }
 
 fn mating_rows(choice: Choice) -> List<Row> {
