@@ -1,11 +1,43 @@
 // Shares out a plan's bulls among its cows.
-import ./choice { Choice, are_trials_of, is_ranked }
+import ./choice { Choice, are_trials_of, cows_given, is_ranked }
+import ./knock_on
 import ./limit { Limit }
 import ./pedigree { Answers, Generations }
 import ./plan { Plan }
 
-// The cows choose in the plan's order.
 pub fn allot(herd: Plan, depth: Generations, limit: Limit, answers: Answers) -> List<Choice> {
+  spec own = choose_in_order(herd, depth, limit, answers)
+
+  // All that the other cows' waits can do to her is make her wait, and only if there's a quota.
+  claim result.size == own.size and every at, made in result {
+    made == Choice { ..own[at], waiting_on: made.waiting_on }
+      and if herd.quotas.is_empty() or not own[at].waiting_on.is_empty() { made == own[at] }
+  }
+
+  // No bull is given more cows than his number.
+  claim every bull, quota in herd.quotas { result.count(made => made.bull == bull) <= quota }
+  claim terminates
+
+  var choices = choose_in_order(herd, depth, limit, answers)
+  if herd.quotas.is_empty() { return choices }
+
+  // A settled choice has to be final, so a cow with no row of her own to wait for still waits if
+  // the cows above her could change her bull.
+  doubts = knock_on.doubts(herd, choices)
+  for at, registries in doubts {
+    if choices[at].waiting_on.is_empty() { choices[at].waiting_on = registries }
+  }
+
+  choices
+}
+
+// Here each cow waits only for her own rows.
+pub fn choose_in_order(
+  herd: Plan,
+  depth: Generations,
+  limit: Limit,
+  answers: Answers,
+) -> List<Choice> {
   claim result.size == herd.cows.size and every at, made in result {
     made.cow == herd.cows[at]
       and are_trials_of(made.trials, made.cow, herd.bulls, depth, limit, answers)
@@ -13,9 +45,7 @@ pub fn allot(herd: Plan, depth: Generations, limit: Limit, answers: Answers) -> 
       and made.follows_from_trials(herd.quotas, result[..at])
   }
 
-  // No bull is given more cows than his number.
-  claim every bull, quota in herd.quotas { result.count(made => made.bull == bull) <= quota }
-  claim terminates
+  claim every bull, quota in herd.quotas { cows_given(bull, result) <= quota }
 
   var choices = List<Choice>(), room = copy herd.quotas
   for cow in herd.cows {

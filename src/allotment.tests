@@ -42,3 +42,23 @@ test allotted {
   "b=1 a=1", "1 sister"  => "b, none"
   "a=1 dutch b", "1 2"   => "a, b NL"
 }
+
+test "a cow waits if one above her could take a last place, or give it back" {
+  expect allotted("a=1", "german 1") == "none DE, a DE"
+  expect allotted("dutch=1 a=1", "1 2 3") == "a NL, none NL, none NL"
+  expect allotted("a=1 b=1 c", "german 1 2 3") == "none DE, a DE, b DE, c"
+}
+
+test "a cow doesn't wait for one who can't change her bull" {
+  expect allotted("a b=1", "german 1") == "none DE, a"
+  expect allotted("a=2", "german 1") == "none DE, a"
+  expect allotted("a=1", "1 german") == "a, none"
+
+  // Either of the first two cows could get US:b, but not both.
+  expect allotted("a=1 b=2", "german 1 2") == "none DE, a DE, b"
+}
+
+test "a cow names her own rows' registries, or else those that could change her bull" {
+  expect allotted("a=1", "german french 1") == "none DE, none FR, a DE FR"
+  expect allotted("a=2 b", "german 1 french 2 3 sister") == "none DE, a, none FR, a DE FR, b, b"
+}

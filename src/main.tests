@@ -1257,3 +1257,30 @@ test "a waiting cow holds up nobody while the bulls have room" with scenarios {
       """
   })
 }
+
+test "a choice isn't settled if a late reply could give her bull to a cow above" with scenarios {
+  with_plan(
+    larger_herd,
+    "bull US:Ace 1\nbull US:Bolt\ncow CA:Fern\ncow CA:Daisy\ncow CA:Rose",
+    () => {
+      expect lines_under("Choices", run_command("herd --plan plan --depth 3 --silent DE").stdout)
+        == [
+          "CA:Fern none waiting on DE",
+          "CA:Daisy US:Ace waiting on DE",
+          "CA:Rose US:Bolt settled",
+        ]
+      expect lines_under("Choices", run_command("herd --plan plan --depth 3").stdout)
+        == ["CA:Fern US:Ace settled", "CA:Daisy US:Bolt settled", "CA:Rose US:Bolt settled"]
+    },
+  )
+}
+
+test "a choice isn't settled if a late reply could free a full bull" with scenarios {
+  text = "{larger_herd}\nUS:Dirk US:Chief NL:Cato"
+  with_plan(text, "bull US:Dirk\nbull US:Bolt 1\ncow CA:Daisy\ncow CA:Clover", () => {
+    expect lines_under("Choices", run_command("herd --plan plan --depth 3 --silent NL").stdout)
+      == ["CA:Daisy US:Bolt waiting on NL", "CA:Clover none waiting on NL"]
+    expect lines_under("Choices", run_command("herd --plan plan --depth 3").stdout)
+      == ["CA:Daisy US:Dirk settled", "CA:Clover US:Bolt settled"]
+  })
+}

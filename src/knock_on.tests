@@ -1,0 +1,72 @@
+import random
+import ./animals { Animal }
+import ./herds { bull_and_cow, id }
+import ./limit { usual_limit }
+import ./standing { Standing }
+
+const standings: List<Standing> = [:within, :within, :within, :undecided, :thin]
+
+// Four bulls with small quotas, and six cows whose rows are in any order, with any standings.
+fn random_rows(seed: u32) -> (Plan, List<Choice>) {
+  var rng = random.new(seed), text = "", choices = List<Choice>()
+  for number in 0..4 {
+    text.add("bull US:{number} {["", "0", "1", "1", "2", "3"][rng.below(6)]}\n")
+  }
+
+  for number in 0..6 { text.add("cow CA:{number}\n") }
+
+  herd = plan.parse(text)
+  blank = Trial(bull_and_cow(2), 0, usual_limit, Map())
+  for cow in herd.cows {
+    var trials = List<Trial>()
+    for position, bull in herd.bulls {
+      (standing, unanswered) = (standings[rng.below(standings.size)], id("R{rng.below(4)}:a"))
+      trials.push(Trial { ..blank, bull, position, standing, unanswered: [unanswered] })
+    }
+
+    rng.shuffle(edit trials)
+    choices.push(Choice { cow, trials, bull: none, waiting_on: [] })
+  }
+
+  (herd, choices)
+}
+
+// Every list of bulls that the cows could get, as each undecided row turns out within or not.
+fn outcomes(herd: Plan, choices: [Choice], above: List<Animal?>) -> List<List<Animal?>> {
+  hers = choices.get(above.size) else return [above]
+  var found = List<List<Animal?>>()
+  for trial in hers.trials {
+    if herd.quotas.get(trial.bull) is some(quota)
+        and above.count(bull => bull == trial.bull) == quota {
+      continue
+    }
+
+    if trial.standing is :undecided | :within {
+      found += outcomes(herd, choices, above + [trial.bull])
+    }
+
+    if trial.standing is :within { return found }
+  }
+
+  found + outcomes(herd, choices, above + [none])
+}
+
+fn can_change(herd: Plan, choices: [Choice]) -> List<Bool> {
+  all = outcomes(herd, choices, [])
+  List.filled_by(choices.size, at => all.any(bulls => bulls[at] != all[0][at]))
+}
+
+test "a cow is in doubt just when two outcomes give her different bulls" (seed: u32) {
+  (herd, choices) = random_rows(seed)
+  expect doubts(herd, choices).map(codes => not codes.is_empty()) == can_change(herd, choices)
+}
+
+test "merging the ways never hides a doubt" (seed: u32) {
+  (herd, choices) = random_rows(seed)
+  changeable = can_change(herd, choices)
+  for max_ways in [0, 2, 5, 12] {
+    for at, codes in doubts(herd, choices, max_ways) {
+      expect not (changeable[at] and codes.is_empty())
+    }
+  }
+}
