@@ -84,9 +84,9 @@ pub fn corrected(text: Str) -> Text {
 
 // Some animals of a random herd, of any age. Unless `any_sex` is set, none is listed against its
 // sex.
-pub data Listed { bulls: List<Text> = [], cows: List<Text> = [] }
+pub data Listed { bulls: List<Text> = [], cows: List<Text> = [], quotas: Map<Text, Int> = Map() }
 
-pub fn random_plan(seed: u32, text: Str, any_sex: Bool) -> Listed {
+pub fn random_plan(seed: u32, text: Str, any_sex: Bool, has_quotas: Bool) -> Listed {
   var rows = text.lines().map(line => line.words().map(word => Text(word)))
   var rng = random.stream(seed, 3), listed = Listed { bulls: ["CA:bull"], cows: ["CA:cow"] }
   rng.shuffle(edit rows)
@@ -96,11 +96,16 @@ pub fn random_plan(seed: u32, text: Str, any_sex: Bool) -> Listed {
   }
 
   rng.shuffle(edit listed.bulls)
+  for bull in listed.bulls {
+    if has_quotas and rng.chance(0.8) { listed.quotas[bull] = [0, 1, 1, 1, 2][rng.below(5)] }
+  }
+
   listed
 }
 
 pub fn Listed.file(self) -> Text {
-  (@cows.map(cow => "cow {cow}\n") + @bulls.map(bull => "bull {bull}\n")).join("")
+  bulls = @bulls.map(bull => if @quotas.get(bull) is some(quota) { "{bull} {quota}" } else { bull })
+  (@cows.map(cow => "cow {cow}\n") + bulls.map(bull => "bull {bull}\n")).join("")
 }
 
 // Without errors, most animals have both parents, since a plan has little to choose from among thin

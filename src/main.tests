@@ -1,7 +1,7 @@
 // These tests run the real main on a simulated machine.
 import random
 import server/scenarios { CommandResult, run_command, write_file }
-import ./herds { corrected, lines_under, plan_herd, random_herd, random_plan }
+import ./herds { Listed, corrected, lines_under, plan_herd, random_herd, random_plan }
 
 const holstein: [u8] = embed "../samples/holstein.txt"
 const half_sibs = "CA:bull US:chief ?\nCA:cow US:chief ?\nUS:chief ? ?"
@@ -994,7 +994,7 @@ test "a plan's report is what its matings' own reports come to" (
   has_silence: Bool,
 ) with scenarios {
   text = plan_herd(seed, has_errors)
-  listed = random_plan(seed, text, any_sex: has_errors)
+  listed = random_plan(seed, text, any_sex: has_errors, has_quotas: false)
   options = if has_silence { "--depth {depth} --silent NL --silent US" } else { "--depth {depth}" }
   with_plan(text, listed.file(), () => {
     var choices = List<Text>(), matings = List<Alone>()
@@ -1031,9 +1031,11 @@ test "no loss or crash changes a settled choice, or a standing's being within" (
   depth: SmallDepth,
   limit: SomeLimit,
   has_errors: Bool,
+  has_quotas: Bool,
 ) with scenarios {
   text = plan_herd(seed, has_errors)
-  with_plan(text, random_plan(seed, text, any_sex: has_errors).file(), () => {
+  listed = random_plan(seed, text, any_sex: has_errors, has_quotas: has_quotas)
+  with_plan(text, listed.file(), () => {
     command = "herd --plan plan --depth {depth} --limit {limit.typed} --seed {seed}"
     whole = run_command(command).stdout
     expect run_command("{command} --loss 30 --repeats 20 --crash US@90ms+1s --tries 1000").stdout
@@ -1284,3 +1286,41 @@ test "a choice isn't settled if a late reply could free a full bull" with scenar
       == ["CA:Daisy US:Dirk settled", "CA:Clover US:Bolt settled"]
   })
 }
+
+test "numbers change only Choices and Bulls, as the matings' own reports say" (
+  seed: u32,
+  depth: SmallDepth,
+  limit: SomeLimit,
+  has_errors: Bool,
+  has_silence: Bool,
+) with scenarios {
+  text = plan_herd(seed, has_errors)
+  listed = random_plan(seed, text, any_sex: has_errors, has_quotas: true)
+  options = if has_silence { "--depth {depth} --silent NL" } else { "--depth {depth}" }
+  with_plan(text, listed.file(), () => {
+    write_file("plain", Listed { ..listed, quotas: Map() }.file())
+    ran = run_command("herd --plan plan {options} --limit {limit.typed} --log")
+    plain = run_command("herd --plan plain {options} --limit {limit.typed} --log")
+    expect ran.exit_code == plain.exit_code and not plain.stdout.contains("\nBulls\n")
+    expect ran.stdout.cut_text("\nChoices\n").0 == plain.stdout.cut_text("\nChoices\n").0
+    expect ran.stdout.cut_text("\nMatings\n").1 == plain.stdout.cut_text("\nMatings\n").1
+
+    rows = lines_under("Choices", ran.stdout)
+    for at, cow in listed.cows {
+      left = listed.bulls.filter(bull => listed.quotas.get(bull) != times_given(bull, rows[..at]))
+      hers =
+        left.map(bull => alone(text, bull, cow, options, limit)).sorted_by(found => found.units)
+      own = choice_among(cow, hers)
+      if rows[at] == own { continue }
+
+      // knock_on.tests says exactly when she waits for a cow above her.
+      expect rows[..at].any(row => row.contains(" waiting on "))
+      expect own == "{rows[at].cut_text(" waiting on ").0} settled"
+    }
+
+    expect lines_under("Bulls", ran.stdout)
+      == listed.quotas.map((bull, quota) => "{bull} {times_given(bull, rows)} of {quota}")
+  })
+}
+
+fn times_given(bull: Str, rows: [Text]) -> Int { rows.count(row => row.words().get(1) == bull) }

@@ -75,3 +75,21 @@ test "$(grep -c ' final$' out)" = 4000
 closed_herd 20 400 > close
 (ulimit -t 60; exec "$PROGRAM" close --plan plan --depth 8) > out
 test "$(grep -c ' final$' out)" = 4000
+
+# With ten cows for each bull, every bull gets just ten.
+sed 's/^bull.*/& 10/' plan > numbered
+(ulimit -t 60; exec "$PROGRAM" close --plan numbered --depth 8 --limit 100) > out
+test "$(grep -c ' 10 of 10$' out)" = 20
+test "$(grep -c ' settled$' out)" = 200
+
+# Each of 190 unanswered cows could take any bull, which is far too many ways to try one by one. They
+# leave the cows below them waiting, unless the bulls have room for all.
+awk 'BEGIN { for (n = 0; n < 190; n++) print "cow XX:" n }' > unanswered
+for number_and_waiting in '10 390' '390 190'; do
+  set -- $number_and_waiting
+  sed "s/^bull.*/& $1/" unanswered plan > numbered
+  code=0
+  (ulimit -t 30; exec "$PROGRAM" close --plan numbered --depth 3 --limit 100) > out || code=$?
+  test "$code" = 3
+  test "$(grep -c ' waiting on XX$' out)" = "$2"
+done
