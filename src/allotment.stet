@@ -1,9 +1,11 @@
 // Shares out a plan's bulls among its cows.
-import ./choice { Choice, are_trials_of, cows_given, is_ranked }
+import ./choice { Choice, are_trials_of, cows_given, is_ranked, is_room_after }
+import ./courses { is_sure }
 import ./knock_on
 import ./limit { Limit }
 import ./pedigree { Answers, Generations }
 import ./plan { Plan }
+import ./trial { each_wait_is_named }
 
 pub fn allot(herd: Plan, depth: Generations, limit: Limit, answers: Answers) -> List<Choice> {
   spec own = choose_in_order(herd, depth, limit, answers)
@@ -16,6 +18,12 @@ pub fn allot(herd: Plan, depth: Generations, limit: Limit, answers: Answers) -> 
 
   // No bull is given more cows than his number.
   claim every bull, quota in herd.quotas { result.count(made => made.bull == bull) <= quota }
+
+  // src/late_replies.stet goes on from this to show that a settled choice is final.
+  claim herd.quotas.is_empty() or every at, made in result {
+    if made.waiting_on.is_empty() { is_sure(at, herd, own) }
+  }
+
   claim terminates
 
   var choices = choose_in_order(herd, depth, limit, answers)
@@ -25,6 +33,15 @@ pub fn allot(herd: Plan, depth: Generations, limit: Limit, answers: Answers) -> 
   // the cows above her could change her bull.
   doubts = knock_on.doubts(herd, choices)
   for at, registries in doubts {
+    invariant choices.size == own.size and every cow, made in choices {
+      made
+        == if cow < at and own[cow].waiting_on.is_empty() {
+          Choice { ..own[cow], waiting_on: doubts[cow] }
+        } else {
+          own[cow]
+        }
+    }
+
     if choices[at].waiting_on.is_empty() { choices[at].waiting_on = registries }
   }
 
@@ -45,10 +62,19 @@ pub fn choose_in_order(
       and made.follows_from_trials(herd.quotas, result[..at])
   }
 
+  claim every made in result { each_wait_is_named(made.trials) }
   claim every bull, quota in herd.quotas { cows_given(bull, result) <= quota }
 
   var choices = List<Choice>(), room = copy herd.quotas
-  for cow in herd.cows {
+  for done, cow in herd.cows {
+    invariant choices.size == done and is_room_after(room, herd.quotas, choices)
+    invariant every at, made in choices {
+      made.cow == herd.cows[at]
+        and are_trials_of(made.trials, made.cow, herd.bulls, depth, limit, answers)
+        and is_ranked(made.trials)
+        and made.follows_from_trials(herd.quotas, choices[..at])
+    }
+
     hers = choice.choose(cow, herd.bulls, room, depth, limit, answers)
     if hers.bull is some(bull) and room.has(bull) { room[bull] -= 1 }
     choices.push(hers)

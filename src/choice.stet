@@ -98,10 +98,14 @@ pub spec fn chosen_row(trials: [Trial], quotas: Quotas, above: [Choice]) -> Int 
     else trials.size
 }
 
+pub spec fn Choice.has_first_bull_left(self, quotas: Quotas, above: [Choice]) -> Bool {
+  @bull == @trials.get(chosen_row(@trials, quotas, above))?.bull
+}
+
 // She has that row's bull, and waits for the undecided rows that are left before it.
 pub spec fn Choice.follows_from_trials(self, quotas: Quotas, above: [Choice]) -> Bool {
   chosen = chosen_row(@trials, quotas, above)
-  @bull == @trials.get(chosen)?.bull and every code: Text {
+  @has_first_bull_left(quotas, above) and every code: Text {
     @waiting_on.has(code) == any trial in @trials[..chosen] {
       not is_full(trial.bull, quotas, above) and trial.awaits(code)
     }
@@ -124,7 +128,12 @@ fn pick(cow: Animal, take trials: List<Trial>, room: Quotas) -> Choice {
 
   // A late reply can only raise a fraction or bring an error, so no later bull can overtake.
   var awaited = Set<Text>()
-  for trial in trials[..chosen] {
+  for row, trial in trials[..chosen] {
+    invariant every code: Text {
+      awaited.has(code)
+        == any passed in trials[..row] { has_room(passed.bull, room) and passed.awaits(code) }
+    }
+
     if has_room(trial.bull, room) { awaited.extend(trial.awaited()) }
   }
 

@@ -1,7 +1,9 @@
 // Proves that no late reply changes what a plan's report has settled.
+import ./allotment
 import ./animals { Animal }
 import ./books { Books }
-import ./choice { Choice, is_ranked }
+import ./choice { Choice, are_trials_of, chosen_row, cows_given, is_full, is_ranked }
+import ./courses { Course, Vacancies, is_sure }
 import ./family { Family, Loop }
 import ./family_rules { has_link, is_at, is_family_of, is_loop_in }
 import ./findings { Findings }
@@ -24,29 +26,30 @@ pub fn settled_choice_is_final(
   books: Books,
   combined: Answers,
   herd: Plan,
-  cow: Animal,
+  at: Size,
   depth: Generations,
   limit: Limit,
   tries: Tries,
   conditions: Conditions,
 ) -> Bool {
-  proved require herd.cows.has(cow), is_combined(combined, herd.scope(depth), books)
+  proved require at < herd.cows.size, is_combined(combined, herd.scope(depth), books)
   claim result
 
   gathered = simulation.run(books, herd.scope(depth), tries, conditions).answers
-  early = choice.choose(cow, herd.bulls, herd.quotas, depth, limit, gathered)
-  late = choice.choose(cow, herd.bulls, herd.quotas, depth, limit, combined)
-  prove every ours in early.trials {
-    every theirs in late.trials {
-      if ours.position == theirs.position { foretells(ours, theirs) }
-    }
+  early = allotment.choose_in_order(herd, depth, limit, gathered)
+  late = allotment.choose_in_order(herd, depth, limit, combined)
+  prove every cow in 0..herd.cows.size {
+    foresees(early[cow], late[cow]) and foresees(early[cow], early[cow])
   } by {
-    mating = Mating { sire: herd.bulls[ours.position], dam: cow, depth }
-    trial_foretells(ours, theirs, mating, limit, gathered, combined)
+    choice_foresees(early[cow], late[cow], herd, depth, limit, gathered, combined)
+    choice_foresees(early[cow], early[cow], herd, depth, limit, gathered, gathered)
   }
 
-  proof choice_stays(early, late, herd.quotas)
-  not early.waiting_on.is_empty() or early.bull == late.bull
+  proof sure_choice_stays(herd, early, late, at)
+  proof settled_is_sure_without_quotas(herd, early, at)
+  printed = allotment.allot(herd, depth, limit, gathered)
+  complete = allotment.allot(herd, depth, limit, combined)
+  not printed[at].waiting_on.is_empty() or printed[at].bull == complete[at].bull
 }
 
 // Whichever replies come late, they don't change whether a decided mating is within.
@@ -92,40 +95,212 @@ spec fn foretells(early: Trial, late: Trial) -> Bool {
     and (if early.standing is :within { late.fraction.is_at_most(early.fraction) })
 }
 
-proof fn choice_stays(early: Choice, late: Choice, quotas: Quotas) {
-  require is_ranked(early.trials), early.follows_from_trials(quotas, [])
-  require is_ranked(late.trials), late.follows_from_trials(quotas, [])
-  require every ours in early.trials {
-    any theirs in late.trials { ours.position == theirs.position and foretells(ours, theirs) }
+// The same, for all of a cow's trials.
+spec fn foresees(early: Choice, late: Choice) -> Bool {
+  (every ours in early.trials {
+    any theirs in late.trials { ours.bull == theirs.bull }
+  })
+    and (every theirs in late.trials {
+      any ours in early.trials { ours.bull == theirs.bull }
+    })
+    and every ours in early.trials {
+      every theirs in late.trials {
+        if ours.bull == theirs.bull { ours.position == theirs.position and foretells(ours, theirs) }
+      }
+    }
+}
+
+proof fn choice_foresees(
+  early: Choice,
+  late: Choice,
+  herd: Plan,
+  depth: Generations,
+  limit: Limit,
+  gathered: Answers,
+  more: Answers,
+) {
+  require are_trials_of(early.trials, early.cow, herd.bulls, depth, limit, gathered)
+  require are_trials_of(late.trials, early.cow, herd.bulls, depth, limit, more)
+  require every sire in herd.bulls {
+    keeps_up(more, gathered, Mating { sire, dam: early.cow, depth }.scope())
   }
 
-  require every theirs in late.trials {
-    any ours in early.trials { ours.position == theirs.position and foretells(ours, theirs) }
+  claim foresees(early, late)
+
+  prove every ours in early.trials {
+    any theirs in late.trials { ours.position == theirs.position }
   }
 
-  require every ours in early.trials {
+  prove every theirs in late.trials {
+    any ours in early.trials { ours.position == theirs.position }
+  }
+
+  prove every ours in early.trials {
     every theirs in late.trials {
       if ours.position == theirs.position { foretells(ours, theirs) }
     }
+  } by {
+    mating = Mating { sire: herd.bulls[ours.position], dam: early.cow, depth }
+    trial_foretells(ours, theirs, mating, limit, gathered, more)
+  }
+}
+
+spec fn row_of(bull: Animal?, hers: Choice) -> Int {
+  hers.trials.find_where(found => found.bull == bull) else hers.trials.size
+}
+
+// Where each cow's later bull stood among her earlier rows.
+spec fn course_of(early: [Choice], late: [Choice]) -> Course {
+  Course {
+    rows: range_list(0, min(early.size, late.size)).map(at => row_of(late[at].bull, early[at])),
+  }
+}
+
+spec fn leads_to(early: [Choice], late: [Choice], herd: Plan) -> Bool {
+  early.size == late.size and every at in 0..early.size {
+    foresees(early[at], late[at])
+      and is_ranked(early[at].trials)
+      and is_ranked(late[at].trials)
+      and late[at].has_first_bull_left(herd.quotas, late[..at])
+      and every found in early[at].trials { herd.bulls.get(found.position) == found.bull }
+  }
+}
+
+// The choices as they stand are one possible course, and the later ones are another.
+proof fn sure_choice_stays(herd: Plan, early: [Choice], late: [Choice], at: Int) {
+  require leads_to(early, late, herd), leads_to(early, early, herd), 0 <= at < early.size
+
+  claim if is_sure(at, herd, early) { early[at].bull == late[at].bull }
+
+  course_is_possible(herd, early, late, early.size)
+  course_is_possible(herd, early, early, early.size)
+  prove course_of(early, late).is_possible(herd, early)
+  prove course_of(early, early).is_possible(herd, early)
+}
+
+proof fn settled_is_sure_without_quotas(herd: Plan, early: [Choice], at: Int) {
+  require 0 <= at < early.size, foresees(early[at], early[at])
+  require early[at].follows_from_trials(herd.quotas, early[..at])
+
+  claim if herd.quotas.is_empty() and early[at].waiting_on.is_empty() { is_sure(at, herd, early) }
+
+  hers = early[at]
+  if not herd.quotas.is_empty() or not hers.waiting_on.is_empty() { return }
+  first = chosen_row(hers.trials, herd.quotas, early[..at])
+  prove every ours in hers.trials[..first] { ours.standing is not :undecided } by {
+    if ours.standing is :undecided { prove hers.waiting_on.has(ours.unanswered[0].registry) }
   }
 
-  claim if early.waiting_on.is_empty() { early.bull == late.bull }
+  prove every course: Course {
+    if course.is_possible(herd, early) { course.rows[at] == first }
+  } by {
+    nothing_is_used_without_quotas(herd, early, course, at)
+  }
+}
 
-  if not early.waiting_on.is_empty() { return }
-  first = early.trials.find_where(found => found.standing is :within) else early.trials.size
-  prove every ours in early.trials[..first] { ours.standing is not :undecided } by {
-    if ours.standing is :undecided { prove early.waiting_on.has(ours.unanswered[0].registry) }
+proof fn nothing_is_used_without_quotas(herd: Plan, early: [Choice], course: Course, cows: Int) {
+  require herd.quotas.is_empty()
+
+  claim every places in course.vacancies(herd, early, cows).by_bull { places is none }
+
+  if cows > 0 {
+    nothing_is_used_without_quotas(herd, early, course, cows - 1)
+  }
+}
+
+spec fn are_left_by(vacancies: Vacancies, herd: Plan, above: [Choice]) -> Bool {
+  vacancies.by_bull.size == herd.bulls.size and every position, bull in herd.bulls {
+    if herd.quotas.get(bull) is some(quota) {
+      vacancies.of_bull(position) is some(places)
+        and places >= 0
+        and places == quota - cows_given(bull, above)
+    } else {
+      vacancies.of_bull(position) is none
+    }
+  }
+}
+
+proof fn course_is_possible(herd: Plan, early: [Choice], late: [Choice], cows: Int) {
+  require leads_to(early, late, herd), 0 <= cows <= early.size
+
+  spec course = course_of(early, late)
+  claim are_left_by(course.vacancies(herd, early, cows), herd, late[..cows])
+  claim every at in 0..cows {
+    course.vacancies(herd, early, at).allow(early[at].trials, course.rows[at])
+      and early[at].trials.get(course.rows[at])?.bull == late[at].bull
   }
 
-  second = late.trials.find_where(found => found.standing is :within) else return
-  rival = late.trials[second]
-  was = early.trials.find_where(ours => ours.position == rival.position) else return
-  prove first <= was
-  chosen = early.trials[first]
-  now = late.trials.find_where(theirs => theirs.position == chosen.position) else return
-  prove second <= now
-  if first < was and second < now {
-    stays_ahead(chosen, early.trials[was], late.trials[now], rival)
+  if cows == 0 { return }
+  last = cows - 1
+  course_is_possible(herd, early, late, last)
+  before = course.vacancies(herd, early, last)
+  later_bull_is_allowed(early[last], late[last], herd, late[..last], before)
+  place_is_used(before, herd, late, last, early[last].trials, course.rows[last])
+}
+
+proof fn place_is_used(
+  before: Vacancies,
+  herd: Plan,
+  late: [Choice],
+  at: Int,
+  trials: [Trial],
+  row: Int,
+) {
+  require 0 <= at < late.size, are_left_by(before, herd, late[..at]), before.allow(trials, row)
+  require every found in trials { herd.bulls.get(found.position) == found.bull }
+  require trials.get(row)?.bull == late[at].bull
+
+  claim are_left_by(before.after(trials, row), herd, late[..at + 1])
+}
+
+proof fn later_bull_is_allowed(
+  early: Choice,
+  late: Choice,
+  herd: Plan,
+  above: [Choice],
+  vacancies: Vacancies,
+) {
+  require foresees(early, late), is_ranked(early.trials), is_ranked(late.trials)
+  require late.has_first_bull_left(herd.quotas, above), are_left_by(vacancies, herd, above)
+  require every found in early.trials { herd.bulls.get(found.position) == found.bull }
+
+  spec was = row_of(late.bull, early)
+  claim vacancies.allow(early.trials, was) and early.trials.get(was)?.bull == late.bull
+
+  prove every found in early.trials {
+    (vacancies.of_bull(found.position) == 0) == is_full(found.bull, herd.quotas, above)
+  }
+
+  prove every row in 0..was {
+    if early.trials[row].standing is :within { is_full(early.trials[row].bull, herd.quotas, above) }
+  } by {
+    is_passed_only_if_full(early, late, herd.quotas, above, row)
+  }
+}
+
+proof fn is_passed_only_if_full(
+  early: Choice,
+  late: Choice,
+  quotas: Quotas,
+  above: [Choice],
+  row: Int,
+) {
+  require foresees(early, late), is_ranked(early.trials), is_ranked(late.trials)
+  require late.has_first_bull_left(quotas, above)
+  require 0 <= row < row_of(late.bull, early), early.trials[row].standing is :within
+
+  claim is_full(early.trials[row].bull, quotas, above)
+
+  passed = early.trials[row]
+  now = late.trials.find_where(theirs => theirs.bull == passed.bull) else return
+  chosen = chosen_row(late.trials, quotas, above)
+  if chosen < now {
+    stays_ahead(
+      passed,
+      early.trials[row_of(late.bull, early)],
+      late.trials[now],
+      late.trials[chosen],
+    )
   }
 }
 

@@ -1,4 +1,5 @@
 // Follows every way that late replies could make a plan's cows use up its bulls' quotas.
+import ./courses { Vacancies }
 import ./plan { Plan }
 import ./trial { Trial }
 
@@ -12,36 +13,125 @@ type Tally = List<Room?>
 // The ways can multiply with each cow. If one has more than `max_ways` to try, they're merged into
 // a tally that allows for them all, and perhaps for some that can't happen.
 pub type Outlook { tallies: List<Tally>, max_ways: Int }
+  claim every one in @tallies {
+    every other in @tallies { have_same_quotas(one, other) }
+  }
+
+spec fn have_same_quotas(one: Tally, other: Tally) -> Bool {
+  one.size == other.size
+    and every position in 0..one.size { (one[position] is none) == (other[position] is none) }
+}
+
+pub spec fn Outlook.covers(self, actual: Vacancies) -> Bool {
+  any tally in @tallies { fits(actual, tally) }
+}
+
+spec fn fits(actual: Vacancies, tally: Tally) -> Bool {
+  tally.size == actual.by_bull.size
+    and every position in 0..tally.size { is_in(actual.by_bull[position], tally[position]) }
+}
+
+spec fn is_in(places: Int?, room: Room?) -> Bool {
+  range = room else return places is none
+  places is some(count) and range.least <= count <= range.most
+}
 
 pub fn Outlook.new(herd: Plan, max_ways: Int) -> Outlook {
+  claim result.covers(courses.at_first(herd))
+
   start =
     herd.bulls.map(bull => herd.quotas.get(bull).map(quota => Room { least: quota, most: quota }))
   Outlook { tallies: [start], max_ways }
 }
 
 pub fn Outlook.may_be_full(self, position: Size) -> Bool {
+  claim every actual: Vacancies {
+    if @covers(actual) and actual.of_bull(position) == 0 { result }
+  }
+
   @tallies.any(tally => tally[position]?.least == 0)
 }
 
 // The rows that the next cow could end up with. The one past her last stands for no bull.
 pub fn Outlook.possible_rows(self, trials: [Trial]) -> List<Int> {
+  claim every actual: Vacancies {
+    every row in 0..=trials.size {
+      if @covers(actual) and actual.allow(trials, row) { result.has(row) }
+    }
+  }
+
   Set.of(@tallies.flat_map(tally => rows_from(tally, trials))).keys()
 }
 
 pub fn Outlook.after(self, trials: [Trial]) -> Outlook {
+  claim every actual: Vacancies {
+    every row in 0..=trials.size {
+      if @covers(actual) and actual.allow(trials, row) { result.covers(actual.after(trials, row)) }
+    }
+  }
+
   if @tallies.sum(tally => rows_from(tally, trials).size) > @max_ways {
     return Outlook { tallies: [after_any_row(merge(@tallies), trials)], max_ways: @max_ways }
   }
 
-  ways =
-    @tallies.flat_map(tally => rows_from(tally, trials).map(row => after_row(tally, trials, row)))
-  Outlook { tallies: Set.of(ways).keys(), max_ways: @max_ways }
+  var ways = Set<Tally>()
+  for at, tally in @tallies {
+    invariant every way in ways { have_same_quotas(way, @tallies[0]) }
+    invariant every done in @tallies[..at] { go_on_from(ways, done, trials) }
+
+    add_ways(edit ways, tally, trials)
+  }
+
+  Outlook { tallies: ways.keys(), max_ways: @max_ways }
+}
+
+spec fn go_on_from(ways: Set<Tally>, tally: Tally, trials: [Trial]) -> Bool {
+  every actual: Vacancies {
+    every row in 0..=trials.size {
+      if fits(actual, tally) and actual.allow(trials, row) {
+        any way in ways { fits(actual.after(trials, row), way) }
+      }
+    }
+  }
+}
+
+fn add_ways(edit ways: Set<Tally>, tally: Tally, trials: [Trial]) {
+  claim go_on_from(ways, tally, trials) and every way in old ways { ways.has(way) }
+  claim every way in ways { (old ways).has(way) or have_same_quotas(way, tally) }
+
+  rows = rows_from(tally, trials)
+  for at, row in rows {
+    invariant every actual: Vacancies {
+      every done in rows[..at] {
+        if fits(actual, tally) and actual.allow(trials, done) {
+          any way in ways { fits(actual.after(trials, done), way) }
+        }
+      }
+    }
+
+    ways.put(after_row(tally, trials, row))
+  }
 }
 
 // A late reply can make an undecided row within, move it down or rule it out, but never move it up.
 fn rows_from(tally: Tally, trials: [Trial]) -> List<Int> {
+  claim every actual: Vacancies {
+    every row in 0..=trials.size {
+      if fits(actual, tally) and actual.allow(trials, row) { result.has(row) and result[0] <= row }
+    }
+  }
+
   var rows = List<Int>()
   for row, trial in trials {
+    invariant every found in rows { found < row }
+    invariant every actual: Vacancies {
+      every taken in 0..row {
+        if fits(actual, tally) and actual.allow(trials, taken) {
+          rows.has(taken) and rows[0] <= taken
+        }
+      }
+    }
+
     room = tally[trial.position]
     if trial.standing is :undecided | :within and room?.most != 0 { rows.push(row) }
     if trial.standing is :within and room?.least != 0 { return rows }
@@ -51,11 +141,23 @@ fn rows_from(tally: Tally, trials: [Trial]) -> List<Int> {
 }
 
 fn after_row(tally: Tally, trials: [Trial], row: Int) -> Tally {
+  claim have_same_quotas(result, tally)
+  claim every actual: Vacancies {
+    if fits(actual, tally) and actual.allow(trials, row) { fits(actual.after(trials, row), result) }
+  }
+
   var next = copy tally
 
   // She only passes over a row that's within if its bull is full.
   for trial in trials[..row] {
-    if trial.standing is :within { next[trial.position] = Room { least: 0, most: 0 } }
+    invariant have_same_quotas(next, tally)
+    invariant every actual: Vacancies {
+      if fits(actual, tally) and actual.allow(trials, row) { fits(actual, next) }
+    }
+
+    if trial.standing is :within and tally[trial.position] is not none {
+      next[trial.position] = Room { least: 0, most: 0 }
+    }
   }
 
   if trials.get(row) is some(trial) and tally[trial.position] is some(room) {
@@ -66,9 +168,30 @@ fn after_row(tally: Tally, trials: [Trial], row: Int) -> Tally {
 }
 
 fn after_any_row(tally: Tally, trials: [Trial]) -> Tally {
+  claim have_same_quotas(result, tally)
+  claim every actual: Vacancies {
+    every taken in 0..=trials.size {
+      if fits(actual, tally) and actual.allow(trials, taken) {
+        fits(actual.after(trials, taken), result)
+      }
+    }
+  }
+
   var next = copy tally
   rows = rows_from(tally, trials)
-  for row in rows {
+  for at, row in rows {
+    invariant have_same_quotas(next, tally)
+    invariant every actual: Vacancies {
+      every taken in 0..=trials.size {
+        if fits(actual, tally) and actual.allow(trials, taken) {
+          every position in 0..next.size {
+            is_in(actual.after(trials, taken).of_bull(position), next[position])
+              or (trials.get(taken)?.position == position and not rows[..at].has(taken))
+          }
+        }
+      }
+    }
+
     trial = trials.get(row) else continue
     room = tally[trial.position] else continue
 
@@ -85,8 +208,22 @@ fn after_any_row(tally: Tally, trials: [Trial]) -> Tally {
 fn one_fewer(places: Size) -> Size { max(places - 1, 0) }
 
 fn merge(tallies: [Tally]) -> Tally {
+  proved require every one in tallies { have_same_quotas(one, tallies[0]) }
+  claim every actual: Vacancies {
+    every one in tallies {
+      if fits(actual, one) { fits(actual, result) }
+    }
+  }
+
   var merged = copy tallies[0]
-  for tally in tallies {
+  for at, tally in tallies {
+    invariant have_same_quotas(merged, tallies[0])
+    invariant every actual: Vacancies {
+      every one in tallies[..at] {
+        if fits(actual, one) { fits(actual, merged) }
+      }
+    }
+
     merged = List.filled_by(merged.size, position => either(merged[position], tally[position]))
   }
 

@@ -10,7 +10,14 @@ pub type Quota = Int where 0 <= it <= max_quota
 pub type Quotas = Map<Animal, Quota>
 
 // Each of these is in the file's order.
-pub data Plan { bulls: List<Animal>, cows: List<Animal>, quotas: Quotas = Map() }
+pub type Plan {
+  pub readonly bulls: List<Animal>,
+  pub readonly cows: List<Animal>,
+  pub readonly quotas: Quotas = Map(),
+}
+  claim every j in 0..@bulls.size {
+    every i in 0..j { @bulls[i] != @bulls[j] }
+  }
 
 pub data InvalidPlan { message: Text }
 

@@ -1,5 +1,5 @@
 // Words a plan's choices for a registrar.
-import ./choice { Choice }
+import ./choice { Choice, cows_given }
 import ./findings { RecordError }
 import ./limit { Limit }
 import ./pedigree { Generations }
@@ -63,6 +63,10 @@ fn choice_row(choice: Choice) -> Row {
 }
 
 fn bull_rows(quotas: Quotas, choices: [Choice]) -> List<Row> {
+  claim result.size == quotas.size and every at, bull in quotas.keys() {
+    result[at] == ["{bull.registry}:{bull.name}", "{cows_given(bull, choices)} of {quotas[bull]}"]
+  }
+
   quotas.map((bull, quota) => ["{bull}", "{choices.count(made => made.bull == bull)} of {quota}"])
 }
 

@@ -67,6 +67,12 @@ pub spec fn Trial.awaits(self, registry: Text) -> Bool {
   @standing is :undecided and any animal in @unanswered { animal.registry == registry }
 }
 
+pub spec fn each_wait_is_named(trials: [Trial]) -> Bool {
+  every found in trials {
+    if found.standing is :undecided { not found.unanswered.is_empty() }
+  }
+}
+
 // The registries whose replies would decide it. One may be listed more than once.
 pub fn Trial.awaited(self) -> List<Text> {
   claim every code: Text { result.has(code) == @awaits(code) }
