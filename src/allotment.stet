@@ -7,6 +7,7 @@ import ./pedigree { Answers, Generations }
 import ./plan { Plan }
 import ./trial { each_wait_is_named }
 
+// The cows choose in the plan's order.
 pub fn allot(herd: Plan, depth: Generations, limit: Limit, answers: Answers) -> List<Choice> {
   spec own = choose_in_order(herd, depth, limit, answers)
 
@@ -33,15 +34,6 @@ pub fn allot(herd: Plan, depth: Generations, limit: Limit, answers: Answers) -> 
   // the cows above her could change her bull.
   doubts = knock_on.doubts(herd, choices)
   for at, registries in doubts {
-    invariant choices.size == own.size and every cow, made in choices {
-      made
-        == if cow < at and own[cow].waiting_on.is_empty() {
-          Choice { ..own[cow], waiting_on: doubts[cow] }
-        } else {
-          own[cow]
-        }
-    }
-
     if choices[at].waiting_on.is_empty() { choices[at].waiting_on = registries }
   }
 

@@ -47,6 +47,7 @@ spec fn are_sure_without(by_cow: [List<Text>], herd: Plan, choices: [Choice]) ->
   }
 }
 
+// A bull with no doubts has the same room either way.
 spec fn differ_only_by(by_bull: [Set<Text>], one: Vacancies, other: Vacancies) -> Bool {
   by_bull.size == one.by_bull.size
     and by_bull.size == other.by_bull.size
@@ -116,13 +117,13 @@ fn doubts_about(rows: [Int], trials: [Trial], outlook: Outlook, by_bull: [Set<Te
 
     trial = trials[row]
     registries.extend(trial.awaited())
-    prove if trial.standing is :undecided { registries.has(trial.unanswered[0].registry) }
     if outlook.may_be_full(trial.position) { registries.add_all(by_bull[trial.position]) }
   }
 
   registries
 }
 
+// The row is decided, and if its bull could be full, there's no doubt about his count.
 spec fn is_beyond_doubt(found: Trial, outlook: Outlook, by_bull: [Set<Text>]) -> Bool {
   found.standing is not :undecided and every actual: Vacancies {
     if outlook.covers(actual) and actual.of_bull(found.position) == 0 {

@@ -21,7 +21,8 @@ import ./standing { is_thin, standing_of }
 import ./trial { Trial, findings_for }
 import ./fraction
 
-// Whatever fails in a run, a settled choice is that of the combined books. Nothing calls this.
+// Whatever fails in a run, a settled choice is that of the combined books. `at` is the cow's place
+// in the plan. Nothing calls this.
 pub fn settled_choice_is_final(
   books: Books,
   combined: Answers,
@@ -127,10 +128,6 @@ proof fn choice_foresees(
 
   claim foresees(early, late)
 
-  prove every ours in early.trials {
-    any theirs in late.trials { ours.position == theirs.position }
-  }
-
   prove every theirs in late.trials {
     any ours in early.trials { ours.position == theirs.position }
   }
@@ -174,8 +171,6 @@ proof fn sure_choice_stays(herd: Plan, early: [Choice], late: [Choice], at: Int)
 
   course_is_possible(herd, early, late, early.size)
   course_is_possible(herd, early, early, early.size)
-  prove course_of(early, late).is_possible(herd, early)
-  prove course_of(early, early).is_possible(herd, early)
 }
 
 proof fn settled_is_sure_without_quotas(herd: Plan, early: [Choice], at: Int) {
@@ -235,22 +230,6 @@ proof fn course_is_possible(herd: Plan, early: [Choice], late: [Choice], cows: I
   course_is_possible(herd, early, late, last)
   before = course.vacancies(herd, early, last)
   later_bull_is_allowed(early[last], late[last], herd, late[..last], before)
-  place_is_used(before, herd, late, last, early[last].trials, course.rows[last])
-}
-
-proof fn place_is_used(
-  before: Vacancies,
-  herd: Plan,
-  late: [Choice],
-  at: Int,
-  trials: [Trial],
-  row: Int,
-) {
-  require 0 <= at < late.size, are_left_by(before, herd, late[..at]), before.allow(trials, row)
-  require every found in trials { herd.bulls.get(found.position) == found.bull }
-  require trials.get(row)?.bull == late[at].bull
-
-  claim are_left_by(before.after(trials, row), herd, late[..at + 1])
 }
 
 proof fn later_bull_is_allowed(
@@ -266,10 +245,6 @@ proof fn later_bull_is_allowed(
 
   spec was = row_of(late.bull, early)
   claim vacancies.allow(early.trials, was) and early.trials.get(was)?.bull == late.bull
-
-  prove every found in early.trials {
-    (vacancies.of_bull(found.position) == 0) == is_full(found.bull, herd.quotas, above)
-  }
 
   prove every row in 0..was {
     if early.trials[row].standing is :within { is_full(early.trials[row].bull, herd.quotas, above) }

@@ -10,7 +10,7 @@ data Room { least: Size, most: Size }
 // if he has no quota.
 type Tally = List<Room?>
 
-// The ways can multiply with each cow. If one has more than `max_ways` to try, they're merged into
+// The ways can multiply with each cow. If she has more than `max_ways` to try, they're merged into
 // a tally that allows for them all, and perhaps for some that can't happen.
 pub type Outlook { tallies: List<Tally>, max_ways: Int }
   claim every one in @tallies {
@@ -85,6 +85,7 @@ pub fn Outlook.after(self, trials: [Trial]) -> Outlook {
   Outlook { tallies: ways.keys(), max_ways: @max_ways }
 }
 
+// Whichever row she ends up with from this tally, one of the ways allows for what she leaves.
 spec fn go_on_from(ways: Set<Tally>, tally: Tally, trials: [Trial]) -> Bool {
   every actual: Vacancies {
     every row in 0..=trials.size {
@@ -123,15 +124,6 @@ fn rows_from(tally: Tally, trials: [Trial]) -> List<Int> {
 
   var rows = List<Int>()
   for row, trial in trials {
-    invariant every found in rows { found < row }
-    invariant every actual: Vacancies {
-      every taken in 0..row {
-        if fits(actual, tally) and actual.allow(trials, taken) {
-          rows.has(taken) and rows[0] <= taken
-        }
-      }
-    }
-
     room = tally[trial.position]
     if trial.standing is :undecided | :within and room?.most != 0 { rows.push(row) }
     if trial.standing is :within and room?.least != 0 { return rows }
@@ -150,7 +142,6 @@ fn after_row(tally: Tally, trials: [Trial], row: Int) -> Tally {
 
   // She only passes over a row that's within if its bull is full.
   for trial in trials[..row] {
-    invariant have_same_quotas(next, tally)
     invariant every actual: Vacancies {
       if fits(actual, tally) and actual.allow(trials, row) { fits(actual, next) }
     }
@@ -216,13 +207,8 @@ fn merge(tallies: [Tally]) -> Tally {
   }
 
   var merged = copy tallies[0]
-  for at, tally in tallies {
+  for tally in tallies {
     invariant have_same_quotas(merged, tallies[0])
-    invariant every actual: Vacancies {
-      every one in tallies[..at] {
-        if fits(actual, one) { fits(actual, merged) }
-      }
-    }
 
     merged = List.filled_by(merged.size, position => either(merged[position], tally[position]))
   }
