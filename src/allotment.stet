@@ -3,9 +3,10 @@ import ./choice { Choice, are_trials_of, cows_given, is_ranked, is_room_after }
 import ./courses { is_sure }
 import ./knock_on
 import ./limit { Limit }
-import ./pedigree { Answers, Generations }
+import ./pedigree { Answers, Generations, Mating }
 import ./plan { Plan }
-import ./trial { each_wait_is_named }
+import ./standing { standing_of }
+import ./trial { each_wait_is_named, findings_for }
 
 // The cows choose in the plan's order.
 pub fn allot(herd: Plan, depth: Generations, limit: Limit, answers: Answers) -> List<Choice> {
@@ -19,6 +20,13 @@ pub fn allot(herd: Plan, depth: Generations, limit: Limit, answers: Answers) -> 
 
   // No bull is given more cows than his number.
   claim every bull, quota in herd.quotas { result.count(made => made.bull == bull) <= quota }
+
+  // Running short of bulls never gives a cow one whose mating isn't within.
+  claim every made in result {
+    if made.bull is some(sire) {
+      standing_of(findings_for(Mating { sire, dam: made.cow, depth }, answers), limit) is :within
+    }
+  }
 
   // src/late_replies.stet goes on from this to show that a settled choice is final.
   claim herd.quotas.is_empty() or every at, made in result {

@@ -70,3 +70,20 @@ test "merging the ways never hides a doubt" (seed: u32) {
     }
   }
 }
+
+test "once the registries that she names have replied, her bull can't change" (seed: u32) {
+  (herd, choices) = random_rows(seed)
+  var rng = random.stream(seed, 1)
+  for at, codes in doubts(herd, choices) {
+    var later = copy choices
+    for edit made in later {
+      for edit trial in made.trials {
+        if trial.awaited().any(code => codes.has(code)) {
+          trial.standing = if rng.chance(0.5) { :within } else { :over }
+        }
+      }
+    }
+
+    expect not can_change(herd, later)[at]
+  }
+}
