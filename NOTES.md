@@ -48,4 +48,4 @@
 - A bull's number may have any number of leading zeros. A cow who's waiting counts toward the number of the bull that she has for now.
 - A cow with no `undecided` row to wait for still waits if the cows above her could change her bull, by filling a bull or leaving him room. Each `undecided` mating is taken to be able to go either way, whatever the others do.
 - She then waits on the registries behind that doubt, and on those of any `undecided` row of hers that it could reopen. A cow who waits for her own rows names only their registries.
-- If the cows above her could have shared out the numbered bulls in more than 1,000 ways, only each bull's least and most cows are kept. From there on, a cow may be shown as waiting though her bull can't change.
+- Each way that the cows above could have shared out the numbered bulls is tried with each row that she could then get. If that comes to more than 1,000, only each bull's least and most cows are kept. A cow below may then be shown as waiting though her bull can't change.

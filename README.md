@@ -86,11 +86,28 @@ Errors, Unknown parents and Unanswered branches gather the matings' own rows. Ea
 
 It exits with 1 if any mating has errors, else 3 if any is provisional, else 0, even if a cow has no bull. On a million records, 200 cows and 20 bulls at depth 8 took about four seconds and 550 MB.
 
+### How many cows a bull may have
+A bull's line may end with the most cows that he may have, from 0 to 1000000, as in `bull US:Ranger 3`. Cows choose in the plan's order, and pass over the bulls that the cows above have filled. A section Bulls says how many each was given. The rest of the report and the exit code are as without numbers.
+
+    $ tmp/ancestry samples/holstein.txt --plan samples/numbers.txt --depth 2 --silent NL
+    Mating plan to generation 2, with a limit of 6.25%
+
+    Choices
+      CA:Daisy   CA:Northstar  waiting on NL
+      CA:Clover  US:Ranger     waiting on NL
+
+    Bulls
+      CA:Northstar  1 of 1
+      US:Ranger     1 of 3
+    ...
+
+**A cow also waits if a cow above her could change her bull.** None of Clover's matings is undecided. But if the Dutch reply gives Daisy another bull, Clover gets Northstar. In a large plan where several cows wait, this errs toward waiting.
+
 ## The rules that the nodes follow
 - **A registry** (src/registry.stet) traces a question back through its own book, sends the registrar that fragment, and refers imported parents to their registries. It combines a question with an earlier one about the same ancestor in the same round, unless the new one goes deeper. A crash loses its memory of questions, but not its book.
 - **The registrar** (src/registrar.stet) gathers fragments. After a quiet second it pieces them together, and starts a new round for the animals that are still unanswered. A whole plan is one inquiry, with all its animals as generation 1.
 
-src/simulation.stet runs them on src/network.stet. Then src/family.stet ends any loops, and src/inbreeding.stet works out Wright's coefficient. For a plan, src/trial.stet does that for each mating, and src/choice.stet picks the bulls.
+src/simulation.stet runs them on src/network.stet. Then src/family.stet ends any loops, and src/inbreeding.stet works out Wright's coefficient. For a plan, src/trial.stet does that for each mating, src/choice.stet picks a cow's bull, and src/allotment.stet takes the cows in order. src/knock_on.stet finds those who wait for a cow above.
 
 The coefficient's time grows at least as the square of the number of shared ancestors in a closely bred herd. A pedigree of about 4,000 took a third of a second, one of 15,000 took ten seconds, and one of 33,000, over 40 generations, took two minutes. Retries cost more in a large pedigree too: each round pieces all of it together again, and a registry remembers every round's questions. With `--loss 99`, one book of 64,000 animals took about 1 GB.
 
@@ -132,13 +149,15 @@ These hold for any books, depth and seed, in every run that doesn't panic or run
 - When the code is 0, both mates' records have arrived, the books have a record of every ancestor below the depth, and no animal in the pedigree is both a sire and a dam.
 - There's a row for each error, for each unanswered ancestor, and for each animal whose registry said that it has an unknown parent or no record. The row for a missing record or for both sexes begins with that animal's id. A silence never makes a row of unknown parents. This proof stops where rows are laid out as lines.
 
-**A plan** (src/trial.stet, src/choice.stet and src/late_replies.stet):
+**A plan** (src/trial.stet, src/choice.stet, src/allotment.stet and src/late_replies.stet):
 - It's one inquiry, and every bull is tried with every cow. Each mating's fraction, errors and verdict are those that it would get alone from the same answers, and its standing is the first that fits.
 - A mating lacks an answer only if the whole inquiry lacks it.
 - A cow is never given a bull whose mating with her is over the limit, provisional, faulty or thin.
-- She gets the bull of her first `within` row, and waits on just the registries of the `undecided` rows before it. The rows' order is checked on every run.
-- Whatever is lost or crashes, a `settled` choice is the one that the combined books give. No late reply changes whether a mating is `within`, unless it was `undecided`. Both hold even if the books have loops.
-- Each cow has a row under Choices with her bull, and it says `settled` exactly when she waits on nobody. This proof stops where rows are laid out as lines.
+- No bull is given more cows than his number.
+- Passing over the bulls that the cows above her have filled, she gets the bull of her first `within` row. If `undecided` rows are left before it, she waits on just their registries. The rows' order is checked on every run.
+- In a plan with no numbers, she passes over no bull and waits for nothing else.
+- Whatever is lost or crashes, a `settled` choice is the one that the combined books give, with or without numbers. No late reply changes whether a mating is `within`, unless it was `undecided`. Both hold even if the books have loops.
+- Each cow has a row under Choices with her bull, and it says `settled` exactly when she waits on nobody. Each bull with a number has a row under Bulls, with his count of cows. This proof stops where rows are laid out as lines.
 - The exit code is 1 if any mating's is, else 3 if any mating's is, else 0.
 
 ## What's checked on every run
@@ -155,6 +174,8 @@ Overflow, indexes and lookups are checked too, where the compiler hasn't ruled t
 - That no error is listed twice, and the order of the errors and of each animal's places. They're compared with a plain model.
 - That retries make up for losses and for crashes that end, and that three inquiries at once don't disturb each other.
 - That the simulation loses, repeats, crashes and retries as its options ask.
-- Reading the options and the files, apart from proofs that no record goes in another registry's book and that a plan has a bull and a cow. That includes which spellings of an id or a registry's code are the same.
+- Reading the options and the files, apart from proofs that no record goes in another registry's book and that a plan has a bull and a cow, and no bull twice. That includes which spellings of an id or a registry's code are the same.
 - Wording and laying out the report and the log, and the shared ancestors' rows and their order. The printed fraction and lists are compared with plain models, on generated herds.
 - The rest of a plan's report: the rows of Matings, the wording after `waiting on`, and which rows are gathered. They're compared with what each mating's own report comes to. A plan of 4,000 matings on a million records has a time limit.
+- That a cow waits for the cows above her only if they could change her bull, and which registries she then names. Small plans are compared with trying every outcome of their undecided matings.
+- That numbers change nothing but Choices and Bulls.
