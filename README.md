@@ -112,13 +112,15 @@ src/simulation.stet runs them on src/network.stet. Then src/family.stet ends any
 The coefficient's time grows at least as the square of the number of shared ancestors in a closely bred herd. A pedigree of about 4,000 took a third of a second, one of 15,000 took ten seconds, and one of 33,000, over 40 generations, took two minutes. Retries cost more in a large pedigree too: each round pieces all of it together again, and a registry remembers every round's questions. With `--loss 99`, one book of 64,000 animals took about 1 GB.
 
 ## What's proved
-These hold for any books, depth and seed, in every run that doesn't panic or run out of memory.
+These hold for any books, depth and seed, in every run that doesn't panic or run out of memory. "Below the depth" means in any generation but the last.
+
+The proofs begin once the files and options have been read, and end before the report is worded and laid out. So reading a record, the limit or a bull's number is only tested, and so is printing a fraction or a verdict.
 
 **A whole inquiry** (`run` in src/simulation.stet), whatever is lost, repeated, delayed or crashes:
 - Each gathered answer is what the books say. The pedigree has just the ancestors that those answers lead to within the depth, each once, in its nearest generation. Below the depth, one is marked unanswered exactly when there's no answer about it.
 - Nothing is answered for a registry that's silent or has no book. So each of its animals below the depth is unanswered, and makes the result provisional.
 - If no ancestor is unanswered, the pedigree is exactly that of the combined books, so the fraction is too.
-- If nothing is lost, no registry goes down, and every registry that's named has a book, the first round brings every reply. So referrals reach each ancestor, and combining costs no generation.
+- If nothing is lost, no registry goes down, and every registry that's named has a book, the first round brings every reply. So referrals reach each ancestor, and combining questions never cuts a line short.
 - It leaves an ancestor unanswered only after at least as many rounds as `--tries`.
 - The inquiry ends, and so does working out the report. That doesn't say how soon.
 - It keeps no log without `--log`.
@@ -136,28 +138,32 @@ These hold for any books, depth and seed, in every run that doesn't panic or run
 
 **Loops** (src/family.stet and src/findings.stet):
 - No animal is its own ancestor in the family that the fraction is worked out from.
-- A link is left out of that family exactly when there's an error for it, and none is made up.
+- No link in that family is made up, and one is left out exactly when there's an error for it. That each reported loop is real, and that the family has every ancestor, is checked on every run.
 
 **Missing records and sexes** (src/findings.stet and src/places.stet):
 - An animal in the pedigree has an error for a missing record exactly when it stands below the depth and its registry answered that it has none.
 - An animal has an error for its sex exactly when the planned mates and the pedigree's answered records make it both a sire and a dam.
 - The places that are found for an animal are just those that the mates and those records give it.
 
-**The report and the command:**
-- The mates or the plan's animals, `--depth`, `--tries`, `--loss`, `--repeats`, `--seed`, `--log` and every `--silent` and `--crash` are passed to the simulation. For a single mating, which the rest of this list is about, the printed report and the exit code are those of the pedigree that it gathered.
+**The command** (src/main.stet):
+- The mates or the plan's animals, `--depth`, `--tries`, `--loss`, `--repeats`, `--seed`, `--log` and every `--silent` and `--crash` are passed to the simulation.
+
+**A single mating's report:**
+- The report and the exit code are those of the pedigree that was gathered.
 - The verdict is provisional exactly when an ancestor is unanswered. It has errors, and its exit code is 1, exactly when an error was found. The code is 0 exactly when there's neither.
 - When the code is 0, both mates' records have arrived, the books have a record of every ancestor below the depth, and no animal in the pedigree is both a sire and a dam.
-- There's a row for each error, for each unanswered ancestor, and for each animal whose registry said that it has an unknown parent or no record. The row for a missing record or for both sexes begins with that animal's id. A silence never makes a row of unknown parents. This proof stops where rows are laid out as lines.
+- There's a row for each error, for each unanswered ancestor, and for each animal whose registry said that it has an unknown parent or no record. The row for a missing record or for both sexes begins with that animal's id. A silence never makes a row of unknown parents.
 
 **A plan** (src/trial.stet, src/choice.stet, src/allotment.stet and src/late_replies.stet):
 - It's one inquiry, and every bull is tried with every cow. Each mating's fraction, errors and verdict are those that it would get alone from the same answers, and its standing is the first that fits.
-- A mating lacks an answer only if the whole inquiry lacks it.
+- The inquiry overlooks no mating: any animal that's unanswered in one is an animal that the inquiry gave up on.
 - A cow is never given a bull whose mating with her is over the limit, provisional, faulty or thin.
 - No bull is given more cows than his number.
-- Passing over the bulls that the cows above her have filled, she gets the bull of her first `within` row. If `undecided` rows are left before it, she waits on just their registries. The rows' order is checked on every run.
+- A cow passes over the bulls that the cows above her have filled, and gets the bull of the first `within` row that's left, or `none`. If `undecided` rows are left before it (anywhere, for `none`), she waits on just their registries. The rows' order is checked on every run.
 - In a plan with no numbers, she passes over no bull and waits for nothing else.
-- Whatever is lost or crashes, a `settled` choice is the one that the combined books give, with or without numbers. No late reply changes whether a mating is `within`, unless it was `undecided`. Both hold even if the books have loops.
-- Each cow has a row under Choices with her bull, and it says `settled` exactly when she waits on nobody. Each bull with a number has a row under Bulls, with his count of cows. This proof stops where rows are laid out as lines.
+- Whatever is lost or crashes, a `settled` choice is the one that the combined books give, even with numbers or loops. It isn't proved that a cow who waits for the cows above her needs to, or that she names the right registries.
+- No late reply changes whether a mating is `within`, unless it was `undecided`. That holds with loops too.
+- Each cow has a row under Choices with her bull, and it says `settled` exactly when she waits on nobody. Each bull with a number has a row under Bulls, with his count of cows.
 - The exit code is 1 if any mating's is, else 3 if any mating's is, else 0.
 
 ## What's checked on every run
@@ -177,5 +183,5 @@ Overflow, indexes and lookups are checked too, where the compiler hasn't ruled t
 - Reading the options and the files, apart from proofs that no record goes in another registry's book and that a plan has a bull and a cow, and no bull twice. That includes which spellings of an id or a registry's code are the same.
 - Wording and laying out the report and the log, and the shared ancestors' rows and their order. The printed fraction and lists are compared with plain models, on generated herds.
 - The rest of a plan's report: the rows of Matings, the wording after `waiting on`, and which rows are gathered. They're compared with what each mating's own report comes to. A plan of 4,000 matings on a million records has a time limit.
-- That a cow waits for the cows above her only if they could change her bull, and which registries she then names. Small plans are compared with trying every outcome of their undecided matings.
+- That in a small plan, a cow waits for the cows above her only if they could change her bull, and that she then names enough registries. Both are compared with trying every outcome of the undecided matings. She may also name a registry that can't change her bull. With 20 numbered bulls, three unanswered cows are enough to make others wait needlessly.
 - That numbers change nothing but Choices and Bulls.
