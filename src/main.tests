@@ -315,6 +315,35 @@ test "two unknown sires from one country aren't taken for a shared ancestor" wit
   })
 }
 
+test "a comment that touches an id is refused, and doesn't make another animal" with scenarios {
+  with_plan("US:D ? ?\nCA:B ? US:D\nCA:C ? US:D\n", "bull CA:B\ncow CA:C#heifer\n", () => {
+    write_file("touching", "US:D ? ?\nCA:B ? US:D\nCA:C ? US:D#imported\n")
+    expect is_refused("touching CA:B CA:C --depth 2", "line 3: US:D#imported isn't an id")
+    expect is_refused("herd --plan plan --depth 2", "line 2 of the plan: CA:C#heifer isn't an id")
+    expect is_refused("herd C#A:B CA:C --depth 2", "SIRE must be REGISTRY:NAME")
+    expect is_refused("herd CA:B #CA:C --depth 2", "DAM must be REGISTRY:NAME")
+  })
+}
+
+test "a word that begins with # starts a comment, whatever follows" with scenarios {
+  with_herd("US:D ? ?\nCA:B ? US:D\nCA:C ? US:D #imported as US:D#7\n", () => {
+    ran = run_command("herd CA:B CA:C --depth 2")
+    expect ran.exit_code == 0
+    expect ran.stdout == """
+      Calf of CA:B and CA:C, traced to generation 2
+      Inbreeding: 1/8 (12.50%), final
+
+      Shared ancestors
+        US:D  1/8  12.50%
+
+      Unknown parents
+        CA:B  sire unknown
+        CA:C  sire unknown
+
+      """
+  })
+}
+
 test "a byte-order mark where two files were joined loses no record" with scenarios {
   second_file = "\u{feff}US:a US:chief ?\nUS:b US:chief ?\nUS:chief ? ?"
   with_herd("CA:bull US:a ?\nCA:cow US:b ?\n{second_file}", () => {
