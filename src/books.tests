@@ -72,3 +72,16 @@ test "no mixture of line endings, comments and joined files changes the books" (
   expect refusal(mixed) is none and parse(mixed) == parse(text)
   expect refusal("{mixed}CA:bull ? ?") == "line {line_count + 1}: CA:bull is recorded twice"
 }
+
+test "wherever a comment begins, its line is read without it or refused" (seed: u32) {
+  var rng = random.stream(seed, 1)
+  for record in random_herd(seed, 5).lines() {
+    for end in 0..=record.size {
+      comment = ["#", "#7", "#imported", "#was:Chief", "\u{200b}#US:7"][rng.below(5)]
+      line = record[..end] + comment + record[end..]
+      if refusal(line) is none {
+        expect refusal(record[..end]) is none and parse(line) == parse(record[..end])
+      }
+    }
+  }
+}
