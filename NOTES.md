@@ -20,7 +20,7 @@
 14. A plan with no numbers gets just the report that it got before bulls had numbers.
 
 ## Other rules that a user would notice
-- Case and accents count in an id, so `us:Chief` and `US:Chief` are different animals. Invisible characters don't count, and nor does the way that an accent is encoded. An id with a space, a control character or a mark of text direction is refused.
+- Case and accents count in an id, so `us:Chief` and `US:Chief` are different animals. Invisible characters don't count, and nor does the way that an accent is encoded. An id with a space, a `#`, a control character or a mark of text direction is refused.
 - Each half of an id needs a letter or a digit, so `US:?` and `US:-` are refused. Any other name is one animal's, even `US:unknown` or `US:0`.
 - A line ends with LF, CR LF or CR, and may begin with a byte-order mark, so books from different systems can be joined.
 - A registry that's named in an id, but has no line of its own in the file, is silent. Naming it in `--silent` or `--crash` is refused, as a likely typing mistake.

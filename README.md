@@ -31,7 +31,7 @@ Build it with `stet build -o tmp/ancestry`. In this run, a fifth of the messages
 
 Without `--silent DE`, another shared ancestor turns up, and the result is `5/64 (7.81%), final`.
 
-The file has a line of `ANIMAL SIRE DAM` for each record. An id is `REGISTRY:NAME`, `?` is an unknown parent, and a word that begins with `#` starts a comment. Each registry is given only its own animals' lines.
+The file has a line of `ANIMAL SIRE DAM` for each record. An id is `REGISTRY:NAME`, `?` is an unknown parent, and a word that begins with `#` starts a comment. An id with a `#` in it is refused, so a comment needs a space before it. Each registry is given only its own animals' lines.
 
 **A founder needs a line of its own,** such as `US:Pioneer ? ?`. A parent with no record can't be told from a mistyped one, so it's an error. So is an animal that stands in the pedigree as both a sire and a dam. Neither error changes the fraction, but the result isn't final. Nobody is asked about the last generation, so a mistyped id there goes unnoticed.
 

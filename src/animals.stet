@@ -16,6 +16,9 @@ pub Animal is FromText {
   fn read(text: Str) -> Animal? {
     if text.chars.any(c => c.is_space() or c.is_unsafe_to_print()) { return none }
 
+    // A comment that touched an id would otherwise make it another animal's.
+    if text.has('#') { return none }
+
     id = standard_spelling(text)
     (registry, some(name)) = id.cut(':') else return none
     if not is_name(registry) or not is_name(name) { return none }

@@ -1,8 +1,8 @@
 import ./herds { id }
 
 test "bulls and cows keep their order, with comments and line ends as in the books" {
-  text = "\u{feff}cow CA:z\r\n# spring\rbull\tUS:b # in stock\n\n\u{feff}  cow CA:a#1\rbull NL:a"
-  expect parse(text) == Plan { bulls: [id("US:b"), id("NL:a")], cows: [id("CA:z"), id("CA:a#1")] }
+  text = "\u{feff}cow CA:z\r\n# spring\rbull\tUS:b # in stock\n\n\u{feff}  cow CA:a #1\rbull NL:a"
+  expect parse(text) == Plan { bulls: [id("US:b"), id("NL:a")], cows: [id("CA:z"), id("CA:a")] }
 }
 
 test "a bull's line may end with his number of cows" {
