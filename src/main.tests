@@ -759,6 +759,23 @@ test "a bad plan or limit exits with 2" with scenarios {
   })
 }
 
+test "a second --plan is refused" with scenarios {
+  with_herd("CA:Ace CA:s CA:d\nCA:One ? ?\nCA:Two ? ?\n", () => {
+    write_file("east", "bull CA:Ace 1\ncow CA:One\n")
+    write_file("west", "bull CA:Ace\ncow CA:Two\n")
+    expect is_refused("herd --plan east --plan west --depth 2", "--plan")
+  })
+}
+
+test "of any other option with one value, the last counts" with scenarios {
+  with_plan(spring_herd, "bull US:Ace\ncow CA:Clover\n", () => {
+    first = "--depth 2 --limit 1 --tries 1 --loss 99 --repeats 99 --seed 2 --log"
+    last = "--depth 3 --limit 50 --tries 99 --loss 10 --repeats 10 --seed 3 --log"
+    ran = run_command("herd {first} --plan plan {last}")
+    expect ran.exit_code == 0 and ran == run_command("herd --plan plan {last}")
+  })
+}
+
 test "a choice waits on a silent registry only if its bull might come first" with scenarios {
   with_plan(
     spring_herd,
