@@ -767,6 +767,20 @@ test "a second --plan is refused" with scenarios {
   })
 }
 
+test "a report is printed only if it's for all the plans that were named" with scenarios {
+  with_plan(spring_herd, "bull US:Ace 1\ncow CA:Clover\n", () => {
+    write_file("other", "bull US:Ace\ncow CA:Daisy\n")
+    before = each("", "--plan plan", "--plan=other")
+    after = each("--plan plan", "--plan=./plan", "--plan other --plan plan")
+    command = "{before} herd --depth 2 {after}"
+    if command.count("--plan") == 1 {
+      expect run_command(command).exit_code == 0
+    } else {
+      expect is_refused(command, "--plan")
+    }
+  })
+}
+
 test "of any other option with one value, the last counts" with scenarios {
   with_plan(spring_herd, "bull US:Ace\ncow CA:Clover\n", () => {
     first = "--depth 2 --limit 1 --tries 1 --loss 99 --repeats 99 --seed 2 --log"
