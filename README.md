@@ -50,7 +50,7 @@ It exits with 0 for a final result, 1 for an error in the records, 2 for bad inp
 **Correct a loop before you rely on the figure.** If an animal is its own ancestor, one link of that loop is left out on every line. Until it's corrected, the fraction can depend on which mate is named first, a shared ancestor can be hidden, and a provisional fraction can be above the complete one.
 
 ## Choosing a bull for every cow
-`--plan FILE` takes the place of the sire and the dam. The file has a line of `bull ID` or `cow ID` for each animal, with comments as in the books, and every bull is tried with every cow. `--limit PERCENT` is the most inbreeding to allow, from 0 to 100 with up to four decimals. The default is 6.25. The other options work as above.
+`--plan FILE` takes the place of the sire and the dam, and a second `--plan` is refused. The file has a line of `bull ID` or `cow ID` for each animal, with comments as in the books, and every bull is tried with every cow. `--limit PERCENT` is the most inbreeding to allow, from 0 to 100 with up to four decimals. The default is 6.25. The other options work as above.
 
     $ tmp/ancestry samples/holstein.txt --plan samples/plan.txt --depth 2 --silent NL
     Mating plan to generation 2, with a limit of 6.25%

@@ -234,6 +234,13 @@ fn log_of(outcome: Outcome, options: Options) -> Text {
   if options.log { "{journal.write(outcome.log)}\n" } else { "" }
 }
 
+// `cli.read` keeps just the last one. If the option were a list, --help would say to repeat it.
+fn has_second_plan() -> Bool {
+  words = Env.args()
+  options_end = words.find_where(word => word == "--") else words.size
+  words[..options_end].count(word => word.cut('=').0 == "--plan") > 1
+}
+
 fn main() -> u8 {
   claim before io.write_stdout(printed) { last inquire returned answer and printed == answer.0 }
   claim io.write_stdout never returned _ or (last inquire returned answer and result == answer.1)
@@ -242,6 +249,10 @@ fn main() -> u8 {
   claim io.write_stdout returned _ or io.report called or cli.report called
 
   options = cli.read<Options>("ancestry") catch e { return cli.report(e) }
+  if has_second_plan() {
+    return cli.report(cli.invalid("ancestry", "--plan can be given only once"))
+  }
+
   (output, exit_code) = inquire(options) catch bad {
     return io.report(2, "ancestry: {system.unquoted_line(bad.message)}")
   }

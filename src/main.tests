@@ -781,6 +781,14 @@ test "a report is printed only if it's for all the plans that were named" with s
   })
 }
 
+test "only an option counts as a second --plan" with scenarios {
+  with_herd(spring_herd, () => {
+    write_file("--plan", "bull US:Ace\ncow CA:Clover\n")
+    write_file("--plan=books", spring_herd)
+    expect run_command("--depth 2 --plan=--plan -- --plan=books").exit_code == 0
+  })
+}
+
 test "of any other option with one value, the last counts" with scenarios {
   with_plan(spring_herd, "bull US:Ace\ncow CA:Clover\n", () => {
     first = "--depth 2 --limit 1 --tries 1 --loss 99 --repeats 99 --seed 2 --log"
