@@ -1355,6 +1355,47 @@ test "a choice isn't settled if a late reply could free a full bull" with scenar
   })
 }
 
+// Nobody is related, and the first three cows are in a silent registry.
+fn run_with_three_unanswered(bull_count: Size, quota: Size, cow_count: Size) -> CommandResult {
+  bulls = List.filled_by(bull_count, n => "CA:B{n + 1}")
+  cows = List.filled_by(3, n => "DE:U{n + 1}") + List.filled_by(cow_count, n => "CA:C{n + 1}")
+  records = bulls.map(bull => "{bull} {bull}s {bull}d\n") + cows.map(cow => "{cow} ? ?\n")
+  write_file("herd", records.join(""))
+  write_file(
+    "plan",
+    Listed { bulls, cows, quotas: Map.of(bulls, bull => (bull, Int(quota))) }.file(),
+  )
+  run_command("herd --plan plan --depth 2 --silent DE")
+}
+
+test "three unanswered cows hold up only the last three cows of each bull" with scenarios {
+  with_herd("", () => {
+    ran = run_with_three_unanswered(bull_count: 12, quota: 5, cow_count: 11)
+    expect ran.exit_code == 3
+    expect lines_under("Choices", ran.stdout) == [
+      "DE:U1 none waiting on DE",
+      "DE:U2 none waiting on DE",
+      "DE:U3 none waiting on DE",
+      "CA:C1 CA:B1 settled",
+      "CA:C2 CA:B1 settled",
+      "CA:C3 CA:B1 waiting on DE",
+      "CA:C4 CA:B1 waiting on DE",
+      "CA:C5 CA:B1 waiting on DE",
+      "CA:C6 CA:B2 settled",
+      "CA:C7 CA:B2 settled",
+      "CA:C8 CA:B2 waiting on DE",
+      "CA:C9 CA:B2 waiting on DE",
+      "CA:C10 CA:B2 waiting on DE",
+      "CA:C11 CA:B3 settled",
+    ]
+    expect lines_under("Bulls", ran.stdout).first_items(4)
+      == ["CA:B1 5 of 5", "CA:B2 5 of 5", "CA:B3 1 of 5", "CA:B4 0 of 5"]
+
+    larger = run_with_three_unanswered(bull_count: 20, quota: 10, cow_count: 197)
+    expect lines_under("Choices", larger.stdout)[3..].count(row => row.contains("waiting")) == 57
+  })
+}
+
 test "numbers change only Choices and Bulls, as the matings' own reports say" (
   seed: u32,
   depth: SmallDepth,
