@@ -5,15 +5,20 @@ import ./limit { usual_limit }
 import ./standing { Standing }
 
 const standings: List<Standing> = [:within, :within, :within, :undecided, :thin]
+const small_quotas: List<Text> = ["", "0", "1", "1", "2", "3"]
 
-// Four bulls with small quotas, and six cows whose rows are in any order, with any standings.
-fn random_rows(seed: u32) -> (Plan, List<Choice>) {
+// Four bulls, and cows whose rows are in any order, with any standings.
+fn random_rows(
+  seed: u32,
+  cow_count: Size = 6,
+  quotas: [Text] = small_quotas,
+) -> (Plan, List<Choice>) {
   var rng = random.new(seed), text = "", choices = List<Choice>()
   for number in 0..4 {
-    text.add("bull US:{number} {["", "0", "1", "1", "2", "3"][rng.below(6)]}\n")
+    text.add("bull US:{number} {quotas[rng.below(quotas.size)]}\n")
   }
 
-  for number in 0..6 { text.add("cow CA:{number}\n") }
+  for number in 0..cow_count { text.add("cow CA:{number}\n") }
 
   herd = plan.parse(text)
   blank = Trial(bull_and_cow(2), 0, usual_limit, Map())
@@ -26,6 +31,21 @@ fn random_rows(seed: u32) -> (Plan, List<Choice>) {
 
     rng.shuffle(edit trials)
     choices.push(Choice { cow, trials, bull: none, waiting_on: [] })
+  }
+
+  (herd, choices)
+}
+
+// A larger herd, in which only about three cows have an undecided row.
+fn mostly_decided_rows(seed: u32) -> (Plan, List<Choice>) {
+  (herd, drawn) = random_rows(seed, 24, ["", "0", "2", "3", "4", "5", "6", "7", "9"])
+  var rng = random.stream(seed, 2), choices = drawn
+  for edit made in choices {
+    if rng.chance(0.7) { made.trials.sort_by(trial => trial.position) }
+    if rng.chance(0.2) { continue }
+    for edit trial in made.trials {
+      if trial.standing is :undecided { trial.standing = :within }
+    }
   }
 
   (herd, choices)
@@ -57,16 +77,36 @@ fn can_change(herd: Plan, choices: [Choice]) -> List<Bool> {
 }
 
 test "a cow is in doubt just when two outcomes give her different bulls" (seed: u32) {
-  (herd, choices) = random_rows(seed)
+  (herd, choices) = each(random_rows(seed), mostly_decided_rows(seed))
   expect doubts(herd, choices).map(codes => not codes.is_empty()) == can_change(herd, choices)
 }
 
 test "merging the ways never hides a doubt" (seed: u32) {
-  (herd, choices) = random_rows(seed)
+  (herd, choices) = each(random_rows(seed), mostly_decided_rows(seed))
   changeable = can_change(herd, choices)
   for max_ways in [0, 2, 5, 12] {
     for at, codes in doubts(herd, choices, max_ways) {
       expect not (changeable[at] and codes.is_empty())
+    }
+  }
+}
+
+fn is_decided(hers: Choice) -> Bool { hers.trials.all(trial => trial.standing is not :undecided) }
+
+test "a cow is settled if the undecided cows above are too few to fill her bull" (seed: u32) {
+  (herd, choices) = mostly_decided_rows(seed)
+  for max_ways in [0, 5, 1000] {
+    for at, codes in doubts(herd, choices, max_ways) {
+      if not is_decided(choices[at]) { continue }
+
+      above = choices[..at].filter(is_decided)
+      [bulls] = outcomes(herd, above + [choices[at]], []) else panic("nothing is undecided")
+      if bulls[above.size] is some(bull) and herd.quotas.get(bull) is some(quota) {
+        places = quota - bulls[..above.size].count(given => given == bull)
+        if places <= at - above.size { continue }
+      }
+
+      expect codes.is_empty()
     }
   }
 }
