@@ -2,6 +2,7 @@
 // cow above could then take a bull's last place, or give it back.
 import ./choice { Choice }
 import ./courses { Course, Vacancies, is_sure }
+import ./margin { Margin }
 import ./outlook { Outlook }
 import ./plan { Plan }
 import ./trial { Trial, each_wait_is_named }
@@ -12,7 +13,7 @@ pub fn doubts(herd: Plan, choices: [Choice], max_ways: Int = 1000) -> List<List<
   claim result.size == choices.size and are_sure_without(result, herd, choices)
   claim terminates
 
-  var outlook = Outlook(herd, max_ways), by_cow = List<List<Text>>()
+  var outlook = Outlook(herd, max_ways), margin = Margin(herd), by_cow = List<List<Text>>()
 
   // The registries that each bull's count of cows depends on.
   var by_bull = List.filled(herd.bulls.size, Set<Text>())
@@ -20,6 +21,10 @@ pub fn doubts(herd: Plan, choices: [Choice], max_ways: Int = 1000) -> List<List<
     invariant by_cow.size == at and are_sure_without(by_cow, herd, choices)
     invariant every one: Course {
       if one.is_possible(herd, choices) { outlook.covers(one.vacancies(herd, choices, at)) }
+    }
+
+    invariant every one: Course {
+      if one.is_possible(herd, choices) { margin.covers(one.vacancies(herd, choices, at)) }
     }
 
     invariant every one: Course {
@@ -34,7 +39,9 @@ pub fn doubts(herd: Plan, choices: [Choice], max_ways: Int = 1000) -> List<List<
       }
     }
 
-    by_cow.push(pass_on_doubts(made.trials, outlook, edit by_bull))
+    is_protected = margin.protects(made.trials)
+    by_cow.push(if is_protected { [] } else { pass_on_doubts(made.trials, outlook, edit by_bull) })
+    margin = margin.after(made.trials)
     outlook = outlook.after(made.trials)
   }
 
