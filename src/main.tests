@@ -1355,6 +1355,59 @@ test "a choice isn't settled if a late reply could free a full bull" with scenar
   })
 }
 
+test "a cow doesn't wait on a registry that can only change another cow's bull" with scenarios {
+  text = """
+    CA:Ace CA:S CA:D
+    CA:S CA:a CA:b
+    CA:D CA:c CA:d
+    CA:Bob NL:S NL:D
+    NL:S NL:a NL:b
+    NL:D NL:c NL:d
+    DE:M ? ?
+    CA:One CA:Bob DE:M
+    CA:Two CA:Bob DE:M
+    CA:Three ? ?
+    CA:Four CA:Bob ?
+    """
+  listed = "bull CA:Ace 2\nbull CA:Bob\ncow CA:One\ncow CA:Two\ncow CA:Three\ncow CA:Four\n"
+  with_plan(text, listed, () => {
+    ran = run_command("herd --plan plan --depth 3 --silent DE --silent NL")
+    expect ran.exit_code == 3
+    expect ran.stdout == """
+      Mating plan to generation 3, with a limit of 6.25%
+
+      Choices
+        CA:One    none    waiting on DE
+        CA:Two    none    waiting on DE
+        CA:Three  CA:Ace  waiting on DE, NL
+        CA:Four   CA:Ace  waiting on DE
+
+      Bulls
+        CA:Ace  2 of 2
+
+      Matings
+        CA:One    CA:Ace  0    0.00%   undecided  provisional
+        CA:One    CA:Bob  1/4  25.00%  over       provisional
+        CA:Two    CA:Ace  0    0.00%   undecided  provisional
+        CA:Two    CA:Bob  1/4  25.00%  over       provisional
+        CA:Three  CA:Ace  0    0.00%   within     final
+        CA:Three  CA:Bob  0    0.00%   undecided  provisional
+        CA:Four   CA:Ace  0    0.00%   within     final
+        CA:Four   CA:Bob  1/4  25.00%  over       provisional
+
+      Unknown parents
+        CA:Three  sire and dam unknown
+        CA:Four   dam unknown
+
+      Unanswered branches
+        DE:M  generation 2  dam of CA:One
+        NL:S  generation 2  sire of CA:Bob
+        NL:D  generation 2  dam of CA:Bob
+
+      """
+  })
+}
+
 // Nobody is related, and the first three cows are in a silent registry.
 fn run_with_three_unanswered(bull_count: Size, quota: Size, cow_count: Size) -> CommandResult {
   bulls = List.filled_by(bull_count, n => "CA:B{n + 1}")
