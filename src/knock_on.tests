@@ -127,3 +127,74 @@ test "once the registries that she names have replied, her bull can't change" (s
     expect not can_change(herd, later)[at]
   }
 }
+
+// The cows' bulls, if just the undecided rows whose bits are set in `mask` turn out to be within.
+fn outcome_of(mask: Int, undecided: [(Int, Int)], herd: Plan, choices: [Choice]) -> List<Animal?> {
+  var bulls = List<Animal?>()
+  for at, made in choices {
+    var hers: Animal? = none
+    for row, trial in made.trials {
+      is_within = trial.standing is :within
+        or (undecided.find((at, row)) is some(bit) and (mask & (1 << bit)) != 0)
+      if is_within and herd.quotas.get(trial.bull) != bulls.count(bull => bull == trial.bull) {
+        hers = trial.bull
+        break
+      }
+    }
+
+    bulls.push(hers)
+  }
+
+  bulls
+}
+
+// For each cow, the registries of the rows that could alone make the difference to her bull.
+fn deciding_registries(herd: Plan, choices: [Choice]) -> List<List<Text>> {
+  undecided = undecided_rows(choices)
+  all = List.filled_by(1 << undecided.size, mask => outcome_of(mask, undecided, herd, choices))
+  List.filled_by(choices.size, cow => {
+    var codes = Set<Text>()
+    for bit, (at, row) in undecided {
+      for mask, bulls in all {
+        if bulls[cow] != all[mask ^ (1 << bit)][cow] {
+          codes.extend(choices[at].trials[row].awaited())
+        }
+      }
+    }
+
+    codes.keys().sorted()
+  })
+}
+
+fn undecided_rows(choices: [Choice]) -> List<(Int, Int)> {
+  var found = List<(Int, Int)>()
+  for at, made in choices {
+    for row, trial in made.trials {
+      if trial.standing is :undecided { found.push((at, row)) }
+    }
+  }
+
+  found
+}
+
+test "a cow names just the registries that could change her bull, or more after a merge" (
+  seed: u32,
+) {
+  (herd, drawn) = random_rows(seed, 8)
+
+  // Up to seven rows stay undecided, each with a registry of its own beside one that it may share.
+  var rng = random.stream(seed, 1), choices = copy drawn, undecided = undecided_rows(drawn)
+  rng.shuffle(edit undecided)
+  for number, (at, row) in undecided {
+    edit trial = choices[at].trials[row]
+    if number < 7 { trial.unanswered.push(id("S{number}:a")) } else { trial.standing = :over }
+  }
+
+  deciding = deciding_registries(herd, choices)
+  expect doubts(herd, choices) == deciding
+  for max_ways in [0, 2, 5, 12] {
+    for at, codes in doubts(herd, choices, max_ways) {
+      expect deciding[at].all(code => codes.has(code))
+    }
+  }
+}
