@@ -47,6 +47,6 @@
 - The registries after `waiting on` are sorted by their characters' codes, so capitals come first.
 - A bull's number may have any number of leading zeros. A cow who's waiting counts toward the number of the bull that she has for now.
 - A cow with no `undecided` row to wait for still waits if the cows above her could change her bull, by filling a bull or leaving him room. Each `undecided` mating is taken to be able to go either way, whatever the others do.
-- She then waits on the registries behind that doubt, and on those of any `undecided` row of hers that it could reopen. A cow who waits for her own rows names only their registries.
-- Each way that the cows above could have shared out the numbered bulls is tried with each row that she could then get. If that comes to more than 1,000, only each bull's least and most cows are kept. A cow below may then be shown as waiting though her bull can't change.
+- She then waits on just the registries of the `undecided` matings that could change her bull, her own included. One could if two outcomes that differ in that mating alone give her different bulls.
+- Each way that the cows above could have shared out the numbered bulls is tried with each row that she could then get. If that comes to more than 1,000, only each bull's least and most cows are kept. She and the cows below may then name more registries, and a cow below may be shown as waiting though her bull can't change.
 - In a plan of any size, a cow with no `undecided` row is `settled` if the k cows above her who have one are too few to matter: with them left out, she'd get no bull, one with no number, or one with more than k places left.

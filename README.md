@@ -183,5 +183,5 @@ Overflow, indexes and lookups are checked too, where the compiler hasn't ruled t
 - Reading the options and the files, apart from proofs that no record goes in another registry's book and that a plan has a bull and a cow, and no bull twice. That includes which spellings of an id or a registry's code are the same.
 - Wording and laying out the report and the log, and the shared ancestors' rows and their order. The printed fraction and lists are compared with plain models, on generated herds.
 - The rest of a plan's report: the rows of Matings, the wording after `waiting on`, and which rows are gathered. They're compared with what each mating's own report comes to. A plan of 4,000 matings on a million records has a time limit.
-- That in a small plan, a cow waits for the cows above her only if they could change her bull, and that she then names enough registries. Both are compared with trying every outcome of the undecided matings. She may also name a registry that can't change her bull.
+- That in a small plan, a cow waits for the cows above her only if they could change her bull, and that she then names just the registries that could. Both are compared with trying every outcome of the undecided matings.
 - That numbers change nothing but Choices and Bulls.

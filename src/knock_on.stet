@@ -2,20 +2,23 @@
 // cow above could then take a bull's last place, or give it back.
 import ./choice { Choice }
 import ./courses { Course, Vacancies, is_sure }
+import ./influence { Influence }
 import ./margin { Margin }
 import ./outlook { Outlook }
 import ./plan { Plan }
 import ./trial { Trial, each_wait_is_named }
 
-// Returns the registries that each cow's bull depends on, sorted.
+// Returns the registries that each cow's bull depends on, sorted. Once a cow has more than
+// `max_ways` to try, she and those below may get more.
 pub fn doubts(herd: Plan, choices: [Choice], max_ways: Int = 1000) -> List<List<Text>> {
   proved require every made in choices { each_wait_is_named(made.trials) }
   claim result.size == choices.size and are_sure_without(result, herd, choices)
   claim terminates
 
-  var outlook = Outlook(herd, max_ways), margin = Margin(herd), by_cow = List<List<Text>>()
+  var outlook = Outlook(herd, max_ways), margin = Margin(herd), influence = Influence()
+  var by_cow = List<List<Text>>()
 
-  // The registries that each bull's count of cows depends on.
+  // The registries that each bull's count of cows may depend on.
   var by_bull = List.filled(herd.bulls.size, Set<Text>())
   for at, made in choices {
     invariant by_cow.size == at and are_sure_without(by_cow, herd, choices)
@@ -40,9 +43,21 @@ pub fn doubts(herd: Plan, choices: [Choice], max_ways: Int = 1000) -> List<List<
     }
 
     is_protected = margin.protects(made.trials)
-    by_cow.push(if is_protected { [] } else { pass_on_doubts(made.trials, outlook, edit by_bull) })
+    var hers = if is_protected { [] } else { pass_on_doubts(made.trials, outlook, edit by_bull) }
     margin = margin.after(made.trials)
     outlook = outlook.after(made.trials)
+
+    // Those doubts allow for merged ways. Until there are any, they can be narrowed.
+    if outlook.last_steps is some(steps) {
+      exact = influence.follow(made.trials, steps)
+      if exact.is_empty() != hers.is_empty() {
+        panic("a cow is in doubt just if a registry matters")
+      }
+
+      hers = exact
+    }
+
+    by_cow.push(hers)
   }
 
   by_cow

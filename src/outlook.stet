@@ -10,9 +10,19 @@ data Room { least: Size, most: Size }
 // if he has no quota.
 type Tally = List<Room?>
 
+// A row that a cow could end up with, and the position of the way that she then leaves.
+pub data Step { row: Int, way: Size }
+
 // The ways can multiply with each cow. If she has more than `max_ways` to try, they're merged into
 // a tally that allows for them all, and perhaps for some that can't happen.
-pub type Outlook { tallies: List<Tally>, max_ways: Int }
+pub type Outlook {
+  tallies: List<Tally>,
+  max_ways: Int,
+
+  // The last cow's steps from each way before her, in the order of her rows. It's none once any
+  // ways have been merged.
+  pub readonly last_steps: List<List<Step>>?,
+}
   claim every one in @tallies {
     every other in @tallies { have_same_quotas(one, other) }
   }
@@ -41,7 +51,7 @@ pub fn Outlook.new(herd: Plan, max_ways: Int) -> Outlook {
 
   start =
     herd.bulls.map(bull => herd.quotas.get(bull).map(quota => Room { least: quota, most: quota }))
-  Outlook { tallies: [start], max_ways }
+  Outlook { tallies: [start], max_ways, last_steps: [] }
 }
 
 pub fn Outlook.may_be_full(self, position: Size) -> Bool {
@@ -71,18 +81,20 @@ pub fn Outlook.after(self, trials: [Trial]) -> Outlook {
   }
 
   if @tallies.sum(tally => rows_from(tally, trials).size) > @max_ways {
-    return Outlook { tallies: [after_any_row(merge(@tallies), trials)], max_ways: @max_ways }
+    merged = after_any_row(merge(@tallies), trials)
+    return Outlook { tallies: [merged], max_ways: @max_ways, last_steps: none }
   }
 
-  var ways = Set<Tally>()
+  var ways = Set<Tally>(), steps = List<List<Step>>()
   for at, tally in @tallies {
     invariant every way in ways { have_same_quotas(way, @tallies[0]) }
     invariant every done in @tallies[..at] { go_on_from(ways, done, trials) }
 
-    add_ways(edit ways, tally, trials)
+    steps.push(add_ways(edit ways, tally, trials))
   }
 
-  Outlook { tallies: ways.keys(), max_ways: @max_ways }
+  last_steps = if @last_steps is none { none } else { some(steps) }
+  Outlook { tallies: ways.into_list(), max_ways: @max_ways, last_steps }
 }
 
 // Whichever row she ends up with from this tally, one of the ways allows for what she leaves.
@@ -96,11 +108,12 @@ spec fn go_on_from(ways: Set<Tally>, tally: Tally, trials: [Trial]) -> Bool {
   }
 }
 
-fn add_ways(edit ways: Set<Tally>, tally: Tally, trials: [Trial]) {
+fn add_ways(edit ways: Set<Tally>, tally: Tally, trials: [Trial]) -> List<Step> {
   claim go_on_from(ways, tally, trials) and every way in old ways { ways.has(way) }
   claim every way in ways { (old ways).has(way) or have_same_quotas(way, tally) }
 
   rows = rows_from(tally, trials)
+  var steps = List<Step>()
   for at, row in rows {
     invariant every actual: Vacancies {
       every done in rows[..at] {
@@ -110,8 +123,17 @@ fn add_ways(edit ways: Set<Tally>, tally: Tally, trials: [Trial]) {
       }
     }
 
-    ways.put(after_row(tally, trials, row))
+    next = after_row(tally, trials, row)
+    way = if ways.add(next) {
+      ways.size - 1
+    } else {
+      ways.position(next) else panic("it was there")
+    }
+
+    steps.push(Step { row, way })
   }
+
+  steps
 }
 
 // A late reply can make an undecided row within, move it down or rule it out, but never move it up.
