@@ -743,6 +743,49 @@ test "a listed ancestor doesn't deepen another bull's pedigree" with scenarios {
   })
 }
 
+test "an ancestor's own inbreeding is cut at each mating's depth" with scenarios {
+  text = """
+    US:Old ? ?
+    US:P US:Old ?
+    US:Q US:Old ?
+    US:Chief US:P US:Q
+    US:Son US:Chief US:M
+    US:M ? ?
+    CA:Young US:Son CA:N
+    CA:N ? ?
+    CA:Near US:Chief ?
+    CA:Far ? CA:Near
+    """
+  with_plan(text, "bull US:Chief\nbull US:Son\nbull CA:Young\ncow CA:Near\ncow CA:Far\n", () => {
+    ran = run_command("herd --plan plan --depth 4")
+    expect ran.exit_code == 0
+    expect ran.stdout == """
+      Mating plan to generation 4, with a limit of 6.25%
+
+      Choices
+        CA:Near  none  settled
+        CA:Far   none  settled
+
+      Matings
+        CA:Near  CA:Young  9/128  7.03%   over  final
+        CA:Near  US:Son    9/64   14.06%  over  final
+        CA:Near  US:Chief  9/32   28.13%  over  final
+        CA:Far   CA:Young  1/32   3.13%   thin  final
+        CA:Far   US:Son    9/128  7.03%   over  final
+        CA:Far   US:Chief  9/64   14.06%  over  final
+
+      Unknown parents
+        CA:Near  dam unknown
+        CA:N     sire and dam unknown
+        US:M     sire and dam unknown
+        US:P     dam unknown
+        US:Q     dam unknown
+        CA:Far   sire unknown
+
+      """
+  })
+}
+
 test "a bad plan or limit exits with 2" with scenarios {
   with_plan(spring_herd, "bull US:Ace\ncow CA:Clover\n", () => {
     write_file("twice", "bull US:Ace\ncow CA:Clover\ncow US:Ace\n")

@@ -76,6 +76,10 @@ closed_herd 20 400 > close
 (ulimit -t 60; exec "$PROGRAM" close --plan plan --depth 8) > out
 test "$(grep -c ' final$' out)" = 4000
 
+# Traced to its founders, that plan has to take under 20 seconds. This allows for a slower machine.
+(ulimit -t 45; exec "$PROGRAM" close --plan plan --depth 25) > out
+test "$(grep -c ' final$' out)" = 4000
+
 # With ten cows for each bull, every bull gets just ten.
 sed 's/^bull.*/& 10/' plan > numbered
 (ulimit -t 60; exec "$PROGRAM" close --plan numbered --depth 8 --limit 100) > out
