@@ -80,6 +80,23 @@ test "$(grep -c ' final$' out)" = 4000
 (ulimit -t 45; exec "$PROGRAM" close --plan plan --depth 25) > out
 test "$(grep -c ' final$' out)" = 4000
 
+# Nor may a cut at the depth, a silence or an error make a deep plan slow. Here it has 40 cows, and
+# the last one's matings get what they get alone.
+head -n 60 plan > fewer
+sed 's/^R0:19-0 .*/R0:19-0 R0:19-0 XX:silent/; s/^R1:19-1 .*/R1:19-1 R1:19-11 R1:typo/' close > flawed
+for books_and_depth in 'close 12' 'close 15' 'flawed 99'; do
+  set -- $books_and_depth
+  code=0
+  (ulimit -t 12; exec "$PROGRAM" "$1" --plan fewer --depth "$2") > out || code=$?
+  if [ "$1" = flawed ]; then test "$code" = 1; else test "$code" = 0; fi
+  awk '$1 == "R4:0-79" && $4 ~ /%$/' out > hers
+  test "$(wc -l < hers)" -eq 20
+  while read -r cow bull fraction percent _ verdict; do
+    "$PROGRAM" "$1" "$bull" "$cow" --depth "$2" > alone || test "$1" = flawed
+    grep -qxF "Inbreeding: $fraction ($percent), $verdict" alone
+  done < hers
+done
+
 # With ten cows for each bull, every bull gets just ten.
 sed 's/^bull.*/& 10/' plan > numbered
 (ulimit -t 60; exec "$PROGRAM" close --plan numbered --depth 8 --limit 100) > out
