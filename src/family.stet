@@ -2,8 +2,9 @@
 import graph
 import ./animals { Animal }
 import ./family_rules as rules
+import ./links { Links, ParentNodes }
 import ./pedigree { Ancestor, Mating }
-import ./pedigree_rules { parents_of }
+import ./pedigree_rules { has_no_repeats, parents_of }
 
 // `parents` holds positions in the family's list of members.
 pub data Member { animal: Animal, parents: List<Size> }
@@ -26,23 +27,31 @@ pub type Family {
   claim every member in @members { member.parents.size <= 2 }
   claim @sire < @members.size and @dam < @members.size
 
-// The graph's searches promise too little for this claim, so their answers are checked.
 pub fn Family.new(mating: Mating, ancestors: [Ancestor]) -> Family {
   claim rules.is_family_of(result, mating, ancestors)
 
-  var nodes = Map<Animal, Int>()
-  for node, ancestor in ancestors { nodes[ancestor.animal] = node }
-  links = graph.Graph.of_lists(ancestors.map(child => child.parents().map(parent => nodes[parent])))
+  Family.from_links(Links(mating, ancestors), mating, ancestors)
+}
+
+// The graph's searches promise too little for this claim, so their answers are checked.
+pub fn Family.from_links(links: Links, mating: Mating, ancestors: [Ancestor]) -> Family {
+  proved require links.are_of(mating, ancestors)
+  claim rules.is_family_of(result, mating, ancestors)
+
+  ancestry = graph.Graph.of(links.parents, (edit edges, parents) => {
+    if parents.sire is some(sire) { edges.add(sire) }
+    if parents.dam is some(dam) { edges.add(dam) }
+  })
 
   // A depth-first search finishes a parent before its child, unless the parent is already on the
   // line that's being followed.
   // allow(slow-guard): it checks only the two starts.
-  order = links.postorder([nodes[mating.sire], nodes[mating.dam]])
+  order = ancestry.postorder([links.sire, links.dam])
 
-  children = links.reversed()
-  var roll = Roll {}, loops = List<Loop>()
+  children = ancestry.reversed()
+  var roll = Roll { positions: List.filled(ancestors.size, none) }, loops = List<Loop>()
   for at, node in order {
-    invariant roll.members.size == at
+    invariant roll.members.size == at and roll.is_of(ancestors)
     invariant every done in 0..at {
       order[done] < ancestors.size
         and rules.stands_for(roll.members[done], ancestors[order[done]], roll.members, loops)
@@ -53,14 +62,13 @@ pub fn Family.new(mating: Mating, ancestors: [Ancestor]) -> Family {
     }
 
     child = ancestors[node]
-    var looping = child.parents().filter(parent => not roll.has(parent))
-    looping.dedup()  // A record may name one animal as both parents.
-    closed = looping.map(parent => loop_between(ancestors, children, nodes, child.animal, parent))
+    looping = roll.missing_parents(links.parents[node])
+    closed = looping.map(parent => loop_between(ancestors, children, node, parent))
 
     spec earlier = roll
     spec earlier_loops = loops
     loops.extend(closed)
-    roll.add(child)
+    roll.add(node, links.parents[node], ancestors)
     prove every parent in parents_of(child) {
       rules.is_left_out(closed, child.animal, parent) == not earlier.has(parent)
     }
@@ -84,29 +92,55 @@ pub fn Family.new(mating: Mating, ancestors: [Ancestor]) -> Family {
     }
   }
 
-  if not ancestors.all(ancestor => roll.has(ancestor.animal)) {
-    panic("the sire and the dam lead to every ancestor")
-  }
-
-  (sire, dam) = (roll.positions[mating.sire], roll.positions[mating.dam])
+  if roll.positions.has(none) { panic("the sire and the dam lead to every ancestor") }
+  (some(sire), some(dam)) = (roll.positions[links.sire], roll.positions[links.dam])
+    else panic("the sire and the dam are ancestors")
   Family { members: roll.members, sire, dam, loops }
 }
 
-// The members so far.
-type Roll { members: List<Member> = [], positions: Map<Animal, Size> = Map() }
-  claim every animal, position in @positions { rules.is_at(@members, position, animal) }
+// The members so far, and each node's position among them.
+type Roll { members: List<Member> = [], positions: List<Size?> }
+  claim rules.has_each_once(@members)
   claim every position, member in @members {
-    @positions.get(member.animal) == position
-      and member.parents.size <= 2
-      and every parent in member.parents { parent < position }
+    member.parents.size <= 2 and every parent in member.parents { parent < position }
   }
 
-fn Roll.has(self, animal: Animal) -> Bool { @positions.has(animal) }
+spec fn Roll.has(self, animal: Animal) -> Bool {
+  any member in @members { member.animal == animal }
+}
+
+spec fn Roll.is_of(self, ancestors: [Ancestor]) -> Bool {
+  @positions.size == ancestors.size and every node, ancestor in ancestors {
+    if @positions[node] is some(position) {
+      rules.is_at(@members, position, ancestor.animal)
+    } else {
+      not @has(ancestor.animal)
+    }
+  }
+}
+
+fn Roll.missing_parents(self, parents: ParentNodes) -> List<Size> {
+  claim every node: Size {
+    result.has(node)
+      == ((parents.sire == node or parents.dam == node) and @positions.get(node) is some(none))
+  }
+
+  var missing = List<Size>()
+  if parents.sire is some(sire) and @positions[sire] is none { missing.push(sire) }
+
+  // A record may name one animal as both parents.
+  if parents.dam is some(dam) and @positions[dam] is none { missing.push_unique(dam) }
+  missing
+}
 
 // Links the new member to those of its parents that are members already.
-fn Roll.add(edit self, child: Ancestor) {
+fn Roll.add(edit self, node: Size, parent_nodes: ParentNodes, ancestors: [Ancestor]) {
+  require node < ancestors.size
+  proved require @is_of(ancestors), has_no_repeats(ancestors)
+  proved require parent_nodes.are_of(ancestors[node], ancestors)
   spec earlier = old self
-  claim not earlier.has(child.animal)
+  spec child = ancestors[node]
+  claim @is_of(ancestors) and not earlier.has(child.animal)
   claim @members.last() is some(added)
     and @members == earlier.members + [added]
     and added.animal == child.animal
@@ -116,24 +150,27 @@ fn Roll.add(edit self, child: Ancestor) {
       parents_of(child).filter(parent => earlier.has(parent)),
     )
 
-  if @has(child.animal) { panic("the search finishes each animal once") }
-  parents = child.parents().filter(parent => @has(parent)).map(parent => @positions[parent])
-  @positions[child.animal] = @members.size
-  @members.push(Member { animal: child.animal, parents })
+  if @positions[node] is not none { panic("the search finishes each animal once") }
+  var parents = List<Size>()
+  if parent_nodes.sire is some(sire) and @positions[sire] is some(at) { parents.push(at) }
+  if parent_nodes.dam is some(dam) and @positions[dam] is some(at) { parents.push(at) }
+  @positions[node] = @members.size
+  @members.push(Member { animal: ancestors[node].animal, parents })
 }
 
-// Returns the shortest loop that the link from `child` to `parent` closes.
+// Returns the shortest loop that the link between these nodes closes.
 fn loop_between(
   ancestors: [Ancestor],
   children: graph.Graph,
-  nodes: Map<Animal, Int>,
-  child: Animal,
-  parent: Animal,
+  child_node: Size,
+  parent_node: Size,
 ) -> Loop {
   claim rules.is_loop_in(ancestors, result)
-  claim result.line.first() == parent and result.line.last() == child
+  claim result.line.first() == ancestors[parent_node].animal
+    and result.line.last() == ancestors[child_node].animal
 
-  path = line_between(children, nodes[parent], nodes[child])
+  (child, parent) = (ancestors[child_node].animal, ancestors[parent_node].animal)
+  path = line_between(children, parent_node, child_node)
   line = path.map(node => ancestors[node].animal)
   if line.first() != parent or line.last() != child {
     panic("a path has the ends that were asked for")

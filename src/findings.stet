@@ -4,12 +4,14 @@ import ./family { Family, Loop }
 import ./family_rules { is_family_of, is_loop_in }
 import ./genetics { kinship, one }
 import ./inbreeding { Inbreeding }
+import ./links { Links }
 import ./pedigree { Ancestor, Mating }
 import ./pedigree_rules { has_no_record, is_sire_and_dam }
 import ./places { Places, are_places_in }
 
 pub type RecordError = own_ancestor(Loop) | no_record(Animal) | both_sexes(Animal)
 
+// `places` has just the animals whose places a report gives.
 pub data Findings {
   mating: Mating,
   ancestors: List<Ancestor>,
@@ -18,11 +20,25 @@ pub data Findings {
   errors: List<RecordError>,
 }
 
-pub fn Findings.new(take mating: Mating, take ancestors: List<Ancestor>) -> Findings {
+// Listing the shared ancestors is most of the work, and a plan doesn't show them.
+pub fn Findings.new(
+  take mating: Mating,
+  take ancestors: List<Ancestor>,
+  lists_shared: Bool = true,
+) -> Findings {
   spec whole = Family(old mating, old ancestors)
   claim result.mating == mating and result.ancestors == ancestors
   claim are_places_in(result.places, mating, ancestors)
-  claim result.inbreeding == inbreeding.calculate(whole)
+  claim every ancestor in ancestors {
+    if ancestor.parentage is :unanswered { result.places.has(ancestor.animal) }
+  }
+
+  claim every error in result.errors {
+    if error is :no_record(animal) | :both_sexes(animal) { result.places.has(animal) }
+  }
+
+  claim if inbreeding.calculate(whole) returns full { result.inbreeding.fraction == full.fraction }
+  claim if lists_shared { result.inbreeding == inbreeding.calculate(whole) }
 
   // Each link that's left out of the fraction is an error, and no other link is.
   claim every found: Loop {
@@ -44,7 +60,8 @@ pub fn Findings.new(take mating: Mating, take ancestors: List<Ancestor>) -> Find
   claim result.has_family()
   claim terminates
 
-  family = Family(mating, ancestors)
+  all_links = Links(mating, ancestors)
+  family = Family.from_links(all_links, mating, ancestors)
   var errors = family.loops.map(found => RecordError.own_ancestor(found))
 
   // A mistyped id would otherwise pass for an unrelated founder.
@@ -52,15 +69,22 @@ pub fn Findings.new(take mating: Mating, take ancestors: List<Ancestor>) -> Find
     if ancestor.parentage is :answered(:no_record) { errors.push(:no_record(ancestor.animal)) }
   }
 
-  all_places = places.find(mating, ancestors)
-  errors += places.of_both_sexes(all_places).map(animal => RecordError.both_sexes(animal))
-  proof places.shows_both_sexes(all_places, mating, ancestors)
+  of_both_sexes = all_links.of_both_sexes(mating, ancestors)
+  errors += of_both_sexes.map(animal => RecordError.both_sexes(animal))
+
+  lacking = ancestors.filter(ancestor => ancestor.parentage is :unanswered | :answered(:no_record))
+  all_places =
+    places.find(of_both_sexes + lacking.map(ancestor => ancestor.animal), mating, ancestors)
 
   findings = Findings {
     mating,
     ancestors,
     places: all_places,
-    inbreeding: inbreeding.calculate(family),
+    inbreeding: if lists_shared {
+      inbreeding.calculate(family)
+    } else {
+      Inbreeding { fraction: inbreeding.fraction_only(family), shared: [] }
+    },
     errors,
   }
 

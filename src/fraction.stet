@@ -49,10 +49,11 @@ pub spec fn Fraction.is_at_most_ratio(self, part: Int, whole: Int) -> Bool {
   @top() * whole <= part * @bottom()
 }
 
-pub fn Fraction.new(numerator: u64, halvings: Size = 0) -> Fraction {
+pub fn Fraction.new(numerator: i128, halvings: Size = 0) -> Fraction {
+  require numerator >= 0
   claim result.is_ratio(numerator, power(2, halvings))
 
-  in_lowest_terms(Nat.from_u64(numerator), halvings)
+  in_lowest_terms(big.Integer.from_i128(numerator).magnitude, halvings)
 }
 
 fn in_lowest_terms(take numerator: Nat, halvings: Size) -> Fraction {

@@ -10,7 +10,7 @@ import ./family { Family }
 import ./fraction { Fraction }
 import ./genetics { descent, is_member, is_shared, kinship, meeting, nobody, one, parent_of }
 
-part proofs/lineage, proofs/meetings, proofs/variances
+part whole_numbers, proofs/lineage, proofs/meetings, proofs/scales, proofs/variances
 
 // `share` is zero if the two lines always meet in a younger animal first.
 pub data SharedAncestor { animal: Animal, share: Fraction }

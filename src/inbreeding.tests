@@ -76,3 +76,29 @@ test "every share agrees with Wright's sum over paths" (seed: u32, has_loops: Bo
   expect Map.of(calculate(family).shared, row => (row.animal, row.share))
     == wright_shares(family, family.sire, family.dam)
 }
+
+test "whole numbers give the same fraction, or leave it to `calculate`" (
+  seed: u32,
+  has_loops: Bool,
+) {
+  family = family_of(random_herd(seed, 40, has_loops))
+  expected = calculate(family).fraction
+  expect in_whole_numbers(family, 40 * 40) == expected
+  expect fraction_only(family, max_sources: 100) == expected
+}
+
+test "whole numbers hold the most inbred line of 62 links, and don't try a longer one" {
+  // One animal as both parents gives the largest numbers.
+  (height, dam) = (each(61..=64), each("s", "d"))
+  var text = "CA:bull US:s1 US:{dam}1\nCA:cow US:s1 US:{dam}1\n"
+  for level in 1..height {
+    for sex in ["s", "d"] {
+      text.add("US:{sex}{level} US:s{level + 1} US:{dam}{level + 1}\n")
+    }
+  }
+
+  family = family_of(text)
+  expect fraction_only(family) == calculate(family).fraction
+  expect (in_whole_numbers(family, 10_000) is none) == (height > 62)
+  expect in_whole_numbers(family, 100) is none
+}

@@ -45,7 +45,7 @@ pub fn assemble(scope: Scope, answers: Answers) -> List<Ancestor> {
         and rules.is_faithful(ancestor, scope.depth, answers)
     }
 
-    chart.add(look_up(mate, 1, scope.depth, answers))
+    chart.add(mate, 1, scope.depth, answers)
   }
 
   // Going breadth first finds each animal in its nearest generation.
@@ -56,9 +56,10 @@ pub fn assemble(scope: Scope, answers: Answers) -> List<Ancestor> {
     decreases chart.work_left(next, scope.depth)
 
     spec traced = chart.ancestors[..next]
-    child = chart.ancestors[next]
+    spec child = chart.ancestors[next]
     spec waiting = chart.work_left(next, scope.depth)
-    parents = child.parents()
+    generation = chart.ancestors[next].generation
+    parents = parents_in(answers, chart.ancestors[next])
     for at, parent in parents {
       invariant chart.is_traced_to(next, scope, answers) and chart.ancestors.get(next) == child
       invariant chart.ancestors[..next] == traced
@@ -69,7 +70,7 @@ pub fn assemble(scope: Scope, answers: Answers) -> List<Ancestor> {
         rules.appears_by(chart.ancestors, done, child.generation + 1)
       }
 
-      chart.add(look_up(parent, child.generation + 1, scope.depth, answers))
+      chart.add(parent, generation + 1, scope.depth, answers)
       prove rules.appears_by(chart.ancestors, parent, child.generation + 1)
     }
 
@@ -83,6 +84,22 @@ pub fn assemble(scope: Scope, answers: Answers) -> List<Ancestor> {
   }
 
   chart.ancestors
+}
+
+// This is `child.parents()` without the copies, which would be much of a large plan's time.
+fn parents_in(answers: Answers, child: Ancestor) -> List<read Animal> {
+  from answers
+  proved require if child.parentage is :answered(answer) { answers.get(child.animal) == answer }
+  claim every animal: Animal { result.has(animal) == rules.is_parent(animal, child) }
+  claim result == rules.parents_of(child)
+
+  var known = List<read Animal>()
+  if child.parentage is :answered(_) and answers.get(child.animal) is some(:recorded(parents)) {
+    if parents.sire is some(sire) { known.push(sire) }
+    if parents.dam is some(dam) { known.push(dam) }
+  }
+
+  known
 }
 
 fn look_up(
@@ -99,7 +116,7 @@ fn look_up(
   Ancestor { animal, generation, parentage: :answered(answer) }
 }
 
-type Chart { ancestors: List<Ancestor> = [], listed: Set<Animal> = Set() }
+type Chart { ancestors: List<Ancestor> = [], listed: Set<read Animal> = Set() }
   claim every animal: Animal {
     @listed.has(animal) == any ancestor in @ancestors { ancestor.animal == animal }
   }
@@ -129,15 +146,21 @@ spec fn Chart.is_traced_to(self, next: Int, scope: Scope, answers: Answers) -> B
       or every ancestor in @ancestors { ancestor.generation <= @ancestors[next].generation + 1 })
 }
 
-fn Chart.add(edit self, take ancestor: Ancestor) {
+fn Chart.add(
+  edit self,
+  animal: Animal,
+  generation: Generations,
+  depth: Generations,
+  answers: Answers,
+) {
+  from animal
+
   claim @ancestors
-    == if (old @listed).has((old ancestor).animal) {
+    == if (old @listed).has(animal) {
       old @ancestors
     } else {
-      old @ancestors + [old ancestor]
+      old @ancestors + [look_up(animal, generation, depth, answers)]
     }
 
-  if @listed.has(ancestor.animal) { return }
-  _ = @listed.add(ancestor.animal)
-  @ancestors.push(ancestor)
+  if @listed.add(animal) { @ancestors.push(look_up(animal, generation, depth, answers)) }
 }

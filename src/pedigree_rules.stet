@@ -112,15 +112,19 @@ pub spec fn has_unknown_parent(ancestor: Ancestor) -> Bool {
 }
 
 pub spec fn is_sire_and_dam(animal: Animal, ancestors: [Ancestor], mating: Mating) -> Bool {
-  is_sire = animal == mating.sire or any child in ancestors {
+  is_sire(animal, ancestors, mating) and is_dam(animal, ancestors, mating)
+}
+
+pub spec fn is_sire(animal: Animal, ancestors: [Ancestor], mating: Mating) -> Bool {
+  animal == mating.sire or any child in ancestors {
     child.parentage is :answered(:recorded(parents)) and parents.sire == animal
   }
+}
 
-  is_dam = animal == mating.dam or any child in ancestors {
+pub spec fn is_dam(animal: Animal, ancestors: [Ancestor], mating: Mating) -> Bool {
+  animal == mating.dam or any child in ancestors {
     child.parentage is :answered(:recorded(parents)) and parents.dam == animal
   }
-
-  is_sire and is_dam
 }
 
 pub proof fn answers_have_one_pedigree(

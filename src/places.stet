@@ -1,7 +1,6 @@
 // Finds where each animal joins a pedigree.
 import ./animals { Animal }
 import ./pedigree { Ancestor, Mating }
-import ./pedigree_rules { is_sire_and_dam }
 
 pub type Role = sire | dam
 
@@ -10,11 +9,22 @@ pub data Place { role: Role, child: Animal? }
 
 pub type Places = Map<Animal, List<Place>>
 
-// The animals come in the pedigree's order. So do each one's children, with the calf first.
-pub fn find(mating: Mating, ancestors: [Ancestor]) -> Places {
+// Finds the places of just the `wanted` animals. Each one's children come in the pedigree's order,
+// with the calf first.
+pub fn find(wanted: [Animal], mating: Mating, ancestors: [Ancestor]) -> Places {
   claim are_places_in(result, mating, ancestors)
+  claim every animal in wanted { result.has(animal) }
+
+  if wanted.is_empty() { return Map() }
 
   var places: Places = Map()
+  for at, animal in wanted {
+    invariant every done in wanted[..at] { places.has(done) }
+    invariant every _, listed in places { listed.is_empty() }
+
+    places[animal] = []
+  }
+
   add(edit places, mating.sire, Place { role: :sire, child: none })
   add(edit places, mating.dam, Place { role: :dam, child: none })
   for at, child in ancestors {
@@ -37,36 +47,22 @@ fn add(edit places: Places, parent: Animal, take added: Place) {
   claim every animal: Animal {
     every place: Place {
       is_listed(places, animal, place)
-        == (is_listed(old places, animal, place) or (animal == parent and place == old added))
+        == (is_listed(old places, animal, place)
+          or (animal == parent and places.has(animal) and place == old added))
     }
   }
 
-  places.get_or_insert(parent, []).push(added)
-}
+  claim every animal: Animal { places.has(animal) == (old places).has(animal) }
 
-pub fn of_both_sexes(places: Places) -> List<Animal> {
-  claim every animal: Animal {
-    result.has(animal) == (has_role(places, animal, :sire) and has_role(places, animal, :dam))
-  }
-
-  var animals = List<Animal>()
-  for animal, listed in places {
-    if listed.any(place => place.role is :sire) and listed.any(place => place.role is :dam) {
-      animals.push(animal)
-    }
-  }
-
-  animals
-}
-
-spec fn has_role(places: Places, animal: Animal, role: Role) -> Bool {
-  places.get(animal) is some(listed) and any place in listed { place.role == role }
+  if edit places.get(parent) is some(listed) { listed.push(added) }
 }
 
 pub spec fn are_places_in(places: Places, mating: Mating, ancestors: [Ancestor]) -> Bool {
   every animal: Animal {
     every place: Place {
-      is_listed(places, animal, place) == joins_at(animal, place, mating, ancestors)
+      if places.has(animal) {
+        is_listed(places, animal, place) == joins_at(animal, place, mating, ancestors)
+      }
     }
   }
 }
@@ -84,28 +80,5 @@ spec fn joins_at(animal: Animal, place: Place, mating: Mating, ancestors: [Ances
     place.child == child.animal
       and child.parentage is :answered(:recorded(parents))
       and if place.role is :sire { parents.sire == animal } else { parents.dam == animal }
-  }
-}
-
-pub proof fn shows_both_sexes(places: Places, mating: Mating, ancestors: [Ancestor]) {
-  require are_places_in(places, mating, ancestors)
-
-  claim every animal: Animal {
-    is_sire_and_dam(animal, ancestors, mating)
-      == (has_role(places, animal, :sire) and has_role(places, animal, :dam))
-  }
-
-  prove is_listed(places, mating.sire, Place { role: :sire, child: none })
-  prove is_listed(places, mating.dam, Place { role: :dam, child: none })
-  prove every child in ancestors {
-    if child.parentage is :answered(:recorded(parents)) and parents.sire is some(sire) {
-      is_listed(places, sire, Place { role: :sire, child: child.animal })
-    }
-  }
-
-  prove every child in ancestors {
-    if child.parentage is :answered(:recorded(parents)) and parents.dam is some(dam) {
-      is_listed(places, dam, Place { role: :dam, child: child.animal })
-    }
   }
 }

@@ -24,7 +24,7 @@ pub data Trial {
 pub fn findings_for(mating: Mating, answers: Answers) -> Findings {
   claim result.mating == mating and is_pedigree(result.ancestors, mating.scope(), answers)
 
-  Findings(mating, pedigree.assemble(mating.scope(), answers))
+  Findings(mating, pedigree.assemble(mating.scope(), answers), lists_shared: false)
 }
 
 pub fn Trial.new(mating: Mating, position: Size, limit: Limit, answers: Answers) -> Trial {

@@ -112,3 +112,19 @@ proof fn whole_part(a: Fraction, part: Int, whole: Int) {
   floor = a.top() / a.bottom()
   claim floor * whole <= part < (floor + 1) * whole
 }
+
+// Two fractions in lowest terms that have one value are the same, and so print the same.
+pub proof fn ratio_has_one_fraction(a: Fraction, b: Fraction, part: Int, whole: Int) {
+  require a.is_ratio(part, whole), b.is_ratio(part, whole)
+
+  claim a == b
+
+  ratios_compare(a, b, part, whole, part, whole)
+  ratios_compare(b, a, part, whole, part, whole)
+  (short, long) = if a.halvings <= b.halvings { (a, b) } else { (b, a) }
+  extra = long.halvings - short.halvings
+  big.exponents_add(2, short.halvings, extra)
+  cancel(short.top() * power(2, extra), long.top(), short.bottom())
+  if extra > 0 { prove long.top() == 2 * (short.top() * power(2, extra - 1)) }
+  a.numerator.equals_by_value(b.numerator)
+}
