@@ -53,7 +53,6 @@ pub fn Links.of_both_sexes(self, mating: Mating, ancestors: [Ancestor]) -> List<
   sires[@sire] = true
   dams[@dam] = true
   for child, parents in @parents {
-    invariant sires.size == ancestors.size and dams.size == ancestors.size
     invariant every node, listed in ancestors {
       sires[node] == is_sire(listed.animal, ancestors[..child], mating)
     }

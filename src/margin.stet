@@ -43,6 +43,8 @@ pub fn Margin.protects(self, trials: [Trial]) -> Bool {
   if has_undecided(trials) { return false }
   trial = trials.get(@chosen_row(trials)) else return true
   places = @places[trial.position] else return true
+
+  // All the bulls together lose at most a place for each cow who was left out, so he does too.
   prove every actual: Vacancies {
     if @covers(actual) and places > @cows_left_out { actual.of_bull(trial.position) != 0 }
   } by {

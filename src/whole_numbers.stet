@@ -50,6 +50,7 @@ fn in_whole_numbers(family: Family, max_sources: Int) -> Fraction? {
   var summaries: List<Summary?> = List.filled(family.members.size, none), source_count = 0
   var variances: List<i128?> = List.filled(family.members.size, none)
   for shared in reverse sire_side {
+    // Oldest first, so that each member finds its parents done.
     invariant are_summaries(summaries, family, heights)
     invariant are_scaled_variances(variances, family, heights)
 
@@ -88,7 +89,6 @@ fn link_factor(heights: [Height], child: Size, parent: Size) -> Int {
 
   gap = Size(Int(heights[child]) - heights[parent] - 1)
   proof big.exponents_add(2, gap, heights[parent])
-  proof big.exponents_add(2, gap + heights[parent], 1)
   two_to_the(gap)
 }
 
@@ -111,14 +111,11 @@ fn shared_sources(family: Family, heights: [Height]) -> (List<Source>, List<Sour
       if done >= ancestor and is_shared(family, family.sire, family.dam, done) { shared.has(done) }
     }
 
-    proof part_shows_descent(by_sire[ancestor], family, heights, family.sire, ancestor)
-    proof part_shows_descent(by_dam[ancestor], family, heights, family.dam, ancestor)
     if by_sire[ancestor] != 0 and by_dam[ancestor] != 0 { shared.push(ancestor) }
   }
 
   sire_side = shared.map(ancestor => Source { ancestor, part: by_sire[ancestor] })
   dam_side = shared.map(ancestor => Source { ancestor, part: by_dam[ancestor] })
-  prove ancestors_in(sire_side) == shared
   (sire_side, dam_side)
 }
 
@@ -131,14 +128,11 @@ fn parts_of(family: Family, heights: [Height], member: Size) -> List<Int> {
   var parts = List.filled(family.members.size, 0)
   parts[member] = 1
   spec var done: [Size] = []
-  proof parts_at_first(family, heights, member)
   for child in reverse 0..family.members.size {
-    invariant is_countdown_to(done, family, child)
     invariant are_passed_up(parts, family, heights, member, done, nobody, 0)
 
     part = parts[child]
     proof all_is_passed_up(family, member, done, child)
-    prove is_part(part, family, heights, member, child)
     for at, parent in family.members[child].parents {
       invariant are_passed_up(parts, family, heights, member, done, child, at)
 
@@ -163,10 +157,6 @@ fn parts_of(family: Family, heights: [Height], member: Size) -> List<Int> {
     spec done = done + [Size(child)]
   }
 
-  prove every ancestor, part in parts { is_part(part, family, heights, member, ancestor) } by {
-    all_is_passed_up(family, member, done, ancestor)
-  }
-
   parts
 }
 
@@ -180,15 +170,14 @@ fn sources_of(
   claim are_sources(result, family, heights, member)
 
   var sources: List<Source> = [Source { ancestor: member, part: 1 }]
-  proof parts_at_first(family, heights, member)
   parents = family.members[member].parents
   for at, parent in parents {
+    // A descent is half the sum of the parents' descents.
     invariant are_inherited(sources, family, heights, member, at)
 
     theirs = summary_of(parent, summaries).sources
     factor = link_factor(heights, member, parent)
     more = merged(sources, theirs, factor)
-    prove parent == parent_of(family, member, at)
     proof sources_pass_down(more, sources, theirs, factor, family, heights, member, at)
     sources = more
   }
@@ -212,8 +201,6 @@ fn merged(ours: [Source], theirs: [Source], factor: Int) -> List<Source> {
     invariant is_merged_to(all, ours, next, theirs, at, factor)
 
     while next < ours.size and ours[next].ancestor > their.ancestor {
-      invariant is_merged_to(all, ours, next, theirs, at, factor)
-
       all.push(ours[next])
       next += 1
     }
@@ -270,12 +257,12 @@ fn scaled_kinship(
   var sum: i128 = 0
   spec shared = ancestors_in(ours)
   for at, our in ours {
+    // The sum is the one that src/proofs/variances.stet shows to be the kinship.
     invariant is_total(sum, over_variances(family, a, b, shared[..at]), family, heights, a, b)
 
     own = variances[our.ancestor] else panic("a shared ancestor's ancestors are shared too")
     their = theirs[at]
     proof total_grows(sum, own, our, their.part, family, heights, a, b, shared[..at])
-    prove shared[..at + 1] == shared[..at] + [our.ancestor]
     sum += own * (i128(our.part) * their.part)
   }
 

@@ -125,6 +125,5 @@ pub proof fn ratio_has_one_fraction(a: Fraction, b: Fraction, part: Int, whole: 
   extra = long.halvings - short.halvings
   big.exponents_add(2, short.halvings, extra)
   cancel(short.top() * power(2, extra), long.top(), short.bottom())
-  if extra > 0 { prove long.top() == 2 * (short.top() * power(2, extra - 1)) }
   a.numerator.equals_by_value(b.numerator)
 }

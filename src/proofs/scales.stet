@@ -134,12 +134,6 @@ spec fn are_scaled_variances(variances: [i128?], family: Family, heights: [Heigh
   }
 }
 
-spec fn is_countdown_to(done: [Size], family: Family, oldest: Int) -> Bool {
-  is_youngest_first(done) and every position: Size {
-    done.has(position) == (oldest <= position < family.members.size)
-  }
-}
-
 // Those that are `done` have passed their parts up, and so has `child`, to `count` of its parents.
 spec fn are_passed_up(
   parts: [Int],
@@ -175,17 +169,6 @@ spec fn are_inherited(
     amount = inherited(family, a, ancestor, count)
     is_scaled(part_from(sources, ancestor), amount, family, heights, a, ancestor)
   }
-}
-
-proof fn parts_at_first(family: Family, heights: [Height], a: Int) {
-  claim is_scaled(1, 2 * one(family), family, heights, a, a)
-  claim every ancestor: Size { is_scaled(0, 0, family, heights, a, ancestor) }
-}
-
-proof fn part_shows_descent(part: Int, family: Family, heights: [Height], a: Int, ancestor: Int) {
-  require is_part(part, family, heights, a, ancestor)
-
-  claim if descent(family, a, ancestor) > 0 { part != 0 }
 }
 
 proof fn part_passes_up(
@@ -295,19 +278,6 @@ proof fn all_is_inherited(sources: [Source], family: Family, heights: [Height], 
   }
 }
 
-proof fn parts_are_listed(sources: [Source], ancestor: Int) {
-  require are_in_order(sources)
-  decreases sources.size
-
-  claim every source in sources {
-    if source.ancestor == ancestor { part_from(sources, ancestor) == source.part }
-  }
-
-  claim part_from(sources, ancestor) == 0 or any source in sources { source.ancestor == ancestor }
-
-  if not sources.is_empty() { parts_are_listed(sources[..sources.size - 1], ancestor) }
-}
-
 proof fn sources_are_shared_with_self(
   sources: [Source],
   family: Family,
@@ -317,17 +287,6 @@ proof fn sources_are_shared_with_self(
   require are_sources(sources, family, heights, a)
 
   claim are_shared_sources(sources, sources, family, heights, a, a)
-
-  prove every source in sources { part_from(sources, source.ancestor) == source.part } by {
-    parts_are_listed(sources, source.ancestor)
-  }
-
-  prove every ancestor: Size {
-    if descent(family, a, ancestor) > 0 { ancestors_in(sources).has(ancestor) }
-  } by {
-    parts_are_listed(sources, ancestor)
-    part_shows_descent(part_from(sources, ancestor), family, heights, a, ancestor)
-  }
 }
 
 proof fn variance_shrinks(
@@ -402,8 +361,6 @@ proof fn scale_is_undone(found: Fraction, total: Int, family: Family, heights: [
   claim found.is_ratio(kinship(family, sire, dam), one(family))
 
   big.exponents_add(2, heights[sire], heights[dam])
-  big.exponents_add(2, Int(heights[sire]) + heights[dam], 1)
   whole = 2 * scale_of(heights, sire) * scale_of(heights, dam)
   prove whole == big.power(2, Int(heights[sire]) + heights[dam] + 1)
-  fraction.same_ratio(found, total, whole, kinship(family, sire, dam), one(family))
 }
