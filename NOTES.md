@@ -1,7 +1,7 @@
 # Notes
 
 ## Open questions about the spec
-- **Should a cow wait because a cow above her does?** By the words of the ticket on bulls' numbers, only her own `undecided` rows make her wait. But a late reply can make a cow above her take a bull's last place, or give it back, so `settled` would break rule 11. Rule 11 is kept: she gets the bull that the ticket says, but is shown as waiting.
+There are none.
 
 ## Rules that must always hold
 1. With all replies in, I get exactly the fraction that one combined pedigree gives at the same depth, however messages were delayed, repeated or lost on the way.
@@ -46,7 +46,4 @@
 - A gathered row is worded as in the first mating that has it, so it gives only that mating's generation and places, and "the calf" is that mating's.
 - The registries after `waiting on` are sorted by their characters' codes, so capitals come first.
 - A bull's number may have any number of leading zeros. A cow who's waiting counts toward the number of the bull that she has for now.
-- A cow with no `undecided` row to wait for still waits if the cows above her could change her bull, by filling a bull or leaving him room. Each `undecided` mating is taken to be able to go either way, whatever the others do.
-- She then waits on just the registries of the `undecided` matings that could change her bull, her own included. One could if two outcomes that differ in that mating alone give her different bulls.
-- Each way that the cows above could have shared out the numbered bulls is tried with each row that she could then get. If that comes to more than 1,000, only each bull's least and most cows are kept. She and the cows below may then name more registries, and a cow below may be shown as waiting though her bull can't change.
-- In a plan of any size, a cow with no `undecided` row is `settled` if the k cows above her who have one are too few to matter: with them left out, she'd get no bull, one with no number, or one with more than k places left.
+- An `undecided` mating could change a cow's bull if two outcomes that differ in that mating alone give her different bulls. It may be one of her own, which she reaches only if a cow above fills a bull or leaves him room.

@@ -35,6 +35,8 @@ The file has a line of `ANIMAL SIRE DAM` for each record. An id is `REGISTRY:NAM
 
 **A founder needs a line of its own,** such as `US:Pioneer ? ?`. A parent with no record can't be told from a mistyped one, so it's an error. So is an animal that stands in the pedigree as both a sire and a dam. Neither error changes the fraction, but the result isn't final. Nobody is asked about the last generation, so a mistyped id there goes unnoticed.
 
+**An unknown parent must be `?`.** A placeholder such as `US:0` counts as one animal, so all who are given it become relatives.
+
 | Option | Meaning |
 |-|-|
 | `--depth N` | The last generation to trace, where the sire and dam are the first. The least is 2, and the default is 5. |
@@ -47,7 +49,7 @@ The file has a line of `ANIMAL SIRE DAM` for each record. An id is `REGISTRY:NAM
 
 It exits with 0 for a final result, 1 for an error in the records, 2 for bad input or lost output, and 3 for a provisional result with no errors.
 
-**Correct a loop before you rely on the figure.** If an animal is its own ancestor, one link of that loop is left out on every line. Until it's corrected, the fraction can depend on which mate is named first, a shared ancestor can be hidden, and a provisional fraction can be above the complete one.
+**Correct a loop before you rely on the figure.** If an animal is its own ancestor, one link of that loop is left out on every line. Until it's corrected, the fraction can depend on which mate is named first, a shared ancestor can be hidden, and a provisional fraction can be above the complete one. The wrong record may be any link of the loop, and not the one where the branch ends.
 
 ## Choosing a bull for every cow
 `--plan FILE` takes the place of the sire and the dam, and a second `--plan` is refused. The file has a line of `bull ID` or `cow ID` for each animal, with comments as in the books, and every bull is tried with every cow. `--limit PERCENT` is the most inbreeding to allow, from 0 to 100 with up to four decimals. The default is 6.25. The other options work as above.
@@ -82,9 +84,22 @@ Each mating has its own pedigree, fraction, errors and verdict. Its standing is 
 
 A cow's bulls go from the lowest fraction up, with ties in the plan's order. She gets the first that's `within`, or `none`. That choice is `settled` unless an `undecided` mating comes before it, or anywhere for `none`. Then it names the registries that those matings are waiting on.
 
+**Each mating is judged alone.** So a cow who's listed as a bull can be chosen where that mating's pedigree doesn't show her as a dam.
+
 Errors, Unknown parents and Unanswered branches gather the matings' own rows. Each animal gets only its first row of each kind, though every differently worded loop is kept. Unknown parents takes only generations 1 and 2. To see all of one mating's rows, run it alone.
 
-It exits with 1 if any mating has errors, else 3 if any is provisional, else 0, even if a cow has no bull. On a million records, 200 cows and 20 bulls at depth 8 took about four seconds and 550 MB.
+It exits with 1 if any mating has errors, else 3 if any is provisional, else 0, even if a cow has no bull.
+
+These are the times for 200 cows and 20 bulls, on one core.
+
+| Books | Depth | Time | Memory |
+|-|-|-|-|
+| A million records | 8 | 2 s | 550 MB |
+| A closed herd of 8,002 records | 12 | 6 s | 10 MB |
+| The same | 15 | 12 s | 12 MB |
+| The same, to its founders | 25 | 12 s | 12 MB |
+
+A mating is worked out about ten times more slowly if its pedigree has a line of over 62 links above a mate, or if its shared ancestors' own pedigrees come to over four million animals in all.
 
 ### How many cows a bull may have
 A bull's line may end with the most cows that he may have, from 0 to 1000000, as in `bull US:Ranger 3`. Cows choose in the plan's order, and pass over the bulls that the cows above have filled. A section Bulls says how many each was given. The rest of the report and the exit code are as without numbers.
@@ -101,13 +116,19 @@ A bull's line may end with the most cows that he may have, from 0 to 1000000, as
       US:Ranger     1 of 3
     ...
 
-**A cow also waits if a cow above her could change her bull.** None of Clover's matings is undecided. But if the Dutch reply gives Daisy another bull, Clover gets Northstar. In a large plan where several cows wait, this errs toward waiting.
+**A cow also waits if a cow above her could change her bull.** None of Clover's matings is undecided. But if the Dutch reply gives Daisy another bull, Clover gets Northstar. Such a cow names just the registries of the `undecided` matings that could change her bull, each of which may go either way.
+
+**A cow who waits for her own rows names only their registries.** Once they've replied, she may still have to wait for a cow above.
+
+**A large plan errs toward waiting.** Each way that the cows above could have shared out the numbered bulls is tried with each row that the next cow could get. The limit is 1,000 of those for one cow. From the first cow who has more, a cow may name a registry that can't change her bull, or wait needlessly.
+
+In a plan of any size, a cow with no `undecided` mating is `settled` in this case. Say k cows above her have such a mating. With those left out, she'd get no bull, or one with no number, or one with more than k places left.
 
 ## The rules that the nodes follow
 - **A registry** (src/registry.stet) traces a question back through its own book, sends the registrar that fragment, and refers imported parents to their registries. It combines a question with an earlier one about the same ancestor in the same round, unless the new one goes deeper. A crash loses its memory of questions, but not its book.
 - **The registrar** (src/registrar.stet) gathers fragments. After a quiet second it pieces them together, and starts a new round for the animals that are still unanswered. A whole plan is one inquiry, with all its animals as generation 1.
 
-src/simulation.stet runs them on src/network.stet. Then src/family.stet ends any loops, and src/inbreeding.stet works out Wright's coefficient. For a plan, src/trial.stet does that for each mating, src/choice.stet picks a cow's bull, and src/allotment.stet takes the cows in order. src/knock_on.stet finds those who wait for a cow above.
+src/simulation.stet runs them on src/network.stet. Then src/family.stet ends any loops, and src/inbreeding.stet works out Wright's coefficient. For a plan, src/trial.stet does that for each mating, by the quicker arithmetic of src/whole_numbers.stet. Then src/choice.stet picks a cow's bull, and src/allotment.stet takes the cows in order. src/knock_on.stet finds those who wait for a cow above, with src/outlook.stet for the ways, src/margin.stet for the cows with places to spare, and src/influence.stet for the registries.
 
 The coefficient's time grows at least as the square of the number of shared ancestors in a closely bred herd. A pedigree of about 4,000 took a third of a second, one of 15,000 took ten seconds, and one of 33,000, over 40 generations, took two minutes. Retries cost more in a large pedigree too: each round pieces all of it together again, and a registry remembers every round's questions. With `--loss 99`, one book of 64,000 animals took about 1 GB.
 
@@ -134,16 +155,17 @@ The proofs begin once the files and options have been read, and end before the r
 **The arithmetic** (`calculate` in src/inbreeding.stet), against the textbook's recursions in src/genetics.stet:
 - The fraction is exactly the kinship of the sire and the dam, once loops have been ended.
 - The shared ancestors are just the animals on both sides. Each one's share is the chance that the two lines first meet in it, times its kinship with itself.
+- A plan's quicker arithmetic (src/whole_numbers.stet) gives the same fraction.
 - Fractions are in lowest terms, and the number behind a percentage is rounded to the nearest hundredth.
 
 **Loops** (src/family.stet and src/findings.stet):
 - No animal is its own ancestor in the family that the fraction is worked out from.
 - No link in that family is made up, and one is left out exactly when there's an error for it. That each reported loop is real, and that the family has every ancestor, is checked on every run.
 
-**Missing records and sexes** (src/findings.stet and src/places.stet):
+**Missing records and sexes** (src/findings.stet, src/links.stet and src/places.stet):
 - An animal in the pedigree has an error for a missing record exactly when it stands below the depth and its registry answered that it has none.
 - An animal has an error for its sex exactly when the planned mates and the pedigree's answered records make it both a sire and a dam.
-- The places that are found for an animal are just those that the mates and those records give it.
+- Places are found for each animal that has one of those errors or is unanswered, and are just those that the mates and those records give it.
 
 **The command** (src/main.stet):
 - The mates or the plan's animals, `--depth`, `--tries`, `--loss`, `--repeats`, `--seed`, `--log` and every `--silent` and `--crash` are passed to the simulation.
@@ -172,6 +194,8 @@ The graph library's searches and the sorting of fractions aren't proved, so the 
 - Each reported loop follows recorded links all the way round, through the link that's left out.
 - A cow's bulls go from the lowest exact fraction up, with ties in the plan's order.
 
+Nor is the search for just the registries that could change a cow's bull. So it's checked never to leave her `settled` where the proved search has her wait.
+
 Overflow, indexes and lookups are checked too, where the compiler hasn't ruled them out.
 
 ## What's only tested
@@ -180,8 +204,9 @@ Overflow, indexes and lookups are checked too, where the compiler hasn't ruled t
 - That no error is listed twice, and the order of the errors and of each animal's places. They're compared with a plain model.
 - That retries make up for losses and for crashes that end, and that three inquiries at once don't disturb each other.
 - That the simulation loses, repeats, crashes and retries as its options ask.
-- Reading the options and the files, apart from proofs that no record goes in another registry's book and that a plan has a bull and a cow, and no bull twice. That includes which spellings of an id or a registry's code are the same.
+- Reading the options and the files, apart from proofs that no record goes in another registry's book and that a plan has a bull and a cow, and no bull twice. That includes which spellings of an id or a registry's code are the same, and refusing a `#` in an id or a second `--plan`.
 - Wording and laying out the report and the log, and the shared ancestors' rows and their order. The printed fraction and lists are compared with plain models, on generated herds.
-- The rest of a plan's report: the rows of Matings, the wording after `waiting on`, and which rows are gathered. They're compared with what each mating's own report comes to. A plan of 4,000 matings on a million records has a time limit.
+- The rest of a plan's report: the rows of Matings, the wording after `waiting on`, and which rows are gathered. They're compared with what each mating's own report comes to. Plans of 4,000 matings have time limits, on a million records and traced to the founders.
 - That in a small plan, a cow waits for the cows above her only if they could change her bull, and that she then names just the registries that could. Both are compared with trying every outcome of the undecided matings.
+- That past the limit of 1,000, she still names at least those registries, and that a cow with more than k places left is `settled`.
 - That numbers change nothing but Choices and Bulls.
