@@ -1,5 +1,4 @@
-import ./books
-import ./herds { bull_and_cow, combined }
+import ./herds { answers_without }
 import ./limit { usual_limit }
 import ./plan
 
@@ -25,8 +24,7 @@ const herd = """
 
 // Only Canada and the US have answered. `a=2` is a bull who may have two cows.
 fn allotted(bulls: Str, cows: Str) -> Text {
-  answers = combined(books.parse(herd), bull_and_cow(3))
-    .filter((animal, _) => animal.registry is "CA" | "US")
+  answers = answers_without(["NL", "DE", "FR"], herd)
   lines = bulls.words().map(bull => "bull US:{bull.replace("=", " ")}")
     + cows.words().map(cow => "cow CA:{cow}")
   allot(plan.parse(lines.join("\n")), 3, usual_limit, answers)

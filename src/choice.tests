@@ -1,5 +1,4 @@
-import ./books
-import ./herds { bull_and_cow, combined, id }
+import ./herds { answers_without, id }
 import ./limit { usual_limit }
 import ./plan
 
@@ -23,8 +22,7 @@ const herd = """
 
 // Only Canada and the US have answered. `cousin=2` is a bull with room for two more cows.
 fn chosen_from(names: Str) -> Text {
-  answers = combined(books.parse(herd), bull_and_cow(3))
-    .filter((animal, _) => animal.registry is "CA" | "US")
+  answers = answers_without(["NL", "DE", "FR"], herd)
   listed = plan.parse(
     names.words().map(name => "bull US:{name.replace("=", " ")}\n").join("") + "cow CA:cow"
   )

@@ -1,6 +1,4 @@
-import ./herds { bull_and_cow, id, pedigree_of, random_herd }
-
-fn family_of(text: Str) -> Family { Family(bull_and_cow(99), pedigree_of(text)) }
+import ./herds { bull_and_cow, family_of, id, pedigree_of, random_herd }
 
 fn Family.links(self) -> List<(Animal, Animal)> {
   @members.flat_map(child => child.parents.map(parent => (child.animal, @members[parent].animal)))

@@ -2,6 +2,7 @@
 import random
 import ./animals { Animal }
 import ./books { Books }
+import ./family { Family }
 import ./pedigree { Ancestor, Answers, Generations, Mating }
 
 pub fn id(text: Str) -> Animal { Animal.read(text) else panic("a test has a bad id") }
@@ -26,9 +27,22 @@ pub fn combined(all_books: Books, mating: Mating) -> Answers {
   answers
 }
 
+// All that these books could answer, if the `silent` registries never did.
+pub fn answers_without(silent: [Str], text: Str) -> Answers {
+  combined(books.parse(text), bull_and_cow(99))
+    .filter((animal, _) => not silent.has(animal.registry))
+}
+
 pub fn pedigree_of(text: Str, depth: Generations = 99) -> List<Ancestor> {
   mating = bull_and_cow(depth)
   pedigree.assemble(mating.scope(), combined(books.parse(text), mating))
+}
+
+pub fn family_of(text: Str) -> Family { Family(bull_and_cow(99), pedigree_of(text)) }
+
+// Splits books into rows of ANIMAL SIRE DAM. The models use it, so it mustn't call the real reader.
+pub fn rows_of(text: Str) -> List<List<Text>> {
+  text.lines().map(line => line.words().map(word => Text(word)))
 }
 
 pub const registries: List<Text> = ["CA", "US", "NL"]
@@ -65,7 +79,7 @@ pub fn random_herd(seed: Int, size: Int, has_loops: Bool = false) -> Text {
 // Mends a random herd's errors, other than loops. A dam who's also a sire becomes unknown, as does
 // the cow as a sire, and each parent with no record gets a founder's line.
 pub fn corrected(text: Str) -> Text {
-  var rows = text.lines().map(line => line.words().map(word => Text(word)))
+  var rows = rows_of(text)
   for edit row in rows {
     if row[1] == "CA:cow" { row[1] = "?" }
   }
@@ -87,7 +101,7 @@ pub fn corrected(text: Str) -> Text {
 pub data Listed { bulls: List<Text> = [], cows: List<Text> = [], quotas: Map<Text, Int> = Map() }
 
 pub fn random_plan(seed: u32, text: Str, any_sex: Bool, has_quotas: Bool) -> Listed {
-  var rows = text.lines().map(line => line.words().map(word => Text(word)))
+  var rows = rows_of(text)
   var rng = random.stream(seed, 3), listed = Listed { bulls: ["CA:bull"], cows: ["CA:cow"] }
   rng.shuffle(edit rows)
   for row in rows.filter(found => found[0] is not "CA:bull" | "CA:cow").first_items(5) {

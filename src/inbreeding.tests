@@ -1,6 +1,4 @@
-import ./herds { bull_and_cow, pedigree_of, random_herd }
-
-fn family_of(text: Str) -> Family { Family(bull_and_cow(99), pedigree_of(text)) }
+import ./herds { family_of, random_herd }
 
 // `records` has a semicolon between its lines.
 fn worked_out(records: Str) -> Text {

@@ -1,7 +1,7 @@
 // These tests run the real main on a simulated machine.
 import random
 import server/scenarios { CommandResult, run_command, write_file }
-import ./herds { Listed, corrected, lines_under, plan_herd, random_herd, random_plan }
+import ./herds { Listed, corrected, lines_under, plan_herd, random_herd, random_plan, rows_of }
 
 const holstein: [u8] = embed "../samples/holstein.txt"
 const half_sibs = "CA:bull US:chief ?\nCA:cow US:chief ?\nUS:chief ? ?"
@@ -388,7 +388,7 @@ const one = 1 << 40
 
 // Returns the rows of the animals whose parents are within the depth, youngest first.
 fn rows_within(text: Str, depth: Int) -> List<List<Text>> {
-  rows = text.lines().map(line => line.words().map(word => Text(word)))
+  rows = rows_of(text)
   var generation = Set<Text>.of(["CA:bull", "CA:cow"]), within = Set<Text>()
   for _ in 1..depth {
     within.add_all(generation)
@@ -512,7 +512,7 @@ test "the printed loops name just the links that lead back, and all the rest cou
 data Gaps { unknown: List<Text> = [], unanswered: List<Text> = [], errors: List<Text> = [] }
 
 fn gaps_in(text: Str, depth: Int, silent: Str? = none) -> Gaps {
-  rows = text.lines().map(line => line.words().map(word => Text(word)))
+  rows = rows_of(text)
   var gaps = Gaps {}, seen = Set<Text>(), animals: List<Text> = ["CA:bull", "CA:cow"]
   var unrecorded = List<Text>(), places = Map<Text, List<Text>>()
   places["CA:bull"] = ["sire of the calf"]

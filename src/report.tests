@@ -1,10 +1,9 @@
-import ./books
-import ./herds { bull_and_cow, combined, lines_under }
+import ./herds { answers_without, bull_and_cow, lines_under }
 
 // Reports on these books as if the Dutch registry hadn't answered.
 fn report_on(text: Str) -> Text {
   mating = bull_and_cow(5)
-  answers = combined(books.parse(text), mating).filter((animal, _) => animal.registry != "NL")
+  answers = answers_without(["NL"], text)
   write(Findings(mating, pedigree.assemble(mating.scope(), answers)))
 }
 

@@ -1,12 +1,10 @@
-import ./books
-import ./herds { bull_and_cow, combined }
+import ./herds { answers_without, bull_and_cow }
 import ./limit { usual_limit }
 
 // Judges CA:bull with CA:cow as if the Dutch registry hadn't answered. A ; ends each record.
 fn judged(depth: pedigree.Generations, records: Str) -> Standing {
   mating = bull_and_cow(depth)
-  answers = combined(books.parse(records.replace(";", "\n")), mating)
-    .filter((animal, _) => animal.registry != "NL")
+  answers = answers_without(["NL"], records.replace(";", "\n"))
   judge(Findings(mating, pedigree.assemble(mating.scope(), answers)), usual_limit)
 }
 
