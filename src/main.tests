@@ -1,15 +1,47 @@
 // These tests run the real main on a simulated machine.
 import random
 import server/scenarios { CommandResult, run_command, write_file }
-import ./herds { Listed, corrected, lines_under, plan_herd, random_herd, random_plan, rows_of }
+import ./end_to_end/mating_model {
+  Walk, calf_fraction, gaps_in, kinship, rows_within, side_of, units_in, verdict_for,
+}
+import ./end_to_end/plan_model {
+  Alone, SomeLimit, alone, animal_in, choice_among, first_of_each, times_given,
+}
+import ./herds { Listed, corrected, lines_under, plan_herd, random_herd, random_plan }
 
 const holstein: [u8] = embed "../samples/holstein.txt"
-const half_sibs = "CA:bull US:chief ?\nCA:cow US:chief ?\nUS:chief ? ?"
+
 const planned = "herd CA:Northstar CA:Clover"
+
+const spring_herd = """
+  US:Ace US:Chief US:Ada
+  US:Bolt US:Rex US:Bea
+  NL:Cor NL:Adema NL:Cato
+  US:Chief US:Pioneer US:Liberty
+  US:Ada US:Ivan US:Iris
+  US:Rex US:Pioneer US:Rita
+  US:Bea US:Jet US:June
+  NL:Adema NL:Kees NL:Klara
+  NL:Cato NL:Lars NL:Lotte
+  CA:Clover US:Chief CA:Maple
+  CA:Daisy CA:Duke CA:Willow
+  CA:Maple CA:Max CA:May
+  CA:Duke US:Rex CA:Dot
+  CA:Willow CA:Will CA:Wren
+  """
+
+type SmallDepth = Int where 2 <= it <= 9
 
 fn with_herd(herd: [u8], scene: fn()) {
   scenarios.run(main, autostart: false, () => {
     write_file("herd", herd)
+    scene()
+  })
+}
+
+fn with_plan(herd: [u8], listed: Str, scene: fn()) {
+  with_herd(herd, () => {
+    write_file("plan", listed)
     scene()
   })
 }
@@ -19,6 +51,13 @@ fn headline(arguments: Str) -> (Int, Text) {
   ran = run_command(arguments)
   (ran.exit_code, ran.stdout.lines().filter(line => line.starts_with("Inbreeding")).join("\n"))
 }
+
+fn is_refused(arguments: Str, reason: Str) -> Bool {
+  ran = run_command(arguments)
+  ran.exit_code == 2 and ran.stdout.is_empty() and ran.stderr.contains(reason)
+}
+
+const half_sibs = "CA:bull US:chief ?\nCA:cow US:chief ?\nUS:chief ? ?"
 
 // By hand: Chief gives (1 + 1/4) / 32, Adema 1/32, and Kaiser 1/128.
 test "the sample herd, at each depth" with scenarios {
@@ -279,11 +318,6 @@ test "every --silent and --crash counts, in any mixture" with scenarios {
   })
 }
 
-fn is_refused(arguments: Str, reason: Str) -> Bool {
-  ran = run_command(arguments)
-  ran.exit_code == 2 and ran.stdout.is_empty() and ran.stderr.contains(reason)
-}
-
 test "bad input exits with 2" with scenarios {
   with_herd(holstein, () => {
     write_file("twice", "CA:a ? ?\nCA:a ? ?")
@@ -383,39 +417,6 @@ test "books and options that look the same give the same report" (seed: u32) wit
   })
 }
 
-// The model is the textbook's recursion on one combined pedigree. It counts in units of 1 / `one`.
-const one = 1 << 40
-
-// Returns the rows of the animals whose parents are within the depth, youngest first.
-fn rows_within(text: Str, depth: Int) -> List<List<Text>> {
-  rows = rows_of(text)
-  var generation = Set<Text>.of(["CA:bull", "CA:cow"]), within = Set<Text>()
-  for _ in 1..depth {
-    within.add_all(generation)
-    generation = Set.of(rows.filter(row => generation.has(row[0])).flat_map(row => copy row[1..]))
-  }
-
-  rows.filter(row => within.has(row[0]))
-}
-
-fn kinship(rows: [List<Text>], a: Str, b: Str) -> Int {
-  if a == "?" or b == "?" { return 0 }
-  younger = rows.first_where(row => row[0] == a or row[0] == b)
-    else return if a == b { one / 2 } else { 0 }
-  if a == b { return (one + kinship(rows, younger[1], younger[2])) / 2 }
-
-  other = if younger[0] == a { b } else { a }
-  (kinship(rows, younger[1], other) + kinship(rows, younger[2], other)) / 2
-}
-
-fn calf_fraction(rows: [List<Text>]) -> Text {
-  units = kinship(rows, "CA:bull", "CA:cow")
-  common = units.gcd(one)
-  if units == 0 { "0" } else { "{units / common}/{one / common}" }
-}
-
-type SmallDepth = Int where 2 <= it <= 9
-
 test "with all replies in, the printed fraction is the combined pedigree's" (
   seed: u32,
   depth: SmallDepth,
@@ -429,21 +430,6 @@ test "with all replies in, the printed fraction is the combined pedigree's" (
     expect line.starts_with("Inbreeding: {fraction} (") and not line.contains("provisional")
     expect exit_code == if gaps_in(text, depth).errors.is_empty() { 0 } else { 1 }
   })
-}
-
-// Returns the animal and all its ancestors. The rows have to be youngest first.
-fn side_of(rows: [List<Text>], mate: Str) -> Set<Text> {
-  var side = Set<Text>.of([mate])
-  for row in rows {
-    if side.has(row[0]) { side.extend(row.filter(word => word != "?")) }
-  }
-
-  side
-}
-
-fn units_in(fraction: Str) -> Int? {
-  (numerator, some(denominator)) = fraction.cut('/') else return none
-  one / (try denominator.to_int()) * (try numerator.to_int())
 }
 
 test "every shared ancestor is printed, with shares that add up, largest first" (seed: u32)
@@ -461,25 +447,6 @@ test "every shared ancestor is printed, with shares that add up, largest first" 
     expect shares.sum() == kinship(rows, "CA:bull", "CA:cow")
     expect shares.reversed().is_sorted()
   })
-}
-
-// Follows the rows from the calf, sires before dams, and cuts each link back to the current line.
-data Walk { line: List<Text> = [], finished: List<List<Text>> = [], cut: List<(Text, Text)> = [] }
-
-fn Walk.follow(edit self, rows: [List<Text>], animal: Str) {
-  if @finished.any(done => done[0] == animal) { return }
-  var row = rows.first_where(found => found[0] == animal) else return
-  @line.push(animal)
-  for column in 1..=2 {
-    if @line.has(row[column]) {
-      @cut.push_unique((animal, replace(edit row[column], "?")))
-    } else {
-      @follow(rows, row[column])
-    }
-  }
-
-  _ = @line.pop()
-  @finished.push(row)
 }
 
 // Returns the child and the parent that an error says the branch ends at.
@@ -506,61 +473,6 @@ test "the printed loops name just the links that lead back, and all the rest cou
     expect ran.stdout.contains("Inbreeding: {calf_fraction(walk.finished.reversed())} (")
     expect ran.exit_code == if errors.is_empty() { 0 } else { 1 }
   })
-}
-
-// What a report should list, worked out from the file's words alone. `errors` leaves out loops.
-data Gaps { unknown: List<Text> = [], unanswered: List<Text> = [], errors: List<Text> = [] }
-
-fn gaps_in(text: Str, depth: Int, silent: Str? = none) -> Gaps {
-  rows = rows_of(text)
-  var gaps = Gaps {}, seen = Set<Text>(), animals: List<Text> = ["CA:bull", "CA:cow"]
-  var unrecorded = List<Text>(), places = Map<Text, List<Text>>()
-  places["CA:bull"] = ["sire of the calf"]
-  places["CA:cow"] = ["dam of the calf"]
-  for generation in 1..depth {
-    for animal in replace(edit animals, []) {
-      if animal == "?" or not seen.add(animal) { continue }
-      if animal.cut(':').0 == silent {
-        gaps.unanswered.push("{animal} generation {generation}")
-      } else if rows.first_where(row => row[0] == animal) is some(row) {
-        animals.extend(row[1..])
-        var missing = List<Text>()
-        for (parent, role) in [(row[1], "sire"), (row[2], "dam")] {
-          if parent == "?" {
-            missing.push(role)
-          } else {
-            places.get_or_insert(parent, []).push("{role} of {animal}")
-          }
-        }
-
-        if not missing.is_empty() {
-          gaps.unknown.push("{animal} {missing.join(" and ")} unknown")
-        }
-      } else {
-        gaps.unknown.push("{animal} no record in its registry")
-        unrecorded.push(animal)
-      }
-    }
-  }
-
-  for animal in unrecorded {
-    gaps.errors.push("{animal} has no record in its registry: {places[animal].join(", ")}")
-  }
-
-  for animal, listed in places {
-    if 0 < listed.count(place => place.starts_with("sire")) < listed.size {
-      gaps.errors.push("{animal} is both a sire and a dam: {listed.join(", ")}")
-    }
-  }
-
-  gaps
-}
-
-table verdict_for(has_silence: Bool, has_errors: Bool) -> (Str, Int) {
-  false | false => ("final", 0)
-  false | true  => ("with errors", 1)
-  true  | false => ("provisional", 3)
-  true  | true  => ("provisional, with errors", 1)
 }
 
 test "every unanswered branch is printed, apart from the unknown parents" (seed: u32)
@@ -635,30 +547,6 @@ test "any books get a report, on any network" (
     expect ran.stdout.contains("provisional") == has_silence
     expect ran.stdout.contains("with errors") == has_errors
     expect ran.exit_code == if has_errors { 1 } else if has_silence { 3 } else { 0 }
-  })
-}
-
-const spring_herd = """
-  US:Ace US:Chief US:Ada
-  US:Bolt US:Rex US:Bea
-  NL:Cor NL:Adema NL:Cato
-  US:Chief US:Pioneer US:Liberty
-  US:Ada US:Ivan US:Iris
-  US:Rex US:Pioneer US:Rita
-  US:Bea US:Jet US:June
-  NL:Adema NL:Kees NL:Klara
-  NL:Cato NL:Lars NL:Lotte
-  CA:Clover US:Chief CA:Maple
-  CA:Daisy CA:Duke CA:Willow
-  CA:Maple CA:Max CA:May
-  CA:Duke US:Rex CA:Dot
-  CA:Willow CA:Will CA:Wren
-  """
-
-fn with_plan(herd: [u8], listed: Str, scene: fn()) {
-  with_herd(herd, () => {
-    write_file("plan", listed)
-    scene()
   })
 }
 
@@ -1013,88 +901,6 @@ test "a plan of one mating has that mating's log" (seed: u32) with scenarios {
     expect listed.stdout.cut_text("Mating plan").0 == alone.stdout.cut_text("Calf of").0
     expect listed.exit_code == alone.exit_code
   })
-}
-
-table SomeLimit | typed: Str | millionths: Int {
-  zero          | "0"        | 0
-  usual         | "6.25"     | 62_500
-  under_eighth  | "12.4999"  | 124_999
-  quarter       | "25.00"    | 250_000
-}
-
-// What a mating's own report says, and the standing that follows from it.
-data Alone { bull: Text, units: Int, row: Text, standing: Text, printed: Text, near: List<Text> }
-
-fn alone(text: Str, bull: Str, cow: Str, options: Str, limit: SomeLimit) -> Alone {
-  printed = run_command("herd {bull} {cow} {options}").stdout
-  [_, fraction, percent, ..] = printed.lines()[1].words().list() else panic("no figure")
-  verdict = printed.lines()[1].cut_text("), ").1 else panic("no verdict")
-  units = if fraction == "0" { 0 } else { units_in(fraction) else panic("not a fraction") }
-
-  unanswered = lines_under("Unanswered branches", printed).map(animal_in)
-  [bull_side, cow_side] = [bull, cow].map(mate => {
-    record = text.lines().first_where(line => line.starts_with("{mate} ")) else mate
-    (if unanswered.has(Text(mate)) { mate } else { record }).words().map(word => Text(word))
-  }) else panic("there are two mates")
-
-  standing: Text = if verdict.contains("errors") {
-    "faulty"
-  } else if units * 1_000_000 > limit.millionths * one {
-    "over"
-  } else if lines_under("Unknown parents", printed).any(line => bull_side.has(animal_in(line))) {
-    "thin"
-  } else if verdict == "provisional" {
-    "undecided"
-  } else {
-    "within"
-  }
-
-  row = "{cow} {bull} {fraction} {percent.trim_chars(brackets)} {standing} {verdict}"
-  Alone { bull, units, row, standing, printed, near: bull_side + cow_side }
-}
-
-const brackets = ascii_set("(),")
-
-fn animal_in(line: Str) -> Text { line.cut(' ').0 }
-
-// The matings have to be in the order of Matings.
-fn choice_among(cow: Str, matings: [Alone]) -> Text {
-  var awaited = List<Text>(), bull = "none"
-  for mating in matings {
-    if mating.standing == "within" {
-      bull = mating.bull
-      break
-    }
-
-    if mating.standing != "undecided" { continue }
-    for line in lines_under("Unanswered branches", mating.printed) {
-      awaited.push_unique(line.cut(':').0)
-    }
-  }
-
-  if awaited.is_empty() {
-    "{cow} {bull} settled"
-  } else {
-    "{cow} {bull} waiting on {awaited.sorted().join(", ")}"
-  }
-}
-
-// Keeps the first line about each animal. An error's line is about its kind too, or its whole loop.
-fn first_of_each(lines: [Text], are_errors: Bool = false) -> List<Text> {
-  var seen = Set<Text>(), kept = List<Text>()
-  for line in lines {
-    subject: Text = if not are_errors {
-      animal_in(line)
-    } else if line.contains("its own ancestor") {
-      line
-    } else {
-      line.cut_text(": ").0
-    }
-
-    if seen.add(subject) { kept.push(line) }
-  }
-
-  kept
 }
 
 test "a plan's report is what its matings' own reports come to" (
@@ -1527,5 +1333,3 @@ test "numbers change only Choices and Bulls, as the matings' own reports say" (
       == listed.quotas.map((bull, quota) => "{bull} {times_given(bull, rows)} of {quota}")
   })
 }
-
-fn times_given(bull: Str, rows: [Text]) -> Int { rows.count(row => row.words().get(1) == bull) }
