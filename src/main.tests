@@ -9,9 +9,9 @@ import ./end_to_end/plan_model {
 }
 import ./herds { Listed, corrected, lines_under, plan_herd, random_herd, random_plan }
 
-const holstein: [u8] = embed "../samples/holstein.txt"
+pub const holstein: [u8] = embed "../samples/holstein.txt"
 
-const planned = "herd CA:Northstar CA:Clover"
+pub const planned = "herd CA:Northstar CA:Clover"
 
 const spring_herd = """
   US:Ace US:Chief US:Ada
@@ -32,7 +32,7 @@ const spring_herd = """
 
 type SmallDepth = Int where 2 <= it <= 9
 
-fn with_herd(herd: [u8], scene: fn()) {
+pub fn with_herd(herd: [u8], scene: fn()) {
   scenarios.run(main, autostart: false, () => {
     write_file("herd", herd)
     scene()
@@ -47,7 +47,7 @@ fn with_plan(herd: [u8], listed: Str, scene: fn()) {
 }
 
 // Returns the exit code and the report's line on inbreeding.
-fn headline(arguments: Str) -> (Int, Text) {
+pub fn headline(arguments: Str) -> (Int, Text) {
   ran = run_command(arguments)
   (ran.exit_code, ran.stdout.lines().filter(line => line.starts_with("Inbreeding")).join("\n"))
 }
@@ -57,8 +57,6 @@ fn is_refused(arguments: Str, reason: Str) -> Bool {
   ran.exit_code == 2 and ran.stdout.is_empty() and ran.stderr.contains(reason)
 }
 
-const half_sibs = "CA:bull US:chief ?\nCA:cow US:chief ?\nUS:chief ? ?"
-
 // By hand: Chief gives (1 + 1/4) / 32, Adema 1/32, and Kaiser 1/128.
 test "the sample herd, at each depth" with scenarios {
   with_herd(holstein, () => {
@@ -66,255 +64,6 @@ test "the sample herd, at each depth" with scenarios {
     expect headline("{planned} --depth 4") == (0, "Inbreeding: 9/128 (7.03%), final")
     expect headline("{planned} --depth 3") == (0, "Inbreeding: 1/16 (6.25%), final")
     expect headline("{planned} --depth 2") == (0, "Inbreeding: 0 (0.00%), final")
-  })
-}
-
-test "a silence makes the result provisional, unless it ends in time" with scenarios {
-  with_herd(holstein, () => {
-    expect headline("{planned} --silent NL") == (3, "Inbreeding: 5/128 (3.91%), provisional")
-    expect headline("{planned} --silent DE") == (3, "Inbreeding: 9/128 (7.03%), provisional")
-    expect headline("{planned} --loss 100") == (3, "Inbreeding: 0 (0.00%), provisional")
-    expect headline("{planned} --crash US@5ms") == (3, "Inbreeding: 1/32 (3.13%), provisional")
-    expect headline("{planned} --crash US@5ms+2s") == (0, "Inbreeding: 5/64 (7.81%), final")
-  })
-}
-
-test "an error in the records exits with 1" with scenarios {
-  with_herd("CA:bull US:a ?\nUS:a CA:bull ?\nCA:cow ? ?", () => {
-    expect headline("herd CA:bull CA:cow") == (1, "Inbreeding: 0 (0.00%), with errors")
-    expect headline("herd CA:typo CA:cow") == (1, "Inbreeding: 0 (0.00%), with errors")
-  })
-}
-
-test "a mistyped parent is an error, and not a founder" with scenarios {
-  with_herd("CA:Bull US:Chief ?\nCA:Cow US:Cheif ?\nUS:Chief ? ?\n", () => {
-    ran = run_command("herd CA:Bull CA:Cow")
-    expect ran.exit_code == 1
-    expect ran.stdout == """
-      Calf of CA:Bull and CA:Cow, traced to generation 5
-      Inbreeding: 0 (0.00%), with errors
-
-      Errors
-        US:Cheif has no record in its registry: sire of CA:Cow
-
-      Unknown parents
-        CA:Bull   dam unknown
-        CA:Cow    dam unknown
-        US:Chief  sire and dam unknown
-        US:Cheif  no record in its registry
-
-      """
-  })
-}
-
-test "an animal that's both a sire and a dam is an error, and still counts" with scenarios {
-  text = """
-    CA:Bull US:Chief US:Chief
-    CA:Cow US:Chief ?
-    US:Chief ? ?
-    """
-  with_herd(text, () => {
-    ran = run_command("herd CA:Bull CA:Cow")
-    expect ran.exit_code == 1
-    expect ran.stdout == """
-      Calf of CA:Bull and CA:Cow, traced to generation 5
-      Inbreeding: 1/4 (25.00%), with errors
-
-      Errors
-        US:Chief is both a sire and a dam: sire of CA:Bull, dam of CA:Bull, sire of CA:Cow
-
-      Shared ancestors
-        US:Chief  1/4  25.00%
-
-      Unknown parents
-        CA:Cow    dam unknown
-        US:Chief  sire and dam unknown
-
-      """
-  })
-}
-
-test "mates that are named the wrong way round can be an error" with scenarios {
-  text = """
-    CA:Cow CA:Bull ?
-    """
-  with_herd(text, () => {
-    ran = run_command("herd CA:Cow CA:Bull")
-    expect ran.exit_code == 1
-    expect ran.stdout == """
-      Calf of CA:Cow and CA:Bull, traced to generation 5
-      Inbreeding: 1/4 (25.00%), with errors
-
-      Errors
-        CA:Bull has no record in its registry: dam of the calf, sire of CA:Cow
-        CA:Bull is both a sire and a dam: dam of the calf, sire of CA:Cow
-
-      Shared ancestors
-        CA:Bull  1/4  25.00%
-
-      Unknown parents
-        CA:Cow   dam unknown
-        CA:Bull  no record in its registry
-
-      """
-  })
-}
-
-test "errors are listed by kind, and one animal can have several" with scenarios {
-  text = """
-    CA:Bull US:Zeus DE:Heidi
-    CA:Cow DE:Heidi US:Belle
-    US:Zeus US:Rex US:Zeus
-    US:Belle US:Ace US:Dot
-    US:Dot US:Old US:Old
-    """
-  with_herd(text, () => {
-    ran = run_command("herd CA:Bull CA:Cow --depth 4 --repeats 100")
-    expect ran.exit_code == 1
-    expect ran.stdout == """
-      Calf of CA:Bull and CA:Cow, traced to generation 4
-      Inbreeding: 1/8 (12.50%), provisional, with errors
-
-      Errors
-        US:Zeus is its own ancestor: US:Zeus, child of US:Zeus, where the branch ends
-        US:Rex has no record in its registry: sire of US:Zeus
-        US:Ace has no record in its registry: sire of US:Belle
-        US:Zeus is both a sire and a dam: sire of CA:Bull, dam of US:Zeus
-        DE:Heidi is both a sire and a dam: dam of CA:Bull, sire of CA:Cow
-        US:Old is both a sire and a dam: sire of US:Dot, dam of US:Dot
-
-      Shared ancestors
-        DE:Heidi  1/8  12.50%
-
-      Unknown parents
-        US:Rex  no record in its registry
-        US:Ace  no record in its registry
-
-      Unanswered branches
-        DE:Heidi  generation 2  dam of CA:Bull, sire of CA:Cow
-
-      """
-  })
-}
-
-test "a record outside the pedigree is no evidence of a sex" with scenarios {
-  text = """
-    CA:Bull US:Chief CA:Maple
-    CA:Cow US:Chief CA:Daisy
-    US:Other CA:Maple US:Chief
-    """
-  with_herd(text, () => {
-    ran = run_command("herd CA:Bull CA:Cow --depth 2")
-    expect ran.exit_code == 0
-    expect ran.stdout == """
-      Calf of CA:Bull and CA:Cow, traced to generation 2
-      Inbreeding: 1/8 (12.50%), final
-
-      Shared ancestors
-        US:Chief  1/8  12.50%
-
-      """
-  })
-}
-
-test "a record in a silent registry is no evidence of an error" with scenarios {
-  text = """
-    CA:Bull US:Chief NL:Anna
-    CA:Cow US:Chief US:Belle
-    US:Belle US:Rex US:Chief
-    """
-  with_herd(text, () => {
-    ran = run_command("herd CA:Bull CA:Cow --silent US")
-    expect ran.exit_code == 3
-    expect ran.stdout == """
-      Calf of CA:Bull and CA:Cow, traced to generation 5
-      Inbreeding: 1/8 (12.50%), provisional
-
-      Shared ancestors
-        US:Chief  1/8  12.50%
-
-      Unanswered branches
-        US:Chief  generation 2  sire of CA:Bull, sire of CA:Cow
-        NL:Anna   generation 2  dam of CA:Bull
-        US:Belle  generation 2  dam of CA:Cow
-
-      """
-  })
-}
-
-test "the log follows a question through a crash, losses and retries" with scenarios {
-  with_herd(half_sibs, () => {
-    printed = run_command("herd CA:bull CA:cow --log --loss 20 --crash US@5ms+1s").stdout
-    expect printed.cut_text("\n\nCalf of").0 == """
-         0ms  registrar  asks about CA:bull+4 in round 1
-         0ms  registrar  asks about CA:cow+4 in round 1
-         5ms  US         goes down for 1s
-        23ms  CA         gets CA:cow+4; answers CA:cow; refers US:chief+3
-        23ms  network    loses the question about US:chief+3
-        62ms  CA         gets CA:bull+4; answers CA:bull; refers US:chief+3
-        83ms  registrar  hears about CA:cow
-       153ms  registrar  hears about CA:bull
-       156ms  US         is silent, and misses US:chief+3
-      1153ms  registrar  asks about US:chief+3 in round 2
-      1153ms  network    loses the question about US:chief+3
-      2153ms  registrar  asks about US:chief+3 in round 3
-      2168ms  US         gets US:chief+3; answers US:chief
-      2233ms  registrar  hears about US:chief
-      """
-  })
-}
-
-test "two questions about one ancestor are combined, unless a crash comes between them"
-    with scenarios {
-  with_herd(half_sibs, () => {
-    // With this seed, they reach US at 63ms and 89ms.
-    logged = "herd CA:bull CA:cow --log --seed 4"
-    expect run_command(logged).stdout
-      .contains("89ms  US         gets US:chief+3; combines 1 question")
-    expect run_command("{logged} --crash US@70ms+1ms").stdout.count("answers US:chief") == 2
-
-    // An answer that was sent before a crash still counts.
-    printed = run_command("{logged} --crash US@64ms").stdout
-    expect printed.contains("goes down for good") and printed.contains("1/8 (12.50%), final")
-  })
-}
-
-test "--repeats delivers messages twice, and changes no report" with scenarios {
-  with_herd("CA:bull ? ?\nCA:cow ? ?", () => {
-    mating = "herd CA:bull CA:cow"
-    for (percent, copies) in [(0, 1), (100, 2)] {
-      printed = run_command("{mating} --log --repeats {percent}").stdout
-      expect printed.count("gets CA:bull+4") == copies
-      expect printed.count("answers CA:bull") == 1
-      expect printed.count("hears about CA:bull") == copies
-      expect printed.ends_with(run_command(mating).stdout)
-    }
-  })
-}
-
-test "--tries is how often a silent registry is asked" with scenarios {
-  with_herd(half_sibs, () => {
-    for (option, tries) in [("", 5), ("--tries 1", 1), ("--tries 12", 12)] {
-      printed = run_command("herd CA:bull CA:cow --log --silent US {option}").stdout
-      expect printed.count("asks about US:chief") == tries
-    }
-  })
-}
-
-fn unanswered_with(options: Str) -> Text {
-  printed = run_command("herd CA:bull CA:cow {options}").stdout
-  lines_under("Unanswered branches", printed).map(line => Text(line.cut(' ').0)).join(" ")
-}
-
-test "every --silent and --crash counts, in any mixture" with scenarios {
-  with_herd("CA:bull A:a B:b\nCA:cow C:c D:d\nA:a ? ?\nB:b ? ?\nC:c ? ?\nD:d ? ?", () => {
-    expect unanswered_with("--silent A --crash B@5ms") == "A:a B:b"
-    expect unanswered_with("--crash A@5ms --silent B --crash C@1ms --silent D") == "A:a B:b C:c D:d"
-    expect unanswered_with("--silent A --crash B@5ms+2s") == "A:a"
-
-    // The end of one outage doesn't end another.
-    expect unanswered_with("--silent A --crash A@5ms+1ms") == "A:a"
-    expect unanswered_with("--crash A@0s+1s --crash A@1s") == "A:a"
   })
 }
 
@@ -507,14 +256,6 @@ test "corrected books have no errors, whatever goes unanswered" (seed: u32, dept
       (words, code) = verdict_for(ran.stdout.contains("\nUnanswered branches\n"), has_errors: false)
       expect ran.stdout.contains("%), {words}\n") and ran.exit_code == code
     }
-  })
-}
-
-test "a silent dam in each of 300 generations has a line of her own" with scenarios {
-  sires = List.filled_by(300, n => "CA:{n} CA:{n + 1} NL:{n}\n").join("")
-  with_herd("CA:cow ? ?\n{sires}", () => {
-    expect lines_under("Unanswered branches", run_command("herd CA:0 CA:cow --depth 999").stdout)
-      == List.filled_by(300, n => "NL:{n} generation {n + 2} dam of CA:{n}")
   })
 }
 
