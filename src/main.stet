@@ -21,7 +21,7 @@ import ./report
 import ./simulation { Conditions, Outcome }
 
 // Nobody is asked about the last generation, so a depth of 1 wouldn't even look up the mates.
-type Depth = Int where it >= 2
+pub type Depth = Int where it >= 2
 
 // Asks simulated breed registries how inbred the calf of a planned mating would be, or chooses a
 // bull for each cow in a plan.

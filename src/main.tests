@@ -1,13 +1,10 @@
 // These tests run the real main on a simulated machine.
-import random
 import server/scenarios { CommandResult, run_command, write_file }
-import ./end_to_end/mating_model {
-  Walk, calf_fraction, gaps_in, kinship, rows_within, side_of, units_in, verdict_for,
-}
+import ./end_to_end/mating_model { verdict_for }
 import ./end_to_end/plan_model {
   Alone, SomeLimit, alone, animal_in, choice_among, first_of_each, times_given,
 }
-import ./herds { Listed, corrected, lines_under, plan_herd, random_herd, random_plan }
+import ./herds { Listed, lines_under, plan_herd, random_herd, random_plan }
 
 pub const holstein: [u8] = embed "../samples/holstein.txt"
 
@@ -30,7 +27,7 @@ const spring_herd = """
   CA:Willow CA:Will CA:Wren
   """
 
-type SmallDepth = Int where 2 <= it <= 9
+pub type SmallDepth = Int where 2 <= it <= 9
 
 pub fn with_herd(herd: [u8], scene: fn()) {
   scenarios.run(main, autostart: false, () => {
@@ -39,7 +36,7 @@ pub fn with_herd(herd: [u8], scene: fn()) {
   })
 }
 
-fn with_plan(herd: [u8], listed: Str, scene: fn()) {
+pub fn with_plan(herd: [u8], listed: Str, scene: fn()) {
   with_herd(herd, () => {
     write_file("plan", listed)
     scene()
@@ -52,7 +49,7 @@ pub fn headline(arguments: Str) -> (Int, Text) {
   (ran.exit_code, ran.stdout.lines().filter(line => line.starts_with("Inbreeding")).join("\n"))
 }
 
-fn is_refused(arguments: Str, reason: Str) -> Bool {
+pub fn is_refused(arguments: Str, reason: Str) -> Bool {
   ran = run_command(arguments)
   ran.exit_code == 2 and ran.stdout.is_empty() and ran.stderr.contains(reason)
 }
@@ -89,205 +86,6 @@ test "a depth that would ask nobody is refused" with scenarios {
 
     help = run_command("--help").stdout
     expect help.lines().any(line => line.contains("--depth") and line.contains("(at least 2)"))
-  })
-}
-
-test "two unknown sires from one country aren't taken for a shared ancestor" with scenarios {
-  with_herd("CA:bull US:? ?\nCA:cow US:? ?\nUS:chief ? ?", () => {
-    expect is_refused("herd CA:bull CA:cow", "line 1: US:? isn't an id")
-  })
-}
-
-test "a comment that touches an id is refused, and doesn't make another animal" with scenarios {
-  with_plan("US:D ? ?\nCA:B ? US:D\nCA:C ? US:D\n", "bull CA:B\ncow CA:C#heifer\n", () => {
-    write_file("touching", "US:D ? ?\nCA:B ? US:D\nCA:C ? US:D#imported\n")
-    expect is_refused("touching CA:B CA:C --depth 2", "line 3: US:D#imported isn't an id")
-    expect is_refused("herd --plan plan --depth 2", "line 2 of the plan: CA:C#heifer isn't an id")
-    expect is_refused("herd C#A:B CA:C --depth 2", "SIRE must be REGISTRY:NAME")
-    expect is_refused("herd CA:B #CA:C --depth 2", "DAM must be REGISTRY:NAME")
-  })
-}
-
-test "a word that begins with # starts a comment, whatever follows" with scenarios {
-  with_herd("US:D ? ?\nCA:B ? US:D\nCA:C ? US:D #imported as US:D#7\n", () => {
-    ran = run_command("herd CA:B CA:C --depth 2")
-    expect ran.exit_code == 0
-    expect ran.stdout == """
-      Calf of CA:B and CA:C, traced to generation 2
-      Inbreeding: 1/8 (12.50%), final
-
-      Shared ancestors
-        US:D  1/8  12.50%
-
-      Unknown parents
-        CA:B  sire unknown
-        CA:C  sire unknown
-
-      """
-  })
-}
-
-test "a byte-order mark where two files were joined loses no record" with scenarios {
-  second_file = "\u{feff}US:a US:chief ?\nUS:b US:chief ?\nUS:chief ? ?"
-  with_herd("CA:bull US:a ?\nCA:cow US:b ?\n{second_file}", () => {
-    expect headline("herd CA:bull CA:cow") == (0, "Inbreeding: 1/32 (3.13%), final")
-  })
-}
-
-test "half sibs are related, however their dam's name was encoded" with scenarios {
-  dam = each("CH:Blu\u{308}emli", "CH:Blüemli\u{200b}")
-  with_herd("CA:bull ? CH:Blüemli\nCA:cow ? {dam}\nCH:Blüemli ? ?", () => {
-    expect headline("herd CA:bull CA:cow") == (0, "Inbreeding: 1/8 (12.50%), final")
-  })
-}
-
-// Writes each Ü in one of several ways that look the same.
-fn encoded_anyhow(text: Str, edit rng: random.Rng) -> Text {
-  ways: List<Text> = ["Ü", "U\u{308}", "\u{feff}Ü", "Ü\u{ad}", "U\u{200d}\u{308}"]
-  var encoded = ""
-  for c in text.chars {
-    if c == 'Ü' { encoded.add(ways[rng.below(ways.size)]) } else { encoded.push_char(c) }
-  }
-
-  encoded
-}
-
-test "books and options that look the same give the same report" (seed: u32) with scenarios {
-  text = random_herd(seed, 14).replace("US", "ÜS").replace(":", ":Ü")
-  var rng = random.stream(seed, 1)
-  with_herd(text, () => {
-    for fault in ["--seed 1", "--silent ÜS", "--crash ÜS@90ms"] {
-      arguments = "CA:Übull CA:Ücow --log {fault}"
-      expected = run_command("herd {arguments}")
-      write_file("twin", encoded_anyhow(text, edit rng))
-      expect expected.stderr.is_empty()
-      expect run_command("twin {encoded_anyhow(arguments, edit rng)}") == expected
-    }
-  })
-}
-
-test "with all replies in, the printed fraction is the combined pedigree's" (
-  seed: u32,
-  depth: SmallDepth,
-) with scenarios {
-  text = random_herd(seed, 14)
-  fraction = calf_fraction(rows_within(text, depth))
-
-  with_herd(text, () => {
-    faults = "--loss 30 --repeats 20 --crash US@90ms+1s --tries 1000 --seed {seed}"
-    (exit_code, line) = headline("herd CA:bull CA:cow --depth {depth} {faults}")
-    expect line.starts_with("Inbreeding: {fraction} (") and not line.contains("provisional")
-    expect exit_code == if gaps_in(text, depth).errors.is_empty() { 0 } else { 1 }
-  })
-}
-
-test "every shared ancestor is printed, with shares that add up, largest first" (seed: u32)
-    with scenarios {
-  text = random_herd(seed, 18)
-  rows = rows_within(text, 99)
-  with_herd(text, () => {
-    printed = run_command("herd CA:bull CA:cow --depth 99").stdout
-    contributing = lines_under("Shared ancestors", printed)
-    listed = contributing + lines_under("Shared only through those", printed)
-    expect listed.map(line => Text(line.cut(' ').0)).sorted()
-      == side_of(rows, "CA:bull").intersection(side_of(rows, "CA:cow")).keys().sorted()
-
-    shares = contributing.map(line => units_in(line.words().list()[1]) else panic("not a fraction"))
-    expect shares.sum() == kinship(rows, "CA:bull", "CA:cow")
-    expect shares.reversed().is_sorted()
-  })
-}
-
-// Returns the child and the parent that an error says the branch ends at.
-fn ended_link(error: Str) -> (Text, Text) {
-  [.., child, "child", "of", parent, "where", "the", "branch", "ends"] =
-    error.words().list() else panic("a loop's error ends with its link")
-  (child.trim_suffix(","), parent.trim_suffix(","))
-}
-
-test "the printed loops name just the links that lead back, and all the rest count" (
-  seed: u32,
-  depth: SmallDepth,
-) with scenarios {
-  text = random_herd(seed, 14, has_loops: true)
-  var walk = Walk {}
-  for mate in ["CA:bull", "CA:cow"] { walk.follow(rows_within(text, depth), mate) }
-
-  with_herd(text, () => {
-    ran = run_command("herd CA:bull CA:cow --depth {depth}")
-    errors = lines_under("Errors", ran.stdout)
-    expect errors.first_items(walk.cut.size).map(error => ended_link(error)).sorted()
-      == walk.cut.sorted()
-    expect errors[walk.cut.size..] == gaps_in(text, depth).errors
-    expect ran.stdout.contains("Inbreeding: {calf_fraction(walk.finished.reversed())} (")
-    expect ran.exit_code == if errors.is_empty() { 0 } else { 1 }
-  })
-}
-
-test "every unanswered branch is printed, apart from the unknown parents" (seed: u32)
-    with scenarios {
-  text = random_herd(seed, 60)
-  with_herd(text, () => {
-    for depth in [3, 6, 60] {
-      expected = gaps_in(text, depth, silent: "NL")
-      ran = run_command("herd CA:bull CA:cow --depth {depth} --silent NL")
-      unanswered = lines_under("Unanswered branches", ran.stdout)
-      expect unanswered.map(line => line.words().list()[..3].join(" ")) == expected.unanswered
-      expect lines_under("Unknown parents", ran.stdout) == expected.unknown
-      expect lines_under("Errors", ran.stdout) == expected.errors
-
-      (words, exit_code) = verdict_for(not unanswered.is_empty(), not expected.errors.is_empty())
-      expect ran.stdout.contains("%), {words}\n") and ran.exit_code == exit_code
-    }
-  })
-}
-
-test "corrected books have no errors, whatever goes unanswered" (seed: u32, depth: SmallDepth)
-    with scenarios {
-  text = corrected(random_herd(seed, 14))
-  with_herd(text, () => {
-    mating = "herd CA:bull CA:cow --depth {depth} --seed {seed}"
-    (exit_code, line) = headline("{mating} --loss 30 --repeats 20 --tries 1000")
-    expect line.starts_with("Inbreeding: {calf_fraction(rows_within(text, depth))} (")
-    expect exit_code == 0 and line.ends_with("%), final")
-
-    for fault in ["--silent NL", "--crash US@90ms", "--loss 30 --tries 1"] {
-      ran = run_command("{mating} {fault}")
-      (words, code) = verdict_for(ran.stdout.contains("\nUnanswered branches\n"), has_errors: false)
-      expect ran.stdout.contains("%), {words}\n") and ran.exit_code == code
-    }
-  })
-}
-
-// With so few animals, generated books are full of loops, missing records and missing registries.
-table Few | id: Str {
-  bull    | "CA:bull"
-  cow     | "US:cow"
-  third   | "CA:third"
-  fourth  | "NL:fourth"
-}
-
-data Line { animal: Few, sire: Few?, dam: Few? }
-
-test "any books get a report, on any network" (
-  lines: List<Line>,
-  depth: Depth,
-  loss: Percent,
-  repeats: Percent,
-  seed: Int,
-  crash_ms: u16,
-) with scenarios {
-  records = Map.of(lines, line => (line.animal, line)).values()
-  text = records.map(line => "{line.animal.id} {line.sire?.id else "?"} {line.dam?.id else "?"}\n")
-  with_herd("CA:unrelated ? ?\n{text.join("")}", () => {
-    faults = "--loss {loss} --repeats {repeats} --seed={seed} --crash CA@{crash_ms}ms+1s"
-    ran = run_command("herd CA:bull US:cow --log --depth {depth} {faults}")
-    has_errors = not lines_under("Errors", ran.stdout).is_empty()
-    has_silence = not lines_under("Unanswered branches", ran.stdout).is_empty()
-    expect ran.stderr.is_empty() and ran.stdout.count("\nInbreeding: ") == 1
-    expect ran.stdout.contains("provisional") == has_silence
-    expect ran.stdout.contains("with errors") == has_errors
-    expect ran.exit_code == if has_errors { 1 } else if has_silence { 3 } else { 0 }
   })
 }
 
