@@ -1,16 +1,12 @@
 // These tests run the real main on a simulated machine.
 import server/scenarios { CommandResult, run_command, write_file }
-import ./end_to_end/mating_model { verdict_for }
-import ./end_to_end/plan_model {
-  Alone, SomeLimit, alone, animal_in, choice_among, first_of_each, times_given,
-}
-import ./herds { Listed, lines_under, plan_herd, random_herd, random_plan }
+import ./herds { Listed, lines_under }
 
 pub const holstein: [u8] = embed "../samples/holstein.txt"
 
 pub const planned = "herd CA:Northstar CA:Clover"
 
-const spring_herd = """
+pub const spring_herd = """
   US:Ace US:Chief US:Ada
   US:Bolt US:Rex US:Bea
   NL:Cor NL:Adema NL:Cato
@@ -89,130 +85,6 @@ test "a depth that would ask nobody is refused" with scenarios {
   })
 }
 
-test "each cow gets her least related bull, despite losses and repeats" with scenarios {
-  with_plan(
-    spring_herd,
-    "# This spring\nbull US:Bolt\nbull NL:Cor\nbull US:Ace  # in stock\n\ncow CA:Clover\ncow CA:Daisy\n",
-    () => {
-      ran = run_command("herd --plan plan --depth 3 --loss 30 --repeats 50 --tries 200")
-      expect ran.exit_code == 0
-      expect ran.stdout == """
-        Mating plan to generation 3, with a limit of 6.25%
-
-        Choices
-          CA:Clover  NL:Cor  settled
-          CA:Daisy   NL:Cor  settled
-
-        Matings
-          CA:Clover  NL:Cor   0     0.00%   within  final
-          CA:Clover  US:Bolt  1/32  3.13%   within  final
-          CA:Clover  US:Ace   1/8   12.50%  over    final
-          CA:Daisy   NL:Cor   0     0.00%   within  final
-          CA:Daisy   US:Ace   0     0.00%   within  final
-          CA:Daisy   US:Bolt  1/16  6.25%   within  final
-
-        """
-    },
-  )
-}
-
-test "a limit allows a fraction that equals it, and a bull may be a cow's sire" with scenarios {
-  with_plan(
-    "{spring_herd}\nCA:Rose US:Ace CA:Daisy",
-    "cow CA:Rose\ncow CA:Clover\nbull US:Ace\nbull US:Bolt\n",
-    () => {
-      ran = run_command("herd --plan plan --depth 3 --limit 3.125")
-      expect ran.exit_code == 0
-      expect ran.stdout == """
-        Mating plan to generation 3, with a limit of 3.125%
-
-        Choices
-          CA:Rose    US:Bolt  settled
-          CA:Clover  US:Bolt  settled
-
-        Matings
-          CA:Rose    US:Bolt  0     0.00%   within  final
-          CA:Rose    US:Ace   1/4   25.00%  over    final
-          CA:Clover  US:Bolt  1/32  3.13%   within  final
-          CA:Clover  US:Ace   1/8   12.50%  over    final
-
-        """
-    },
-  )
-}
-
-test "a listed ancestor doesn't deepen another bull's pedigree" with scenarios {
-  text = """
-    US:Ace US:Chief US:Ada
-    US:Chief US:Pioneer US:Liberty
-    US:Ada US:Ivan US:Iris
-    US:Pioneer US:Root US:Ruth
-    US:Liberty US:Lost US:Lena
-    US:Ivan US:Root US:Rhea
-    CA:Clover CA:Duke CA:Maple
-    CA:Duke US:Root CA:Dot
-    CA:Maple CA:Max CA:May
-    """
-  with_plan(text, "bull US:Chief\nbull US:Ace\ncow CA:Clover\n", () => {
-    ran = run_command("herd --plan plan --depth 3")
-    expect ran.exit_code == 0
-    expect ran.stdout == """
-      Mating plan to generation 3, with a limit of 6.25%
-
-      Choices
-        CA:Clover  US:Ace  settled
-
-      Matings
-        CA:Clover  US:Ace    0     0.00%  within  final
-        CA:Clover  US:Chief  1/32  3.13%  within  final
-
-      """
-  })
-}
-
-test "an ancestor's own inbreeding is cut at each mating's depth" with scenarios {
-  text = """
-    US:Old ? ?
-    US:P US:Old ?
-    US:Q US:Old ?
-    US:Chief US:P US:Q
-    US:Son US:Chief US:M
-    US:M ? ?
-    CA:Young US:Son CA:N
-    CA:N ? ?
-    CA:Near US:Chief ?
-    CA:Far ? CA:Near
-    """
-  with_plan(text, "bull US:Chief\nbull US:Son\nbull CA:Young\ncow CA:Near\ncow CA:Far\n", () => {
-    ran = run_command("herd --plan plan --depth 4")
-    expect ran.exit_code == 0
-    expect ran.stdout == """
-      Mating plan to generation 4, with a limit of 6.25%
-
-      Choices
-        CA:Near  none  settled
-        CA:Far   none  settled
-
-      Matings
-        CA:Near  CA:Young  9/128  7.03%   over  final
-        CA:Near  US:Son    9/64   14.06%  over  final
-        CA:Near  US:Chief  9/32   28.13%  over  final
-        CA:Far   CA:Young  1/32   3.13%   thin  final
-        CA:Far   US:Son    9/128  7.03%   over  final
-        CA:Far   US:Chief  9/64   14.06%  over  final
-
-      Unknown parents
-        CA:Near  dam unknown
-        CA:N     sire and dam unknown
-        US:M     sire and dam unknown
-        US:P     dam unknown
-        US:Q     dam unknown
-        CA:Far   sire unknown
-
-      """
-  })
-}
-
 test "a bad plan or limit exits with 2" with scenarios {
   with_plan(spring_herd, "bull US:Ace\ncow CA:Clover\n", () => {
     write_file("twice", "bull US:Ace\ncow CA:Clover\ncow US:Ace\n")
@@ -265,251 +137,6 @@ test "of any other option with one value, the last counts" with scenarios {
     last = "--depth 3 --limit 50 --tries 99 --loss 10 --repeats 10 --seed 3 --log"
     ran = run_command("herd {first} --plan plan {last}")
     expect ran.exit_code == 0 and ran == run_command("herd --plan plan {last}")
-  })
-}
-
-test "a choice waits on a silent registry only if its bull might come first" with scenarios {
-  with_plan(
-    spring_herd,
-    "bull US:Ace\nbull NL:Cor\nbull US:Bolt\ncow CA:Clover\ncow CA:Daisy\n",
-    () => {
-      ran = run_command("herd --plan plan --depth 3 --silent NL")
-      expect ran.exit_code == 3
-      expect ran.stdout == """
-        Mating plan to generation 3, with a limit of 6.25%
-
-        Choices
-          CA:Clover  US:Bolt  waiting on NL
-          CA:Daisy   US:Ace   settled
-
-        Matings
-          CA:Clover  NL:Cor   0     0.00%   undecided  provisional
-          CA:Clover  US:Bolt  1/32  3.13%   within     final
-          CA:Clover  US:Ace   1/8   12.50%  over       final
-          CA:Daisy   US:Ace   0     0.00%   within     final
-          CA:Daisy   NL:Cor   0     0.00%   undecided  provisional
-          CA:Daisy   US:Bolt  1/16  6.25%   within     final
-
-        Unanswered branches
-          NL:Cor  generation 1  sire of the calf
-
-        """
-    },
-  )
-}
-
-test "unknown parents make a bull thin, and each gap is listed once" with scenarios {
-  text = """
-    CA:Stray ? ?
-    CA:Half CA:Hank CA:Hope
-    CA:Hank CA:Old CA:Olga
-    CA:Hope CA:Otto ?
-    US:Ace US:Chief US:Ada
-    US:Chief US:Pioneer US:Liberty
-    US:Ada US:Ivan US:Iris
-    NL:Cor US:Chief DE:Heidi
-    US:Jay US:Chief DE:Heidi
-    DE:Heidi ? ?
-    CA:Clover US:Chief ?
-    CA:Daisy CA:Duke CA:Willow
-    CA:Duke US:Pioneer CA:Dot
-    CA:Willow ? CA:Wren
-    """
-  with_plan(
-    text,
-    "bull CA:Stray\nbull CA:Half\nbull NL:Cor\nbull US:Jay\nbull US:Ace\ncow CA:Clover\ncow CA:Daisy\n",
-    () => {
-      ran = run_command("herd --plan plan --depth 3 --silent NL --silent DE")
-      expect ran.exit_code == 3
-      expect ran.stdout == """
-        Mating plan to generation 3, with a limit of 6.25%
-
-        Choices
-          CA:Clover  none    waiting on NL
-          CA:Daisy   US:Ace  waiting on DE, NL
-
-        Matings
-          CA:Clover  CA:Stray  0     0.00%   thin       final
-          CA:Clover  CA:Half   0     0.00%   thin       final
-          CA:Clover  NL:Cor    0     0.00%   undecided  provisional
-          CA:Clover  US:Jay    1/8   12.50%  over       provisional
-          CA:Clover  US:Ace    1/8   12.50%  over       final
-          CA:Daisy   CA:Stray  0     0.00%   thin       final
-          CA:Daisy   CA:Half   0     0.00%   thin       final
-          CA:Daisy   NL:Cor    0     0.00%   undecided  provisional
-          CA:Daisy   US:Jay    1/32  3.13%   undecided  provisional
-          CA:Daisy   US:Ace    1/32  3.13%   within     final
-
-        Unknown parents
-          CA:Stray   sire and dam unknown
-          CA:Clover  dam unknown
-          CA:Hope    dam unknown
-          CA:Willow  sire unknown
-
-        Unanswered branches
-          NL:Cor    generation 1  sire of the calf
-          DE:Heidi  generation 2  dam of US:Jay
-
-        """
-    },
-  )
-}
-
-test "one mating's errors aren't another's, and each is listed once" with scenarios {
-  text = """
-    US:Ace US:Chief US:Ada
-    US:Chief US:Pioneer US:Liberty
-    US:Ada US:Ivan US:Iris
-    US:Bolt US:Cheif US:Ada
-    US:Zeus US:Zeus US:Ada
-    CA:Clover CA:Duke CA:Maple
-    CA:Duke CA:Dan CA:Dot
-    CA:Maple CA:Max CA:May
-    CA:Daisy US:Cheif CA:Willow
-    CA:Willow CA:Will US:Ivan
-    """
-  with_plan(text, "bull US:Bolt\nbull US:Zeus\nbull US:Ace\ncow CA:Clover\ncow CA:Daisy\n", () => {
-    ran = run_command("herd --plan plan --depth 3")
-    expect ran.exit_code == 1
-    expect ran.stdout == """
-      Mating plan to generation 3, with a limit of 6.25%
-
-      Choices
-        CA:Clover  US:Ace  settled
-        CA:Daisy   none    settled
-
-      Matings
-        CA:Clover  US:Bolt  0     0.00%   faulty  with errors
-        CA:Clover  US:Zeus  0     0.00%   faulty  with errors
-        CA:Clover  US:Ace   0     0.00%   within  final
-        CA:Daisy   US:Zeus  1/32  3.13%   faulty  with errors
-        CA:Daisy   US:Ace   1/32  3.13%   faulty  with errors
-        CA:Daisy   US:Bolt  5/32  15.63%  faulty  with errors
-
-      Errors
-        US:Cheif has no record in its registry: sire of US:Bolt
-        US:Zeus is its own ancestor: US:Zeus, child of US:Zeus, where the branch ends
-        US:Ivan is both a sire and a dam: sire of US:Ada, dam of CA:Willow
-
-      Unknown parents
-        US:Cheif  no record in its registry
-
-      """
-  })
-}
-
-test "a plan keeps each differently worded loop, and each kind of error about one animal"
-    with scenarios {
-  text = """
-    US:one US:a US:x
-    US:two US:b US:x
-    US:three US:a US:x
-    US:a US:b US:a
-    US:b US:a ?
-    CA:cow US:x ?
-    """
-  with_plan(text, "bull US:one\nbull US:two\nbull US:three\ncow CA:cow", () => {
-    expect lines_under("Errors", run_command("herd --plan plan").stdout) == [
-      "US:a is its own ancestor: US:a, child of US:b, child of US:a, where the branch ends",
-      "US:a is its own ancestor: US:a, child of US:a, where the branch ends",
-      "US:x has no record in its registry: dam of US:one, sire of CA:cow",
-      "US:a is both a sire and a dam: sire of US:one, dam of US:a, sire of US:b",
-      "US:x is both a sire and a dam: dam of US:one, sire of CA:cow",
-      "US:b is its own ancestor: US:b, child of US:a, child of US:b, where the branch ends",
-    ]
-  })
-}
-
-test "a plan is one inquiry, which combines the questions of different matings" with scenarios {
-  text = "US:a NL:x ?\nUS:b NL:x ?\nCA:c NL:x DE:y\nCA:d ? DE:y\nNL:x ? ?"
-  with_plan(text, "cow CA:c\nbull US:a\nbull US:b\ncow CA:d", () => {
-    printed = run_command("herd --plan plan --log --tries 3").stdout
-    asked = printed.lines().filter(line => line.contains("in round 1"))
-    expect asked.map(line => Text(line.words().list()[4]))
-      == ["US:a+4", "US:b+4", "CA:c+4", "CA:d+4"]
-    expect printed.count("answers NL:x") == 1 and printed.count("asks about DE:y") == 3
-    expect printed.ends_with("\n\n{run_command("herd --plan plan").stdout}")
-  })
-}
-
-test "a plan of one mating has that mating's log" (seed: u32) with scenarios {
-  with_plan(random_herd(seed, 14, has_loops: true), "cow CA:cow\nbull CA:bull", () => {
-    faults = "--log --loss 30 --repeats 20 --crash US@90ms+1s --tries 2 --seed {seed}"
-    (alone, listed) =
-      (run_command("herd CA:bull CA:cow {faults}"), run_command("herd --plan plan {faults}"))
-    expect listed.stdout.cut_text("Mating plan").0 == alone.stdout.cut_text("Calf of").0
-    expect listed.exit_code == alone.exit_code
-  })
-}
-
-test "a plan's report is what its matings' own reports come to" (
-  seed: u32,
-  depth: SmallDepth,
-  limit: SomeLimit,
-  has_errors: Bool,
-  has_silence: Bool,
-) with scenarios {
-  text = plan_herd(seed, has_errors)
-  listed = random_plan(seed, text, any_sex: has_errors, has_quotas: false)
-  options = if has_silence { "--depth {depth} --silent NL --silent US" } else { "--depth {depth}" }
-  with_plan(text, listed.file(), () => {
-    var choices = List<Text>(), matings = List<Alone>()
-    for cow in listed.cows {
-      hers = listed.bulls
-        .map(bull => alone(text, bull, cow, options, limit))
-        .sorted_by(found => found.units)
-      choices.push(choice_among(cow, hers))
-      matings += hers
-    }
-
-    errors = matings.flat_map(found => lines_under("Errors", found.printed))
-    unanswered = matings.flat_map(found => lines_under("Unanswered branches", found.printed))
-    unknown = matings.flat_map(
-      found => lines_under("Unknown parents", found.printed)
-        .filter(line => found.near.has(animal_in(line)))
-    )
-
-    ran = run_command("herd --plan plan {options} --limit {limit.typed}")
-    expect ran.stdout.starts_with(
-      "Mating plan to generation {depth}, with a limit of {limit.typed}%\n"
-    )
-    expect lines_under("Choices", ran.stdout) == choices
-    expect lines_under("Matings", ran.stdout) == matings.map(found => found.row)
-    expect lines_under("Errors", ran.stdout) == first_of_each(errors, are_errors: true)
-    expect lines_under("Unknown parents", ran.stdout) == first_of_each(unknown)
-    expect lines_under("Unanswered branches", ran.stdout) == first_of_each(unanswered)
-    expect ran.exit_code == verdict_for(not unanswered.is_empty(), not errors.is_empty()).1
-  })
-}
-
-test "no loss or crash changes a settled choice, or a standing's being within" (
-  seed: u32,
-  depth: SmallDepth,
-  limit: SomeLimit,
-  has_errors: Bool,
-  has_quotas: Bool,
-) with scenarios {
-  text = plan_herd(seed, has_errors)
-  listed = random_plan(seed, text, any_sex: has_errors, has_quotas: has_quotas)
-  with_plan(text, listed.file(), () => {
-    command = "herd --plan plan --depth {depth} --limit {limit.typed} --seed {seed}"
-    whole = run_command(command).stdout
-    expect run_command("{command} --loss 30 --repeats 20 --crash US@90ms+1s --tries 1000").stdout
-      == whole
-
-    within = lines_under("Matings", whole).filter(line => line.contains(" within "))
-    for fault in ["--silent NL", "--crash US@90ms", "--loss 15 --tries 1"] {
-      printed = run_command("{command} {fault}").stdout
-      for line in lines_under("Choices", printed) {
-        if line.ends_with(" settled") { expect lines_under("Choices", whole).has(line) }
-      }
-
-      for line in lines_under("Matings", printed) {
-        [cow, bull, _, _, standing, ..] = line.words().list() else panic("a row is too short")
-        is_within = within.any(row => row.starts_with("{cow} {bull} "))
-        expect standing == "undecided" or (standing == "within") == is_within
-      }
-    }
   })
 }
 
@@ -834,41 +461,5 @@ test "three unanswered cows hold up only the last three cows of each bull" with 
 
     larger = run_with_three_unanswered(bull_count: 20, quota: 10, cow_count: 197)
     expect lines_under("Choices", larger.stdout)[3..].count(row => row.contains("waiting")) == 57
-  })
-}
-
-test "numbers change only Choices and Bulls, as the matings' own reports say" (
-  seed: u32,
-  depth: SmallDepth,
-  limit: SomeLimit,
-  has_errors: Bool,
-  has_silence: Bool,
-) with scenarios {
-  text = plan_herd(seed, has_errors)
-  listed = random_plan(seed, text, any_sex: has_errors, has_quotas: true)
-  options = if has_silence { "--depth {depth} --silent NL" } else { "--depth {depth}" }
-  with_plan(text, listed.file(), () => {
-    write_file("plain", Listed { ..listed, quotas: Map() }.file())
-    ran = run_command("herd --plan plan {options} --limit {limit.typed} --log")
-    plain = run_command("herd --plan plain {options} --limit {limit.typed} --log")
-    expect ran.exit_code == plain.exit_code and not plain.stdout.contains("\nBulls\n")
-    expect ran.stdout.cut_text("\nChoices\n").0 == plain.stdout.cut_text("\nChoices\n").0
-    expect ran.stdout.cut_text("\nMatings\n").1 == plain.stdout.cut_text("\nMatings\n").1
-
-    rows = lines_under("Choices", ran.stdout)
-    for at, cow in listed.cows {
-      left = listed.bulls.filter(bull => listed.quotas.get(bull) != times_given(bull, rows[..at]))
-      hers =
-        left.map(bull => alone(text, bull, cow, options, limit)).sorted_by(found => found.units)
-      own = choice_among(cow, hers)
-      if rows[at] == own { continue }
-
-      // knock_on.tests says exactly when she waits for a cow above her.
-      expect rows[..at].any(row => row.contains(" waiting on "))
-      expect own == "{rows[at].cut_text(" waiting on ").0} settled"
-    }
-
-    expect lines_under("Bulls", ran.stdout)
-      == listed.quotas.map((bull, quota) => "{bull} {times_given(bull, rows)} of {quota}")
   })
 }
