@@ -1,6 +1,7 @@
 #!/bin/sh
 # Runs the built program, $PROGRAM, on pedigrees that are very wide or very deep.
 set -eu
+. "$(dirname "$0")/helpers.sh"
 
 # Writes a closed herd in five registries, with $1 generations of $2 animals.
 closed_herd() {
@@ -31,9 +32,7 @@ awk 'BEGIN {
   print "CA:cow R0:0 ?"
   for (n = 0; n < 5000; n++) print "R" (n % 2) ":" n, "R" ((n + 1) % 2) ":" ((n + 1) % 5000), "?"
 }' > line
-code=0
-"$PROGRAM" line CA:bull CA:cow --depth 9223372036854775807 > out || code=$?
-test "$code" = 1
+expect_exit 1 "$PROGRAM" line CA:bull CA:cow --depth 9223372036854775807
 grep -qF 'Inbreeding: 1/8 (12.50%), with errors' out
 grep -qF 'R0:0 is its own ancestor' out
 
@@ -45,9 +44,7 @@ BEGIN {
   print "CA:cow ? ?"
   for (n = 1; n < 131072; n++) print id(n), id(2 * n), id(2 * n + 1)
 }' > loops
-code=0
-(ulimit -t 30; exec "$PROGRAM" loops CA:bull CA:cow --depth 20) > out || code=$?
-test "$code" = 1
+expect_exit 1 within 30 "$PROGRAM" loops CA:bull CA:cow --depth 20
 test "$(grep -c 'CA:bull is its own ancestor' out)" = 65536
 
 # The same generations, where each of the oldest has one unrecorded animal as both sire and dam.
@@ -58,48 +55,44 @@ BEGIN {
   print "CA:cow ? ?"
   for (n = 1; n < 131072; n++) print id(n), id(2 * n), id(2 * n + (n < 65536))
 }' > gaps
-code=0
-(ulimit -t 30; exec "$PROGRAM" gaps CA:bull CA:cow --depth 20) > out || code=$?
-test "$code" = 1
+expect_exit 1 within 30 "$PROGRAM" gaps CA:bull CA:cow --depth 20
 test "$(grep -c 'has no record in its registry: sire of' out)" = 65536
 test "$(grep -c 'is both a sire and a dam: sire of' out)" = 65536
 
 # 200 cows and 20 bulls at depth 8, on a million records, take a few seconds.
 closed_herd 20 50000 > million
 awk 'BEGIN { for (n = 0; n < 400; n++) if (n % 2 || n < 40) print n % 2 ? "cow" : "bull", "R" (n % 5) ":0-" n }' > plan
-(ulimit -t 60; exec "$PROGRAM" million --plan plan --depth 8) > out
+expect_exit 0 within 60 "$PROGRAM" million --plan plan --depth 8
 test "$(grep -c ' settled$' out)" = 200
 test "$(grep -c ' final$' out)" = 4000
 
 # So do they in a closely bred herd, where most of a pedigree is shared.
 closed_herd 20 400 > close
-(ulimit -t 60; exec "$PROGRAM" close --plan plan --depth 8) > out
+expect_exit 0 within 60 "$PROGRAM" close --plan plan --depth 8
 test "$(grep -c ' final$' out)" = 4000
 
 # Traced to its founders, that plan has to take under 20 seconds. This allows for a slower machine.
-(ulimit -t 45; exec "$PROGRAM" close --plan plan --depth 25) > out
+expect_exit 0 within 45 "$PROGRAM" close --plan plan --depth 25
 test "$(grep -c ' final$' out)" = 4000
 
 # Nor may a cut at the depth, a silence or an error make a deep plan slow. Here it has 40 cows, and
 # the last one's matings get what they get alone.
 head -n 60 plan > fewer
 sed 's/^R0:19-0 .*/R0:19-0 R0:19-0 XX:silent/; s/^R1:19-1 .*/R1:19-1 R1:19-11 R1:typo/' close > flawed
-for books_and_depth in 'close 12' 'close 15' 'flawed 99'; do
-  set -- $books_and_depth
-  code=0
-  (ulimit -t 12; exec "$PROGRAM" "$1" --plan fewer --depth "$2") > out || code=$?
-  if [ "$1" = flawed ]; then test "$code" = 1; else test "$code" = 0; fi
+for books_depth_and_code in 'close 12 0' 'close 15 0' 'flawed 99 1'; do
+  set -- $books_depth_and_code
+  expect_exit "$3" within 12 "$PROGRAM" "$1" --plan fewer --depth "$2"
   awk '$1 == "R4:0-79" && $4 ~ /%$/' out > hers
   test "$(wc -l < hers)" -eq 20
   while read -r cow bull fraction percent _ verdict; do
-    "$PROGRAM" "$1" "$bull" "$cow" --depth "$2" > alone || test "$1" = flawed
-    grep -qxF "Inbreeding: $fraction ($percent), $verdict" alone
+    expect_exit "$3" "$PROGRAM" "$1" "$bull" "$cow" --depth "$2"
+    grep -qxF "Inbreeding: $fraction ($percent), $verdict" out
   done < hers
 done
 
 # With ten cows for each bull, every bull gets just ten.
 sed 's/^bull.*/& 10/' plan > numbered
-(ulimit -t 60; exec "$PROGRAM" close --plan numbered --depth 8 --limit 100) > out
+expect_exit 0 within 60 "$PROGRAM" close --plan numbered --depth 8 --limit 100
 test "$(grep -c ' 10 of 10$' out)" = 20
 test "$(grep -c ' settled$' out)" = 200
 
@@ -109,8 +102,6 @@ awk 'BEGIN { for (n = 0; n < 190; n++) print "cow XX:" n }' > unanswered
 for number_and_waiting in '10 390' '390 190'; do
   set -- $number_and_waiting
   sed "s/^bull.*/& $1/" unanswered plan > numbered
-  code=0
-  (ulimit -t 30; exec "$PROGRAM" close --plan numbered --depth 3 --limit 100) > out || code=$?
-  test "$code" = 3
+  expect_exit 3 within 30 "$PROGRAM" close --plan numbered --depth 3 --limit 100
   test "$(grep -c ' waiting on XX$' out)" = "$2"
 done
