@@ -111,7 +111,9 @@ test "a cow is settled if the undecided cows above are too few to fill her bull"
   }
 }
 
-test "once the registries that she names have replied, her bull can't change" (seed: u32) {
+// A real reply may also reorder rows, or leave one waiting on another registry. She may then wait
+// again, as tests in end_to_end/ show.
+test "her bull can't change once her registries' rows are decided where they stand" (seed: u32) {
   (herd, choices) = random_rows(seed)
   var rng = random.stream(seed, 1)
   for at, codes in doubts(herd, choices) {

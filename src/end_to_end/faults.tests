@@ -1,9 +1,19 @@
 // Losses, repeats, silences and crashes, and the log that shows them.
 import server/scenarios { run_command }
 import ../herds { lines_under }
-import ../main { headline, holstein, planned, with_herd }
+import ../main { headline, holstein, is_refused, planned, with_herd }
 
 const half_sibs = "CA:bull US:chief ?\nCA:cow US:chief ?\nUS:chief ? ?"
+
+const inbred_sire = """
+  CA:Bull US:Chief CA:Maple
+  CA:Cow US:Chief CA:Willow
+  CA:Maple ? ?
+  CA:Willow ? ?
+  US:Chief NL:Adema US:Belle
+  US:Belle NL:Adema ?
+  NL:Adema ? ?
+  """
 
 test "a silence makes the result provisional, unless it ends in time" with scenarios {
   with_herd(holstein, () => {
@@ -96,5 +106,83 @@ test "a silent dam in each of 300 generations has a line of her own" with scenar
   with_herd("CA:cow ? ?\n{sires}", () => {
     expect lines_under("Unanswered branches", run_command("herd CA:0 CA:cow --depth 999").stdout)
       == List.filled_by(300, n => "NL:{n} generation {n + 2} dam of CA:{n}")
+  })
+}
+
+test "a registry that comes back from a crash is asked again" with scenarios {
+  with_herd(inbred_sire, () => {
+    ran = run_command("herd CA:Bull CA:Cow --crash US@5ms+2s")
+    expect ran.exit_code == 0
+    expect ran.stdout == """
+      Calf of CA:Bull and CA:Cow, traced to generation 5
+      Inbreeding: 5/32 (15.63%), final
+
+      Shared ancestors
+        US:Chief  5/32  15.63%
+
+      Shared only through those
+        NL:Adema
+        US:Belle
+
+      Unknown parents
+        CA:Maple   sire and dam unknown
+        CA:Willow  sire and dam unknown
+        NL:Adema   sire and dam unknown
+        US:Belle   dam unknown
+
+      """
+  })
+}
+
+test "a crash for good hides the ancestors that its registry would refer onward" with scenarios {
+  with_herd(inbred_sire, () => {
+    ran = run_command("herd CA:Bull CA:Cow --crash US@5ms")
+    expect ran.exit_code == 3
+    expect ran.stdout == """
+      Calf of CA:Bull and CA:Cow, traced to generation 5
+      Inbreeding: 1/8 (12.50%), provisional
+
+      Shared ancestors
+        US:Chief  1/8  12.50%
+
+      Unknown parents
+        CA:Maple   sire and dam unknown
+        CA:Willow  sire and dam unknown
+
+      Unanswered branches
+        US:Chief  generation 2  sire of CA:Bull, sire of CA:Cow
+
+      """
+  })
+}
+
+test "the log shows each try when every message is lost" with scenarios {
+  with_herd(inbred_sire, () => {
+    ran = run_command("herd CA:Bull CA:Cow --depth 3 --loss 100 --tries 2 --log")
+    expect ran.exit_code == 3
+    expect ran.stdout == """
+         0ms  registrar  asks about CA:Bull+2 in round 1
+         0ms  network    loses the question about CA:Bull+2
+         0ms  registrar  asks about CA:Cow+2 in round 1
+         0ms  network    loses the question about CA:Cow+2
+      1000ms  registrar  asks about CA:Bull+2 in round 2
+      1000ms  network    loses the question about CA:Bull+2
+      1000ms  registrar  asks about CA:Cow+2 in round 2
+      1000ms  network    loses the question about CA:Cow+2
+
+      Calf of CA:Bull and CA:Cow, traced to generation 3
+      Inbreeding: 0 (0.00%), provisional
+
+      Unanswered branches
+        CA:Bull  generation 1  sire of the calf
+        CA:Cow   generation 1  dam of the calf
+
+      """
+  })
+}
+
+test "a registry with no book can't be made silent" with scenarios {
+  with_herd(inbred_sire, () => {
+    expect is_refused("herd CA:Bull CA:Cow --silent FR", `no registry "FR"`)
   })
 }

@@ -318,3 +318,48 @@ test "three unanswered cows hold up only the last three cows of each bull" with 
     expect lines_under("Choices", larger.stdout)[3..].count(row => row.contains("waiting")) == 57
   })
 }
+
+test "a cow may wait again if a reply reorders the rows of a cow above" with scenarios {
+  text = """
+    CA:Ace CA:S CA:D
+    CA:S CA:a CA:b
+    CA:D CA:c CA:d
+    CA:Bob CA:T NL:E
+    CA:T CA:e CA:f
+    NL:E NL:g NL:h
+    CA:One ? DE:M
+    DE:M CA:a DE:n
+    CA:Two CA:Bob ?
+    """
+  with_plan(text, "bull CA:Ace 1\nbull CA:Bob\ncow CA:One\ncow CA:Two\n", () => {
+    earlier = run_command("herd --plan plan --depth 3 --silent NL --silent DE")
+    expect lines_under("Choices", earlier.stdout)[1] == "CA:Two CA:Ace waiting on DE"
+
+    ran = run_command("herd --plan plan --depth 3 --silent NL")
+    expect ran.exit_code == 3
+    expect ran.stdout == """
+      Mating plan to generation 3, with a limit of 6.25%
+
+      Choices
+        CA:One  CA:Ace  waiting on NL
+        CA:Two  none    waiting on NL
+
+      Bulls
+        CA:Ace  1 of 1
+
+      Matings
+        CA:One  CA:Bob  0     0.00%   undecided  provisional
+        CA:One  CA:Ace  1/32  3.13%   within     final
+        CA:Two  CA:Ace  0     0.00%   within     final
+        CA:Two  CA:Bob  1/4   25.00%  over       provisional
+
+      Unknown parents
+        CA:One  sire unknown
+        CA:Two  dam unknown
+
+      Unanswered branches
+        NL:E  generation 2  dam of CA:Bob
+
+      """
+  })
+}

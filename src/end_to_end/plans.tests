@@ -290,3 +290,39 @@ test "a plan is one inquiry, which combines the questions of different matings" 
     expect printed.ends_with("\n\n{run_command("herd --plan plan").stdout}")
   })
 }
+
+test "a fraction is exact on lines of 62 and 63 links, and over a limit of 0" with scenarios {
+  young = "CA:Near CA:L1 CA:Ann\nCA:Far CA:Near CA:Bea\nCA:Ann ? ?\nCA:Bea ? ?\nCA:Cow CA:L62 ?\n"
+  sires = List.filled_by(61, n => "CA:L{n + 1} CA:L{n + 2} ?\n").join("")
+  with_plan("{young}{sires}CA:L62 ? ?\n", "bull CA:Near\nbull CA:Far\ncow CA:Cow\n", () => {
+    ran = run_command("herd --plan plan --depth 70 --limit 0")
+    expect ran.exit_code == 0
+    expect ran.stdout == """
+      Mating plan to generation 70, with a limit of 0%
+
+      Choices
+        CA:Cow  none  settled
+
+      Matings
+        CA:Cow  CA:Far   1/36893488147419103232  <0.01%  over  final
+        CA:Cow  CA:Near  1/18446744073709551616  <0.01%  over  final
+
+      Unknown parents
+        CA:Cow  dam unknown
+        CA:Bea  sire and dam unknown
+        CA:L62  sire and dam unknown
+        CA:L1   dam unknown
+        CA:Ann  sire and dam unknown
+
+      """
+  })
+}
+
+test "a cow may wait again if a reply leads to another silent registry" with scenarios {
+  with_plan("{spring_herd}\nDE:Heidi NL:Adema ?", "bull US:Ace\ncow DE:Heidi", () => {
+    command = "herd --plan plan --depth 3 --silent NL"
+    expect lines_under("Choices", run_command("{command} --silent DE").stdout)
+      == ["DE:Heidi none waiting on DE"]
+    expect lines_under("Choices", run_command(command).stdout) == ["DE:Heidi none waiting on NL"]
+  })
+}

@@ -164,3 +164,33 @@ test "a record in a silent registry is no evidence of an error" with scenarios {
       """
   })
 }
+
+test "a loop through two registries is ended on the sire's line" with scenarios {
+  text = """
+    CA:Bull US:Rex ?
+    CA:Cow NL:Kees ?
+    US:Rex NL:Kees ?
+    NL:Kees US:Rex ?
+    """
+  with_herd(text, () => {
+    ran = run_command("herd CA:Bull CA:Cow")
+    expect ran.exit_code == 1
+    expect ran.stdout == """
+      Calf of CA:Bull and CA:Cow, traced to generation 5
+      Inbreeding: 1/16 (6.25%), with errors
+
+      Errors
+        US:Rex is its own ancestor: US:Rex, child of NL:Kees, child of US:Rex, where the branch ends
+
+      Shared ancestors
+        NL:Kees  1/16  6.25%
+
+      Unknown parents
+        CA:Bull  dam unknown
+        CA:Cow   dam unknown
+        US:Rex   dam unknown
+        NL:Kees  dam unknown
+
+      """
+  })
+}

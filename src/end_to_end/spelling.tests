@@ -77,3 +77,27 @@ test "books and options that look the same give the same report" (seed: u32) wit
     }
   })
 }
+
+test "a plan finds its animals, however either file was encoded" with scenarios {
+  text = "\u{feff}# Swiss book\rCH:Müni CH:Sepp CH:Blüemli\r\u{feff}CA:Cow ? CH:Blu\u{308}emli\u{200b}\r\n"
+  with_plan(text, "\u{feff}bull CH:Mu\u{308}ni 1 # last straw\rcow CA:Cow\r\n", () => {
+    ran = run_command("herd --plan plan --depth 2 --limit 12.5")
+    expect ran.exit_code == 0
+    expect ran.stdout == """
+      Mating plan to generation 2, with a limit of 12.5%
+
+      Choices
+        CA:Cow  CH:Müni  settled
+
+      Bulls
+        CH:Müni  1 of 1
+
+      Matings
+        CA:Cow  CH:Müni  1/8  12.50%  within  final
+
+      Unknown parents
+        CA:Cow  sire unknown
+
+      """
+  })
+}
