@@ -1,7 +1,7 @@
 // Shares out a plan's bulls among its cows.
 import ./choice { Choice, are_trials_of, cows_given, is_ranked, is_room_after }
 import ./courses { is_sure }
-import ./knock_on
+import ./knock_on { max_ways_per_cow }
 import ./limit { Limit }
 import ./pedigree { Answers, Generations, Mating }
 import ./plan { Plan }
@@ -40,7 +40,7 @@ pub fn allot(herd: Plan, depth: Generations, limit: Limit, answers: Answers) -> 
 
   // A settled choice has to be final, so a cow with no row of her own to wait for still waits if
   // the cows above her could change her bull.
-  doubts = knock_on.doubts(herd, choices)
+  doubts = knock_on.doubts(herd, choices, max_ways_per_cow)
   for at, registries in doubts {
     if choices[at].waiting_on.is_empty() { choices[at].waiting_on = registries }
   }

@@ -8,9 +8,12 @@ import ./outlook { Outlook }
 import ./plan { Plan }
 import ./trial { Trial, each_wait_is_named }
 
+// The most ways that the command tries for one cow. README.md gives users this limit.
+pub const max_ways_per_cow = 1000
+
 // Returns the registries that each cow's bull depends on, sorted. Once a cow has more than
 // `max_ways` to try, she and those below may get more.
-pub fn doubts(herd: Plan, choices: [Choice], max_ways: Int = 1000) -> List<List<Text>> {
+pub fn doubts(herd: Plan, choices: [Choice], max_ways: Int) -> List<List<Text>> {
   proved require every made in choices { each_wait_is_named(made.trials) }
   claim result.size == choices.size and are_sure_without(result, herd, choices)
   claim terminates
@@ -45,10 +48,9 @@ pub fn doubts(herd: Plan, choices: [Choice], max_ways: Int = 1000) -> List<List<
     is_protected = margin.protects(made.trials)
     var hers = if is_protected { [] } else { pass_on_doubts(made.trials, outlook, edit by_bull) }
     margin = margin.after(made.trials)
-    outlook = outlook.after(made.trials)
 
     // Those doubts allow for merged ways. Until there are any, they can be narrowed.
-    if outlook.last_steps is some(steps) {
+    if outlook.advance(made.trials) is :exact(steps) {
       exact = influence.follow(made.trials, steps)
       if exact.is_empty() != hers.is_empty() {
         panic("a cow is in doubt just if a registry matters")

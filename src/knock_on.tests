@@ -78,7 +78,8 @@ fn can_change(herd: Plan, choices: [Choice]) -> List<Bool> {
 
 test "a cow is in doubt just when two outcomes give her different bulls" (seed: u32) {
   (herd, choices) = each(random_rows(seed), mostly_decided_rows(seed))
-  expect doubts(herd, choices).map(codes => not codes.is_empty()) == can_change(herd, choices)
+  expect doubts(herd, choices, max_ways_per_cow).map(codes => not codes.is_empty())
+    == can_change(herd, choices)
 }
 
 test "merging the ways never hides a doubt" (seed: u32) {
@@ -95,7 +96,7 @@ fn is_decided(hers: Choice) -> Bool { hers.trials.all(trial => trial.standing is
 
 test "a cow is settled if the undecided cows above are too few to fill her bull" (seed: u32) {
   (herd, choices) = mostly_decided_rows(seed)
-  for max_ways in [0, 5, 1000] {
+  for max_ways in [0, 5, max_ways_per_cow] {
     for at, codes in doubts(herd, choices, max_ways) {
       if not is_decided(choices[at]) { continue }
 
@@ -116,7 +117,7 @@ test "a cow is settled if the undecided cows above are too few to fill her bull"
 test "her bull can't change once her registries' rows are decided where they stand" (seed: u32) {
   (herd, choices) = random_rows(seed)
   var rng = random.stream(seed, 1)
-  for at, codes in doubts(herd, choices) {
+  for at, codes in doubts(herd, choices, max_ways_per_cow) {
     var later = copy choices
     for edit made in later {
       for edit trial in made.trials {
@@ -193,7 +194,7 @@ test "a cow names just the registries that could change her bull, or more after 
   }
 
   deciding = deciding_registries(herd, choices)
-  expect doubts(herd, choices) == deciding
+  expect doubts(herd, choices, max_ways_per_cow) == deciding
   for max_ways in [0, 2, 5, 12] {
     for at, codes in doubts(herd, choices, max_ways) {
       expect deciding[at].all(code => codes.has(code))

@@ -13,16 +13,13 @@ type Tally = List<Room?>
 // A row that a cow could end up with, and the position of the way that she then leaves.
 pub data Step { row: Int, way: Size }
 
+// How the outlook got past a cow. `exact` has her steps from each way before her, in the order of
+// her rows. It's `merged` for the first cow whose ways were merged, and for all those below her.
+pub type Advance = exact(List<List<Step>>) | merged
+
 // The ways can multiply with each cow. If she has more than `max_ways` to try, they're merged into
 // a tally that allows for them all, and perhaps for some that can't happen.
-pub type Outlook {
-  tallies: List<Tally>,
-  max_ways: Int,
-
-  // The last cow's steps from each way before her, in the order of her rows. It's none once any
-  // ways have been merged.
-  pub readonly last_steps: List<List<Step>>?,
-}
+pub type Outlook { tallies: List<Tally>, max_ways: Int, is_merged: Bool = false }
   claim every one in @tallies {
     every other in @tallies { have_same_quotas(one, other) }
   }
@@ -51,7 +48,7 @@ pub fn Outlook.new(herd: Plan, max_ways: Int) -> Outlook {
 
   start =
     herd.bulls.map(bull => herd.quotas.get(bull).map(quota => Room { least: quota, most: quota }))
-  Outlook { tallies: [start], max_ways, last_steps: [] }
+  Outlook { tallies: [start], max_ways }
 }
 
 pub fn Outlook.may_be_full(self, position: Size) -> Bool {
@@ -73,16 +70,20 @@ pub fn Outlook.possible_rows(self, trials: [Trial]) -> List<Int> {
   Set.of(@tallies.flat_map(tally => rows_from(tally, trials))).keys()
 }
 
-pub fn Outlook.after(self, trials: [Trial]) -> Outlook {
+// Goes on past the next cow.
+pub fn Outlook.advance(edit self, trials: [Trial]) -> Advance {
   claim every actual: Vacancies {
     every row in 0..=trials.size {
-      if @covers(actual) and actual.allow(trials, row) { result.covers(actual.after(trials, row)) }
+      if (old self).covers(actual) and actual.allow(trials, row) {
+        @covers(actual.after(trials, row))
+      }
     }
   }
 
   if @tallies.sum(tally => rows_from(tally, trials).size) > @max_ways {
-    merged = after_any_row(merge(@tallies), trials)
-    return Outlook { tallies: [merged], max_ways: @max_ways, last_steps: none }
+    @tallies = [after_any_row(merge(@tallies), trials)]
+    @is_merged = true
+    return :merged
   }
 
   var ways = Set<Tally>(), steps = List<List<Step>>()
@@ -93,8 +94,8 @@ pub fn Outlook.after(self, trials: [Trial]) -> Outlook {
     steps.push(add_ways(edit ways, tally, trials))
   }
 
-  last_steps = if @last_steps is none { none } else { some(steps) }
-  Outlook { tallies: ways.into_list(), max_ways: @max_ways, last_steps }
+  @tallies = ways.into_list()
+  if @is_merged { :merged } else { :exact(steps) }
 }
 
 // Whichever row she ends up with from this tally, one of the ways allows for what she leaves.
