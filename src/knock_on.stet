@@ -1,9 +1,19 @@
 // Finds the cows whose bull a late reply could change, even if it's about another cow's mating: a
 // cow above could then take a bull's last place, or give it back.
+//
+// Three tests decide whether a cow is in doubt. Each is proved to clear her only if she's sure of
+// her bull, and she's in doubt if none of them does.
+// 1. The undecided cows above are too few to fill her bull (`margin.protected_cows`).
+// 2. She has the same row in every way that they could choose (`Outlook.possible_rows`).
+// 3. None of her possible rows is undecided, or has a bull who may be full and whose count of cows
+//    is in doubt (`doubts_about`). This catches rows that only seem possible once ways are merged.
+//
+// The third also names her registries, but perhaps too many. `Influence` names just those that
+// matter, until ways are merged. It isn't proved, and so never decides whether she's in doubt.
 import ./choice { Choice }
 import ./courses { Course, Vacancies, is_sure }
 import ./influence { Influence }
-import ./margin { Margin }
+import ./margin
 import ./outlook { Outlook }
 import ./plan { Plan }
 import ./trial { Trial, each_wait_is_named }
@@ -18,8 +28,8 @@ pub fn doubts(herd: Plan, choices: [Choice], max_ways: Int) -> List<List<Text>> 
   claim result.size == choices.size and are_sure_without(result, herd, choices)
   claim terminates
 
-  var outlook = Outlook(herd, max_ways), margin = Margin(herd), influence = Influence()
-  var by_cow = List<List<Text>>()
+  protected = margin.protected_cows(herd, choices)
+  var outlook = Outlook(herd, max_ways), influence = Influence(), by_cow = List<List<Text>>()
 
   // The registries that each bull's count of cows may depend on.
   var by_bull = List.filled(herd.bulls.size, Set<Text>())
@@ -27,10 +37,6 @@ pub fn doubts(herd: Plan, choices: [Choice], max_ways: Int) -> List<List<Text>> 
     invariant by_cow.size == at and are_sure_without(by_cow, herd, choices)
     invariant every one: Course {
       if one.is_possible(herd, choices) { outlook.covers(one.vacancies(herd, choices, at)) }
-    }
-
-    invariant every one: Course {
-      if one.is_possible(herd, choices) { margin.covers(one.vacancies(herd, choices, at)) }
     }
 
     invariant every one: Course {
@@ -45,24 +51,21 @@ pub fn doubts(herd: Plan, choices: [Choice], max_ways: Int) -> List<List<Text>> 
       }
     }
 
-    is_protected = margin.protects(made.trials)
-    var hers = if is_protected { [] } else { pass_on_doubts(made.trials, outlook, edit by_bull) }
-    margin = margin.after(made.trials)
-
-    // Those doubts allow for merged ways. Until there are any, they can be narrowed.
-    if outlook.advance(made.trials) is :exact(steps) {
-      exact = influence.follow(made.trials, steps)
-      if exact.is_empty() != hers.is_empty() {
-        panic("a cow is in doubt just if a registry matters")
-      }
-
-      hers = exact
-    }
-
-    by_cow.push(hers)
+    hers = if protected[at] { [] } else { pass_on_doubts(made.trials, outlook, edit by_bull) }
+    by_cow.push(match outlook.advance(made.trials) {
+      :exact(steps) => narrowed(hers, influence.follow(made.trials, steps))
+      :merged => hers
+    })
   }
 
   by_cow
+}
+
+// Returns the exact registries, once it's checked that they leave her in doubt just as the proved
+// ones do.
+fn narrowed(proved: [Text], take exact: List<Text>) -> List<Text> {
+  if exact.is_empty() != proved.is_empty() { panic("a cow is in doubt just if a registry matters") }
+  exact
 }
 
 spec fn are_sure_without(by_cow: [List<Text>], herd: Plan, choices: [Choice]) -> Bool {

@@ -2,15 +2,40 @@
 //
 // Leave out the cows who have an undecided row, and let the rest choose. Putting one back frees no
 // place, and uses at most one: she can push a cow on to another bull, but only by taking her place.
-import ./courses { Vacancies }
+import ./choice { Choice }
+import ./courses { Course, Vacancies, is_sure }
 import ./plan { Plan }
 import ./trial { Trial }
 
+// Says of each cow, in the plan's order, whether that margin makes her sure of her bull.
+pub fn protected_cows(herd: Plan, choices: [Choice]) -> List<Bool> {
+  claim result.size == choices.size and are_sure_if(result, herd, choices)
+
+  var margin = Margin(herd), protected = List<Bool>()
+  for at, made in choices {
+    invariant protected.size == at and are_sure_if(protected, herd, choices)
+    invariant every one: Course {
+      if one.is_possible(herd, choices) { margin.covers(one.vacancies(herd, choices, at)) }
+    }
+
+    protected.push(margin.protects(made.trials))
+    margin = margin.after(made.trials)
+  }
+
+  protected
+}
+
+spec fn are_sure_if(protected: [Bool], herd: Plan, choices: [Choice]) -> Bool {
+  every at, is_protected in protected {
+    if is_protected { is_sure(at, herd, choices) }
+  }
+}
+
 // `places` is what the rest leave of each bull's quota, at his position, or none if he has no
 // quota.
-pub type Margin { places: List<Int?>, cows_left_out: Size = 0 }
+type Margin { places: List<Int?>, cows_left_out: Size = 0 }
 
-pub spec fn Margin.covers(self, actual: Vacancies) -> Bool {
+spec fn Margin.covers(self, actual: Vacancies) -> Bool {
   are_at_most(actual.by_bull, @places) and total(@places) - total(actual.by_bull) <= @cows_left_out
 }
 
@@ -26,14 +51,14 @@ spec fn is_at_most(actual: Int?, places: Int?) -> Bool {
 
 spec fn total(places: [Int?]) -> Int { places.sum(count => count else 0) }
 
-pub fn Margin.new(herd: Plan) -> Margin {
+fn Margin.new(herd: Plan) -> Margin {
   claim result.covers(courses.at_first(herd))
 
   Margin { places: herd.bulls.map(bull => herd.quotas.get(bull).map(quota => Int(quota))) }
 }
 
 // Whether the next cow is sure of her row, whatever those who were left out get.
-pub fn Margin.protects(self, trials: [Trial]) -> Bool {
+fn Margin.protects(self, trials: [Trial]) -> Bool {
   claim every actual: Vacancies {
     every row in 0..=trials.size {
       if result and @covers(actual) and actual.allow(trials, row) { row == @chosen_row(trials) }
@@ -54,7 +79,7 @@ pub fn Margin.protects(self, trials: [Trial]) -> Bool {
   places > @cows_left_out
 }
 
-pub fn Margin.after(self, trials: [Trial]) -> Margin {
+fn Margin.after(self, trials: [Trial]) -> Margin {
   claim every actual: Vacancies {
     every row in 0..=trials.size {
       if @covers(actual) and actual.allow(trials, row) { result.covers(actual.after(trials, row)) }
