@@ -1,5 +1,5 @@
 // Shares out a plan's bulls among its cows.
-import ./choice { Choice, are_trials_of, cows_given, is_ranked, is_room_after }
+import ./choice { Choice, are_left_by, are_trials_of, cows_given, is_ranked }
 import ./courses { is_sure }
 import ./knock_on { max_ways_per_cow }
 import ./limit { Limit }
@@ -7,6 +7,7 @@ import ./pedigree { Answers, Generations, Mating }
 import ./plan { Plan }
 import ./standing { standing_of }
 import ./trial { each_wait_is_named, findings_for }
+import ./vacancies { Vacancies }
 
 // The cows choose in the plan's order.
 pub fn allot(herd: Plan, depth: Generations, limit: Limit, answers: Answers) -> List<Choice> {
@@ -65,9 +66,9 @@ pub fn choose_in_order(
   claim every made in result { each_wait_is_named(made.trials) }
   claim every bull, quota in herd.quotas { cows_given(bull, result) <= quota }
 
-  var choices = List<Choice>(), room = copy herd.quotas
+  var choices = List<Choice>(), vacancies = Vacancies(herd)
   for done, cow in herd.cows {
-    invariant choices.size == done and is_room_after(room, herd.quotas, choices)
+    invariant choices.size == done and are_left_by(vacancies, herd, choices)
     invariant every at, made in choices {
       made.cow == herd.cows[at]
         and are_trials_of(made.trials, made.cow, herd.bulls, depth, limit, answers)
@@ -75,8 +76,8 @@ pub fn choose_in_order(
         and made.follows_from_trials(herd.quotas, choices[..at])
     }
 
-    hers = choice.choose(cow, herd.bulls, room, depth, limit, answers)
-    if hers.bull is some(bull) and room.has(bull) { room[bull] -= 1 }
+    hers = choice.choose(cow, herd, vacancies, depth, limit, answers)
+    vacancies.fill(hers.trials)
     choices.push(hers)
   }
 

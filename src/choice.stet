@@ -3,29 +3,30 @@ import ./animals { Animal }
 import ./findings { Verdict }
 import ./limit { Limit }
 import ./pedigree { Answers, Generations, Mating }
-import ./plan { Quotas }
+import ./plan { Plan, Quotas }
 import ./standing { is_thin }
 import ./trial { Trial, findings_for }
+import ./vacancies { Vacancies }
 
 // `trials` go from the lowest fraction up. The choice is settled if it's `waiting_on` no registry.
 pub data Choice { cow: Animal, trials: List<Trial>, bull: Animal?, waiting_on: List<Text> }
 
-// `room` is what the cows above her have left of each quota.
+// `vacancies` are those that the cows above her have left.
 pub fn choose(
   cow: Animal,
-  bulls: [Animal],
-  room: Quotas,
+  herd: Plan,
+  vacancies: Vacancies,
   depth: Generations,
   limit: Limit,
   answers: Answers,
 ) -> Choice {
-  claim result.cow == cow and are_trials_of(result.trials, cow, bulls, depth, limit, answers)
-  claim is_ranked(result.trials) and result.follows_with(room)
+  claim result.cow == cow and are_trials_of(result.trials, cow, herd.bulls, depth, limit, answers)
+  claim is_ranked(result.trials) and result.follows_with(vacancies, herd)
 
   // She's never given a bull whose mating is faulty, provisional, over the limit or thin.
   claim if result.bull is some(sire) {
     alone = findings_for(Mating { sire, dam: cow, depth }, answers)
-    bulls.has(sire)
+    herd.bulls.has(sire)
       and alone.verdict() is :final
       and alone.inbreeding.fraction.is_at_most_ratio(limit.millionths, 1_000_000)
       and not is_thin(sire, alone.ancestors)
@@ -34,12 +35,12 @@ pub fn choose(
   claim terminates
 
   var trials = List<Trial>()
-  for position, sire in bulls {
+  for position, sire in herd.bulls {
     trials.push(Trial(Mating { sire, dam: cow, depth }, position, limit, answers))
   }
 
   rank(edit trials)
-  pick(cow, trials, room)
+  pick(cow, trials, vacancies)
 }
 
 // Each bull is tried with her once.
@@ -85,10 +86,13 @@ pub spec fn is_full(bull: Animal, quotas: Quotas, above: [Choice]) -> Bool {
   quotas.get(bull) is some(quota) and cows_given(bull, above) >= quota
 }
 
-pub spec fn is_room_after(room: Quotas, quotas: Quotas, above: [Choice]) -> Bool {
-  every bull: Animal {
-    room.has(bull) == quotas.has(bull)
-      and if room.has(bull) { room[bull] + cows_given(bull, above) == quotas[bull] }
+pub spec fn are_left_by(vacancies: Vacancies, herd: Plan, above: [Choice]) -> Bool {
+  vacancies.by_bull.size == herd.bulls.size and every position, bull in herd.bulls {
+    if herd.quotas.get(bull) is some(quota) {
+      vacancies.of_bull(position) is some(count) and count == quota - cows_given(bull, above)
+    } else {
+      vacancies.of_bull(position) is none
+    }
   }
 }
 
@@ -112,35 +116,35 @@ pub spec fn Choice.follows_from_trials(self, quotas: Quotas, above: [Choice]) ->
   }
 }
 
-spec fn Choice.follows_with(self, room: Quotas) -> Bool {
-  every quotas: Quotas {
-    every above: List<Choice> {
-      if is_room_after(room, quotas, above) { @follows_from_trials(quotas, above) }
-    }
+spec fn Choice.follows_with(self, vacancies: Vacancies, herd: Plan) -> Bool {
+  every above: List<Choice> {
+    if are_left_by(vacancies, herd, above) { @follows_from_trials(herd.quotas, above) }
   }
 }
 
-fn pick(cow: Animal, take trials: List<Trial>, room: Quotas) -> Choice {
-  claim result.cow == cow and result.trials == trials and result.follows_with(room)
+fn pick(cow: Animal, take trials: List<Trial>, vacancies: Vacancies) -> Choice {
+  claim result.cow == cow and result.trials == trials
+  claim every herd: Plan {
+    if every trial in trials { herd.bulls.get(trial.position) == trial.bull } {
+      result.follows_with(vacancies, herd)
+    }
+  }
 
-  chosen = trials.find_where(trial => trial.standing is :within and has_room(trial.bull, room))
-    else trials.size
+  chosen = vacancies.first_usable_row(trials)
 
   // A late reply can only raise a fraction or bring an error, so no later bull can overtake.
   var awaited = Set<Text>()
   for row, trial in trials[..chosen] {
     invariant every code: Text {
       awaited.has(code)
-        == any passed in trials[..row] { has_room(passed.bull, room) and passed.awaits(code) }
+        == any passed in trials[..row] { vacancies.has_one_for(passed) and passed.awaits(code) }
     }
 
-    if has_room(trial.bull, room) { awaited.extend(trial.awaited()) }
+    if vacancies.has_one_for(trial) { awaited.extend(trial.awaited()) }
   }
 
   Choice { cow, bull: trials.get(chosen)?.bull, waiting_on: awaited.keys().sorted(), trials }
 }
-
-fn has_room(bull: Animal, room: Quotas) -> Bool { room.get(bull) != 0 }
 
 // An error in any mating outranks a silence in any other.
 pub fn overall_verdict(choices: [Choice]) -> Verdict {

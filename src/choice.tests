@@ -20,13 +20,13 @@ const herd = """
   US:typo US:x FR:n
   """
 
-// Only Canada and the US have answered. `cousin=2` is a bull with room for two more cows.
+// Only Canada and the US have answered. `cousin=2` is a bull with two vacancies.
 fn chosen_from(names: Str) -> Text {
   answers = answers_without(["NL", "DE", "FR"], herd)
   listed = plan.parse(
     names.words().map(name => "bull US:{name.replace("=", " ")}\n").join("") + "cow CA:cow"
   )
-  choice = choose(id("CA:cow"), listed.bulls, listed.quotas, 3, usual_limit, answers)
+  choice = choose(id("CA:cow"), listed, Vacancies(listed), 3, usual_limit, answers)
   order = choice.trials.map(trial => trial.bull.name).join(" ")
   "{order}: {choice.bull?.name else "none"} [{choice.waiting_on.join(" ")}]"
 }

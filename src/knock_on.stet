@@ -11,12 +11,13 @@
 // The third also names her registries, but perhaps too many. `Influence` names just those that
 // matter, until ways are merged. It isn't proved, and so never decides whether she's in doubt.
 import ./choice { Choice }
-import ./courses { Course, Vacancies, is_sure }
+import ./courses { Course, is_sure }
 import ./influence { Influence }
 import ./margin
 import ./outlook { Outlook }
 import ./plan { Plan }
 import ./trial { Trial, each_wait_is_named }
+import ./vacancies { Vacancies }
 
 // The most ways that the command tries for one cow. README.md gives users this limit.
 pub const max_ways_per_cow = 1000

@@ -2,8 +2,8 @@
 import ./allotment
 import ./animals { Animal }
 import ./books { Books }
-import ./choice { Choice, are_trials_of, chosen_row, cows_given, is_full, is_ranked }
-import ./courses { Course, Vacancies, is_sure }
+import ./choice { Choice, are_left_by, are_trials_of, chosen_row, cows_given, is_full, is_ranked }
+import ./courses { Course, is_sure }
 import ./family { Family, Loop }
 import ./family_rules { has_link, is_at, is_family_of, is_loop_in }
 import ./findings { Findings }
@@ -19,6 +19,7 @@ import ./registrar { Tries }
 import ./simulation { Conditions }
 import ./standing { is_thin, standing_of }
 import ./trial { Trial, findings_for }
+import ./vacancies { Vacancies }
 import ./fraction
 
 // Whatever fails in a run, a settled choice is that of the combined books. `at` is the cow's place
@@ -196,22 +197,10 @@ proof fn settled_is_sure_without_quotas(herd: Plan, early: [Choice], at: Int) {
 proof fn nothing_is_used_without_quotas(herd: Plan, early: [Choice], course: Course, cows: Int) {
   require herd.quotas.is_empty()
 
-  claim every places in course.vacancies(herd, early, cows).by_bull { places is none }
+  claim every count in course.vacancies(herd, early, cows).by_bull { count is none }
 
   if cows > 0 {
     nothing_is_used_without_quotas(herd, early, course, cows - 1)
-  }
-}
-
-spec fn are_left_by(vacancies: Vacancies, herd: Plan, above: [Choice]) -> Bool {
-  vacancies.by_bull.size == herd.bulls.size and every position, bull in herd.bulls {
-    if herd.quotas.get(bull) is some(quota) {
-      vacancies.of_bull(position) is some(places)
-        and places >= 0
-        and places == quota - cows_given(bull, above)
-    } else {
-      vacancies.of_bull(position) is none
-    }
   }
 }
 

@@ -1,7 +1,8 @@
 // Follows every way that late replies could make a plan's cows use up its bulls' quotas.
-import ./courses { Vacancies }
+import ./courses
 import ./plan { Plan }
 import ./trial { Trial }
+import ./vacancies { Vacancies }
 
 // How many more cows a bull may have. The two are equal until tallies are merged.
 data Room { least: Size, most: Size }
@@ -38,7 +39,7 @@ spec fn fits(actual: Vacancies, tally: Tally) -> Bool {
     and every position in 0..tally.size { is_in(actual.by_bull[position], tally[position]) }
 }
 
-spec fn is_in(places: Int?, room: Room?) -> Bool {
+spec fn is_in(places: Size?, room: Room?) -> Bool {
   range = room else return places is none
   places is some(count) and range.least <= count <= range.most
 }
