@@ -41,7 +41,7 @@ test allotted {
   "a=1 dutch b", "1 2"   => "a, b NL"
 }
 
-test "a cow waits if one above her could take a last place, or give it back" {
+test "a cow waits if one above her could take a last vacancy, or give it back" {
   expect allotted("a=1", "german 1") == "none DE, a DE"
   expect allotted("dutch=1 a=1", "1 2 3") == "a NL, none NL, none NL"
   expect allotted("a=1 b=1 c", "german 1 2 3") == "none DE, a DE, b DE, c"

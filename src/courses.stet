@@ -28,7 +28,7 @@ pub spec fn Course.is_possible(self, herd: Plan, choices: [Choice]) -> Bool {
   }
 }
 
-// The cow at this place in the plan ends up with the same row, however the choices go.
+// The cow at this position in the plan ends up with the same row, however the choices go.
 pub spec fn is_sure(at: Int, herd: Plan, choices: [Choice]) -> Bool {
   every one: Course {
     every other: Course {

@@ -130,7 +130,7 @@ pub fn plan_herd(seed: u32, has_errors: Bool) -> Text {
   var rng = random.new(seed), ids: List<Text> = ["CA:bull", "CA:cow"], text = ""
   for number in 2..24 { ids.push("{registries[rng.below(3)]}:{number}") }
   for age, animal in ids {
-    // Bulls are at the even places.
+    // Bulls are at the even positions.
     parents = [0, 1].map(sex => ids.get(2 * (age / 2 + rng.between(1, 4)) + sex) else "?")
     text.add("{animal} {parents.join(" ")}\n")
   }

@@ -1,5 +1,5 @@
 // Finds the cows whose bull a late reply could change, even if it's about another cow's mating: a
-// cow above could then take a bull's last place, or give it back.
+// cow above could then take a bull's last vacancy, or give it back.
 //
 // Three tests decide whether a cow is in doubt. Each is proved to clear her only if she's sure of
 // her bull, and she's in doubt if none of them does.
@@ -75,7 +75,7 @@ spec fn are_sure_without(by_cow: [List<Text>], herd: Plan, choices: [Choice]) ->
   }
 }
 
-// A bull with no doubts has the same room either way.
+// A bull with no doubts has the same vacancies either way.
 spec fn differ_only_by(by_bull: [Set<Text>], one: Vacancies, other: Vacancies) -> Bool {
   by_bull.size == one.by_bull.size
     and by_bull.size == other.by_bull.size

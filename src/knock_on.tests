@@ -103,8 +103,8 @@ test "a cow is settled if the undecided cows above are too few to fill her bull"
       above = choices[..at].filter(is_decided)
       [bulls] = outcomes(herd, above + [choices[at]], []) else panic("nothing is undecided")
       if bulls[above.size] is some(bull) and herd.quotas.get(bull) is some(quota) {
-        places = quota - bulls[..above.size].count(given => given == bull)
-        if places <= at - above.size { continue }
+        vacancies = quota - bulls[..above.size].count(given => given == bull)
+        if vacancies <= at - above.size { continue }
       }
 
       expect codes.is_empty()

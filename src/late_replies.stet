@@ -22,8 +22,8 @@ import ./trial { Trial, findings_for }
 import ./vacancies { Vacancies }
 import ./fraction
 
-// Whatever fails in a run, a settled choice is that of the combined books. `at` is the cow's place
-// in the plan. Nothing calls this.
+// Whatever fails in a run, a settled choice is that of the combined books. `at` is the cow's
+// position in the plan. Nothing calls this.
 pub fn settled_choice_is_final(
   books: Books,
   combined: Answers,

@@ -4,12 +4,12 @@ import ./plan { Plan }
 import ./trial { Trial }
 import ./vacancies { Vacancies }
 
-// How many more cows a bull may have. The two are equal until tallies are merged.
-data Room { least: Size, most: Size }
+// How many vacancies a bull has. The two ends are equal until ways are merged.
+data VacancyRange { least: Size, most: Size }
 
-// One way that the cows so far could have chosen. It has each bull's room at his position, or none
+// One way that the cows so far could have chosen. It has each bull's range at his position, or none
 // if he has no quota.
-type Tally = List<Room?>
+type Way = List<VacancyRange?>
 
 // A row that a cow could end up with, and the position of the way that she then leaves.
 pub data Step { row: Int, way: Size }
@@ -19,37 +19,37 @@ pub data Step { row: Int, way: Size }
 pub type Advance = exact(List<List<Step>>) | merged
 
 // The ways can multiply with each cow. If she has more than `max_ways` to try, they're merged into
-// a tally that allows for them all, and perhaps for some that can't happen.
-pub type Outlook { tallies: List<Tally>, max_ways: Int, is_merged: Bool = false }
-  claim every one in @tallies {
-    every other in @tallies { have_same_quotas(one, other) }
+// one that allows for them all, and perhaps for some that can't happen.
+pub type Outlook { ways: List<Way>, max_ways: Int, is_merged: Bool = false }
+  claim every one in @ways {
+    every other in @ways { have_same_quotas(one, other) }
   }
 
-spec fn have_same_quotas(one: Tally, other: Tally) -> Bool {
+spec fn have_same_quotas(one: Way, other: Way) -> Bool {
   one.size == other.size
     and every position in 0..one.size { (one[position] is none) == (other[position] is none) }
 }
 
 pub spec fn Outlook.covers(self, actual: Vacancies) -> Bool {
-  any tally in @tallies { fits(actual, tally) }
+  any way in @ways { fits(actual, way) }
 }
 
-spec fn fits(actual: Vacancies, tally: Tally) -> Bool {
-  tally.size == actual.by_bull.size
-    and every position in 0..tally.size { is_in(actual.by_bull[position], tally[position]) }
+spec fn fits(actual: Vacancies, way: Way) -> Bool {
+  way.size == actual.by_bull.size
+    and every position in 0..way.size { is_in(actual.by_bull[position], way[position]) }
 }
 
-spec fn is_in(places: Size?, room: Room?) -> Bool {
-  range = room else return places is none
-  places is some(count) and range.least <= count <= range.most
+spec fn is_in(actual: Size?, allowed: VacancyRange?) -> Bool {
+  range = allowed else return actual is none
+  actual is some(count) and range.least <= count <= range.most
 }
 
 pub fn Outlook.new(herd: Plan, max_ways: Int) -> Outlook {
   claim result.covers(courses.at_first(herd))
 
   start =
-    herd.bulls.map(bull => herd.quotas.get(bull).map(quota => Room { least: quota, most: quota }))
-  Outlook { tallies: [start], max_ways }
+    Vacancies(herd).by_bull.map(his => his.map(count => VacancyRange { least: count, most: count }))
+  Outlook { ways: [start], max_ways }
 }
 
 pub fn Outlook.may_be_full(self, position: Size) -> Bool {
@@ -57,7 +57,7 @@ pub fn Outlook.may_be_full(self, position: Size) -> Bool {
     if @covers(actual) and actual.of_bull(position) == 0 { result }
   }
 
-  @tallies.any(tally => tally[position]?.least == 0)
+  @ways.any(way => way[position]?.least == 0)
 }
 
 // The rows that the next cow could end up with. The one past her last stands for no bull.
@@ -68,7 +68,7 @@ pub fn Outlook.possible_rows(self, trials: [Trial]) -> List<Int> {
     }
   }
 
-  Set.of(@tallies.flat_map(tally => rows_from(tally, trials))).keys()
+  Set.of(@ways.flat_map(way => rows_from(way, trials))).keys()
 }
 
 // Goes on past the next cow.
@@ -81,124 +81,127 @@ pub fn Outlook.advance(edit self, trials: [Trial]) -> Advance {
     }
   }
 
-  if @tallies.sum(tally => rows_from(tally, trials).size) > @max_ways {
-    @tallies = [after_any_row(merge(@tallies), trials)]
+  if @ways.sum(way => rows_from(way, trials).size) > @max_ways {
+    @ways = [after_any_row(merge(@ways), trials)]
     @is_merged = true
     return :merged
   }
 
-  var ways = Set<Tally>(), steps = List<List<Step>>()
-  for at, tally in @tallies {
-    invariant every way in ways { have_same_quotas(way, @tallies[0]) }
-    invariant every done in @tallies[..at] { go_on_from(ways, done, trials) }
+  var next_ways = Set<Way>(), steps = List<List<Step>>()
+  for at, way in @ways {
+    invariant every next in next_ways { have_same_quotas(next, @ways[0]) }
+    invariant every done in @ways[..at] { go_on_from(next_ways, done, trials) }
 
-    steps.push(add_ways(edit ways, tally, trials))
+    steps.push(add_ways(edit next_ways, way, trials))
   }
 
-  @tallies = ways.into_list()
+  @ways = next_ways.into_list()
   if @is_merged { :merged } else { :exact(steps) }
 }
 
-// Whichever row she ends up with from this tally, one of the ways allows for what she leaves.
-spec fn go_on_from(ways: Set<Tally>, tally: Tally, trials: [Trial]) -> Bool {
+// Whichever row she ends up with from this way, one of the next allows for what she leaves.
+spec fn go_on_from(next_ways: Set<Way>, way: Way, trials: [Trial]) -> Bool {
   every actual: Vacancies {
     every row in 0..=trials.size {
-      if fits(actual, tally) and actual.allow(trials, row) {
-        any way in ways { fits(actual.after(trials, row), way) }
+      if fits(actual, way) and actual.allow(trials, row) {
+        any next in next_ways { fits(actual.after(trials, row), next) }
       }
     }
   }
 }
 
-fn add_ways(edit ways: Set<Tally>, tally: Tally, trials: [Trial]) -> List<Step> {
-  claim go_on_from(ways, tally, trials) and every way in old ways { ways.has(way) }
-  claim every way in ways { (old ways).has(way) or have_same_quotas(way, tally) }
+fn add_ways(edit next_ways: Set<Way>, way: Way, trials: [Trial]) -> List<Step> {
+  claim go_on_from(next_ways, way, trials) and every kept in old next_ways { next_ways.has(kept) }
+  claim every kept in next_ways { (old next_ways).has(kept) or have_same_quotas(kept, way) }
 
-  rows = rows_from(tally, trials)
+  rows = rows_from(way, trials)
   var steps = List<Step>()
   for at, row in rows {
     invariant every actual: Vacancies {
       every done in rows[..at] {
-        if fits(actual, tally) and actual.allow(trials, done) {
-          any way in ways { fits(actual.after(trials, done), way) }
+        if fits(actual, way) and actual.allow(trials, done) {
+          any kept in next_ways { fits(actual.after(trials, done), kept) }
         }
       }
     }
 
-    next = after_row(tally, trials, row)
-    way = if ways.add(next) {
-      ways.size - 1
+    next = after_row(way, trials, row)
+    position = if next_ways.add(next) {
+      next_ways.size - 1
     } else {
-      ways.position(next) else panic("it was there")
+      next_ways.position(next) else panic("it was there")
     }
 
-    steps.push(Step { row, way })
+    steps.push(Step { row, way: position })
   }
 
   steps
 }
 
 // A late reply can make an undecided row within, move it down or rule it out, but never move it up.
-fn rows_from(tally: Tally, trials: [Trial]) -> List<Int> {
+fn rows_from(way: Way, trials: [Trial]) -> List<Int> {
   claim every actual: Vacancies {
     every row in 0..=trials.size {
-      if fits(actual, tally) and actual.allow(trials, row) { result.has(row) and result[0] <= row }
+      if fits(actual, way) and actual.allow(trials, row) { result.has(row) and result[0] <= row }
     }
   }
 
   var rows = List<Int>()
   for row, trial in trials {
-    room = tally[trial.position]
-    if trial.standing is :undecided | :within and room?.most != 0 { rows.push(row) }
-    if trial.standing is :within and room?.least != 0 { return rows }
+    range = way[trial.position]
+    if trial.standing is :undecided | :within and range?.most != 0 { rows.push(row) }
+    if trial.standing is :within and range?.least != 0 { return rows }
   }
 
   rows + [trials.size]
 }
 
-fn after_row(tally: Tally, trials: [Trial], row: Int) -> Tally {
-  claim have_same_quotas(result, tally)
+fn after_row(way: Way, trials: [Trial], row: Int) -> Way {
+  claim have_same_quotas(result, way)
   claim every actual: Vacancies {
-    if fits(actual, tally) and actual.allow(trials, row) { fits(actual.after(trials, row), result) }
+    if fits(actual, way) and actual.allow(trials, row) { fits(actual.after(trials, row), result) }
   }
 
-  var next = copy tally
+  var next = copy way
 
   // She only passes over a row that's within if its bull is full.
   for trial in trials[..row] {
     invariant every actual: Vacancies {
-      if fits(actual, tally) and actual.allow(trials, row) { fits(actual, next) }
+      if fits(actual, way) and actual.allow(trials, row) { fits(actual, next) }
     }
 
-    if trial.standing is :within and tally[trial.position] is not none {
-      next[trial.position] = Room { least: 0, most: 0 }
+    if trial.standing is :within and way[trial.position] is not none {
+      next[trial.position] = VacancyRange { least: 0, most: 0 }
     }
   }
 
-  if trials.get(row) is some(trial) and tally[trial.position] is some(room) {
-    next[trial.position] = Room { least: one_fewer(room.least), most: one_fewer(room.most) }
+  if trials.get(row) is some(trial) and way[trial.position] is some(range) {
+    next[trial.position] = VacancyRange {
+      least: one_fewer(range.least),
+      most: one_fewer(range.most),
+    }
   }
 
   next
 }
 
-fn after_any_row(tally: Tally, trials: [Trial]) -> Tally {
-  claim have_same_quotas(result, tally)
+fn after_any_row(way: Way, trials: [Trial]) -> Way {
+  claim have_same_quotas(result, way)
   claim every actual: Vacancies {
     every taken in 0..=trials.size {
-      if fits(actual, tally) and actual.allow(trials, taken) {
+      if fits(actual, way) and actual.allow(trials, taken) {
         fits(actual.after(trials, taken), result)
       }
     }
   }
 
-  var next = copy tally
-  rows = rows_from(tally, trials)
+  var next = copy way
+  rows = rows_from(way, trials)
   for at, row in rows {
-    invariant have_same_quotas(next, tally)
+    invariant have_same_quotas(next, way)
     invariant every actual: Vacancies {
       every taken in 0..=trials.size {
-        if fits(actual, tally) and actual.allow(trials, taken) {
+        if fits(actual, way) and actual.allow(trials, taken) {
           every position in 0..next.size {
             is_in(actual.after(trials, taken).of_bull(position), next[position])
               or (trials.get(taken)?.position == position and not rows[..at].has(taken))
@@ -208,39 +211,39 @@ fn after_any_row(tally: Tally, trials: [Trial]) -> Tally {
     }
 
     trial = trials.get(row) else continue
-    room = tally[trial.position] else continue
+    range = way[trial.position] else continue
 
     // If her first row is within, she's sure to use a place there if it has one.
     is_sure = row == rows[0] and trial.standing is :within
-    most = if is_sure { one_fewer(room.most) } else { room.most }
-    next[trial.position] = Room { least: one_fewer(room.least), most }
+    most = if is_sure { one_fewer(range.most) } else { range.most }
+    next[trial.position] = VacancyRange { least: one_fewer(range.least), most }
   }
 
   next
 }
 
 // A bull who's full stays full.
-fn one_fewer(places: Size) -> Size { max(places - 1, 0) }
+fn one_fewer(count: Size) -> Size { max(count - 1, 0) }
 
-fn merge(tallies: [Tally]) -> Tally {
-  proved require every one in tallies { have_same_quotas(one, tallies[0]) }
+fn merge(ways: [Way]) -> Way {
+  proved require every one in ways { have_same_quotas(one, ways[0]) }
   claim every actual: Vacancies {
-    every one in tallies {
+    every one in ways {
       if fits(actual, one) { fits(actual, result) }
     }
   }
 
-  var merged = copy tallies[0]
-  for tally in tallies {
-    invariant have_same_quotas(merged, tallies[0])
+  var merged = copy ways[0]
+  for way in ways {
+    invariant have_same_quotas(merged, ways[0])
 
-    merged = List.filled_by(merged.size, position => either(merged[position], tally[position]))
+    merged = List.filled_by(merged.size, position => either(merged[position], way[position]))
   }
 
   merged
 }
 
-fn either(one: Room?, other: Room?) -> Room? {
+fn either(one: VacancyRange?, other: VacancyRange?) -> VacancyRange? {
   (a, b) = (try one, try other)
-  Room { least: min(a.least, b.least), most: max(a.most, b.most) }
+  VacancyRange { least: min(a.least, b.least), most: max(a.most, b.most) }
 }

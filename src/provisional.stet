@@ -173,7 +173,7 @@ pub proof fn gathers_a_part(
 }
 
 // Where a member of `part` stands in `whole`.
-spec fn place(part: Family, whole: Family, a: Int) -> Int {
+spec fn position_in(whole: Family, part: Family, a: Int) -> Int {
   opaque
 
   claim if is_member(part, a)
@@ -189,9 +189,11 @@ spec fn place(part: Family, whole: Family, a: Int) -> Int {
 
 // The member is in `whole` too, with at least the parents that it has in `part`.
 spec fn is_within(part: Family, whole: Family, a: Int) -> Bool {
-  there = place(part, whole, a)
-  (first, second) =
-    (place(part, whole, parent_of(part, a, 0)), place(part, whole, parent_of(part, a, 1)))
+  there = position_in(whole, part, a)
+  (first, second) = (
+    position_in(whole, part, parent_of(part, a, 0)),
+    position_in(whole, part, parent_of(part, a, 1)),
+  )
   (sire, dam) = (parent_of(whole, there, 0), parent_of(whole, there, 1))
   there != nobody
     and if second == nobody {
@@ -214,7 +216,7 @@ pub proof fn family_is_within(
   claim is_all_within(part, whole)
 
   prove every a in 0..part.members.size { is_within(part, whole, a) } by {
-    member = whole.members[place(part, whole, a)]
+    member = whole.members[position_in(whole, part, a)]
     if ours.first_where(our => stands_for(part.members[a], our, part.members, part.loops))
           is some(our)
         and theirs.first_where(their => stands_for(member, their, whole.members, whole.loops))
@@ -225,24 +227,24 @@ pub proof fn family_is_within(
 }
 
 proof fn member_is_within(part: Family, whole: Family, a: Int, our: Ancestor, their: Ancestor) {
-  require is_member(part, a), place(part, whole, a) != nobody, has_each_once(whole.members)
+  require is_member(part, a), position_in(whole, part, a) != nobody, has_each_once(whole.members)
   require stands_for(part.members[a], our, part.members, part.loops)
-  require stands_for(whole.members[place(part, whole, a)], their, whole.members, whole.loops)
+  require stands_for(whole.members[position_in(whole, part, a)], their, whole.members, whole.loops)
   require knows_no_more(our, their), whole.loops.is_empty()
 
   claim is_within(part, whole, a) by { cases part.members[a].parents.size, parents_of(their).size }
 }
 
 spec fn is_all_within(part: Family, whole: Family) -> Bool {
-  place(part, whole, part.sire) == whole.sire
-    and place(part, whole, part.dam) == whole.dam
+  position_in(whole, part, part.sire) == whole.sire
+    and position_in(whole, part, part.dam) == whole.dam
     and has_each_once(part.members)
     and every a in 0..part.members.size { is_within(part, whole, a) }
 }
 
 proof fn ancestors_stay_older(part: Family, whole: Family, a: Int, ancestor: Int) {
   require is_all_within(part, whole), nobody <= a < part.members.size
-  require place(part, whole, a) < place(part, whole, ancestor)
+  require position_in(whole, part, a) < position_in(whole, part, ancestor)
   decreases a + 1
 
   claim descent(part, a, ancestor) == 0
@@ -258,18 +260,23 @@ proof fn kinship_grows(part: Family, whole: Family, a: Int, b: Int) {
   require is_all_within(part, whole),
     nobody <= a < part.members.size,
     nobody <= b < part.members.size
-  decreases place(part, whole, a) + place(part, whole, b) + 2
+  decreases position_in(whole, part, a) + position_in(whole, part, b) + 2
 
   claim kinship(part, a, b) * one(whole)
-    <= kinship(whole, place(part, whole, a), place(part, whole, b)) * one(part)
+    <= kinship(whole, position_in(whole, part, a), position_in(whole, part, b)) * one(part)
 
   if a == nobody or b == nobody { return }
-  (younger, older) = if place(part, whole, a) >= place(part, whole, b) { (a, b) } else { (b, a) }
+  (younger, older) = if position_in(whole, part, a) >= position_in(whole, part, b) {
+    (a, b)
+  } else {
+    (b, a)
+  }
+
   (sire, dam) = (parent_of(part, younger, 0), parent_of(part, younger, 1))
   prove is_within(part, whole, younger) and is_within(part, whole, older)
   genetics.kinship_is_mutual(part, a, b)
-  genetics.kinship_is_mutual(whole, place(part, whole, a), place(part, whole, b))
-  genetics.kinship_recurs(whole, place(part, whole, younger), place(part, whole, older))
+  genetics.kinship_is_mutual(whole, position_in(whole, part, a), position_in(whole, part, b))
+  genetics.kinship_recurs(whole, position_in(whole, part, younger), position_in(whole, part, older))
   if a == b {
     genetics.kinship_recurs(part, a, a)
     kinship_grows(part, whole, sire, dam)

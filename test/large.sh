@@ -97,7 +97,7 @@ test "$(grep -c ' 10 of 10$' out)" = 20
 test "$(grep -c ' settled$' out)" = 200
 
 # Each of 190 unanswered cows could take any bull, which is far too many ways to try one by one. They
-# leave the cows below them waiting, unless the bulls have room for all.
+# leave the cows below them waiting, unless the bulls have vacancies for all.
 awk 'BEGIN { for (n = 0; n < 190; n++) print "cow XX:" n }' > unanswered
 for number_and_waiting in '10 390' '390 190'; do
   set -- $number_and_waiting

@@ -166,7 +166,7 @@ test "nobody waits for a full bull's undecided row" with scenarios {
   })
 }
 
-test "a waiting cow holds up nobody while the bulls have room" with scenarios {
+test "a waiting cow holds up nobody while the bulls have vacancies" with scenarios {
   listed = "bull US:Ace 20\nbull NL:Cor 20\nbull US:Bolt 20\ncow CA:Clover\ncow CA:Daisy\n"
   with_plan(larger_herd, listed, () => {
     ran = run_command("herd --plan plan --depth 3 --silent NL")
