@@ -8,8 +8,7 @@ import ./links { Links }
 import ./pedigree { Ancestor, Mating }
 import ./pedigree_rules { has_no_record, is_sire_and_dam }
 import ./places { Places, are_places_in }
-
-pub type RecordError = own_ancestor(Loop) | no_record(Animal) | both_sexes(Animal)
+import ./record_errors { RecordError, are_errors_of }
 
 // `places` has just the animals whose places a report gives.
 pub data Findings {
@@ -62,19 +61,8 @@ pub fn Findings.new(
 
   all_links = Links(mating, ancestors)
   family = Family.from_links(all_links, mating, ancestors)
-  var errors = family.loops.map(found => RecordError.own_ancestor(found))
-
-  // A mistyped id would otherwise pass for an unrelated founder.
-  for ancestor in ancestors {
-    if ancestor.parentage is :answered(:no_record) { errors.push(:no_record(ancestor.animal)) }
-  }
-
-  of_both_sexes = all_links.of_both_sexes(mating, ancestors)
-  errors += of_both_sexes.map(animal => RecordError.both_sexes(animal))
-
-  lacking = ancestors.filter(ancestor => ancestor.parentage is :unanswered | :answered(:no_record))
-  all_places =
-    places.find(of_both_sexes + lacking.map(ancestor => ancestor.animal), mating, ancestors)
+  errors = record_errors.find(all_links, family.loops, mating, ancestors)
+  all_places = places.find(animals_to_place(errors, ancestors), mating, ancestors)
 
   findings = Findings {
     mating,
@@ -88,21 +76,22 @@ pub fn Findings.new(
     errors,
   }
 
-  prove every found: Loop {
-    findings.errors.has(:own_ancestor(found)) == family.loops.has(found)
-  }
-
-  prove every animal: Animal {
-    findings.errors.has(:no_record(animal)) == has_no_record(animal, findings.ancestors)
-  }
-
-  prove every animal: Animal {
-    findings.errors.has(:both_sexes(animal))
-      == is_sire_and_dam(animal, findings.ancestors, findings.mating)
-  }
-
   prove findings.rests_on(family)
   findings
+}
+
+// A report says where each of these joins the pedigree. A loop's error gives its line instead.
+fn animals_to_place(errors: [RecordError], ancestors: [Ancestor]) -> List<Animal> {
+  var animals = List<Animal>()
+  for error in errors {
+    if error is :no_record(animal) | :both_sexes(animal) { animals.push(animal) }
+  }
+
+  for ancestor in ancestors {
+    if ancestor.parentage is :unanswered { animals.push(ancestor.animal) }
+  }
+
+  animals
 }
 
 // This sums up those claims for lemmas, which can't suppose that `Family.new` returns.
@@ -117,13 +106,7 @@ pub spec fn Findings.rests_on(self, family: Family) -> Bool {
 
   is_family_of(family, @mating, @ancestors)
     and @inbreeding.fraction.is_ratio(kinship(family, family.sire, family.dam), one(family))
-    and (every found: Loop { @errors.has(:own_ancestor(found)) == family.loops.has(found) })
-    and (every animal: Animal {
-      @errors.has(:no_record(animal)) == has_no_record(animal, @ancestors)
-    })
-    and every animal: Animal {
-      @errors.has(:both_sexes(animal)) == is_sire_and_dam(animal, @ancestors, @mating)
-    }
+    and are_errors_of(@errors, family.loops, @mating, @ancestors)
 }
 
 pub table Verdict        | words: Str                 | exit_code: u8 {

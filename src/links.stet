@@ -2,7 +2,7 @@
 // pedigrees, and would otherwise spend most of its time copying and hashing ids.
 import ./animals { Animal }
 import ./pedigree { Ancestor, Mating }
-import ./pedigree_rules { has_no_repeats, is_dam, is_sire, is_sire_and_dam }
+import ./pedigree_rules { has_no_repeats }
 
 // An animal's node is its position among the ancestors.
 pub data ParentNodes { sire: Size?, dam: Size? }
@@ -40,43 +40,6 @@ pub fn Links.new(mating: Mating, ancestors: [Ancestor]) -> Links {
   }
 
   Links { sire: nodes[mating.sire], dam: nodes[mating.dam], parents }
-}
-
-// Returns the animals that are both a sire and a dam, in the pedigree's order.
-pub fn Links.of_both_sexes(self, mating: Mating, ancestors: [Ancestor]) -> List<Animal> {
-  proved require @are_of(mating, ancestors)
-  claim every animal: Animal {
-    result.has(animal) == is_sire_and_dam(animal, ancestors, mating)
-  }
-
-  var sires = List.filled(ancestors.size, false), dams = List.filled(ancestors.size, false)
-  sires[@sire] = true
-  dams[@dam] = true
-  for child, parents in @parents {
-    invariant every node, listed in ancestors {
-      sires[node] == is_sire(listed.animal, ancestors[..child], mating)
-    }
-
-    invariant every node, listed in ancestors {
-      dams[node] == is_dam(listed.animal, ancestors[..child], mating)
-    }
-
-    if parents.sire is some(sire) { sires[sire] = true }
-    if parents.dam is some(dam) { dams[dam] = true }
-  }
-
-  var animals = List<Animal>()
-  for node, ancestor in ancestors {
-    invariant every animal: Animal {
-      animals.has(animal) == any done in 0..node {
-        ancestors[done].animal == animal and sires[done] and dams[done]
-      }
-    }
-
-    if sires[node] and dams[node] { animals.push(ancestor.animal) }
-  }
-
-  animals
 }
 
 pub spec fn Links.are_of(self, mating: Mating, ancestors: [Ancestor]) -> Bool {

@@ -1,9 +1,9 @@
 // Words a plan's choices for a registrar.
 import ./choice { Choice, cows_given }
-import ./findings { RecordError }
 import ./limit { Limit }
 import ./pedigree { Generations }
 import ./plan { Quotas }
+import ./record_errors { RecordError }
 import ./report { Remarks, Row, section }
 
 pub fn write(depth: Generations, limit: Limit, quotas: Quotas, choices: [Choice]) -> Text {

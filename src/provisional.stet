@@ -3,13 +3,14 @@ import ./animals { Animal }
 import ./books { Books }
 import ./family { Family, Loop }
 import ./family_rules { has_each_once, is_family_of, is_loop_in, stands_for }
-import ./findings { Findings, RecordError }
+import ./findings { Findings }
 import ./fraction { Fraction }
 import ./genetics { descent, is_member, kinship, nobody, one, parent_of }
 import ./inquiry_rules { are_true, is_combined, is_gathered_from }
 import ./inbreeding
 import ./pedigree { Ancestor, Answers, Mating, Scope }
 import ./pedigree_rules { appears_by, has_no_record, is_pedigree, is_sire_and_dam, parents_of }
+import ./record_errors { RecordError }
 import ./registrar { Tries }
 import ./simulation { Conditions }
 

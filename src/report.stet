@@ -1,11 +1,12 @@
 // Words the findings for a registrar.
 import unicode
 import ./animals { Animal, Parents }
-import ./findings { Findings, RecordError, Verdict }
+import ./findings { Findings, Verdict }
 import ./fraction { Fraction }
 import ./pedigree { Ancestor, Mating }
 import ./pedigree_rules { has_unknown_parent }
 import ./places { Place, Places }
+import ./record_errors { RecordError }
 
 pub type Row = List<Text>
 
