@@ -1,6 +1,7 @@
 // Shares out a plan's bulls among its cows.
 import ./choice { Choice, are_left_by, are_trials_of, cows_given, is_ranked }
 import ./courses { is_sure }
+import ./inbreeding { fraction_only }
 import ./knock_on { max_ways_per_cow }
 import ./limit { Limit }
 import ./pedigree { Answers, Generations, Mating }
@@ -25,7 +26,8 @@ pub fn allot(herd: Plan, depth: Generations, limit: Limit, answers: Answers) -> 
   // Running short of bulls never gives a cow one whose mating isn't within.
   claim every made in result {
     if made.bull is some(sire) {
-      standing_of(findings_for(Mating { sire, dam: made.cow, depth }, answers), limit) is :within
+      alone = findings_for(Mating { sire, dam: made.cow, depth }, answers)
+      standing_of(alone, fraction_only(alone.family), limit) is :within
     }
   }
 

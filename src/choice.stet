@@ -1,6 +1,7 @@
 // Chooses a bull for a cow.
 import ./animals { Animal }
 import ./findings { Verdict }
+import ./inbreeding { fraction_only }
 import ./limit { Limit }
 import ./pedigree { Answers, Generations, Mating }
 import ./plan { Plan, Quotas }
@@ -28,7 +29,7 @@ pub fn choose(
     alone = findings_for(Mating { sire, dam: cow, depth }, answers)
     herd.bulls.has(sire)
       and alone.verdict() is :final
-      and alone.inbreeding.fraction.is_at_most_ratio(limit.millionths, 1_000_000)
+      and fraction_only(alone.family).is_at_most_ratio(limit.millionths, 1_000_000)
       and not is_thin(sire, alone.ancestors)
   }
 

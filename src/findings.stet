@@ -2,30 +2,25 @@
 import ./animals { Animal }
 import ./family { Family, Loop }
 import ./family_rules { is_family_of, is_loop_in }
+import ./fraction { Fraction }
 import ./genetics { kinship, one }
-import ./inbreeding { Inbreeding }
 import ./links { Links }
 import ./pedigree { Ancestor, Mating }
-import ./pedigree_rules { has_no_record, is_sire_and_dam }
 import ./places { Places, are_places_in }
 import ./record_errors { RecordError, are_errors_of }
 
-// `places` has just the animals whose places a report gives.
+// `places` has just the animals whose places a report gives. The inbreeding is worked out from
+// `family`, by `inbreeding.calculate` for a single mating and `inbreeding.fraction_only` for a
+// plan.
 pub data Findings {
   mating: Mating,
   ancestors: List<Ancestor>,
-  places: Places,
-  inbreeding: Inbreeding,
+  family: Family,
   errors: List<RecordError>,
+  places: Places,
 }
 
-// Listing the shared ancestors is most of the work, and a plan doesn't show them.
-pub fn Findings.new(
-  take mating: Mating,
-  take ancestors: List<Ancestor>,
-  lists_shared: Bool = true,
-) -> Findings {
-  spec whole = Family(old mating, old ancestors)
+pub fn Findings.new(take mating: Mating, take ancestors: List<Ancestor>) -> Findings {
   claim result.mating == mating and result.ancestors == ancestors
   claim are_places_in(result.places, mating, ancestors)
   claim every ancestor in ancestors {
@@ -36,48 +31,20 @@ pub fn Findings.new(
     if error is :no_record(animal) | :both_sexes(animal) { result.places.has(animal) }
   }
 
-  claim if inbreeding.calculate(whole) returns full { result.inbreeding.fraction == full.fraction }
-  claim if lists_shared { result.inbreeding == inbreeding.calculate(whole) }
-
-  // Each link that's left out of the fraction is an error, and no other link is.
-  claim every found: Loop {
-    result.errors.has(:own_ancestor(found)) == whole.loops.has(found)
-  }
-
+  // Each link that's left out of the family is an error, and no other link is.
+  claim is_family_of(result.family, mating, ancestors)
+  claim are_errors_of(result.errors, result.family.loops, mating, ancestors)
   claim every found: Loop {
     if result.errors.has(:own_ancestor(found)) { is_loop_in(ancestors, found) }
   }
 
-  claim every animal: Animal {
-    result.errors.has(:no_record(animal)) == has_no_record(animal, ancestors)
-  }
-
-  claim every animal: Animal {
-    result.errors.has(:both_sexes(animal)) == is_sire_and_dam(animal, ancestors, mating)
-  }
-
-  claim result.has_family()
   claim terminates
 
   all_links = Links(mating, ancestors)
   family = Family.from_links(all_links, mating, ancestors)
   errors = record_errors.find(all_links, family.loops, mating, ancestors)
   all_places = places.find(animals_to_place(errors, ancestors), mating, ancestors)
-
-  findings = Findings {
-    mating,
-    ancestors,
-    places: all_places,
-    inbreeding: if lists_shared {
-      inbreeding.calculate(family)
-    } else {
-      Inbreeding { fraction: inbreeding.fraction_only(family), shared: [] }
-    },
-    errors,
-  }
-
-  prove findings.rests_on(family)
-  findings
+  Findings { mating, ancestors, family, errors, places: all_places }
 }
 
 // A report says where each of these joins the pedigree. A loop's error gives its line instead.
@@ -94,19 +61,13 @@ fn animals_to_place(errors: [RecordError], ancestors: [Ancestor]) -> List<Animal
   animals
 }
 
-// This sums up those claims for lemmas, which can't suppose that `Family.new` returns.
-pub spec fn Findings.has_family(self) -> Bool {
+// This sums up, for lemmas, the claims of `Findings.new` and of the arithmetic.
+pub spec fn Findings.lead_to(self, fraction: Fraction) -> Bool {
   opaque
 
-  any family: Family { @rests_on(family) }
-}
-
-pub spec fn Findings.rests_on(self, family: Family) -> Bool {
-  opaque
-
-  is_family_of(family, @mating, @ancestors)
-    and @inbreeding.fraction.is_ratio(kinship(family, family.sire, family.dam), one(family))
-    and are_errors_of(@errors, family.loops, @mating, @ancestors)
+  is_family_of(@family, @mating, @ancestors)
+    and are_errors_of(@errors, @family.loops, @mating, @ancestors)
+    and fraction.is_ratio(kinship(@family, @family.sire, @family.dam), one(@family))
 }
 
 pub table Verdict        | words: Str                 | exit_code: u8 {

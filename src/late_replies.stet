@@ -7,6 +7,7 @@ import ./courses { Course, is_sure }
 import ./family { Family, Loop }
 import ./family_rules { has_link, is_at, is_family_of, is_loop_in }
 import ./findings { Findings }
+import ./fraction { Fraction }
 import ./inquiry_rules { is_combined }
 import ./limit { Limit }
 import ./pedigree { Ancestor, Answers, Generations, Mating }
@@ -20,7 +21,6 @@ import ./simulation { Conditions }
 import ./standing { is_thin, standing_of }
 import ./trial { Trial, findings_for }
 import ./vacancies { Vacancies }
-import ./fraction
 
 // Whatever fails in a run, a settled choice is that of the combined books. `at` is the cow's
 // position in the plan. Nothing calls this.
@@ -293,7 +293,7 @@ proof fn trial_foretells(
   (part, whole) = (findings_for(mating, gathered), findings_for(mating, more))
   (ours, theirs, scope) = (part.ancestors, whole.ancestors, mating.scope())
   provisional.gathers_a_part(ours, theirs, scope, scope, gathered, more, scope.depth)
-  part_is_no_worse(part, whole, limit)
+  part_is_no_worse(part, whole, early.fraction, late.fraction, limit)
 
   // A pedigree that lacks no reply has nothing to gain.
   if has_all_replies(ours) {
@@ -303,43 +303,23 @@ proof fn trial_foretells(
 
 // With more of a pedigree, a mating is still faulty, over the limit or thin, if not for the same
 // reason.
-spec fn is_no_worse(part: Findings, whole: Findings, limit: Limit) -> Bool {
-  if standing_of(whole, limit) is :undecided | :within {
-    standing_of(part, limit) is :undecided | :within
-      and part.inbreeding.fraction.is_at_most(whole.inbreeding.fraction)
-  }
-}
-
-proof fn part_is_no_worse(part: Findings, whole: Findings, limit: Limit) {
-  require part.has_family(), whole.has_family(), part.mating == whole.mating
-  require is_part_of(part.ancestors, whole.ancestors), has_no_repeats(whole.ancestors)
-
-  claim is_no_worse(part, whole, limit)
-
-  prove every small: Family {
-    every large: Family {
-      if part.rests_on(small) and whole.rests_on(large) { is_no_worse(part, whole, limit) }
-    }
-  } by {
-    faults_remain(part, whole, small, large, limit)
-  }
-}
-
-proof fn faults_remain(
+proof fn part_is_no_worse(
   part: Findings,
   whole: Findings,
-  small: Family,
-  large: Family,
+  low: Fraction,
+  high: Fraction,
   limit: Limit,
 ) {
-  require part.rests_on(small), whole.rests_on(large), part.mating == whole.mating
+  require part.lead_to(low), whole.lead_to(high), part.mating == whole.mating
   require is_part_of(part.ancestors, whole.ancestors), has_no_repeats(whole.ancestors)
 
-  claim is_no_worse(part, whole, limit)
+  claim if standing_of(whole, high, limit) is :undecided | :within {
+    standing_of(part, low, limit) is :undecided | :within and low.is_at_most(high)
+  }
 
-  if standing_of(whole, limit) is not :undecided | :within { return }
+  if standing_of(whole, high, limit) is not :undecided | :within { return }
   (mating, ours, theirs) = (part.mating, part.ancestors, whole.ancestors)
-  (low, high) = (part.inbreeding.fraction, whole.inbreeding.fraction)
+  (small, large) = (part.family, whole.family)
 
   // The whole has no errors, and any in the part would be among them.
   provisional.errors_remain(ours, theirs, mating)

@@ -7,6 +7,7 @@ import ./animals { Animal, standard_spelling }
 import ./books { Books }
 import ./choice
 import ./findings { Findings }
+import ./inbreeding
 import ./inquiry_rules { books_say }
 import ./journal
 import ./limit { Limit, usual_limit }
@@ -122,7 +123,8 @@ fn trace_mating(sire: Animal, dam: Animal, options: Options) -> (Text, u8) {
   claim if succeeds {
     any simulation.run returned outcome {
       findings = Findings(planned, outcome.ancestors)
-      result.0.ends_with(report.write(findings)) and result.1 == findings.verdict().exit_code
+      result.0.ends_with(report.write(findings, inbreeding.calculate(findings.family)))
+        and result.1 == findings.verdict().exit_code
     }
   }
 
@@ -174,7 +176,8 @@ fn trace_mating(sire: Animal, dam: Animal, options: Options) -> (Text, u8) {
     is_recorded(sire, outcome.ancestors) and is_recorded(dam, outcome.ancestors)
   }
 
-  (log_of(outcome, options) + report.write(findings), exit_code)
+  written = report.write(findings, inbreeding.calculate(findings.family))
+  (log_of(outcome, options) + written, exit_code)
 }
 
 fn choose_bulls(herd: Plan, options: Options) -> (Text, u8) {

@@ -3,6 +3,7 @@ import unicode
 import ./animals { Animal, Parents }
 import ./findings { Findings, Verdict }
 import ./fraction { Fraction }
+import ./inbreeding { Inbreeding }
 import ./pedigree { Ancestor, Mating }
 import ./pedigree_rules { has_unknown_parent }
 import ./places { Place, Places }
@@ -10,20 +11,17 @@ import ./record_errors { RecordError }
 
 pub type Row = List<Text>
 
-pub fn write(findings: Findings) -> Text {
-  claim result.starts_with(
-    headline(findings.mating, findings.inbreeding.fraction, findings.verdict())
-  )
+pub fn write(findings: Findings, inbreeding: Inbreeding) -> Text {
+  claim result.starts_with(headline(findings.mating, inbreeding.fraction, findings.verdict()))
   claim result.ends_with(section("Unanswered branches", unanswered_rows(findings)))
   claim result.contains(section("Unknown parents", unknown_rows(findings)))
   claim result.contains(section("Errors", error_rows(findings)))
   claim terminates
 
-  shared = findings.inbreeding.shared
-  contributing = shared.filter(ancestor => not ancestor.share.is_zero())
-  indirect = shared.filter(ancestor => ancestor.share.is_zero())
+  contributing = inbreeding.shared.filter(ancestor => not ancestor.share.is_zero())
+  indirect = inbreeding.shared.filter(ancestor => ancestor.share.is_zero())
 
-  var text = headline(findings.mating, findings.inbreeding.fraction, findings.verdict())
+  var text = headline(findings.mating, inbreeding.fraction, findings.verdict())
   spec errors_at = text.size
   text += section("Errors", error_rows(findings))
   text += section("Shared ancestors", contributing.map(row => [

@@ -4,7 +4,8 @@ import ./herds { answers_without, bull_and_cow, lines_under }
 fn report_on(text: Str) -> Text {
   mating = bull_and_cow(5)
   answers = answers_without(["NL"], text)
-  write(Findings(mating, pedigree.assemble(mating.scope(), answers)))
+  findings = Findings(mating, pedigree.assemble(mating.scope(), answers))
+  write(findings, inbreeding.calculate(findings.family))
 }
 
 test "unknown parents are listed apart from unanswered branches" {

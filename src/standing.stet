@@ -1,6 +1,7 @@
 // Says whether a mating can be recommended, and if not, why.
 import ./animals { Animal }
 import ./findings { Findings }
+import ./fraction { Fraction }
 import ./limit { Limit }
 import ./pedigree { Ancestor }
 import ./pedigree_rules { has_all_replies, has_unknown_parent, is_parent }
@@ -8,19 +9,19 @@ import ./pedigree_rules { has_all_replies, has_unknown_parent, is_parent }
 // No late reply can save a mating that's faulty, over or thin, so those come before `undecided`.
 pub type Standing = faulty | over | thin | undecided | within
 
-pub fn judge(findings: Findings, limit: Limit) -> Standing {
-  claim result == standing_of(findings, limit)
+pub fn judge(findings: Findings, fraction: Fraction, limit: Limit) -> Standing {
+  claim result == standing_of(findings, fraction, limit)
 
   if not findings.errors.is_empty() { return :faulty }
-  if not limit.allows(findings.inbreeding.fraction) { return :over }
+  if not limit.allows(fraction) { return :over }
   if has_thin_records(findings.mating.sire, findings.ancestors) { return :thin }
   if findings.verdict() is :final { :within } else { :undecided }
 }
 
-pub spec fn standing_of(findings: Findings, limit: Limit) -> Standing {
+pub spec fn standing_of(findings: Findings, fraction: Fraction, limit: Limit) -> Standing {
   if findings.errors.size > 0 {
     :faulty
-  } else if not findings.inbreeding.fraction.is_at_most_ratio(limit.millionths, 1_000_000) {
+  } else if not fraction.is_at_most_ratio(limit.millionths, 1_000_000) {
     :over
   } else if is_thin(findings.mating.sire, findings.ancestors) {
     :thin

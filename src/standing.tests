@@ -1,11 +1,13 @@
 import ./herds { answers_without, bull_and_cow }
+import ./inbreeding
 import ./limit { usual_limit }
 
 // Judges CA:bull with CA:cow as if the Dutch registry hadn't answered. A ; ends each record.
 fn judged(depth: pedigree.Generations, records: Str) -> Standing {
   mating = bull_and_cow(depth)
   answers = answers_without(["NL"], records.replace(";", "\n"))
-  judge(Findings(mating, pedigree.assemble(mating.scope(), answers)), usual_limit)
+  findings = Findings(mating, pedigree.assemble(mating.scope(), answers))
+  judge(findings, inbreeding.calculate(findings.family).fraction, usual_limit)
 }
 
 test "the first standing that fits is the one that counts" {

@@ -2,6 +2,7 @@
 import ./animals { Animal }
 import ./findings { Findings, Verdict }
 import ./fraction { Fraction }
+import ./inbreeding { fraction_only }
 import ./limit { Limit }
 import ./pedigree { Answers, Mating }
 import ./pedigree_rules { has_all_replies, is_pedigree }
@@ -24,21 +25,28 @@ pub data Trial {
 pub fn findings_for(mating: Mating, answers: Answers) -> Findings {
   claim result.mating == mating and is_pedigree(result.ancestors, mating.scope(), answers)
 
-  Findings(mating, pedigree.assemble(mating.scope(), answers), lists_shared: false)
+  Findings(mating, pedigree.assemble(mating.scope(), answers))
 }
 
 pub fn Trial.new(mating: Mating, position: Size, limit: Limit, answers: Answers) -> Trial {
   claim result.is_of(mating, limit, answers) and result.position == position
+
+  // The quicker arithmetic gives the fraction that a single mating's report would.
+  claim if inbreeding.calculate(findings_for(mating, answers).family) returns alone {
+    result.fraction == alone.fraction
+  }
+
   claim terminates
 
   findings = findings_for(mating, answers)
+  fraction = fraction_only(findings.family)
   unanswered = findings.ancestors.filter(ancestor => ancestor.parentage is :unanswered)
   Trial {
     bull: mating.sire,
     position,
-    fraction: findings.inbreeding.fraction,
     verdict: findings.verdict(),
-    standing: standing.judge(findings, limit),
+    standing: standing.judge(findings, fraction, limit),
+    fraction,
     unanswered: unanswered.map(ancestor => ancestor.animal),
     remarks: report.remarks(findings),
   }
@@ -51,9 +59,9 @@ pub spec fn Trial.is_of(self, mating: Mating, limit: Limit, answers: Answers) ->
 
 pub spec fn Trial.sums_up(self, alone: Findings, limit: Limit) -> Bool {
   @bull == alone.mating.sire
-    and @fraction == alone.inbreeding.fraction
+    and (fraction_only(alone.family) returns _ and @fraction == fraction_only(alone.family))
     and @verdict == alone.verdict()
-    and @standing == standing_of(alone, limit)
+    and @standing == standing_of(alone, @fraction, limit)
     and (report.remarks(alone) returns _ and @remarks == report.remarks(alone))
     and @unanswered.is_empty() == has_all_replies(alone.ancestors)
     and every animal: Animal {
