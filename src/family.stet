@@ -27,14 +27,8 @@ pub type Family {
   claim every member in @members { member.parents.size <= 2 }
   claim @sire < @members.size and @dam < @members.size
 
-pub fn Family.new(mating: Mating, ancestors: [Ancestor]) -> Family {
-  claim rules.is_family_of(result, mating, ancestors)
-
-  Family.from_links(Links(mating, ancestors), mating, ancestors)
-}
-
 // The graph's searches promise too little for this claim, so their answers are checked.
-pub fn Family.from_links(links: Links, mating: Mating, ancestors: [Ancestor]) -> Family {
+pub fn Family.new(links: Links, mating: Mating, ancestors: [Ancestor]) -> Family {
   proved require links.are_of(mating, ancestors)
   claim rules.is_family_of(result, mating, ancestors)
 

@@ -1,4 +1,4 @@
-import ./herds { bull_and_cow, family_of, id, pedigree_of, random_herd }
+import ./herds { family_of, id, pedigree_of, random_herd }
 
 fn Family.links(self) -> List<(Animal, Animal)> {
   @members.flat_map(child => child.parents.map(parent => (child.animal, @members[parent].animal)))
@@ -22,8 +22,8 @@ test "only the link that closes a loop is left out" {
 }
 
 test "each recorded link is kept, or else reported as closing a real loop" (seed: u32) {
-  ancestors = pedigree_of(random_herd(seed, 12, has_loops: true))
-  family = Family(bull_and_cow(99), ancestors)
+  text = random_herd(seed, 12, has_loops: true)
+  (ancestors, family) = (pedigree_of(text), family_of(text))
   recorded =
     Set.of(ancestors.flat_map(child => child.parents().map(parent => (child.animal, parent))))
 

@@ -41,7 +41,7 @@ pub fn Findings.new(take mating: Mating, take ancestors: List<Ancestor>) -> Find
   claim terminates
 
   all_links = Links(mating, ancestors)
-  family = Family.from_links(all_links, mating, ancestors)
+  family = Family(all_links, mating, ancestors)
   errors = record_errors.find(all_links, family.loops, mating, ancestors)
   all_places = places.find(animals_to_place(errors, ancestors), mating, ancestors)
   Findings { mating, ancestors, family, errors, places: all_places }

@@ -3,6 +3,7 @@ import random
 import ./animals { Animal }
 import ./books { Books }
 import ./family { Family }
+import ./findings { Findings }
 import ./pedigree { Ancestor, Answers, Generations, Mating }
 
 pub fn id(text: Str) -> Animal { Animal.read(text) else panic("a test has a bad id") }
@@ -38,7 +39,7 @@ pub fn pedigree_of(text: Str, depth: Generations = 99) -> List<Ancestor> {
   pedigree.assemble(mating.scope(), combined(books.parse(text), mating))
 }
 
-pub fn family_of(text: Str) -> Family { Family(bull_and_cow(99), pedigree_of(text)) }
+pub fn family_of(text: Str) -> Family { Findings(bull_and_cow(99), pedigree_of(text)).family }
 
 // Splits books into rows of ANIMAL SIRE DAM. The models use it, so it mustn't call the real reader.
 pub fn rows_of(text: Str) -> List<List<Text>> {

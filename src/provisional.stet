@@ -26,15 +26,15 @@ pub fn is_never_too_high(
   proved require is_combined(combined, mating.scope(), books)
   claim result
 
-  ours = simulation.run(books, mating.scope(), tries, conditions).ancestors
-  theirs = pedigree.assemble(mating.scope(), combined)
-  (part, whole) = (Family(mating, ours), Family(mating, theirs))
+  ours = Findings(mating, simulation.run(books, mating.scope(), tries, conditions).ancestors)
+  theirs = Findings(mating, pedigree.assemble(mating.scope(), combined))
+  (part, whole) = (ours.family, theirs.family)
   if not whole.loops.is_empty() { return true }
 
   (provisional, final) = (inbreeding.calculate(part), inbreeding.calculate(whole))
   proof {
-    gathered_is_part(ours, theirs, mating.scope(), books, combined)
-    family_is_within(part, whole, mating, ours, theirs)
+    gathered_is_part(ours.ancestors, theirs.ancestors, mating.scope(), books, combined)
+    family_is_within(part, whole, mating, ours.ancestors, theirs.ancestors)
     fraction_grows(part, whole, provisional.fraction, final.fraction)
   }
 

@@ -1,5 +1,5 @@
 import random
-import ./family { Family }
+import ./findings { Findings }
 import ./herds { bull_and_cow, combined, id, pedigree_of, random_herd }
 import ./inbreeding
 
@@ -122,8 +122,8 @@ test "whatever fails, each answer is true, and the fraction is never too high" (
     if found.parentage is :answered(answer) { expect answer == truth[found.animal] }
   }
 
-  partial = inbreeding.calculate(Family(mating, gathered)).fraction
-  whole = inbreeding.calculate(Family(mating, pedigree_of(text, depth))).fraction
+  partial = inbreeding.calculate(Findings(mating, gathered).family).fraction
+  whole = inbreeding.calculate(Findings(mating, pedigree_of(text, depth)).family).fraction
   expect whole.minus(partial) is not none
   expect partial == whole or gathered.any(found => found.parentage is :unanswered)
 }
