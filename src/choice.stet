@@ -1,6 +1,5 @@
 // Chooses a bull for a cow.
 import ./animals { Animal }
-import ./findings { Verdict }
 import ./inbreeding { fraction_only }
 import ./limit { Limit }
 import ./pedigree { Answers, Generations, Mating }
@@ -145,20 +144,4 @@ fn pick(cow: Animal, take trials: List<Trial>, vacancies: Vacancies) -> Choice {
   }
 
   Choice { cow, bull: trials.get(chosen)?.bull, waiting_on: awaited.keys().sorted(), trials }
-}
-
-// An error in any mating outranks a silence in any other.
-pub fn overall_verdict(choices: [Choice]) -> Verdict {
-  claim result.exit_code
-    == if has_code(choices, 1) { 1 } else if has_code(choices, 3) { 3 } else { 0 }
-
-  verdicts = choices.flat_map(choice => choice.trials.map(trial => trial.verdict))
-  has_errors = verdicts.any(verdict => verdict is :faulty | :provisional_and_faulty)
-  findings.verdict_for(has_errors, verdicts.all(verdict => verdict is :final | :faulty))
-}
-
-spec fn has_code(choices: [Choice], exit_code: Int) -> Bool {
-  any choice in choices {
-    any trial in choice.trials { trial.verdict.exit_code == exit_code }
-  }
 }

@@ -2,10 +2,15 @@ import random
 import ./animals { Animal }
 import ./herds { bull_and_cow, id }
 import ./limit { usual_limit }
+import ./plan_remarks { Remark, Remarks }
 import ./standing { Standing }
 
 const standings: List<Standing> = [:within, :within, :within, :undecided, :thin]
 const small_quotas: List<Text> = ["", "0", "1", "1", "2", "3"]
+
+fn unanswered_in(registry: Str) -> Remark<Animal> {
+  Remark { subject: id("{registry}:a"), row: [] }
+}
 
 // Four bulls, and cows whose rows are in any order, with any standings.
 fn random_rows(
@@ -25,8 +30,9 @@ fn random_rows(
   for cow in herd.cows {
     var trials = List<Trial>()
     for position, bull in herd.bulls {
-      (standing, unanswered) = (standings[rng.below(standings.size)], id("R{rng.below(4)}:a"))
-      trials.push(Trial { ..blank, bull, position, standing, unanswered: [unanswered] })
+      standing = standings[rng.below(standings.size)]
+      remarks = Remarks { ..blank.remarks, unanswered: [unanswered_in("R{rng.below(4)}")] }
+      trials.push(Trial { ..blank, bull, position, standing, remarks })
     }
 
     rng.shuffle(edit trials)
@@ -190,7 +196,11 @@ test "a cow names just the registries that could change her bull, or more after 
   rng.shuffle(edit undecided)
   for number, (at, row) in undecided {
     edit trial = choices[at].trials[row]
-    if number < 7 { trial.unanswered.push(id("S{number}:a")) } else { trial.standing = :over }
+    if number < 7 {
+      trial.remarks.unanswered.push(unanswered_in("S{number}"))
+    } else {
+      trial.standing = :over
+    }
   }
 
   deciding = deciding_registries(herd, choices)

@@ -92,7 +92,7 @@ pub fn no_mating_is_overlooked(herd: Plan, mating: Mating, answers: Answers) -> 
 spec fn foretells(early: Trial, late: Trial) -> Bool {
   early.bull == late.bull
     and (early.standing is :undecided or (early.standing is :within) == (late.standing is :within))
-    and (if early.standing is :undecided { not early.unanswered.is_empty() })
+    and (if early.standing is :undecided { not early.remarks.unanswered.is_empty() })
     and (if late.standing is :within { early.fraction.is_at_most(late.fraction) })
     and (if early.standing is :within { late.fraction.is_at_most(early.fraction) })
 }
@@ -184,7 +184,9 @@ proof fn settled_is_sure_without_quotas(herd: Plan, early: [Choice], at: Int) {
   if not herd.quotas.is_empty() or not hers.waiting_on.is_empty() { return }
   first = chosen_row(hers.trials, herd.quotas, early[..at])
   prove every ours in hers.trials[..first] { ours.standing is not :undecided } by {
-    if ours.standing is :undecided { prove hers.waiting_on.has(ours.unanswered[0].registry) }
+    if ours.standing is :undecided {
+      prove hers.waiting_on.has(ours.remarks.unanswered[0].subject.registry)
+    }
   }
 
   prove every course: Course {

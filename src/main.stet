@@ -5,7 +5,6 @@ import system
 import ./allotment
 import ./animals { Animal, standard_spelling }
 import ./books { Books }
-import ./choice
 import ./findings { Findings }
 import ./inbreeding
 import ./inquiry_rules { books_say }
@@ -195,7 +194,7 @@ fn choose_bulls(herd: Plan, options: Options) -> (Text, u8) {
 
   claim if succeeds {
     any plan_report.write(_, _, _, made) returned written {
-      result.0.ends_with(written) and result.1 == choice.overall_verdict(made).exit_code
+      result.0.ends_with(written) and result.1 == plan_report.overall_verdict(made).exit_code
     }
   }
 
@@ -203,7 +202,7 @@ fn choose_bulls(herd: Plan, options: Options) -> (Text, u8) {
   outcome = gather(herd.scope(depth), options)
   choices = allotment.allot(herd, depth, limit, outcome.answers)
   printed = log_of(outcome, options) + plan_report.write(depth, limit, herd.quotas, choices)
-  (printed, choice.overall_verdict(choices).exit_code)
+  (printed, plan_report.overall_verdict(choices).exit_code)
 }
 
 fn gather(scope: Scope, options: Options) -> Outcome {

@@ -1,10 +1,11 @@
-// Words a plan's choices for a registrar.
+// Words a plan's choices for a registrar, and gives the verdict on the whole plan.
 import ./choice { Choice, cows_given }
+import ./findings { Verdict }
 import ./limit { Limit }
 import ./pedigree { Generations }
 import ./plan { Quotas }
-import ./record_errors { RecordError }
-import ./report { Remarks, Row, section }
+import ./report { Row, section }
+import ./plan_remarks
 
 pub fn write(depth: Generations, limit: Limit, quotas: Quotas, choices: [Choice]) -> Text {
   claim result.starts_with(
@@ -14,7 +15,7 @@ pub fn write(depth: Generations, limit: Limit, quotas: Quotas, choices: [Choice]
   )
   claim terminates
 
-  var gathered = Gathered {}
+  var gathered = plan_remarks.Gathered {}
   for choice in choices {
     for trial in choice.trials { gathered.add(trial.remarks) }
   }
@@ -23,27 +24,11 @@ pub fn write(depth: Generations, limit: Limit, quotas: Quotas, choices: [Choice]
     + section("Choices", choices.map(choice_row))
     + section("Bulls", bull_rows(quotas, choices))
     + section("Matings", choices.flat_map(mating_rows))
-    + section("Errors", gathered.errors.values())
-    + section("Unknown parents", gathered.unknown.values())
-    + section("Unanswered branches", gathered.unanswered.values())
+    + gathered.sections()
 }
 
 fn headline(depth: Generations, limit: Limit) -> Text {
   "Mating plan to generation {depth}, with a limit of {limit}%\n"
-}
-
-// The first row about each error or animal. Two errors are equal if they're of one kind and about
-// one animal, but two loops only if their whole lines are the same.
-type Gathered {
-  errors: Map<RecordError, Row> = Map(),
-  unknown: Map<Text, Row> = Map(),
-  unanswered: Map<Text, Row> = Map(),
-}
-
-fn Gathered.add(edit self, remarks: Remarks) {
-  for (error, row) in remarks.errors { _ = @errors.get_or_insert(error, row) }
-  for row in remarks.unknown { _ = @unknown.get_or_insert(row[0], row) }
-  for row in remarks.unanswered { _ = @unanswered.get_or_insert(row[0], row) }
 }
 
 fn choice_row(choice: Choice) -> Row {
@@ -79,4 +64,20 @@ fn mating_rows(choice: Choice) -> List<Row> {
     trial.standing.name,
     trial.verdict.words,
   ])
+}
+
+// An error in any mating outranks a silence in any other.
+pub fn overall_verdict(choices: [Choice]) -> Verdict {
+  claim result.exit_code
+    == if has_code(choices, 1) { 1 } else if has_code(choices, 3) { 3 } else { 0 }
+
+  verdicts = choices.flat_map(choice => choice.trials.map(trial => trial.verdict))
+  has_errors = verdicts.any(verdict => verdict is :faulty | :provisional_and_faulty)
+  findings.verdict_for(has_errors, verdicts.all(verdict => verdict is :final | :faulty))
+}
+
+spec fn has_code(choices: [Choice], exit_code: Int) -> Bool {
+  any choice in choices {
+    any trial in choice.trials { trial.verdict.exit_code == exit_code }
+  }
 }

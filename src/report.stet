@@ -1,4 +1,4 @@
-// Words the findings for a registrar.
+// Words a single mating's findings for a registrar.
 import unicode
 import ./animals { Animal, Parents }
 import ./findings { Findings, Verdict }
@@ -38,19 +38,6 @@ pub fn write(findings: Findings, inbreeding: Inbreeding) -> Text {
   text
 }
 
-// The rows of a mating's own report that a plan's report gathers.
-pub data Remarks { errors: List<(RecordError, Row)>, unknown: List<Row>, unanswered: List<Row> }
-
-pub fn remarks(findings: Findings) -> Remarks {
-  Remarks {
-    errors: findings.errors.map(error => (error, [describe_error(error, findings.places)])),
-    unknown: findings.ancestors
-      .filter(ancestor => ancestor.generation <= 2)
-      .filter_map(unknown_row),
-    unanswered: unanswered_rows(findings),
-  }
-}
-
 fn headline(mating: Mating, fraction: Fraction, verdict: Verdict) -> Text {
   "Calf of {mating.sire} and {mating.dam}, traced to generation {mating.depth}\n"
     + "Inbreeding: {fraction} ({fraction.percent()}), {verdict.words}\n"
@@ -72,7 +59,7 @@ fn error_rows(findings: Findings) -> List<Row> {
   findings.errors.map(error => [describe_error(error, findings.places)])
 }
 
-fn describe_error(error: RecordError, all_places: Places) -> Text {
+pub fn describe_error(error: RecordError, all_places: Places) -> Text {
   claim if error is :no_record(animal) | :both_sexes(animal) {
     result.starts_with("{animal.registry}:{animal.name} ")
   }
@@ -109,7 +96,7 @@ spec fn is_about(row: Row, ancestor: Ancestor) -> Bool {
   row.size > 0 and row[0] == "{ancestor.animal.registry}:{ancestor.animal.name}"
 }
 
-fn unknown_row(ancestor: Ancestor) -> Row? {
+pub fn unknown_row(ancestor: Ancestor) -> Row? {
   :answered(answer) = ancestor.parentage else return none
   gap = match answer {
     :no_record => "no record in its registry"
@@ -127,11 +114,17 @@ fn unanswered_rows(findings: Findings) -> List<Row> {
   spec unanswered = findings.ancestors.filter(ancestor => ancestor.parentage is :unanswered)
   claim result.size == unanswered.size and every at, row in result { is_about(row, unanswered[at]) }
 
-  findings.ancestors.filter(ancestor => ancestor.parentage is :unanswered).map(ancestor => [
+  findings.ancestors
+    .filter(ancestor => ancestor.parentage is :unanswered)
+    .map(ancestor => unanswered_row(ancestor, findings.places))
+}
+
+pub fn unanswered_row(ancestor: Ancestor, all_places: Places) -> Row {
+  [
     "{ancestor.animal}",
     "generation {ancestor.generation}",
-    describe_places(findings.places[ancestor.animal]),
-  ])
+    describe_places(all_places[ancestor.animal]),
+  ]
 }
 
 // Says where an animal joins the pedigree, as in "dam of the calf, sire of CA:Maple".

@@ -6,7 +6,7 @@ import ./inbreeding { fraction_only }
 import ./limit { Limit }
 import ./pedigree { Answers, Mating }
 import ./pedigree_rules { has_all_replies, is_pedigree }
-import ./report { Remarks }
+import ./plan_remarks { Remarks }
 import ./standing { Standing, standing_of }
 
 // A plan has thousands of matings, so this keeps only what its report needs of each pedigree.
@@ -17,7 +17,6 @@ pub data Trial {
   fraction: Fraction,
   verdict: Verdict,
   standing: Standing,
-  unanswered: List<Animal>,
   remarks: Remarks,
 }
 
@@ -40,15 +39,13 @@ pub fn Trial.new(mating: Mating, position: Size, limit: Limit, answers: Answers)
 
   findings = findings_for(mating, answers)
   fraction = fraction_only(findings.family)
-  unanswered = findings.ancestors.filter(ancestor => ancestor.parentage is :unanswered)
   Trial {
     bull: mating.sire,
     position,
     verdict: findings.verdict(),
     standing: standing.judge(findings, fraction, limit),
     fraction,
-    unanswered: unanswered.map(ancestor => ancestor.animal),
-    remarks: report.remarks(findings),
+    remarks: Remarks(findings),
   }
 }
 
@@ -62,22 +59,24 @@ pub spec fn Trial.sums_up(self, alone: Findings, limit: Limit) -> Bool {
     and (fraction_only(alone.family) returns _ and @fraction == fraction_only(alone.family))
     and @verdict == alone.verdict()
     and @standing == standing_of(alone, @fraction, limit)
-    and (report.remarks(alone) returns _ and @remarks == report.remarks(alone))
-    and @unanswered.is_empty() == has_all_replies(alone.ancestors)
+    and (Remarks(alone) returns _ and @remarks == Remarks(alone))
+    and @remarks.unanswered.is_empty() == has_all_replies(alone.ancestors)
     and every animal: Animal {
-      @unanswered.has(animal) == any ancestor in alone.ancestors {
-        ancestor.animal == animal and ancestor.parentage is :unanswered
-      }
+      (any remark in @remarks.unanswered { remark.subject == animal })
+        == any ancestor in alone.ancestors {
+          ancestor.animal == animal and ancestor.parentage is :unanswered
+        }
     }
 }
 
 pub spec fn Trial.awaits(self, registry: Text) -> Bool {
-  @standing is :undecided and any animal in @unanswered { animal.registry == registry }
+  @standing is :undecided
+    and any remark in @remarks.unanswered { remark.subject.registry == registry }
 }
 
 pub spec fn each_wait_is_named(trials: [Trial]) -> Bool {
   every found in trials {
-    if found.standing is :undecided { not found.unanswered.is_empty() }
+    if found.standing is :undecided { not found.remarks.unanswered.is_empty() }
   }
 }
 
@@ -85,7 +84,11 @@ pub spec fn each_wait_is_named(trials: [Trial]) -> Bool {
 pub fn Trial.awaited(self) -> List<Text> {
   claim every code: Text { result.has(code) == @awaits(code) }
 
-  if @standing is :undecided { @unanswered.map(animal => animal.registry) } else { [] }
+  if @standing is :undecided {
+    @remarks.unanswered.map(remark => remark.subject.registry)
+  } else {
+    []
+  }
 }
 
 // The lower fraction comes first, and of two that tie, the bull that the plan lists first.
