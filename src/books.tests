@@ -30,7 +30,7 @@ test "a byte-order mark isn't part of the first registry's code" {
 }
 
 fn refusal(text: Str) -> Text? {
-  _ = parse(text) catch invalid { return invalid.message() }
+  _ = parse(text) catch invalid { return invalid.message }
   none
 }
 

@@ -7,6 +7,7 @@ import ./animals { Animal, standard_spelling }
 import ./books { Books }
 import ./findings { Findings }
 import ./inbreeding
+import ./input { BadInput }
 import ./inquiry_rules { books_say }
 import ./journal
 import ./limit { Limit, usual_limit }
@@ -58,17 +59,13 @@ Options is cli.Cli {
   crash as "--crash OUTAGE"
 }
 
-data BadInput { message: Text }
-
-fn read_books(path: Path) -> Books {
-  text = io.read_text(path) catch e { fail BadInput { message: "{e}" } }
-  books.parse(text) catch invalid { fail BadInput { message: invalid.message() } }
+fn read_file(path: Path) -> Text {
+  io.read_text(path) catch e { fail BadInput { message: "{e}" } }
 }
 
-fn read_plan(path: Path) -> Plan {
-  text = io.read_text(path) catch e { fail BadInput { message: "{e}" } }
-  plan.parse(text) catch invalid { fail BadInput { message: invalid.message } }
-}
+fn read_books(path: Path) -> Books { books.parse(read_file(path)) }
+
+fn read_plan(path: Path) -> Plan { plan.parse(read_file(path)) }
 
 // Returns what to print, and the exit code.
 fn inquire(options: Options) -> (Text, u8) {

@@ -1,6 +1,6 @@
 // Reads the file that lists the bulls and the cows to try with each other.
 import ./animals { Animal }
-import ./books { with_plain_line_ends, words_of }
+import ./input { BadInput, BadLine, parse_animal }
 import ./pedigree { Generations, Scope }
 
 const max_quota = 1_000_000
@@ -19,41 +19,32 @@ pub type Plan {
     every i in 0..j { @bulls[i] != @bulls[j] }
   }
 
-pub data InvalidPlan { message: Text }
-
 // Each line is `bull ID`, `bull ID NUMBER` or `cow ID`, and the rest is as in the books.
 pub fn parse(text: Str) -> Plan {
   claim if succeeds { result.bulls.size > 0 and result.cows.size > 0 }
 
   var bulls = List<Animal>(), cows = List<Animal>(), listed = Set<Animal>()
   var quotas: Quotas = Map()
-  for index, line in with_plain_line_ends(text).lines() {
-    words = words_of(line)
-    if words.is_empty() { continue }
-
-    ["bull", id, ..] | ["cow", id] =
-      words else fail invalid_line(index, "expected bull ID or cow ID")
-    animal = Animal.read(id) else fail invalid_line(index, "{id} isn't an id such as CA:Maple")
-    if not listed.add(animal) { fail invalid_line(index, "{animal} is listed twice") }
+  input.each_line(:plan, text, words => {
+    ["bull", id, ..] | ["cow", id] = words
+      else fail BadLine { reason: "expected bull ID or cow ID" }
+    animal = parse_animal(id)
+    if not listed.add(animal) { fail BadLine { reason: "{animal} is listed twice" } }
     if words[0] == "bull" { bulls.push(animal) } else { cows.push(animal) }
     if words.size > 2 {
       quotas[animal] = parse_quota(words[2..])
-        else fail invalid_line(index, "expected a number of cows from 0 to {max_quota}, in digits")
+        else fail BadLine { reason: "expected a number of cows from 0 to {max_quota}, in digits" }
     }
-  }
+  })
 
-  if bulls.is_empty() { fail InvalidPlan { message: "the plan has no bull" } }
-  if cows.is_empty() { fail InvalidPlan { message: "the plan has no cow" } }
+  if bulls.is_empty() { fail BadInput { message: "the plan has no bull" } }
+  if cows.is_empty() { fail BadInput { message: "the plan has no cow" } }
   Plan { bulls, cows, quotas }
 }
 
 fn parse_quota(words: [Str]) -> Quota? {
   [digits] = words else return none
   Quota.of(try digits.parse_digits(10))
-}
-
-fn invalid_line(index: Size, reason: Str) -> InvalidPlan {
-  InvalidPlan { message: "line {index + 1} of the plan: {reason}" }
 }
 
 pub fn Plan.scope(self, depth: Generations) -> Scope { Scope { mates: @bulls + @cows, depth } }
