@@ -69,32 +69,26 @@ fn read_plan(path: Path) -> Plan { plan.parse(read_file(path)) }
 
 // Returns what to print, and the exit code.
 fn inquire(options: Options) -> (Text, u8) {
-  // Every option reaches the simulation, whichever others are given with it.
-  claim before simulation.run(given, scope, tries, conditions) {
-    last read_books returned found
-      and identical(given, found)
+  // The inquiry is about the mates or the plan that were named, and `gather` gets all the options.
+  claim never uses simulation.run except [gather]
+  claim before gather(scope, given) {
+    identical(given, options)
       and scope.depth == options.depth
-      and (if options.plan is none {
+      and if options.plan is none {
         scope.mates.size == 2 and options.sire == scope.mates[0] and options.dam == scope.mates[1]
       } else {
         last read_plan returned herd and scope.mates == herd.bulls + herd.cows
-      })
-      and tries == options.tries
-      and conditions.seed == options.seed
-      and conditions.loss == options.loss
-      and conditions.repeats == options.repeats
-      and conditions.keeps_log == options.log
-      and conditions.outages.size == options.silent.size + options.crash.size
-      and (every code in options.silent {
-        conditions.outages.has(Outage { registry: standard_spelling(code) })
-      })
-      and (every crash in options.crash { conditions.outages.has(crash) })
+      }
   }
 
   // It's the answer for the plan or the mates that were named, with all the same options.
   claim if succeeds and options.plan is none {
-    any trace_mating(sire, dam, given) returned answer {
-      options.sire == sire and options.dam == dam and identical(given, options) and result == answer
+    any trace_mating(mating, given) returned answer {
+      options.sire == mating.sire
+        and options.dam == mating.dam
+        and options.depth == mating.depth
+        and identical(given, options)
+        and result == answer
     }
   }
 
@@ -109,16 +103,14 @@ fn inquire(options: Options) -> (Text, u8) {
   if options.plan is some(file) { return choose_bulls(read_plan(file.path()), options) }
 
   (some(sire), some(dam)) = (options.sire, options.dam) else panic("a run has a plan or two mates")
-  trace_mating(sire, dam, options)
+  trace_mating(Mating { sire, dam, depth: options.depth }, options)
 }
 
-fn trace_mating(sire: Animal, dam: Animal, options: Options) -> (Text, u8) {
-  spec planned = Mating { sire, dam, depth: options.depth }
-
+fn trace_mating(mating: Mating, options: Options) -> (Text, u8) {
   // The report and the exit code are about the whole pedigree that the simulation gathered.
   claim if succeeds {
     any simulation.run returned outcome {
-      findings = Findings(planned, outcome.ancestors)
+      findings = Findings(mating, outcome.ancestors)
       result.0.ends_with(report.write(findings, inbreeding.calculate(findings.family)))
         and result.1 == findings.verdict().exit_code
     }
@@ -128,7 +120,7 @@ fn trace_mating(sire: Animal, dam: Animal, options: Options) -> (Text, u8) {
   claim if succeeds and result.1 == 0 {
     any simulation.run(given, _, _, _) returned outcome {
       every ancestor in outcome.ancestors {
-        ancestor.generation == planned.depth or books_say(given, ancestor.animal) is :recorded(_)
+        ancestor.generation == mating.depth or books_say(given, ancestor.animal) is :recorded(_)
       }
     }
   }
@@ -136,18 +128,17 @@ fn trace_mating(sire: Animal, dam: Animal, options: Options) -> (Text, u8) {
   // Nor does one animal stand in its pedigree as both a bull and a cow.
   claim if succeeds and result.1 == 0 {
     any simulation.run returned outcome {
-      every animal: Animal { not is_sire_and_dam(animal, outcome.ancestors, planned) }
+      every animal: Animal { not is_sire_and_dam(animal, outcome.ancestors, mating) }
     }
   }
 
   // And both mates' registries have given their records, whatever the options.
   claim if succeeds and result.1 == 0 {
     any simulation.run returned outcome {
-      is_recorded(sire, outcome.ancestors) and is_recorded(dam, outcome.ancestors)
+      is_recorded(mating.sire, outcome.ancestors) and is_recorded(mating.dam, outcome.ancestors)
     }
   }
 
-  mating = Mating { sire, dam, depth: options.depth }
   outcome = gather(mating.scope(), options)
   findings = Findings(mating, outcome.ancestors)
   prove every ancestor in findings.ancestors {
@@ -160,16 +151,16 @@ fn trace_mating(sire: Animal, dam: Animal, options: Options) -> (Text, u8) {
   exit_code = findings.verdict().exit_code
   prove if exit_code == 0 {
     every ancestor in outcome.ancestors {
-      ancestor.generation == planned.depth or ancestor.parentage is :answered(:recorded(_))
+      ancestor.generation == mating.depth or ancestor.parentage is :answered(:recorded(_))
     }
   }
 
   prove if exit_code == 0 {
-    every animal: Animal { not is_sire_and_dam(animal, outcome.ancestors, planned) }
+    every animal: Animal { not is_sire_and_dam(animal, outcome.ancestors, mating) }
   }
 
   prove if exit_code == 0 {
-    is_recorded(sire, outcome.ancestors) and is_recorded(dam, outcome.ancestors)
+    is_recorded(mating.sire, outcome.ancestors) and is_recorded(mating.dam, outcome.ancestors)
   }
 
   written = report.write(findings, inbreeding.calculate(findings.family))
@@ -203,6 +194,23 @@ fn choose_bulls(herd: Plan, options: Options) -> (Text, u8) {
 }
 
 fn gather(scope: Scope, options: Options) -> Outcome {
+  // Every option reaches the simulation, whichever others are given with it.
+  claim before simulation.run(given, traced, tries, conditions) {
+    last read_books returned found
+      and identical(given, found)
+      and traced == scope
+      and tries == options.tries
+      and conditions.seed == options.seed
+      and conditions.loss == options.loss
+      and conditions.repeats == options.repeats
+      and conditions.keeps_log == options.log
+      and conditions.outages.size == options.silent.size + options.crash.size
+      and (every code in options.silent {
+        conditions.outages.has(Outage { registry: standard_spelling(code) })
+      })
+      and (every crash in options.crash { conditions.outages.has(crash) })
+  }
+
   claim if succeeds { is_pedigree(result.ancestors, scope, result.answers) }
   claim if succeeds {
     last simulation.run(given, _, _, _) returned outcome
