@@ -79,9 +79,31 @@ pub fn choose_in_order(
     }
 
     hers = choice.choose(cow, herd, vacancies, depth, limit, answers)
+    proof her_vacancy_is_filled(
+      vacancies,
+      herd,
+      choices,
+      hers,
+      vacancies.first_usable_row(hers.trials),
+    )
     vacancies.fill(hers.trials)
     choices.push(hers)
   }
 
   choices
+}
+
+// No bull is listed twice, so her row's position is the only one whose count of cows grows.
+proof fn her_vacancy_is_filled(
+  before: Vacancies,
+  herd: Plan,
+  above: [Choice],
+  hers: Choice,
+  row: Int,
+) {
+  require are_left_by(before, herd, above), before.allow(hers.trials, row)
+  require hers.bull == hers.trials.get(row)?.bull
+  require every found in hers.trials { herd.bulls.get(found.position) == found.bull }
+
+  claim are_left_by(before.after(hers.trials, row), herd, above + [hers])
 }

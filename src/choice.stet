@@ -22,6 +22,7 @@ pub fn choose(
 ) -> Choice {
   claim result.cow == cow and are_trials_of(result.trials, cow, herd.bulls, depth, limit, answers)
   claim is_ranked(result.trials) and result.follows_with(vacancies, herd)
+  claim result.bull == result.trials.get(vacancies.first_usable_row(result.trials))?.bull
 
   // She's never given a bull whose mating is faulty, provisional, over the limit or thin.
   claim if result.bull is some(sire) {

@@ -49,6 +49,14 @@ pub fn Findings.new(take mating: Mating, take ancestors: List<Ancestor>) -> Find
 
 // A report says where each of these joins the pedigree. A loop's error gives its line instead.
 fn animals_to_place(errors: [RecordError], ancestors: [Ancestor]) -> List<Animal> {
+  claim every error in errors {
+    if error is :no_record(animal) | :both_sexes(animal) { result.has(animal) }
+  }
+
+  claim every ancestor in ancestors {
+    if ancestor.parentage is :unanswered { result.has(ancestor.animal) }
+  }
+
   var animals = List<Animal>()
   for error in errors {
     if error is :no_record(animal) | :both_sexes(animal) { animals.push(animal) }

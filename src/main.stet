@@ -107,6 +107,8 @@ fn inquire(options: Options) -> (Text, u8) {
 }
 
 fn trace_mating(mating: Mating, options: Options) -> (Text, u8) {
+  proved require mating.depth == options.depth
+
   // The report and the exit code are about the whole pedigree that the simulation gathered.
   claim if succeeds {
     any simulation.run returned outcome {

@@ -4,8 +4,8 @@ import ./findings { Verdict }
 import ./limit { Limit }
 import ./pedigree { Generations }
 import ./plan { Quotas }
+import ./plan_remarks { Gathered }
 import ./report { Row, section }
-import ./plan_remarks
 
 pub fn write(depth: Generations, limit: Limit, quotas: Quotas, choices: [Choice]) -> Text {
   claim result.starts_with(
@@ -15,7 +15,7 @@ pub fn write(depth: Generations, limit: Limit, quotas: Quotas, choices: [Choice]
   )
   claim terminates
 
-  var gathered = plan_remarks.Gathered {}
+  var gathered = Gathered {}
   for choice in choices {
     for trial in choice.trials { gathered.add(trial.remarks) }
   }

@@ -16,11 +16,15 @@ pub fn Vacancies.has_one_for(self, trial: Trial) -> Bool { @by_bull[trial.positi
 // Returns a cow's first row that's within, passing over full bulls. The row past her last stands
 // for no bull.
 pub fn Vacancies.first_usable_row(self, trials: [Trial]) -> Int {
+  claim @allow(trials, result)
+
   trials.find_where(trial => trial.standing is :within and @has_one_for(trial)) else trials.size
 }
 
 // Fills the vacancy that a cow with these rows takes, if she takes one.
 pub fn Vacancies.fill(edit self, trials: [Trial]) {
+  claim self == (old self).after(trials, (old self).first_usable_row(trials))
+
   trial = trials.get(@first_usable_row(trials)) else return
   if @by_bull[trial.position] is some(count) { @by_bull[trial.position] = count - 1 }
 }
