@@ -75,8 +75,6 @@ fn Margin.protects(self, trials: [Trial]) -> Bool {
   // All the bulls together lose at most a vacancy for each cow who was left out, so he does too.
   prove every actual: Vacancies {
     if @covers(actual) and count > @cows_left_out { actual.of_bull(trial.position) != 0 }
-  } by {
-    no_bull_lacks_more_than_all(actual.by_bull, @vacancies.by_bull, trial.position)
   }
 
   count > @cows_left_out
@@ -96,9 +94,3 @@ fn Margin.after(self, trials: [Trial]) -> Margin {
 }
 
 fn has_undecided(trials: [Trial]) -> Bool { trials.any(trial => trial.standing is :undecided) }
-
-proof fn no_bull_lacks_more_than_all(actual: [Size?], most: [Size?], position: Int) {
-  require are_at_most(actual, most), 0 <= position < most.size
-
-  claim (most[position] else 0) - (actual[position] else 0) <= total(most) - total(actual)
-}
