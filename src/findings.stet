@@ -2,8 +2,6 @@
 import ./animals { Animal }
 import ./family { Family, Loop }
 import ./family_rules { is_family_of, is_loop_in }
-import ./fraction { Fraction }
-import ./genetics { kinship, one }
 import ./links { Links }
 import ./pedigree { Ancestor, Mating }
 import ./places { Places, are_places_in }
@@ -67,15 +65,6 @@ fn animals_to_place(errors: [RecordError], ancestors: [Ancestor]) -> List<Animal
   }
 
   animals
-}
-
-// This sums up, for lemmas, the claims of `Findings.new` and of the arithmetic.
-pub spec fn Findings.lead_to(self, fraction: Fraction) -> Bool {
-  opaque
-
-  is_family_of(@family, @mating, @ancestors)
-    and are_errors_of(@errors, @family.loops, @mating, @ancestors)
-    and fraction.is_ratio(kinship(@family, @family.sire, @family.dam), one(@family))
 }
 
 pub table Verdict        | words: Str                 | exit_code: u8 {

@@ -1,7 +1,7 @@
 // Finds the cows whose bull a late reply could change, even if it's about another cow's mating: a
 // cow above could then take a bull's last vacancy, or give it back.
 //
-// Three tests decide whether a cow is in doubt. Each is proved to clear her only if she's sure of
+// Three rules decide whether a cow is in doubt. Each is proved to clear her only if she's sure of
 // her bull, and she's in doubt if none of them does.
 // 1. The undecided cows above are too few to fill her bull (`margin.protected_cows`).
 // 2. She has the same row in every way that they could choose (`Outlook.possible_rows`).

@@ -8,6 +8,7 @@ import ./family { Family, Loop }
 import ./family_rules { has_link, is_at, is_family_of, is_loop_in }
 import ./findings { Findings }
 import ./fraction { Fraction }
+import ./genetics { kinship, one }
 import ./inquiry_rules { is_combined }
 import ./limit { Limit }
 import ./pedigree { Ancestor, Answers, Generations, Mating }
@@ -16,6 +17,7 @@ import ./pedigree_rules {
 }
 import ./plan { Plan, Quotas }
 import ./provisional { is_part_of, keeps_up }
+import ./record_errors { are_errors_of }
 import ./registrar { Tries }
 import ./simulation { Conditions }
 import ./standing { is_thin, standing_of }
@@ -303,6 +305,18 @@ proof fn trial_foretells(
   }
 }
 
+// This sums up, for lemmas, the claims of `Findings.new` and of the arithmetic.
+spec fn are_sound(found: Findings, figure: Fraction) -> Bool {
+  opaque
+
+  is_family_of(found.family, found.mating, found.ancestors)
+    and are_errors_of(found.errors, found.family.loops, found.mating, found.ancestors)
+    and figure.is_ratio(
+      kinship(found.family, found.family.sire, found.family.dam),
+      one(found.family),
+    )
+}
+
 // With more of a pedigree, a mating is still faulty, over the limit or thin, if not for the same
 // reason.
 proof fn part_is_no_worse(
@@ -312,7 +326,7 @@ proof fn part_is_no_worse(
   high: Fraction,
   limit: Limit,
 ) {
-  require part.lead_to(low), whole.lead_to(high), part.mating == whole.mating
+  require are_sound(part, low), are_sound(whole, high), part.mating == whole.mating
   require is_part_of(part.ancestors, whole.ancestors), has_no_repeats(whole.ancestors)
 
   claim if standing_of(whole, high, limit) is :undecided | :within {

@@ -8,7 +8,7 @@ import ./plan { Plan }
 import ./trial { Trial }
 import ./vacancies { Vacancies }
 
-// Says of each cow, in the plan's order, whether that margin makes her sure of her bull.
+// Says of each cow, in the plan's order, whether those left out are too few to change her bull.
 pub fn protected_cows(herd: Plan, choices: [Choice]) -> List<Bool> {
   claim result.size == choices.size and are_sure_if(result, herd, choices)
 
@@ -89,7 +89,6 @@ fn Margin.after(self, trials: [Trial]) -> Margin {
 
   var next = copy self
   if has_undecided(trials) { next.cows_left_out += 1 } else { next.vacancies.fill(trials) }
-
   next
 }
 
