@@ -27,7 +27,7 @@
 
 ### The pedigree and its errors
 - The depth cuts by each animal's nearest generation. If that's below the depth, its parents count on every line through it, even a longer one. So a chart that cuts each line separately can give a smaller fraction.
-- An animal in the last generation is never unanswered or without a record, and its parents are never unknown. So a loop is seen only if all its animals stand below the depth. At `--depth 2`, a bull's parent makes him `thin` only if she's the cow.
+- An animal in the last generation is never unanswered or without a record, and its parents are never unknown. So a loop is seen only if all its animals stand below the depth. At `--depth 2`, a bull's parent makes him `thin` only if that parent is the cow.
 - An ancestor that's unanswered or has no record still counts where the two sides meet in it, as an animal whose parents are unknown.
 - To end a loop, the pedigree is cut at the depth, and then followed from the calf, sires before dams. A link that leads back to an animal on the line being followed is the one that's left out.
 - An animal with no record is one error, and keeps its row under Unknown parents.
@@ -37,9 +37,10 @@
 
 ### The network
 - A message takes 10 to 100 ms of simulated time. One that reaches a registry while it's down is lost, and one that it sent before it crashed still arrives.
-- The registrar itself never crashes.
+- A registry combines a question with an earlier one about the same ancestor in the same round, unless the new one goes deeper. A crash loses its memory of questions, but not its book.
+- The registrar never crashes, and starts a new round after a second with no fragment.
 - A fragment counts only once other answers link it to the calf.
-- A plan's first round asks about the bulls and then the cows, each in the plan's order. So a plan of one bull and one cow has the log of that single mating.
+- A whole plan is one inquiry. Its first round asks about the bulls and then the cows, each in the plan's order. So a plan of one bull and one cow has the log of that single mating.
 - A later round asks once about each animal that any mating lacks, for as many generations as any of them needs. That uses one of the animal's tries.
 
 ### A plan's report

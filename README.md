@@ -1,9 +1,13 @@
 # Ancestry across herd books
 
-How inbred would the calf of a planned mating be, when its ancestors are recorded in several countries? `ancestry` simulates the registries and the network between them. It prints the exact chance that the calf inherits the same ancestral gene twice, the shared ancestors, the unknown parents and, apart from those, the branches that nobody answered for. It can also choose a bull for every cow in a herd.
+`ancestry` tells a cattle registrar how inbred the calf of a planned mating would be, when its ancestors are recorded in several countries. It simulates the breed registries and the network between them, and prints the exact chance that the calf inherits the same ancestral gene twice. It keeps the parents that a registry doesn't know apart from the questions that nobody answered. Given a plan, it also chooses a bull for every cow in a herd.
 
-## Running it
-Build it with `stet build -o tmp/ancestry`. In this run, a fifth of the messages are lost, the Dutch registry is down for a second, and the German one never answers:
+Build it with `stet build -o tmp/ancestry`, and run the examples from this folder.
+
+## A single mating
+The herd books are one file, with a line of `ANIMAL SIRE DAM` for each record, such as `CA:Maple NL:Adema ?`. An id is `REGISTRY:NAME`, and `?` is an unknown parent. A word that begins with `#` starts a comment, and an id with a `#` in it is refused.
+
+Name the books, the sire and the dam. In this run, a fifth of the messages are lost, the Dutch registry is down for a second, and the German one never answers.
 
     $ tmp/ancestry samples/holstein.txt CA:Northstar CA:Clover --loss 20 --crash NL@50ms+1s --silent DE
     Calf of CA:Northstar and CA:Clover, traced to generation 5
@@ -29,13 +33,7 @@ Build it with `stet build -o tmp/ancestry`. In this run, a fifth of the messages
       DE:Heidi   generation 3  dam of NL:Tjerk
       DE:Kaiser  generation 4  sire of US:Belle
 
-Without `--silent DE`, another shared ancestor turns up, and the result is `5/64 (7.81%), final`.
-
-The file has a line of `ANIMAL SIRE DAM` for each record. An id is `REGISTRY:NAME`, `?` is an unknown parent, and a word that begins with `#` starts a comment. An id with a `#` in it is refused, so a comment needs a space before it. Each registry is given only its own animals' lines.
-
-**A founder needs a line of its own,** such as `US:Pioneer ? ?`. A parent with no record can't be told from a mistyped one, so it's an error. So is an animal that stands in the pedigree as both a sire and a dam. Neither error changes the fraction, but the result isn't final. Nobody is asked about the last generation, so a mistyped id there goes unnoticed.
-
-**An unknown parent must be `?`.** A placeholder such as `US:0` counts as one animal, so all who are given it become relatives.
+The result is provisional because two branches are unanswered. Without `--silent DE`, another shared ancestor turns up, and the result is `5/64 (7.81%), final`.
 
 | Option | Meaning |
 |-|-|
@@ -47,12 +45,16 @@ The file has a line of `ANIMAL SIRE DAM` for each record. An id is `REGISTRY:NAM
 | `--seed N` | Decides the delays, losses and repeats. The same seed gives the same run. |
 | `--log` | First prints what happened on the network. There, `US:Chief+2` is a question about two generations of his ancestors. |
 
-It exits with 0 for a final result, 1 for an error in the records, 2 for bad input or lost output, and 3 for a provisional result with no errors.
+The command exits with 0 for a final result, 1 for an error in the records, 2 for bad input or lost output, and 3 for a provisional result with no errors.
 
-**Correct a loop before you rely on the figure.** If an animal is its own ancestor, one link of that loop is left out on every line. Until it's corrected, the fraction can depend on which mate is named first, a shared ancestor can be hidden, and a provisional fraction can be above the complete one. The wrong record may be any link of the loop, and not the one where the branch ends.
+### Warnings about the books
+- **A founder needs a line of its own,** such as `US:Pioneer ? ?`. A parent with no record can't be told from a mistyped one, so it's an error. So is an animal that stands as both a sire and a dam. Neither error changes the fraction, but the result isn't final.
+- **A mistyped id in the last generation goes unnoticed,** because nobody is asked about that generation.
+- **An unknown parent must be `?`.** A placeholder such as `US:0` counts as one animal, so all who are given it become relatives.
+- **Correct a loop before you rely on the figure.** If an animal is its own ancestor, one link of that loop is left out on every line. Until it's corrected, the fraction can depend on which mate is named first, a shared ancestor can be hidden, and a provisional fraction can be above the complete one. The wrong record may be any link of the loop, and not the one where the branch ends.
 
-## Choosing a bull for every cow
-`--plan FILE` takes the place of the sire and the dam, and a second `--plan` is refused. The file has a line of `bull ID` or `cow ID` for each animal, with comments as in the books, and every bull is tried with every cow. `--limit PERCENT` is the most inbreeding to allow, from 0 to 100 with up to four decimals. The default is 6.25. The other options work as above.
+## A plan for a herd
+A plan is a file with a line of `bull ID` or `cow ID` for each animal, and comments as in the books. Give one `--plan FILE` instead of the sire and the dam, and every bull is tried with every cow. A second `--plan` is refused. `--limit PERCENT` is the most inbreeding to allow, from 0 to 100 with up to four decimals, and its default is 6.25. The other options work as above.
 
     $ tmp/ancestry samples/holstein.txt --plan samples/plan.txt --depth 2 --silent NL
     Mating plan to generation 2, with a limit of 6.25%
@@ -82,29 +84,14 @@ Each mating has its own pedigree, fraction, errors and verdict. Its standing is 
 | `undecided` | It's provisional. |
 | `within` | The bull can be used. |
 
-A cow's bulls go from the lowest fraction up, with ties in the plan's order. She gets the first that's `within`, or `none`. That choice is `settled` unless an `undecided` mating comes before it, or anywhere for `none`. Then it names the registries that those matings are waiting on.
+A cow's bulls go from the lowest fraction up, with ties in the plan's order. She gets the first that's `within`, or `none`. That choice is `settled` unless an `undecided` mating comes before it (or anywhere, if she gets `none`). In that case she waits on the registries that those matings need.
 
-**Each mating is judged alone.** So a cow who's listed as a bull can be chosen where that mating's pedigree doesn't show her as a dam.
-
-Errors, Unknown parents and Unanswered branches gather the matings' own rows. Each animal gets only its first row of each kind, though every differently worded loop is kept. Unknown parents takes only generations 1 and 2. To see all of one mating's rows, run it alone.
-
-It exits with 1 if any mating has errors, else 3 if any is provisional, else 0, even if a cow has no bull.
-
-These are the times for 200 cows and 20 bulls, on one core.
-
-| Books | Depth | Time | Memory |
-|-|-|-|-|
-| A million records | 8 | 2 s | 550 MB |
-| A closed herd of 8,002 records | 12 | 6 s | 10 MB |
-| The same | 15 | 12 s | 12 MB |
-| The same, to its founders | 25 | 12 s | 12 MB |
-
-A mating is worked out about ten times more slowly if its pedigree has a line of over 62 links above a mate, or if its shared ancestors' own pedigrees come to over four million animals in all.
+The report ends with the matings' errors, their unknown parents in generations 1 and 2, and their unanswered branches. To see all of one mating's rows, run it alone. A plan exits with 1 if any mating has errors, else with 3 if any is provisional, and otherwise with 0, even if a cow has no bull.
 
 ### How many cows a bull may have
-A bull's line may end with the most cows that he may have, from 0 to 1000000, as in `bull US:Ranger 3`. Cows choose in the plan's order, and pass over the bulls that the cows above have filled. A section Bulls says how many each was given. The rest of the report and the exit code are as without numbers.
+A bull's line may end with the most cows that he may have, from 0 to 1000000, as in `bull US:Ranger 3`. Cows choose in the plan's order, and pass over a bull who has no vacancy left. Numbers change only Choices and the added section Bulls.
 
-    $ tmp/ancestry samples/holstein.txt --plan samples/numbers.txt --depth 2 --silent NL
+    $ tmp/ancestry samples/holstein.txt --plan samples/numbers.txt --depth 2 --silent NL | head -n 9
     Mating plan to generation 2, with a limit of 6.25%
 
     Choices
@@ -114,99 +101,75 @@ A bull's line may end with the most cows that he may have, from 0 to 1000000, as
     Bulls
       CA:Northstar  1 of 1
       US:Ranger     1 of 3
-    ...
 
-**A cow also waits if a cow above her could change her bull.** None of Clover's matings is undecided. But if the Dutch reply gives Daisy another bull, Clover gets Northstar. Such a cow names just the registries of the `undecided` matings that could change her bull, each of which may go either way.
+A cow also waits if a cow above her could change her bull. None of Clover's matings is undecided, but if the Dutch reply gives Daisy another bull, Clover gets Northstar. Such a cow names just the registries of the `undecided` matings that could change her bull, each of which may go either way.
 
-**A cow who waits for her own rows names only their registries.** Once they've replied, she may still have to wait for a cow above.
+### Warnings about plans
+- **Each mating is judged alone.** So a cow who's listed as a bull can be chosen where that mating's pedigree doesn't show her as a dam.
+- **A cow who waits for her own rows names only their registries.** Once they've replied, she may still have to wait for a cow above.
+- **Any waiting cow may wait again once the registries that she names have replied.** A reply can lead to another silent registry, or reorder a cow's rows, and the naming foresees neither.
+- **A large plan errs toward waiting.** Each way that the cows above could have shared out the numbered bulls is tried with each row that the next cow could get. The limit is 1,000 of those for one cow. From the first cow who has more, a cow may name a registry that can't change her bull, or wait needlessly.
 
-**A large plan errs toward waiting.** Each way that the cows above could have shared out the numbered bulls is tried with each row that the next cow could get. The limit is 1,000 of those for one cow. From the first cow who has more, a cow may name a registry that can't change her bull, or wait needlessly.
+Even a large plan settles a cow who has no `undecided` mating, if the cows above who do have one are too few to matter. That's so when, with those cows left out, she'd get no bull, a bull with no number, or a bull with more vacancies than there are such cows.
 
-In a plan of any size, a cow with no `undecided` mating is `settled` in this case. Say k cows above her have such a mating. With those left out, she'd get no bull, or one with no number, or one with more than k places left.
+## Time and memory
+These are the times for 200 cows and 20 bulls, on one core.
 
-## The rules that the nodes follow
-- **A registry** (src/registry.stet) traces a question back through its own book, sends the registrar that fragment, and refers imported parents to their registries. It combines a question with an earlier one about the same ancestor in the same round, unless the new one goes deeper. A crash loses its memory of questions, but not its book.
-- **The registrar** (src/registrar.stet) gathers fragments. After a quiet second it pieces them together, and starts a new round for the animals that are still unanswered. A whole plan is one inquiry, with all its animals as generation 1.
+| Books | Depth | Time | Memory |
+|-|-|-|-|
+| A million records | 8 | 2 s | 550 MB |
+| A closed herd of 8,002 records | 12 | 6 s | 10 MB |
+| The same | 15 | 12 s | 12 MB |
+| The same, to its founders | 25 | 12 s | 12 MB |
 
-src/simulation.stet runs them on src/network.stet. Then src/family.stet ends any loops, and src/inbreeding.stet works out Wright's coefficient. For a plan, src/trial.stet does that for each mating, by the quicker arithmetic of src/whole_numbers.stet. Then src/choice.stet picks a cow's bull, and src/allotment.stet takes the cows in order. src/knock_on.stet finds those who wait for a cow above, with src/outlook.stet for the ways, src/margin.stet for the cows with places to spare, and src/influence.stet for the registries.
+A plan's mating is worked out about ten times more slowly if its pedigree has a line of over 62 links above a mate, or if its shared ancestors' own pedigrees come to over four million animals in all.
 
-The coefficient's time grows at least as the square of the number of shared ancestors in a closely bred herd. A pedigree of about 4,000 took a third of a second, one of 15,000 took ten seconds, and one of 33,000, over 40 generations, took two minutes. Retries cost more in a large pedigree too: each round pieces all of it together again, and a registry remembers every round's questions. With `--loss 99`, one book of 64,000 animals took about 1 GB.
+A single mating's time grows at least as the square of the number of shared ancestors in a closely bred herd. A pedigree of about 4,000 took a third of a second, one of 15,000 took ten seconds, and one of 33,000, over 40 generations, took two minutes. Retries cost more in a large pedigree too. With `--loss 99`, one book of 64,000 animals took about 1 GB.
 
 ## What's proved
-These hold for any books, depth and seed, in every run that doesn't panic or run out of memory. "Below the depth" means in any generation but the last.
+These promises hold for any books, depth and seed, whatever is lost, repeated, delayed or crashes, in every run that doesn't panic or run out of memory. The proofs begin once the files and options have been read, and end before the report is worded and laid out.
 
-The proofs begin once the files and options have been read, and end before the report is worded and laid out. So reading a record, the limit or a bull's number is only tested, and so is printing a fraction or a verdict.
+**For any mating:**
+- With all replies in, the fraction is exactly that of one combined pedigree cut at the same depth.
+- The fraction, the shared ancestors and their shares are those of the textbook's formulas, once loops have been ended.
+- A registry answers only for its own animals, and every gathered answer is what its book says.
+- If no message is lost and no registry is down or without a book, the first round brings every reply. So combining questions never cuts a line short.
+- A result is provisional exactly when an ancestor is unanswered. Each such ancestor is listed, and a silence never makes an unknown parent or an error.
+- If the combined pedigree has no loop, a provisional fraction is never above the final one.
+- There's an error for each link that's left out to end a loop, each animal before the last generation whose registry says that it has no record, and each animal that stands in the pedigree as both a sire and a dam. There are no other errors.
+- The exit code is 0 exactly when there's no error and no unanswered ancestor.
+- The inquiry runs with the options that you gave, and it ends, though the proof doesn't say how soon.
 
-**A whole inquiry** (`run` in src/simulation.stet), whatever is lost, repeated, delayed or crashes:
-- Each gathered answer is what the books say. The pedigree has just the ancestors that those answers lead to within the depth, each once, in its nearest generation. Below the depth, one is marked unanswered exactly when there's no answer about it.
-- Nothing is answered for a registry that's silent or has no book. So each of its animals below the depth is unanswered, and makes the result provisional.
-- If no ancestor is unanswered, the pedigree is exactly that of the combined books, so the fraction is too.
-- If nothing is lost, no registry goes down, and every registry that's named has a book, the first round brings every reply. So referrals reach each ancestor, and combining questions never cuts a line short.
-- It leaves an ancestor unanswered only after at least as many rounds as `--tries`.
-- The inquiry ends, and so does working out the report. That doesn't say how soon.
-- It keeps no log without `--log`.
-- If the combined pedigree has no loop, a provisional fraction is never above the final one (src/provisional.stet).
-- A silence never makes an error. An animal that's reported for having no record, or for being a sire and a dam, has that error in the combined pedigree too. A reported loop is a loop there, though it may be ended at another link.
-
-**Each node, at each step:**
-- A registry answers only for its own animals, and says just what its book says. It answers a question about one of them, unless it remembers one at least as deep, and then it sends nothing. It remembers a question only once it has answered it, and has traced or referred each parent for all the generations that are left.
-- The registrar stores the answers in its own inquiry's fragments, and no others. A timeout changes no answer. Each round asks about just the unanswered ancestors that have a try left.
-
-**The arithmetic** (`calculate` in src/inbreeding.stet), against the textbook's recursions in src/genetics.stet:
-- The fraction is exactly the kinship of the sire and the dam, once loops have been ended.
-- The shared ancestors are just the animals on both sides. Each one's share is the chance that the two lines first meet in it, times its kinship with itself.
-- A plan's quicker arithmetic (src/whole_numbers.stet) gives the same fraction.
-- Fractions are in lowest terms, and the number behind a percentage is rounded to the nearest hundredth.
-
-**Loops** (src/family.stet and src/findings.stet):
-- No animal is its own ancestor in the family that the fraction is worked out from.
-- No link in that family is made up, and one is left out exactly when there's an error for it. That each reported loop is real, and that the family has every ancestor, is checked on every run.
-
-**Missing records and sexes** (src/findings.stet, src/links.stet and src/places.stet):
-- An animal in the pedigree has an error for a missing record exactly when it stands below the depth and its registry answered that it has none.
-- An animal has an error for its sex exactly when the planned mates and the pedigree's answered records make it both a sire and a dam.
-- Places are found for each animal that has one of those errors or is unanswered, and are just those that the mates and those records give it.
-
-**The command** (src/main.stet):
-- The mates or the plan's animals, `--depth`, `--tries`, `--loss`, `--repeats`, `--seed`, `--log` and every `--silent` and `--crash` are passed to the simulation.
-
-**A single mating's report:**
-- The report and the exit code are those of the pedigree that was gathered.
-- The verdict is provisional exactly when an ancestor is unanswered. It has errors, and its exit code is 1, exactly when an error was found. The code is 0 exactly when there's neither.
-- When the code is 0, both mates' records have arrived, the books have a record of every ancestor below the depth, and no animal in the pedigree is both a sire and a dam.
-- There's a row for each error, for each unanswered ancestor, and for each animal whose registry said that it has an unknown parent or no record. The row for a missing record or for both sexes begins with that animal's id. A silence never makes a row of unknown parents.
-
-**A plan** (src/trial.stet, src/choice.stet, src/allotment.stet and src/late_replies.stet):
-- It's one inquiry, and every bull is tried with every cow. Each mating's fraction, errors and verdict are those that it would get alone from the same answers, and its standing is the first that fits.
-- The inquiry overlooks no mating: any animal that's unanswered in one is an animal that the inquiry gave up on.
-- A cow is never given a bull whose mating with her is over the limit, provisional, faulty or thin.
+**For a plan:**
+- Each mating gets the fraction, errors and verdict that it would get alone from the same answers.
+- Each cow gets her first `within` bull who has a vacancy, if there is one. She's never given a bull whose mating with her is over the limit, provisional, faulty or thin.
 - No bull is given more cows than his number.
-- A cow passes over the bulls that the cows above her have filled, and gets the bull of the first `within` row that's left, or `none`. If `undecided` rows are left before it (anywhere, for `none`), she waits on just their registries. The rows' order is checked on every run.
-- In a plan with no numbers, she passes over no bull and waits for nothing else.
-- Whatever is lost or crashes, a `settled` choice is the one that the combined books give, even with numbers or loops. It isn't proved that a cow who waits for the cows above her needs to, or that she names the right registries.
-- No late reply changes whether a mating is `within`, unless it was `undecided`. That holds with loops too.
-- Each cow has a row under Choices with her bull, and it says `settled` exactly when she waits on nobody. Each bull with a number has a row under Bulls, with his count of cows.
-- The exit code is 1 if any mating's is, else 3 if any mating's is, else 0.
+- A `settled` choice is the one that you'd get with all replies in.
+- No late reply changes whether a mating is `within`, unless it was `undecided`.
+- The exit code follows from the matings' own, as described above.
 
 ## What's checked on every run
-The graph library's searches and the sorting of fractions aren't proved, so the program checks their answers, and would panic before it printed a wrong one.
-- The order of descent has each ancestor once.
-- Each reported loop follows recorded links all the way round, through the link that's left out.
-- A cow's bulls go from the lowest exact fraction up, with ties in the plan's order.
-
-Nor is the search for just the registries that could change a cow's bull. So it's checked never to leave her `settled` where the proved search has her wait.
-
-Overflow, indexes and lookups are checked too, where the compiler hasn't ruled them out.
+Some searches and sorts aren't proved, so the program checks their answers, and would panic before it printed a wrong one. It checks that the fraction takes in each ancestor once, that each reported loop is real, that a cow's bulls are in order, and that naming a cow's registries never changes whether she waits. Overflow, indexes and lookups are checked too, where the compiler hasn't ruled them out.
 
 ## What's only tested
-- That none of those checks fails, so that there's always a report. The tests use generated books and networks, a very wide and a very deep herd, one with 65,536 loops, and one with 131,072 other errors. The last two have a time limit.
-- Which link of a loop is the one that's left out. The printed errors are compared with a plain depth-first walk.
-- That no error is listed twice, and the order of the errors and of each animal's places. They're compared with a plain model.
-- That retries make up for losses and for crashes that end, and that three inquiries at once don't disturb each other.
-- That the simulation loses, repeats, crashes and retries as its options ask.
-- Reading the options and the files, apart from proofs that no record goes in another registry's book and that a plan has a bull and a cow, and no bull twice. That includes which spellings of an id or a registry's code are the same, and refusing a `#` in an id or a second `--plan`.
-- Wording and laying out the report and the log, and the shared ancestors' rows and their order. The printed fraction and lists are compared with plain models, on generated herds.
-- The rest of a plan's report: the rows of Matings, the wording after `waiting on`, and which rows are gathered. They're compared with what each mating's own report comes to. Plans of 4,000 matings have time limits, on a million records and traced to the founders.
-- That in a small plan, a cow waits for the cows above her only if they could change her bull, and that she then names just the registries that could. Both are compared with trying every outcome of the undecided matings.
-- That past the limit of 1,000, she still names at least those registries, and that a cow with more than k places left is `settled`.
-- That numbers change nothing but Choices and Bulls.
+These rest on examples, and on generated herds that are compared with slow, plain models.
+- None of those checks fails, so there's always a report. Very large pedigrees and plans finish within time limits.
+- The files and options are read as described, and bad input is refused.
+- The report and the log are worded and ordered correctly, and a plan gathers the right rows from its matings.
+- A loop is ended at the link that NOTES.md describes, and no error is listed twice.
+- The simulation loses, repeats, crashes and retries as its options ask. Retries make up for losses and for crashes that end, and several inquiries at once don't disturb each other.
+- A cow waits for the cows above only if they could change her bull, and names just the registries that could. Past the limit of 1,000, she names at least those, and is still settled if those cows are too few to matter.
+- Numbers change nothing but Choices and Bulls.
+
+## Finding your way in the code
+NOTES.md has the rules that must always hold, and the finer ones that this page leaves out. A change has to pass `stet prove --thorough` and `stet test --thorough --scripts`, which also runs the examples above.
+
+| Job | Modules in src/ |
+|-|-|
+| Reading the input | `main`, `input`, `books` and `plan` |
+| Running the inquiry | `registry` answers and refers onward, `registrar` gathers and retries, and `simulation` runs them on `network`. |
+| Studying a pedigree | `pedigree` pieces it together, `findings` collects what `family`, `record_errors` and `places` find, and `inbreeding` does the arithmetic. |
+| Choosing bulls | `trial` tries one mating, `choice` chooses for one cow, `allotment` takes the cows in order, and `knock_on` finds who waits for a cow above. A bull's number is his quota, and `vacancies` counts what's left of it. |
+| Reporting | `report`, `plan_report`, `plan_remarks` and `journal` |
+| Stating and proving rules | `genetics`, `courses`, `provisional`, `late_replies`, the `_rules` files and proofs/ |
+| Testing the whole command | main.tests and end_to_end/, where the two `_model` files hold the models |
