@@ -339,7 +339,12 @@ proof fn part_is_no_worse(
 
   // The whole has no errors, and any in the part would be among them.
   provisional.errors_remain(ours, theirs, mating)
-  prove large.loops.is_empty()
+
+  // Naming the first loop saves the prover a long search.
+  prove large.loops.is_empty() by {
+    if large.loops.first() is some(found) { prove whole.errors.has(:own_ancestor(found)) }
+  }
+
   if small.loops.first() is some(found) { loop_is_ended(large, mating, theirs, found) }
 
   if part.errors.first() is some(error) {
